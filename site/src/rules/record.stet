@@ -1,0 +1,190 @@
+// What the learner has got wrong, and what she's being drilled on.
+import json { Json }
+import ./classes { Class, Concords, Link }
+import ./course { Noun }
+import ./diagnosis { Answer, Verdict, diagnose, fits, fits_all }
+
+// The two kinds of thing that can be misremembered. A noun is named with its class, so that if a
+// teacher corrects the class, the mistakes that were counted against the old one no longer apply.
+pub type Weakness = noun(word: Text, class: Class) | form(class: Class, link: Link)
+
+pub fn membership_of(noun: Noun) -> Weakness { :noun(noun.word, noun.class) }
+
+// A drill ends after this many right answers in a row.
+pub const drill_steps = 3
+
+pub data Drill { weakness: Weakness, steps_done: Int } where 0 <= steps_done < drill_steps
+
+// A noun that was given another class's forms. `followed` has every class that they could be from.
+pub data Mixup { word: Text, class: Class, followed: List<Class> }
+
+pub type Record {
+  pub readonly mistakes: Map<Weakness, Int> = Map(),
+  pub readonly mixups: Map<Mixup, Int> = Map(),
+  // The weaknesses whose drill has been finished since their last mistake.
+  pub readonly mended: Set<Weakness> = Set(),
+  pub readonly drill: Drill? = none,
+}
+
+pub Record is Json
+
+pub fn Record.new() -> Record { Record {} }
+
+pub fn Record.count(self, weakness: Weakness) -> Int { @mistakes.get(weakness) else 0 }
+
+pub fn Record.is_drilling(self, weakness: Weakness) -> Bool { @drill?.weakness == weakness }
+
+pub fn Record.start_drill(edit self, weakness: Weakness) {
+  @drill = Drill { weakness, steps_done: 0 }
+}
+
+pub fn Record.leave_drill(edit self) { @drill = none }
+
+// Marks a repaired sentence. An unclear one counts for nothing until `settle` is called.
+pub fn Record.mark_sentence(
+  edit self,
+  concords: Concords,
+  noun: Noun,
+  answers: [Answer],
+) -> Verdict {
+  claim result == diagnose(concords, noun.class, answers)
+
+  // A sentence that agrees throughout with a wrong class is one mistake about the noun, however
+  // many words it spoils, and no mistake about anything else. That noun is drilled next.
+  spec agrees_throughout = any class: Class { fits_all(concords, class, answers) }
+  claim if agrees_throughout and not fits_all(concords, noun.class, answers) {
+    adds_only(old self, self, membership_of(noun)) and @is_drilling(membership_of(noun))
+  }
+
+  claim if result is :wrong_forms { adds_wrong_forms(old self, self, concords, noun, answers) }
+  claim if result is :right { identical(@mistakes, old @mistakes) }
+  claim if result is :unclear { identical(self, old self) }
+
+  // Even a right sentence may use only shared forms, so it never shows that a noun is mended.
+  claim every weakness in @mended { (old @mended).has(weakness) }
+
+  verdict = diagnose(concords, noun.class, answers)
+  match verdict {
+    :right => if @drill is some(drill) and drill.steps_done < drill_steps - 1 {
+      @advance(membership_of(noun))
+    }
+    :wrong_class(followed) => @blame_noun(noun, followed)
+    :wrong_forms => @blame_forms(concords, noun, answers)
+    :unclear => {}
+  }
+
+  verdict
+}
+
+// Settles an unclear sentence, by the class that she says the noun is in.
+pub fn Record.settle(
+  edit self,
+  concords: Concords,
+  noun: Noun,
+  answers: [Answer],
+  named: Class,
+) -> Verdict {
+  claim if named == noun.class {
+    adds_wrong_forms(old self, self, concords, noun, answers)
+  } else {
+    adds_only(old self, self, membership_of(noun))
+  }
+
+  if named == noun.class {
+    @blame_forms(concords, noun, answers)
+    return :wrong_forms
+  }
+
+  @blame_noun(noun, [named])
+  :wrong_class([named])
+}
+
+// Marks a drill's question about which class a noun is in.
+pub fn Record.mark_class(edit self, noun: Noun, named: Class) {
+  if named == noun.class { @advance(membership_of(noun)) } else { @blame_noun(noun, [named]) }
+}
+
+// Marks a drill's question about one form. She was told the class, so the noun can't be to blame.
+pub fn Record.mark_form(edit self, concords: Concords, class: Class, answer: Answer) -> Bool {
+  weakness = Weakness.form(class, answer.link)
+  if fits(concords, class, answer) {
+    @advance(weakness)
+    return true
+  }
+
+  @add_mistake(weakness)
+  @start_drill(weakness)
+  false
+}
+
+fn Record.advance(edit self, weakness: Weakness) {
+  drill = @drill else return
+  if drill.weakness != weakness { return }
+  if drill.steps_done + 1 < drill_steps {
+    @drill = Drill { weakness, steps_done: drill.steps_done + 1 }
+  } else {
+    @drill = none
+    @mended.add(weakness)
+  }
+}
+
+fn Record.add_mistake(edit self, weakness: Weakness) {
+  @mistakes[weakness] = @count(weakness) + 1
+  @mended.swap_remove(weakness)
+}
+
+fn Record.blame_noun(edit self, noun: Noun, followed: [Class]) {
+  @add_mistake(membership_of(noun))
+  @mixups.get_or_insert(Mixup { word: noun.word, class: noun.class, followed }, 0) += 1
+  @start_drill(membership_of(noun))
+}
+
+// Each wrong form counts once, and the one that she's missed most often is drilled.
+fn Record.blame_forms(edit self, concords: Concords, noun: Noun, answers: [Answer]) {
+  claim adds_wrong_forms(old self, self, concords, noun, answers)
+  claim every weakness in @mended { (old @mended).has(weakness) }
+
+  var missed = List<Link>()
+  for at, answer in answers {
+    invariant adds_wrong_forms(old self, self, concords, noun, answers[..at])
+    invariant every weakness in @mended { (old @mended).has(weakness) }
+    invariant every link: Link {
+      missed.has(link) == any earlier in answers[..at] {
+        earlier.link == link and not fits(concords, noun.class, earlier)
+      }
+    }
+
+    if not fits(concords, noun.class, answer) and not missed.has(answer.link) {
+      missed.push(answer.link)
+      @add_mistake(:form(noun.class, answer.link))
+    }
+  }
+
+  // A slip of form doesn't interrupt the noun's own drill.
+  if @is_drilling(membership_of(noun)) { return }
+  weakest = missed.max_by(link => @count(:form(noun.class, link))) else return
+  @start_drill(:form(noun.class, weakest))
+}
+
+spec fn adds_only(before: Record, after: Record, blamed: Weakness) -> Bool {
+  every weakness: Weakness {
+    after.count(weakness) == before.count(weakness) + if weakness == blamed { 1 } else { 0 }
+  }
+}
+
+// Each form of the noun's class that she got wrong has one more mistake, and nothing else has.
+spec fn adds_wrong_forms(
+  before: Record,
+  after: Record,
+  concords: Concords,
+  noun: Noun,
+  answers: [Answer],
+) -> Bool {
+  every weakness: Weakness {
+    is_blamed = any answer in answers {
+      weakness == :form(noun.class, answer.link) and not fits(concords, noun.class, answer)
+    }
+
+    after.count(weakness) == before.count(weakness) + if is_blamed { 1 } else { 0 }
+  }
+}

@@ -1,0 +1,102 @@
+import json
+import ./standard_forms { standard_forms }
+
+const card = Noun {
+  word: "ikhadi",
+  meaning: "card",
+  is_plural: false,
+  class: :c5,
+  is_approved: true,
+}
+
+const money = Noun { ..card, word: "imali", meaning: "money", class: :c9 }
+
+fn answers_of(possessive: Str, subject: Str, object: Str) -> List<Answer> {
+  [
+    Answer { link: :possessive, spelling: possessive },
+    Answer { link: :subject, spelling: subject },
+    Answer { link: :object, spelling: object },
+  ]
+}
+
+fn Record.try_card(edit self, possessive: Str, subject: Str, object: Str) {
+  _ = @mark_sentence(standard_forms, card, answers_of(possessive, subject, object))
+}
+
+fn Record.try_possessive(edit self, spelling: Str) -> Bool {
+  @mark_form(standard_forms, :c5, Answer { link: :possessive, spelling })
+}
+
+test "three words that follow one wrong class are one mistake" {
+  var record = Record()
+  record.try_card("ya", "i", "yi")
+  expect record.mistakes.keys() == [:noun("ikhadi", :c5)] and record.mistakes.values() == [1]
+  expect record.mixups.keys() == [Mixup { word: "ikhadi", class: :c5, followed: [:c4, :c9] }]
+  expect record.drill == Drill { weakness: :noun("ikhadi", :c5), steps_done: 0 }
+}
+
+test "of two wrong forms, the one that's missed more often is drilled" {
+  var record = Record()
+  record.try_card("li", "li", "li")
+  record.try_card("li", "li", "lu")
+  expect record.count(:form(:c5, :possessive)) == 2 and record.count(:form(:c5, :object)) == 1
+  expect record.count(membership_of(card)) == 0
+  expect record.is_drilling(:form(:c5, :possessive))
+}
+
+test "an unclear sentence is settled by the class that she names" {
+  answers = answers_of("ya", "i", "i")
+  var knew = Record(), guessed = Record()
+  expect knew.mark_sentence(standard_forms, money, answers) == :unclear
+  expect knew.settle(standard_forms, money, answers, :c9) == :wrong_forms
+  expect knew.mistakes.keys() == [:form(:c9, :object)] and knew.is_drilling(:form(:c9, :object))
+  expect guessed.settle(standard_forms, money, answers, :c4) == :wrong_class([:c4])
+  expect guessed.mistakes.keys() == [membership_of(money)]
+}
+
+test "a form is mended by three right answers in a row, until it's missed again" {
+  var record = Record()
+  record.try_card("li", "li", "li")
+  expect record.try_possessive("la") and record.try_possessive("la")
+  expect not record.try_possessive("wa")
+  expect record.try_possessive("la") and record.try_possessive("la")
+  expect record.mended.is_empty() and record.mistakes.values() == [2]
+  expect record.try_possessive("la")
+  expect record.mended.has(:form(:c5, :possessive)) and record.drill is none
+  record.try_card("li", "li", "li")
+  expect record.mended.is_empty()
+}
+
+test "a noun's drill ends only when she names its class" {
+  var record = Record()
+  record.try_card("wa", "u", "m")
+  record.mark_class(card, :c5)
+  for _ in 0..3 { record.try_card("la", "li", "li") }
+  expect record.drill?.steps_done == 2
+  record.mark_class(card, :c5)
+  expect record.mended.has(membership_of(card)) and record.drill is none
+}
+
+test "a slip of form is counted during a noun's drill, which goes on" {
+  var record = Record()
+  record.try_card("wa", "u", "m")
+  record.mark_class(card, :c5)
+  record.try_card("li", "li", "li")
+  expect record.count(:form(:c5, :possessive)) == 1
+  expect record.drill == Drill { weakness: membership_of(card), steps_done: 1 }
+}
+
+test "another noun's right answer doesn't advance a drill" {
+  var record = Record()
+  record.try_card("wa", "u", "m")
+  record.mark_class(money, :c9)
+  expect record.drill?.steps_done == 0
+}
+
+test "a record reads back from JSON" {
+  var record = Record()
+  record.try_card("wa", "u", "m")
+  for _ in 0..3 { record.mark_class(card, :c5) }
+  record.try_card("li", "li", "li")
+  expect json.try_decode<Record>(json.encode(record)) == record
+}
