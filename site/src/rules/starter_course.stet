@@ -120,7 +120,7 @@ const frames: List<Frame> = [
   frame(
     "[noun] [demonstrative] [negative]tholakali namuhla.",
     "[This/These] [noun] [isn’t/aren’t] available today.",
-    "{staff} umshini imininingwane inombolo amaphepha ulwazi ukudla",
+    "{staff} umshini imininingwane inombolo amaphepha ulwazi ubufakazi ukudla",
   ),
   frame(
     "[noun] [possessive]kho [subject]sahlolwa.",

@@ -1,0 +1,56 @@
+// Practice goes in rounds, and each sentence adds a bead to the round's string.
+import json { Json }
+import ./diagnosis { Verdict }
+
+pub const round_size = 10
+
+pub table Outcome | label: Str {
+  right           | "Right"
+  wrong_class     | "Wrong class"
+  wrong_form      | "Wrong form"
+}
+
+// The sentence is kept as it should have been written.
+pub data Bead { zulu: Text, english: Text, outcome: Outcome }
+
+pub type Rounds {
+  pub readonly beads: List<Bead> = [],
+  // How many sentences have had each outcome, in all the rounds so far.
+  totals: Map<Outcome, Int> = Map(),
+} where beads.size <= round_size
+
+pub Rounds is Json
+
+pub fn Rounds.new() -> Rounds { Rounds {} }
+
+pub fn Rounds.is_full(self) -> Bool { @beads.size == round_size }
+
+pub fn Rounds.total(self, outcome: Outcome) -> Int { @totals.get(outcome) else 0 }
+
+pub fn Rounds.start_next(edit self) {
+  if @is_full() { @beads.clear() }
+}
+
+pub fn Rounds.add(edit self, bead: Bead) {
+  @start_next()
+  @beads.push(bead)
+  @totals.get_or_insert(bead.outcome, 0) += 1
+}
+
+pub table outcome_of(verdict: Verdict) -> Outcome? {
+  :right          => :right
+  :wrong_class(_) => :wrong_class
+  :wrong_forms    => :wrong_form
+  :unclear        => none
+}
+
+test "a full round is cleared for the next, and the totals go on" {
+  var rounds = Rounds()
+  for _ in 0..9 { rounds.add(Bead { zulu: "", english: "", outcome: :right }) }
+  rounds.start_next()
+  rounds.add(Bead { zulu: "", english: "", outcome: :wrong_form })
+  expect rounds.is_full()
+  rounds.add(Bead { zulu: "", english: "", outcome: :right })
+  expect rounds.beads.size == 1
+  expect Outcome.all.map(outcome => rounds.total(outcome)) == [10, 0, 1]
+}
