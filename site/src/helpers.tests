@@ -1,0 +1,51 @@
+// Steps that the page tests share.
+import json
+import test_tabs { BrowserTab, css, open_blank_tab }
+import ./rules/course { Course }
+import ./rules/starter_course { starter_course }
+
+// The starter's frames, by position.
+pub const blocked = 0
+pub const arrived = 1
+pub const send = 4
+
+pub fn small_course(frame: Int, words: [Str]) -> Course {
+  Course {
+    ..starter_course,
+    nouns: starter_course.nouns.filter(noun => words.has(noun.word)),
+    frames: [starter_course.frames[frame]],
+  }
+}
+
+pub fn open_with(course: Course) -> BrowserTab {
+  tab = open_blank_tab()
+  tab.store(:local, "tables", json.encode(course))
+  tab.visit("/")
+  tab
+}
+
+// Opens a course of one frame, at a sentence whose new noun is the first of `words`.
+pub fn open_at(frame: Int, words: [Str]) -> BrowserTab {
+  tab = open_with(small_course(frame, words))
+  skip_to(tab, words[0])
+  tab
+}
+
+pub fn skip_to(tab: BrowserTab, word: Str) {
+  for _ in 0..50 {
+    if tab.texts(css(".swap .new b")) == [word] { return }
+    tab.click("Another sentence")
+  }
+
+  panic("the noun never came up")
+}
+
+// Types over each blank in turn, pressing Enter after it.
+pub fn answer(tab: BrowserTab, forms: [Str]) {
+  for form in forms {
+    tab.type(css("input:focus"), form)
+    tab.press("enter")
+  }
+}
+
+pub fn feedback(tab: BrowserTab) -> List<Text> { tab.texts(css(".feedback [role=status] > *")) }

@@ -1,0 +1,85 @@
+// The main exercise, in which the noun is swapped and the learner repairs the sentence.
+import icons { Icon }
+import ../rules/course { Noun, Sentence }
+import ../rules/dealer { Swap }
+import ../rules/diagnosis { Answer, Verdict }
+import ../rules/explanation { explain_sentence }
+import ../rules/rounds { outcome_of }
+import ../store
+import ./chain { Chain }
+import ./class_picker { ClassPicker }
+import ./feedback { Feedback }
+import ./session
+
+pub view Repair(swap: Swap) {
+  // While she's being asked for the class, the right forms would give it away.
+  live marked_answers: List<Answer>? = match session.mark {
+    some(:sentence(answers, verdict, _)) if verdict != :unclear => answers
+    else => none
+  }
+
+  <div class="start">
+    <div>
+      <p class="zulu" lang="zu"><Highlighted sentence={swap.before}/></p>
+      <p class="muted">{swap.before.english()}</p>
+    </div>
+    <p class="swap">
+      <NounChip noun={swap.before.noun} class="old"/>
+      <Icon name={icons.arrow_right}/>
+      <span class="sr-only">"becomes"</span>
+      <NounChip noun={swap.after.noun} class="new"/>
+    </p>
+  </div>
+  <form class="work" on.submit={session.check()}>
+    <h1>"The noun has changed. Repair the words that depend on it."</h1>
+    <Chain sentence={swap.after} answers={@marked_answers}/>
+    if session.mark is none {
+      <CheckRow>
+        <button type="button" class="ghost" on.click={session.deal()}>"Another sentence"</button>
+      </CheckRow>
+    }
+  </form>
+  if session.mark is some(:sentence(answers, verdict, was_asked)) {
+    <SentenceFeedback
+      noun={swap.after.noun}
+      answers={answers}
+      verdict={verdict}
+      was_asked={was_asked}
+    />
+  }
+}
+
+pub view CheckRow(children: view()) {
+  if session.unreadable is not none {
+    <p class="danger" role="alert">"Put a linking form in each box, in letters only."</p>
+  }
+  <div class="row actions">
+    <button class="primary">"Check"</button>
+    children()
+  </div>
+}
+
+view Highlighted(sentence: Sentence) {
+  for position, word in sentence.frame.pattern.words key position {
+    if position > 0 { " " }
+    {word.before}
+    <b>{word.filling(store.concords, sentence.noun.word, sentence.noun.class)}</b>
+    {word.after}
+  }
+}
+
+view NounChip(noun: Noun, ...span) {
+  <span ...><b lang="zu">{noun.word}</b><small>{noun.meaning}</small></span>
+}
+
+view SentenceFeedback(noun: Noun, answers: List<Answer>, verdict: Verdict, was_asked: Bool) {
+  explanation = explain_sentence(store.concords, noun, answers, verdict, was_asked)
+
+  <Feedback outcome={outcome_of(verdict)} explanation={explanation}>
+    if verdict is :unclear {
+      question = "Which class is {noun.word} in?"
+      <h3>{question}</h3>
+      <ClassPicker label={question} on.pick={session.settle(value)}/>
+    }
+  </Feedback>
+}

@@ -1,0 +1,97 @@
+import test_tabs { css, open_tab }
+import ../helpers { answer, arrived, blocked, feedback, open_at, send }
+
+with test_tabs
+
+const possessive = "Possessive form in …kho"
+
+test "the first visit opens on a sentence to repair" {
+  tab = open_tab("/")
+  expect tab.count(css(".chain input")) >= 2 and tab.count(css("input:focus")) == 1
+}
+
+test "the noun is swapped, and the other words start as they were" {
+  tab = open_at(blocked, ["ikhadi", "ucingo"])
+  expect tab.texts(css(".start .zulu")) == ["Ucingo lwakho luvinjiwe, kodwa sizoluvula."]
+  expect tab.is_visible("Your phone is blocked, but we will unblock it.")
+  expect tab.is_visible("Your card is blocked, but we will unblock it.")
+  expect tab.texts(css(".chain .noun")) == ["Ikhadi"]
+  expect tab.texts(css(".chain .tag")) == ["noun", "possessive", "subject", "object"]
+  expect tab.value(possessive) == "lwa" and tab.value("Object form in sizo…vula.") == "lu"
+}
+
+test "a right sentence is confirmed, and Enter goes on to another noun" {
+  tab = open_at(blocked, ["ikhadi", "ucingo"])
+  answer(tab, ["lakho", "Li-", "li"])
+  expect feedback(tab) == ["Every word agrees", "Ikhadi is in class 5."]
+  expect tab.texts(css(".chain .right")) == ["la", "li", "li"]
+  tab.press("enter")
+  expect tab.texts(css(".chain .noun")) == ["Ucingo"] and feedback(tab).is_empty()
+}
+
+test "a right sentence says which other classes it would fit" {
+  tab = open_at(arrived, ["umyalezo", "ikhadi"])
+  answer(tab, ["wa", "u"])
+  expect feedback(tab)[1] == "Umyalezo is in class 3. These forms would also fit class 1."
+}
+
+test "following the class for people is one mistake about the noun" {
+  tab = open_at(blocked, ["ikhadi", "ucingo"])
+  answer(tab, ["wa", "u", "m"])
+  expect feedback(tab) == [
+    "One mistake, about the noun",
+    "Your words all follow class 1 (a person). Ikhadi is in class 5.",
+  ]
+
+  expect tab.texts(css(".chain del")) == ["wa", "u", "m"]
+  expect tab.texts(css(".chain ins")) == ["la", "li", "li"]
+}
+
+test "shared forms aren't put down to one class" {
+  tab = open_at(arrived, ["ikhasimende", "isiguli"])
+  answer(tab, ["wa", "u"])
+  expect feedback(tab)[1]
+    == "Your words all follow class 1 or 3, which share these forms, so there’s no telling which you meant. Ikhasimende is in class 5."
+}
+
+test "one slip is put down to its form" {
+  tab = open_at(blocked, ["ikhadi", "ucingo"])
+  answer(tab, ["li", "li", "li"])
+  expect feedback(tab) == [
+    "Right class, one wrong form",
+    "What you got right fits only class 5, so you know the noun. The class 5 possessive is “la”, not “li”.",
+  ]
+}
+
+test "when the answers don't show her class, she's asked before anything is given away" {
+  tab = open_at(send, ["umyalezo", "ikhadi"])
+  answer(tab, ["u", "wa"])
+  expect feedback(tab)[0] == "Something doesn’t agree"
+  tab.press("enter")
+  expect tab.count(css(".chain ins, .chain .right")) == 0 and not tab.is_visible("Next")
+  tab.click("Class 3")
+  expect feedback(tab)[1]
+    == "You named class 3, so you know the noun. The class 3 object is “wu”, not “u”."
+
+  expect tab.texts(css(".chain ins")) == ["wu"]
+}
+
+test "naming another class makes an unclear sentence a mistake about the noun" {
+  tab = open_at(send, ["umyalezo", "ikhadi"])
+  answer(tab, ["u", "wa"])
+  tab.click("Class 1")
+  expect feedback(tab) == [
+    "One mistake, about the noun",
+    "You took it for class 1 (a person). Umyalezo is in class 3.",
+  ]
+}
+
+test "an empty box is pointed out, and isn't marked" {
+  tab = open_at(blocked, ["ikhadi", "ucingo"])
+  answer(tab, ["", "li", "li"])
+  expect tab.is_visible("Put a linking form in each box, in letters only.")
+  expect tab.is_focused(possessive) and feedback(tab).is_empty()
+  tab.type(possessive, "la")
+  tab.click("Check")
+  expect feedback(tab)[0] == "Every word agrees"
+}

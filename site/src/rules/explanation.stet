@@ -1,0 +1,93 @@
+// Puts a verdict into words.
+import ./classes { Class, Concords }
+import ./course { Noun }
+import ./diagnosis { Answer, Verdict, classes_fitting, fits }
+import ./pattern { capitalized }
+
+pub data Explanation { headline: Text, detail: Text }
+
+// As in "class 1 or 3". A shared form is always put down to all of its classes.
+pub fn either_class(classes: [Class]) -> Text {
+  numbers = classes.map(class => "{class.number}")
+  last = numbers.last() else return "no class"
+  if numbers.size == 1 { return "class {last}" }
+  "class {numbers[..numbers.size - 1].join(", ")} or {last}"
+}
+
+fn described(concords: Concords, class: Class) -> Text {
+  holds = concords.row(class).holds
+  if holds.is_blank() { "class {class.number}" } else { "class {class.number} ({holds})" }
+}
+
+fn class_of(noun: Noun) -> Text { "{capitalized(noun.word)} is in class {noun.class.number}." }
+
+fn correction(concords: Concords, class: Class, answer: Answer) -> Text {
+  form = concords.form(class, answer.link)
+  "The class {class.number} {answer.link.name} is “{form}”, not “{answer.spelling}”."
+}
+
+// `was_asked` says that the verdict rests on the class that she named, and not on her forms.
+pub fn explain_sentence(
+  concords: Concords,
+  noun: Noun,
+  answers: [Answer],
+  verdict: Verdict,
+  was_asked: Bool,
+) -> Explanation {
+  match verdict {
+    :right => explain_right(noun, classes_fitting(concords, answers))
+    :wrong_class(followed) => Explanation {
+      headline: "One mistake, about the noun",
+      detail: "{what_she_followed(concords, followed, was_asked)} {class_of(noun)}",
+    }
+    :wrong_forms => explain_wrong_forms(concords, noun, answers, was_asked)
+    :unclear => Explanation {
+      headline: "Something doesn’t agree",
+      detail: "Your words don’t show which class you had in mind, so nothing is counted yet.",
+    }
+  }
+}
+
+fn explain_right(noun: Noun, fitting: [Class]) -> Explanation {
+  others = fitting.filter(class => class != noun.class)
+  caveat = if others.is_empty() {
+    ""
+  } else {
+    " These forms would also fit {either_class(others)}."
+  }
+
+  Explanation { headline: "Every word agrees", detail: "{class_of(noun)}{caveat}" }
+}
+
+fn what_she_followed(concords: Concords, followed: [Class], was_asked: Bool) -> Text {
+  [class] = followed
+    else return "Your words all follow {either_class(followed)}, which share these forms, so there’s no telling which you meant."
+
+  if was_asked { return "You took it for {described(concords, class)}." }
+  "Your words all follow {described(concords, class)}."
+}
+
+fn explain_wrong_forms(
+  concords: Concords,
+  noun: Noun,
+  answers: [Answer],
+  was_asked: Bool,
+) -> Explanation {
+  wrong = answers.filter(answer => not fits(concords, noun.class, answer))
+  corrections = wrong.map(answer => correction(concords, noun.class, answer)).join(" ")
+  reason = if was_asked { "You named" } else { "What you got right fits only" }
+  Explanation {
+    headline: if wrong.size == 1 {
+      "Right class, one wrong form"
+    } else {
+      "Right class, wrong forms"
+    },
+    detail: "{reason} class {noun.class.number}, so you know the noun. {corrections}",
+  }
+}
+
+test "classes are listed as alternatives" {
+  expect either_class([:c14]) == "class 14"
+  expect either_class([:c1, :c3]) == "class 1 or 3"
+  expect either_class([:c1, :c3, :c11]) == "class 1, 3 or 11"
+}
