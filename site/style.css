@@ -52,3 +52,14 @@ main.flow { max-width: 64rem }
 .sheet-card > .work { display: grid; gap: 1.1rem; max-width: none; padding-block: 1.75rem; text-align: center }
 .work h1 { font-family: var(--font-sans); font-size: 1.05rem; font-weight: 600; letter-spacing: 0 }
 .work .row { justify-content: center }
+
+.bead {
+  position: relative;
+  display: block;
+  flex: none;
+  width: var(--size, 1.1rem);
+  height: var(--size, 1.1rem);
+  border-radius: 50%;
+  background: radial-gradient(circle at 32% 28%, rgb(255 255 255 / 0.7), transparent 42%), var(--bead);
+  box-shadow: inset -1px -2px 3px rgb(0 0 0 / 0.25);
+}

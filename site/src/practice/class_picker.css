@@ -11,11 +11,13 @@ button {
   justify-items: center;
   gap: 0;
   height: auto;
+  border: 1px solid var(--border);
   padding: 0.55rem 0.3rem;
   line-height: 1.3;
   white-space: normal;
 }
 
+button:not(:hover) { background: var(--sheet) }
 b { color: var(--thread); font-size: 1.35rem }
 span { font-size: 1.05rem }
 small { color: var(--muted-foreground); font-size: 0.75rem; font-weight: 400 }

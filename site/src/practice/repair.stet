@@ -8,6 +8,7 @@ import ../rules/rounds { outcome_of }
 import ../store
 import ./chain { Chain }
 import ./class_picker { ClassPicker }
+import ./evidence { Evidence }
 import ./feedback { Feedback }
 import ./session
 
@@ -80,6 +81,9 @@ view SentenceFeedback(noun: Noun, answers: List<Answer>, verdict: Verdict, was_a
       question = "Which class is {noun.word} in?"
       <h3>{question}</h3>
       <ClassPicker label={question} on.pick={session.settle(value)}/>
+    }
+    view aside() {
+      if verdict is not :unclear { <Evidence own={noun.class} answers={answers}/> }
     }
   </Feedback>
 }

@@ -59,7 +59,7 @@ test "one slip is put down to its form" {
   answer(tab, ["li", "li", "li"])
   expect feedback(tab) == [
     "Right class, one wrong form",
-    "What you got right fits only class 5, so you know the noun. The class 5 possessive is “la”, not “li”.",
+    "What you got right fits only class 5, so you know the noun. The class 5 possessive form is “la”, not “li”.",
   ]
 }
 
@@ -68,10 +68,10 @@ test "when the answers don't show her class, she's asked before anything is give
   answer(tab, ["u", "wa"])
   expect feedback(tab)[0] == "Something doesn’t agree"
   tab.press("enter")
-  expect tab.count(css(".chain ins, .chain .right")) == 0 and not tab.is_visible("Next")
+  expect tab.count(css(".chain ins, .chain .right, .evidence")) == 0 and not tab.is_visible("Next")
   tab.click("Class 3")
   expect feedback(tab)[1]
-    == "You named class 3, so you know the noun. The class 3 object is “wu”, not “u”."
+    == "You named class 3, so you know the noun. The class 3 object form is “wu”, not “u”."
 
   expect tab.texts(css(".chain ins")) == ["wu"]
 }
@@ -94,4 +94,13 @@ test "an empty box is pointed out, and isn't marked" {
   tab.type(possessive, "la")
   tab.click("Check")
   expect feedback(tab)[0] == "Every word agrees"
+}
+
+test "the evidence has a bead under each class that has a form, and a string where all do" {
+  tab = open_at(blocked, ["ikhadi", "ucingo"])
+  answer(tab, ["wa", "u", "m"])
+  expect tab.texts(css(".evidence tbody th")) == ["possessive wa", "subject u", "object m"]
+  expect tab.texts(css(".evidence .bead")) == ["1", "3", "1", "3", "1"]
+  expect tab.texts(css(".evidence .strung")) == ["1", "1", "1"]
+  expect tab.texts(css(".evidence th.own")) == ["5"]
 }

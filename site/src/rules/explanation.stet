@@ -23,7 +23,7 @@ fn class_of(noun: Noun) -> Text { "{capitalized(noun.word)} is in class {noun.cl
 
 fn correction(concords: Concords, class: Class, answer: Answer) -> Text {
   form = concords.form(class, answer.link)
-  "The class {class.number} {answer.link.name} is “{form}”, not “{answer.spelling}”."
+  "The class {class.number} {answer.link.name} form is “{form}”, not “{answer.spelling}”."
 }
 
 // `was_asked` says that the verdict rests on the class that she named, and not on her forms.
