@@ -63,3 +63,5 @@ main.flow { max-width: 64rem }
   background: radial-gradient(circle at 32% 28%, rgb(255 255 255 / 0.7), transparent 42%), var(--bead);
   box-shadow: inset -1px -2px 3px rgb(0 0 0 / 0.25);
 }
+
+.bead.hollow { border: 2px solid var(--input); background: var(--paper); box-shadow: none; opacity: 0.6 }

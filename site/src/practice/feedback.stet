@@ -1,7 +1,9 @@
 // What the page says once an exercise has been answered.
 import icons { Icon }
-import ../rules/explanation { Explanation }
+import ../rules/dealer { can_drill }
+import ../rules/explanation { Explanation, name_of }
 import ../rules/rounds { Outcome }
+import ../store
 import ./session
 
 // `outcome` is none while the page can't yet tell what went wrong.
@@ -27,15 +29,28 @@ pub view Feedback(outcome: Outcome?, explanation: Explanation, children: view(),
   </section>
 }
 
+// A held key or a double click would skip the feedback before it had been read.
 view NextButton() {
   <button
     type="button"
     class="primary"
     autofocus
-    on.click={session.deal()}
+    on.click={if event.click_count <= 1 { session.deal() }}
     on.keydown.enter={if event.repeat { event.prevent_default() }}
   >
-    "Next"
+    {next_label()}
     <Icon name={icons.arrow_right}/>
   </button>
+}
+
+fn next_label() -> Text {
+  if store.record.drill is some(drill) and can_drill(store.course, drill.weakness) {
+    return if session.drilled == drill.weakness {
+      "Next"
+    } else {
+      "Drill {name_of(drill.weakness)}"
+    }
+  }
+
+  if session.drilled is none { "Next" } else { "Back to the round" }
 }

@@ -36,7 +36,9 @@ pub view Repair(swap: Swap) {
     <Chain sentence={swap.after} answers={@marked_answers}/>
     if session.mark is none {
       <CheckRow>
-        <button type="button" class="ghost" on.click={session.deal()}>"Another sentence"</button>
+        if session.drilled is none {
+          <button type="button" class="ghost" on.click={session.deal()}>"Another sentence"</button>
+        }
       </CheckRow>
     }
   </form>

@@ -1,14 +1,18 @@
 // The exercise that's on the screen, and how far the learner has got with it.
 import random
 import ../rules/classes { Class }
-import ../rules/course { Sentence }
+import ../rules/course { Noun, Sentence }
 import ../rules/dealer { Exercise }
 import ../rules/diagnosis { Answer, Verdict }
 import ../rules/pattern { Word }
+import ../rules/record { Weakness }
 import ../rules/rounds { Bead, outcome_of }
-import ../store { Learner }
+import ../store
 
-pub type Mark = sentence(answers: List<Answer>, verdict: Verdict, was_asked: Bool)
+pub type Mark =
+  | sentence(answers: List<Answer>, verdict: Verdict, was_asked: Bool)
+  | form(answer: Answer, is_right: Bool)
+  | class(named: Class, chosen: Noun?)
 
 // One box that she types in. `position` is its word's place in the sentence.
 pub data Blank { key position: Size, word: Word, typed: Text }
@@ -16,6 +20,9 @@ pub data Blank { key position: Size, word: Word, typed: Text }
 pub var exercise: Exercise? = none
 pub var blanks: List<Blank> = []
 pub var mark: Mark? = none
+
+// What this exercise drills, if it's part of a drill.
+pub var drilled: Weakness? = none
 
 // The position of a blank that couldn't be read when she last pressed Check.
 pub var unreadable: Size? = none
@@ -31,29 +38,53 @@ task deal_from_the_tables {
   deal()
 }
 
+// A drill that's under way comes before the round's next sentence.
 pub fn deal() {
   var rng = random.new(Random.below(1 << 48))
+  if store.record.drill is some(under_way)
+      and dealer.deal_drill(store.course, under_way, @previous, edit rng) is some(step) {
+    return show(step, drilling: under_way.weakness)
+  }
+
   swap = dealer.deal_swap(store.course, store.record, @previous, edit rng)
   show(swap.map(found => Exercise.repair(found)))
 }
 
-fn show(next: Exercise?) {
+pub fn leave_drill() {
+  store.learner.change(learner => learner.record.leave_drill())
+  deal()
+}
+
+fn show(next: Exercise?, drilling: Weakness? = none) {
   @exercise = next
+  @drilled = drilling
   @blanks = []
   @mark = none
   @unreadable = none
   @turn += 1
-  if next is some(:repair(swap)) {
-    @previous = swap.after
-    for position, word in swap.after.frame.pattern.words {
-      link = word.link() else continue
-      @blanks.push(Blank {
-        position,
-        word,
-        typed: store.concords.form(swap.before.noun.class, link),
-      })
+  match next {
+    some(:repair(swap)) => {
+      @previous = swap.after
+      @blanks = blanks_holding(swap.before)
     }
+    some(:fill_in(sentence, link)) => {
+      @previous = sentence
+      asked = blanks_holding(sentence).filter(blank => blank.word.link() == link)
+      @blanks = [Blank { ..asked[0], typed: "" }]
+    }
+    else => {}
   }
+}
+
+// A blank for each dependent word, which starts with that word's form in `sentence`.
+fn blanks_holding(sentence: Sentence) -> List<Blank> {
+  var found = List<Blank>()
+  for position, word in sentence.frame.pattern.words {
+    link = word.link() else continue
+    found.push(Blank { position, word, typed: store.concords.form(sentence.noun.class, link) })
+  }
+
+  found
 }
 
 pub fn type_in(position: Size, typed: Str) {
@@ -83,17 +114,32 @@ fn read_answers() -> List<Answer>? {
 pub fn check() {
   if @mark is not none { return }
   answers = read_answers() else return
-  if @exercise is some(:repair(swap)) { check_sentence(swap.after, answers) }
+  match copy @exercise {
+    some(:repair(swap)) => check_sentence(swap.after, answers)
+    some(:fill_in(sentence, _)) => check_form(sentence.noun.class, answers[0])
+    else => {}
+  }
+}
+
+fn check_form(class: Class, answer: Answer) {
+  concords = copy store.concords
+  is_right = store.learner.change(learner => learner.record.mark_form(concords, class, answer))
+  @mark = :form(answer, is_right)
+}
+
+// Answers a drill's question about a noun. `chosen` is the noun that she picked, if there was one.
+pub fn check_class(noun: Noun, named: Class, chosen: Noun? = none) {
+  if @mark is not none { return }
+  store.learner.change(learner => learner.record.mark_class(noun, named))
+  @mark = :class(named, chosen)
 }
 
 fn check_sentence(sentence: Sentence, answers: List<Answer>) {
   concords = copy store.concords
-  verdict = store.learner.change(learner => {
-    found = learner.record.mark_sentence(concords, sentence.noun, answers)
-    add_bead(edit learner, sentence.zulu(concords), sentence.english(), found)
-    found
-  })
+  verdict =
+    store.learner.change(learner => learner.record.mark_sentence(concords, sentence.noun, answers))
 
+  add_bead(sentence, verdict)
   @mark = :sentence(answers, verdict, was_asked: false)
 }
 
@@ -101,17 +147,19 @@ fn check_sentence(sentence: Sentence, answers: List<Answer>) {
 pub fn settle(named: Class) {
   some(:repair(swap)) = copy @exercise else return
   some(:sentence(answers, :unclear, _)) = copy @mark else return
-  (sentence, concords) = (swap.after, copy store.concords)
-  verdict = store.learner.change(learner => {
-    found = learner.record.settle(concords, sentence.noun, answers, named)
-    add_bead(edit learner, sentence.zulu(concords), sentence.english(), found)
-    found
-  })
+  concords = copy store.concords
+  verdict = store.learner.change(
+    learner => learner.record.settle(concords, swap.after.noun, answers, named)
+  )
 
+  add_bead(swap.after, verdict)
   @mark = :sentence(answers, verdict, was_asked: true)
 }
 
-fn add_bead(edit learner: Learner, zulu: Str, english: Str, verdict: Verdict) {
+// A drill's sentences aren't part of the round.
+fn add_bead(sentence: Sentence, verdict: Verdict) {
+  if @drilled is not none { return }
   outcome = outcome_of(verdict) else return
-  learner.rounds.add(Bead { zulu, english, outcome })
+  bead = Bead { zulu: sentence.zulu(store.concords), english: sentence.english(), outcome }
+  store.learner.change(learner => learner.rounds.add(bead))
 }

@@ -3,6 +3,7 @@ import ./classes { Class, Concords }
 import ./course { Noun }
 import ./diagnosis { Answer, Verdict, classes_fitting, fits }
 import ./pattern { capitalized }
+import ./record { Weakness }
 
 pub data Explanation { headline: Text, detail: Text }
 
@@ -83,6 +84,36 @@ fn explain_wrong_forms(
       "Right class, wrong forms"
     },
     detail: "{reason} class {noun.class.number}, so you know the noun. {corrections}",
+  }
+}
+
+pub fn explain_form(concords: Concords, class: Class, answer: Answer) -> Explanation {
+  if not fits(concords, class, answer) {
+    return Explanation { headline: "Not that form", detail: correction(concords, class, answer) }
+  }
+
+  Explanation {
+    headline: "That’s the form",
+    detail: "The class {class.number} {answer.link.name} form is “{answer.spelling}”.",
+  }
+}
+
+// `chosen` is the noun by which she named a class, if she picked one.
+pub fn explain_class(concords: Concords, noun: Noun, named: Class, chosen: Noun?) -> Explanation {
+  if named == noun.class {
+    also = if chosen is some(other) { " So is {other.word}." } else { "" }
+    return Explanation { headline: "That’s its class", detail: "{class_of(noun)}{also}" }
+  }
+
+  choice = chosen.map(other => class_of(other)) else "You chose {described(concords, named)}."
+  Explanation { headline: "Not that class", detail: "{choice} {class_of(noun)}" }
+}
+
+// It leaves out a noun's class, which is what that noun's drill asks for.
+pub fn name_of(weakness: Weakness) -> Text {
+  match weakness {
+    :noun(word, _) => "the class of {word}"
+    :form(class, link) => "the class {class.number} {link.name} form"
   }
 }
 

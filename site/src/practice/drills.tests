@@ -1,0 +1,87 @@
+import test_tabs { BrowserTab, css }
+import ../helpers { answer, blocked, feedback, open_at }
+
+with test_tabs
+
+fn drill_bar(tab: BrowserTab) -> List<Text> {
+  tab.texts(css(".drill-bar strong, .drill-bar small"))
+}
+
+// Ikhadi and iphasela are in class 5, and ucingo is in class 11.
+fn open_noun_drill() -> BrowserTab {
+  tab = open_at(blocked, ["ikhadi", "iphasela", "ucingo"])
+  answer(tab, ["wa", "u", "m"])
+  tab.click("Drill the class of ikhadi")
+  tab
+}
+
+fn open_form_drill() -> BrowserTab {
+  tab = open_at(blocked, ["ikhadi", "ucingo"])
+  answer(tab, ["li", "li", "li"])
+  tab.click("Drill the class 5 possessive form")
+  tab
+}
+
+test "a wrong class drills the noun: a classmate, a sentence, and then its class" {
+  tab = open_noun_drill()
+  expect drill_bar(tab) == ["Drilling the class of ikhadi", "0 of 3 in a row"]
+  tab.click("iphasela")
+  expect feedback(tab) == ["That’s its class", "Ikhadi is in class 5. So is iphasela."]
+  tab.click("Next")
+  answer(tab, ["la", "li", "li"])
+  expect drill_bar(tab)[1] == "2 of 3 in a row" and tab.count(css(".drill-bar .hollow")) == 1
+  tab.click("Next")
+  tab.click("Class 5")
+  expect drill_bar(tab) == ["Mended the class of ikhadi", "3 of 3 in a row"]
+  tab.click("Back to the round")
+  expect drill_bar(tab).is_empty() and tab.texts(css(".chain .noun")) == ["Ucingo"]
+}
+
+test "a wrong classmate or a wrong class starts the noun's drill again" {
+  tab = open_noun_drill()
+  tab.click("ucingo")
+  expect feedback(tab) == ["Not that class", "Ucingo is in class 11. Ikhadi is in class 5."]
+  expect tab.texts(css(".classmate b")) == ["iphasela"]
+  for step in ["Next", "iphasela", "Next"] { tab.click(step) }
+  answer(tab, ["la", "li", "li"])
+  for step in ["Next", "Class 1"] { tab.click(step) }
+  expect feedback(tab)[1] == "You chose class 1 (a person). Ikhadi is in class 5."
+  expect drill_bar(tab)[1] == "0 of 3 in a row"
+}
+
+test "a wrong form drills that form alone, with the class and the other words given" {
+  tab = open_form_drill()
+  expect tab.is_visible("This noun is in class 5. Fill in its possessive form.")
+  expect tab.count(css(".chain input")) == 1 and tab.value(css(".chain input")) == ""
+  expect tab.texts(css(".chain .given")) == ["li", "li"]
+  answer(tab, ["la"])
+  tab.click("Next")
+  answer(tab, ["wa"])
+  expect feedback(tab) == ["Not that form", "The class 5 possessive form is “la”, not “wa”."]
+  for _ in 0..3 {
+    tab.click("Next")
+    answer(tab, ["la"])
+  }
+
+  expect feedback(tab) == ["That’s the form", "The class 5 possessive form is “la”."]
+  expect drill_bar(tab) == ["Mended the class 5 possessive form", "3 of 3 in a row"]
+}
+
+test "a drill outlasts a reload, until it's left" {
+  tab = open_form_drill()
+  answer(tab, ["la"])
+  tab.reload()
+  expect drill_bar(tab) == ["Drilling the class 5 possessive form", "1 of 3 in a row"]
+  tab.click("Leave the drill")
+  tab.reload()
+  expect drill_bar(tab).is_empty() and tab.is_visible("Another sentence")
+}
+
+test "holding Enter doesn't skip the feedback" {
+  tab = open_form_drill()
+  tab.type(css(".chain input"), "la")
+  tab.key_down("enter")
+  for _ in 0..5 { tab.key_repeat("enter") }
+  tab.key_up("enter")
+  expect feedback(tab)[0] == "That’s the form" and drill_bar(tab)[1] == "1 of 3 in a row"
+}
