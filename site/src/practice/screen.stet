@@ -1,18 +1,53 @@
+import ../store
 import ./drills { DrillBar, FillIn, NameClass, PickClassmate }
 import ./repair { Repair }
+import ./round { BeadString, RoundSummary }
 import ./session
 
 pub view Practice() {
   <title>"Zulu Agreement Chains"</title>
-  <div class="sheet-card" key={session.turn}>
-    <div class="band"></div>
-    if session.drilled is some(weakness) { <DrillBar weakness={weakness}/> }
-    match session.exercise {
-      some(:repair(swap)) => <Repair swap={swap}/>
-      some(:fill_in(sentence, link)) => <FillIn sentence={sentence} link={link}/>
-      some(:pick_classmate(noun, choices)) => <PickClassmate noun={noun} choices={choices}/>
-      some(:name_class(noun)) => <NameClass noun={noun}/>
-      none => <p class="empty">"There’s nothing to practise yet."</p>
-    }
+  <div class="practice">
+    <div class="row toolbar"><BeadString/></div>
+    <div class="sheet-card" key={session.turn}>
+      <div class="band"></div>
+      if session.drilled is some(weakness) { <DrillBar weakness={weakness}/> }
+      match session.exercise {
+        some(:repair(swap)) => <Repair swap={swap}/>
+        some(:fill_in(sentence, link)) => <FillIn sentence={sentence} link={link}/>
+        some(:pick_classmate(noun, choices)) => <PickClassmate noun={noun} choices={choices}/>
+        some(:name_class(noun)) => <NameClass noun={noun}/>
+        none if store.rounds.is_full() => <RoundSummary/>
+        none => <NothingToDeal/>
+      }
+    </div>
+    <Legend/>
   </div>
+}
+
+view NothingToDeal() {
+  <div class="work">
+    <h1>"There’s nothing to practice yet"</h1>
+    <span>"A swap needs an approved frame with two approved nouns that take different forms."</span>
+  </div>
+}
+
+view Legend() {
+  <dl class="legend">
+    <div class="is-right">
+      <dt><span class="bead"></span>"Agreement"</dt>
+      <dd>
+        "Each Zulu noun has a class, and the words round it take that class’s linking forms, as in "
+        <span lang="zu">"ikhadi "<b>"la"</b>"kho "<b>"li"</b>"fikile"</span>
+        "."
+      </dd>
+    </div>
+    <div class="is-wrong_class">
+      <dt><span class="bead"></span>"Wrong class"</dt>
+      <dd>"If all your words follow another class, that’s one mistake, and you drill the noun."</dd>
+    </div>
+    <div class="is-wrong_form">
+      <dt><span class="bead"></span>"Wrong form"</dt>
+      <dd>"If you have the class but one link slips, you drill just that form."</dd>
+    </div>
+  </dl>
 }

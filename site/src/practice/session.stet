@@ -17,6 +17,7 @@ pub type Mark =
 // One box that she types in. `position` is its word's place in the sentence.
 pub data Blank { key position: Size, word: Word, typed: Text }
 
+// This is none at the end of a round, and if the tables allow no swap.
 pub var exercise: Exercise? = none
 pub var blanks: List<Blank> = []
 pub var mark: Mark? = none
@@ -46,8 +47,14 @@ pub fn deal() {
     return show(step, drilling: under_way.weakness)
   }
 
+  if store.rounds.is_full() { return show(none) }
   swap = dealer.deal_swap(store.course, store.record, @previous, edit rng)
   show(swap.map(found => Exercise.repair(found)))
+}
+
+pub fn start_next_round() {
+  store.learner.change(learner => learner.rounds.start_next())
+  deal()
 }
 
 pub fn leave_drill() {

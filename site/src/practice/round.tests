@@ -1,0 +1,60 @@
+import test_tabs { BrowserTab, css, open_tab }
+import ../helpers { answer, arrived, open_at }
+
+with test_tabs
+
+// The course has only ikhadi and isiguli, so they take turns.
+fn answer_rightly(tab: BrowserTab) {
+  is_card = tab.texts(css(".chain .noun")) == ["Ikhadi"]
+  if is_card { answer(tab, ["la", "li"]) } else { answer(tab, ["sa", "si"]) }
+}
+
+test "a round ends after ten sentences and its last drill, with a summary" {
+  tab = open_at(arrived, ["ikhadi", "isiguli"])
+  for forms in [["wa", "u"], ["ya", "i"]] {
+    answer(tab, forms)
+    tab.press("enter")
+    tab.click("Leave the drill")
+  }
+
+  for _ in 0..7 {
+    answer_rightly(tab)
+    tab.click("Next")
+  }
+
+  expect tab.is_visible("9 of 10 sentences") and tab.count(css(".string .hollow")) == 1
+  answer(tab, ["si", "si"])
+  tab.click("Drill the class 7 possessive form")
+  tab.click("Leave the drill")
+  tab.reload()
+  expect tab.texts(css(".tally dt, .tally dd"))
+    == ["Right", "7", "Wrong class", "2", "Wrong form", "1"]
+
+  expect tab.texts(css(".sentences .is-wrong_class [lang]"))
+    == ["Ikhadi lakho lifikile.", "Isiguli sakho sifikile."]
+
+  expect tab.count(css(".string .is-right")) == 7 and tab.count(css(".sentences li")) == 10
+  tab.click("Start the next round")
+  expect tab.is_visible("0 of 10 sentences") and tab.is_visible("Check")
+}
+
+test "a skipped sentence, an unsettled one and a drill's own add no beads" {
+  tab = open_at(arrived, ["ikhadi", "isiguli"])
+  tab.click("Another sentence")
+  answer(tab, ["x", "y"])
+  expect tab.is_visible("0 of 10 sentences")
+  tab.double_click("Class 1")
+  expect tab.is_visible("1 of 10 sentences")
+  for step in ["Drill the class of isiguli", "Class 7", "Next"] { tab.click(step) }
+  answer_rightly(tab)
+  expect tab.is_visible("2 of 3 in a row") and tab.is_visible("1 of 10 sentences")
+}
+
+test "two tabs add to one round, and join the same drill" {
+  first = open_at(arrived, ["ikhadi", "isiguli"])
+  second = open_tab("/")
+  answer_rightly(second)
+  answer(first, ["wa", "u"])
+  expect first.is_visible("2 of 10 sentences") and second.is_visible("2 of 10 sentences")
+  expect first.is_visible("One mistake, about the noun") and second.is_visible("0 of 3 in a row")
+}
