@@ -65,3 +65,20 @@ main.flow { max-width: 64rem }
 }
 
 .bead.hollow { border: 2px solid var(--input); background: var(--paper); box-shadow: none; opacity: 0.6 }
+
+.panel {
+  display: grid;
+  grid-template-columns: minmax(0, 1fr);
+  align-content: start;
+  gap: 0.9rem;
+  padding: 1.25rem;
+  border: 1px solid var(--border);
+  border-radius: 16px;
+  background: var(--sheet);
+}
+
+.panel > * { margin-block: 0 }
+.forms td { padding-block: 0.25rem }
+.forms .class-number { color: var(--thread); font-weight: 700 }
+dialog.wide-dialog { width: min(60rem, 100% - 1.5rem); max-width: none }
+dialog.wide-dialog p { max-width: none; font-size: 0.9rem }

@@ -1,8 +1,33 @@
-import ./practice/screen { Practice }
+import icons { Icon }
+import widgets/dialog
+import ./practice/practice { Practice }
+import ./progress/progress { Progress }
 
-view Page() {
+type Screen = practice | progress
+
+// The screen is in the query string, so that any static host can serve every address.
+view Page(screen: Screen = :practice) at "/" {
   <div class="shell">
-    <header><span class="brand">"Zulu Agreement Chains"</span></header>
-    <main class="flow"><Practice/></main>
+    <header>
+      <a class="brand" href="/">
+        <span class="bead is-unclear"></span>
+        "Zulu Agreement Chains"
+      </a>
+      <nav>
+        <a href="/" aria-current={if screen is :practice { "page" }}>
+          <Icon name={icons.link}/>"Practice"
+        </a>
+        <a href="/?screen=progress" aria-current={if screen is :progress { "page" }}>
+          <Icon name={icons.sprout}/>"Progress"
+        </a>
+      </nav>
+    </header>
+    <main class="flow">
+      match screen {
+        :practice => <Practice/>
+        :progress => <Progress/>
+      }
+    </main>
+    <dialog.ConfirmDialog/>
   </div>
 }

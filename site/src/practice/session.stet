@@ -57,6 +57,11 @@ pub fn start_next_round() {
   deal()
 }
 
+pub fn start_drill(weakness: Weakness) {
+  store.learner.change(learner => learner.record.start_drill(weakness))
+  deal()
+}
+
 pub fn leave_drill() {
   store.learner.change(learner => learner.record.leave_drill())
   deal()

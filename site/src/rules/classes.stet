@@ -22,12 +22,12 @@ pub table Class | number: Int {
 
 // The ways in which a word can depend on a noun.
 pub table Link  | title: Str      | role: Str {
-  subject       | "Subject"       | "does it"
-  negative      | "Negative"      | "doesn’t do it"
-  object        | "Object"        | "has it done to it"
-  possessive    | "Possessive"    | "belongs to someone"
-  demonstrative | "Demonstrative" | "this one"
-  relative      | "Relative"      | "the one that…"
+  subject       | "Subject"       | "the noun does something"
+  negative      | "Negative"      | "it doesn’t"
+  object        | "Object"        | "something is done to it"
+  possessive    | "Possessive"    | "it’s someone’s"
+  demonstrative | "Demonstrative" | "“this” or “these”"
+  relative      | "Relative"      | "“that” or “which”, before a description"
 }
 
 const max_spelling_size = 12

@@ -1,5 +1,6 @@
 import ../store
 import ./drills { DrillBar, FillIn, NameClass, PickClassmate }
+import ./lookup { Lookup }
 import ./repair { Repair }
 import ./round { BeadString, RoundSummary }
 import ./session
@@ -7,7 +8,7 @@ import ./session
 pub view Practice() {
   <title>"Zulu Agreement Chains"</title>
   <div class="practice">
-    <div class="row toolbar"><BeadString/></div>
+    <div class="row toolbar"><BeadString/><Lookup/></div>
     <div class="sheet-card" key={session.turn}>
       <div class="band"></div>
       if session.drilled is some(weakness) { <DrillBar weakness={weakness}/> }

@@ -1,0 +1,125 @@
+// What the learner has missed, as nouns, as forms and as habits.
+import router
+import widgets/dialog
+import ../forms_chart { FormsChart }
+import ../practice/session
+import ../rules/dealer { can_drill }
+import ../rules/explanation { either_class, name_of }
+import ../rules/pattern { capitalized }
+import ../rules/record { Weakness }
+import ../rules/report { WeakSpot, habits, weak_spots }
+import ../rules/rounds { Outcome }
+import ../store { Learner }
+
+action ask_to_forget() {
+  skip if running
+
+  detail = "Your mistakes and rounds go. The teacher’s tables stay."
+  if await dialog.confirm("Start over?", detail, accept: "Forget it all", is_destructive: true) {
+    store.learner.set(Learner {})
+    session.deal()
+  }
+}
+
+pub view Progress() {
+  live spots = weak_spots(store.record, store.course)
+
+  <title>"Progress · Zulu Agreement Chains"</title>
+  <header>
+    <hgroup><h1>"Your progress"</h1><p>"It’s kept in this browser."</p></hgroup>
+    <button class="ghost" on.click={ask_to_forget()}>"Start over"</button>
+  </header>
+  <Totals/>
+  <div class="panels">
+    <WeakList
+      title="Nouns to place"
+      outcome={:wrong_class}
+      spots={@spots.filter(spot => spot.weakness is :noun(_, _))}
+    >
+      "A noun comes here when you put it in the wrong class."
+    </WeakList>
+    <WeakList
+      title="Forms to learn"
+      outcome={:wrong_form}
+      spots={@spots.filter(spot => spot.weakness is :form(_, _))}
+    >
+      "A form comes here when you know the class but miss the link."
+    </WeakList>
+    <Habits/>
+  </div>
+  <div class="panel"><h2>"All the linking forms"</h2><FormsChart/></div>
+}
+
+view Totals() {
+  <dl class="totals panel">
+    <div>
+      <dt>"Sentences"</dt><dd>"{Outcome.all.sum(outcome => store.rounds.total(outcome))}"</dd>
+    </div>
+    for outcome in Outcome.all {
+      <div class="is-{outcome.name}">
+        <dt>{outcome.label}</dt><dd>"{store.rounds.total(outcome)}"</dd>
+      </div>
+    }
+  </dl>
+}
+
+view WeakList(title: Str, outcome: Outcome, spots: List<WeakSpot>, children: view()) {
+  <div class="panel spots is-{outcome.name}">
+    <h2>{title}</h2>
+    if spots.is_empty() { <p class="muted">children()</p> }
+    <ul>
+      for spot in spots { <WeakRow spot={spot}/> }
+    </ul>
+  </div>
+}
+
+view WeakRow(spot: WeakSpot) {
+  fn drill() {
+    session.start_drill(spot.weakness)
+    router.push("/")
+  }
+
+  <li>
+    <span class="bead" class.is-right={spot.is_mended}></span>
+    <div>
+      <b>{title_of(spot.weakness)}</b>
+      <small>
+        {spot.mistakes.with_noun("mistake", "mistakes")}
+        if spot.is_mended { ", now mended" }
+      </small>
+    </div>
+    if can_drill(store.course, spot.weakness) {
+      <button class="small" aria-label="Drill {name_of(spot.weakness)}" on.click={drill()}>
+        "Drill"
+      </button>
+    }
+  </li>
+}
+
+fn title_of(weakness: Weakness) -> Text {
+  match weakness {
+    :noun(word, class) => "{word}, class {class.number}"
+    :form(class, link) => "Class {class.number} {link.name}"
+  }
+}
+
+view Habits() {
+  live found = habits(store.record, store.course)
+
+  <div class="panel habits">
+    <h2>"Classes you reach for"</h2>
+    if @found.is_empty() {
+      <p class="muted">"If you keep using one class in place of others, it shows here."</p>
+    }
+    <ul>
+      for habit in @found {
+        <li>
+          <div>
+            <b>{capitalized(either_class(habit.followed))}</b>
+            <small>"{habit.times.with_noun("time", "times")}, for {habit.words.join(", ")}"</small>
+          </div>
+        </li>
+      }
+    </ul>
+  </div>
+}
