@@ -82,3 +82,9 @@ main.flow { max-width: 64rem }
 .forms .class-number { color: var(--thread); font-weight: 700 }
 dialog.wide-dialog { width: min(60rem, 100% - 1.5rem); max-width: none }
 dialog.wide-dialog p { max-width: none; font-size: 0.9rem }
+
+/* The teacher's forms. */
+form.editor { max-width: none }
+.editor .fields { display: grid; grid-template-columns: repeat(auto-fit, minmax(12rem, 1fr)); gap: 1rem }
+.editor > .row { --gap: 0.5rem 1.5rem }
+td [lang="zu"], input[lang="zu"] { font-size: 1.05rem }

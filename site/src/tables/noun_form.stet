@@ -1,0 +1,118 @@
+import unicode
+import widgets/dialog
+import widgets/toasts
+import ../rules/classes { Class }
+import ../rules/course { Filled, Noun, english_with }
+import ../rules/editing { with_noun, without_noun }
+import ../store
+import ./pairings { Pairing, Pairings }
+
+// `saved` is none for a new noun.
+pub view NounForm(saved: Noun?, on.close) {
+  var word: Text = saved?.word else ""
+  var meaning: Text = saved?.meaning else ""
+  var class: Class? = saved?.class
+  var is_plural = saved?.is_plural else false
+  var is_approved = saved?.is_approved else false
+  var paired = frames_paired_with(saved)
+  var problem = ""
+
+  live drafted = draft_noun(@word, @meaning, @class, @is_plural, @is_approved)
+
+  fn save() {
+    noun = copy @drafted else {
+      @problem = "Give the noun, its meaning and its class."
+      return
+    }
+
+    (replacing, frames) = (saved?.word, copy @paired)
+    store.tables.change(course => course = with_noun(course, replacing, noun, frames)) catch _ {
+      @problem = "“{noun.word}” is already in the table."
+      return
+    }
+
+    toasts.show(saved_notice(noun))
+    on.close()
+  }
+
+  action remove(noun: Noun) {
+    skip if running
+
+    if await dialog.confirm("Delete {noun.word}?", accept: "Delete it", is_destructive: true) {
+      store.tables.change(course => course = without_noun(course, noun.word))
+      await on.close()
+    }
+  }
+
+  <dialog.AlertDialog aria-label="Noun" class="wide-dialog" on.close={on.close()}>
+    <form class="editor" on.submit={save()} on.input={@problem = ""}>
+      <h2>
+        if saved is none { "Add a noun" } else { "Edit a noun" }
+      </h2>
+      <div class="fields">
+        <label>
+          "Zulu noun" <input lang="zu" autocapitalize="none" spellcheck="false" value={edit @word}/>
+        </label>
+        <label>"English meaning" <input autocapitalize="none" value={edit @meaning}/></label>
+        <label>
+          "Its class"
+          <select value={edit @class}>
+            <option value="">"Choose…"</option>
+            for row in store.concords.rows key row.class {
+              <option value={row.class.name}>"{row.class.number}: {row.prefix}"</option>
+            }
+          </select>
+        </label>
+      </div>
+      <div class="row">
+        <label><input type="checkbox" checked={edit @is_plural}/>"Plural in English"</label>
+        <label><input type="checkbox" checked={edit @is_approved}/>"Approved for practice"</label>
+      </div>
+      if @drafted is some(noun) {
+        <Pairings
+          legend="Tick the sentences that make sense"
+          pairings={pairings_of(noun)}
+          ticked={edit @paired}
+        />
+      } else {
+        <p class="muted">"Fill in the noun, and you can choose its sentences here."</p>
+      }
+      if not @problem.is_empty() { <p class="danger" role="alert">{@problem}</p> }
+      <footer>
+        <button class="primary">"Save"</button>
+        <button type="button" on.click={on.close()}>"Discard"</button>
+        if saved is some(noun) {
+          <button type="button" class="ghost danger end" on.click={remove(noun)}>"Delete"</button>
+        }
+      </footer>
+    </form>
+  </dialog.AlertDialog>
+}
+
+fn draft_noun(word: Str, meaning: Str, class: Class?, is_plural: Bool, is_approved: Bool) -> Noun? {
+  Noun {
+    word: try Filled.of(unicode.trim(word)),
+    meaning: try Filled.of(unicode.trim(meaning)),
+    class: try class,
+    is_plural,
+    is_approved,
+  }
+}
+
+fn frames_paired_with(saved: Noun?) -> List<Text> {
+  noun = saved else return []
+  store.course.frames.filter(frame => frame.nouns.has(noun.word)).map(frame => frame.pattern.text)
+}
+
+fn pairings_of(noun: Noun) -> List<Pairing> {
+  store.course.frames.map(frame => Pairing {
+    name: frame.pattern.text,
+    zulu: frame.pattern.written_with(store.concords, noun.word, noun.class),
+    english: english_with(frame.english, noun),
+  })
+}
+
+fn saved_notice(noun: Noun) -> Text {
+  if not noun.is_approved { return "Saved. It won’t come up until it’s approved." }
+  "Saved. It’s in {store.course.sentences_with(noun).size.with_noun("sentence", "sentences")}."
+}

@@ -1,0 +1,79 @@
+import fields
+import icons { Icon }
+import extra/data_table { DataTable }
+import ../rules/course { Noun }
+import ../rules/editing { with_noun_approval }
+import ../store
+import ./noun_form { NounForm }
+
+data NounRow { word: Text, meaning: Text, class: Int, sentences: Int, is_approved: Bool }
+NounRow is fields.Fields
+
+fn row_of(noun: Noun) -> NounRow {
+  NounRow {
+    word: noun.word,
+    meaning: noun.meaning,
+    class: noun.class.number,
+    sentences: store.course.sentences_with(noun).size,
+    is_approved: noun.is_approved,
+  }
+}
+
+fn approve(word: Str, is_approved: Bool) {
+  store.tables.change(course => course = with_noun_approval(course, word, is_approved))
+}
+
+pub view Nouns() {
+  var is_editing = false
+  var edited: Noun? = none
+
+  live columns = [
+    data_table.column("word", "Noun"),
+    data_table.column("meaning", "Meaning"),
+    data_table.column("class", "Class", filter: true),
+    data_table.column("sentences", "Sentences", searchable: false),
+    data_table.column("is_approved", "Approved", searchable: false),
+    data_table.actions_column("Edit"),
+  ]
+
+  live table = data_table.table(
+    store.course.nouns.map(row_of),
+    row => row.word,
+    @columns,
+    default_sort: "class",
+  )
+
+  fn open(noun: Noun?) {
+    @edited = noun
+    @is_editing = true
+  }
+
+  <DataTable table={@table} label="Nouns" empty="There are no nouns yet.">
+    view buttons() {
+      <button class="primary" on.click={open(none)}><Icon name={icons.plus}/>"Add a noun"</button>
+    }
+    view cell(row, field) {
+      match field {
+        "word" => <b lang="zu">{row.word}</b>
+        "is_approved" => <input
+          type="checkbox"
+          role="switch"
+          aria-label="Approve {row.word}"
+          checked={row.is_approved}
+          on.change={approve(row.word, checked)}
+        />
+        "actions" => <button
+          class="ghost icon small"
+          aria-label="Edit {row.word}"
+          on.click={open(store.course.noun(row.word))}
+        >
+          <Icon name={icons.pencil}/>
+        </button>
+        else => "{@table.cell_text(row, field)}"
+      }
+    }
+  </DataTable>
+  if @is_editing {
+    <NounForm key={@edited?.word} saved={@edited} on.close={@is_editing = false}/>
+  }
+}

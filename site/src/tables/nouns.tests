@@ -1,0 +1,86 @@
+import test_tabs { BrowserTab, css, open_tab }
+import ../helpers { answer, arrived, feedback, open_at, skip_to }
+
+with test_tabs
+
+fn open_nouns() -> BrowserTab {
+  tab = open_at(arrived, ["ikhadi", "isiguli"])
+  tab.click("Tables")
+  tab
+}
+
+fn rows(tab: BrowserTab) -> List<Text> { tab.texts(css("tbody td:nth-child(-n + 4)")) }
+
+fn fill_in(tab: BrowserTab, word: Str, meaning: Str, class: Str) {
+  tab.type("Zulu noun", word)
+  tab.type("English meaning", meaning)
+  tab.type(css("dialog select"), class)
+}
+
+test "a new noun comes up only once it's both approved and paired" {
+  tab = open_nouns()
+  tab.click("Add a noun")
+  fill_in(tab, " izimpahla ", "goods", "c10")
+  tab.click("Plural in English")
+  expect tab.is_visible("Your goods have arrived.")
+  tab.click("Save")
+  expect tab.is_visible("Saved. It won’t come up until it’s approved.")
+  tab.click("Approve izimpahla")
+  expect rows(tab)[8..] == ["izimpahla", "goods", "10", "0"]
+  for step in ["Edit izimpahla", "Izimpahla zakho zifikile.", "Save"] { tab.click(step) }
+  expect tab.is_visible("Saved. It’s in 1 sentence.")
+  tab.reload()
+  tab.click("Practice")
+  skip_to(tab, "izimpahla")
+  answer(tab, ["za", "zi"])
+  expect feedback(tab)[0] == "Every word agrees"
+}
+
+test "taking away approval removes the sentence that's showing, in every tab" {
+  learner = open_at(arrived, ["ikhadi", "isiguli"])
+  teacher = open_tab("/?screen=tables")
+  teacher.click("Approve isiguli")
+  expect learner.is_visible("There’s nothing to practice yet")
+  teacher.click("Practice")
+  expect teacher.is_visible("There’s nothing to practice yet")
+}
+
+test "a renamed noun keeps its sentences" {
+  tab = open_nouns()
+  tab.click("Edit ikhadi")
+  fill_in(tab, "ikhasi", "page", "c5")
+  tab.click("Save")
+  expect rows(tab) == ["ikhasi", "page", "5", "1", "isiguli", "patient", "7", "1"]
+}
+
+test "a half-filled or repeated noun isn't saved, and the form keeps what was typed" {
+  tab = open_nouns()
+  tab.click("Add a noun")
+  tab.type("Zulu noun", "Ikhadi")
+  tab.click("Save")
+  expect tab.is_visible("Give the noun, its meaning and its class.")
+  fill_in(tab, "Ikhadi", "card", "c9")
+  tab.click("Save")
+  expect tab.is_visible("“Ikhadi” is already in the table.") and tab.value("Zulu noun") == "Ikhadi"
+  tab.click("Discard")
+  expect rows(tab) == ["ikhadi", "card", "5", "1", "isiguli", "patient", "7", "1"]
+}
+
+test "deleting a noun asks first" {
+  tab = open_nouns()
+  for step in ["Edit ikhadi", "Delete", "Cancel"] { tab.click(step) }
+  expect rows(tab).size == 8
+  for step in ["Delete", "Delete it"] { tab.click(step) }
+  expect rows(tab) == ["isiguli", "patient", "7", "1"] and tab.count(css("dialog")) == 0
+}
+
+test "correcting a noun's class ends its drill, and drops it from the progress lists" {
+  tab = open_at(arrived, ["ikhadi", "isiguli"])
+  answer(tab, ["ya", "i"])
+  for step in ["Tables", "Edit ikhadi"] { tab.click(step) }
+  fill_in(tab, "ikhadi", "card", "c9")
+  for step in ["Save", "Practice"] { tab.click(step) }
+  expect tab.is_visible("Another sentence")
+  tab.click("Progress")
+  expect tab.count(css(".panels li")) == 0
+}
