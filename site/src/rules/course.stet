@@ -66,6 +66,10 @@ pub fn english_with(english: Str, noun: Noun) -> Text {
 
 pub fn Course.noun(self, word: Str) -> Noun? { @nouns.first_where(noun => noun.word == word) }
 
+pub fn Course.frame(self, text: Str) -> Frame? {
+  @frames.first_where(frame => frame.pattern.text == text)
+}
+
 pub fn Course.sentences_with(self, noun: Noun) -> List<Sentence> {
   @frames.filter_map(frame => Sentence.of(noun, frame))
 }

@@ -39,6 +39,28 @@ pub fn with_noun_approval(course: Course, word: Str, is_approved: Bool) -> Cours
   Course { ..course, nouns }
 }
 
+// Adds a frame, or puts it in the place of the one whose text is `replacing`.
+pub fn with_frame(course: Course, replacing: Text?, frame: Frame) -> Course {
+  text = frame.pattern.text
+  if text != replacing and course.frame(text) is not none { fail AlreadyListed {} }
+  position = course.frames.find_where(other => other.pattern.text == replacing)
+  Course { ..course, frames: put(course.frames, position, frame) }
+}
+
+pub fn without_frame(course: Course, text: Str) -> Course {
+  Course { ..course, frames: course.frames.filter(frame => frame.pattern.text != text) }
+}
+
+pub fn with_frame_approval(course: Course, text: Str, is_approved: Bool) -> Course {
+  frames = course.frames.map(frame => if frame.pattern.text == text {
+    Frame { ..frame, is_approved }
+  } else {
+    frame
+  })
+
+  Course { ..course, frames }
+}
+
 // A row that another tab has removed meanwhile has no position, so it's added again.
 fn put<T: Copy>(items: [T], position: Size?, item: T) -> List<T> {
   var changed: List<T> = items

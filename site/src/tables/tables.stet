@@ -1,7 +1,16 @@
 // The teacher's screen.
+import widgets/tabs
+import ./frames { Frames }
 import ./nouns { Nouns }
 
+table Part | title: Str {
+  nouns    | "Nouns"
+  frames   | "Frames"
+}
+
 pub view Tables() {
+  var part = Part.nouns
+
   <title>"Tables · Zulu Agreement Chains"</title>
   <header>
     <hgroup>
@@ -11,5 +20,21 @@ pub view Tables() {
       </p>
     </hgroup>
   </header>
-  <div class="panel"><Nouns/></div>
+  <div class="panel">
+    <tabs.Tabs
+      id="tables"
+      aria-label="Tables to edit"
+      items={Part.all}
+      selected={@part}
+      on.select={@part = value}
+    >
+      view label(item) { {item.title} }
+    </tabs.Tabs>
+    <tabs.Panel id="tables">
+      match @part {
+        :nouns => <Nouns/>
+        :frames => <Frames/>
+      }
+    </tabs.Panel>
+  </div>
 }

@@ -1,0 +1,70 @@
+import test_tabs { BrowserTab, css }
+import ../helpers { answer, arrived, feedback, open_at, skip_to }
+
+with test_tabs
+
+const first_frame = "[noun] [possessive]kho [subject]fikile."
+
+fn open_frames() -> BrowserTab {
+  tab = open_at(arrived, ["ikhadi", "isiguli", "imali"])
+  for step in ["Tables", "Frames"] { tab.click(step) }
+  tab
+}
+
+fn sentence_counts(tab: BrowserTab) -> List<Text> { tab.texts(css("tbody td:nth-child(2)")) }
+
+test "a new frame is practiced with just the nouns that were ticked" {
+  tab = open_frames()
+  for step in ["Approve {first_frame}", "Add a frame"] { tab.click(step) }
+  tab.type("In Zulu", "Ngiya[object]bona [noun] [demonstrative].")
+  tab.type("In English", "I see [this/these] [noun].")
+  for step in ["Ngiyalibona ikhadi leli.", "Ngiyayibona imali le.", "Approved for practice"] {
+    tab.click(step)
+  }
+
+  expect tab.is_visible("Tick the sentences that make sense (2 ticked)")
+  tab.click("Save")
+  expect tab.is_visible("Saved. It makes 2 sentences.") and sentence_counts(tab) == ["0", "2"]
+  tab.click("Practice")
+  for _ in 0..10 {
+    expect tab.texts(css(".swap b")).sorted() == ["ikhadi", "imali"]
+    tab.click("Another sentence")
+  }
+
+  skip_to(tab, "imali")
+  expect tab.is_visible("I see this money.")
+  answer(tab, ["yi", "lena"])
+  expect feedback(tab)[0] == "Every word agrees"
+}
+
+test "a frame that can't be used isn't saved, and the form says why" {
+  tab = open_frames()
+  tab.click("Add a frame")
+  for (zulu, english, problem) in [
+    ("", "", "The sentence needs [noun], just once."),
+    ("[noun] [verb]fikile", "", "There’s no hole called [verb]."),
+    (first_frame, " ", "Give the sentence in English too."),
+    (first_frame, "It came.", "That frame is already in the table."),
+  ] {
+    tab.type("In Zulu", zulu)
+    tab.type("In English", english)
+    tab.click("Save")
+    expect tab.texts(css("dialog [role=alert]")) == [problem]
+  }
+
+  tab.click("Discard")
+  expect sentence_counts(tab) == ["3"]
+}
+
+test "a frame can be reworded, lose a noun, and be deleted" {
+  tab = open_frames()
+  tab.click("Edit {first_frame}")
+  tab.type("In Zulu", "[noun] [possessive]mi [subject]fikile.")
+  for step in ["Imali yami ifikile.", "Save"] { tab.click(step) }
+  expect sentence_counts(tab) == ["2"]
+  for step in ["Edit [noun] [possessive]mi [subject]fikile.", "Delete", "Delete it"] {
+    tab.click(step)
+  }
+
+  expect tab.is_visible("There are no frames yet.")
+}
