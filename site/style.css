@@ -88,3 +88,6 @@ form.editor { max-width: none }
 .editor .fields { display: grid; grid-template-columns: repeat(auto-fit, minmax(12rem, 1fr)); gap: 1rem }
 .editor > .row { --gap: 0.5rem 1.5rem }
 td [lang="zu"], input[lang="zu"] { font-size: 1.05rem }
+
+/* Focusing the grid scrolls all of it into view, which would move a cell from under a double click. */
+.forms:hover, .forms:hover [role="grid"] { scroll-margin-block: -20rem }

@@ -4,14 +4,18 @@ import ./rules/classes { Link, Row }
 import ./rules/record { Weakness }
 import ./store
 
-pub fn form_columns() -> List<data_table.Column> {
-  about_nouns: List<data_table.Column> = [
-    data_table.column("class", "Class", sortable: false, cell_class: "class-number"),
-    data_table.column("prefix", "Prefix", sortable: false),
-    data_table.column("holds", "Often for", sortable: false),
-  ]
+fn column(field: Str, label: Str) -> data_table.Column {
+  data_table.column(field, label, sortable: false)
+}
 
-  about_nouns + Link.all.map(link => data_table.column(link.name, link.title, sortable: false))
+pub fn form_columns() -> List<data_table.Column> {
+  class = data_table.Column { ..column("class", "Class"), cell_class: "class-number" }
+  about_nouns: List<data_table.Column> = [
+    class,
+    column("prefix", "Prefix"),
+    column("holds", "Often for"),
+  ]
+  about_nouns + Link.all.map(link => column(link.name, link.title))
 }
 
 pub view FormsChart() {

@@ -1,11 +1,13 @@
 // The teacher's screen.
 import widgets/tabs
+import ./forms { Forms }
 import ./frames { Frames }
 import ./nouns { Nouns }
 
 table Part | title: Str {
   nouns    | "Nouns"
   frames   | "Frames"
+  forms    | "Linking forms"
 }
 
 pub view Tables() {
@@ -34,6 +36,7 @@ pub view Tables() {
       match @part {
         :nouns => <Nouns/>
         :frames => <Frames/>
+        :forms => <Forms/>
       }
     </tabs.Panel>
   </div>
