@@ -3,6 +3,7 @@ import widgets/dialog
 import widgets/toasts
 import ./practice/practice { Practice }
 import ./progress/progress { Progress }
+import ./store
 import ./tables/tables { Tables }
 
 type Screen = practice | progress | tables
@@ -28,6 +29,12 @@ view Page(screen: Screen = :practice) at "/" {
       </nav>
     </header>
     <main class="flow">
+      if store.tables.is_unreadable {
+        <p class="alert danger" role="alert">
+          "The saved tables couldn’t be read, so these are the starter ones. "
+          "Open your teacher’s file again, under Tables."
+        </p>
+      }
       match screen {
         :practice => <Practice/>
         :progress => <Progress/>

@@ -29,6 +29,7 @@ view NothingToDeal() {
   <div class="work">
     <h1>"There’s nothing to practice yet"</h1>
     <span>"A swap needs an approved frame with two approved nouns that take different forms."</span>
+    <a href="/?screen=tables">"Open the tables"</a>
   </div>
 }
 

@@ -1,8 +1,11 @@
 // The teacher's screen.
 import widgets/tabs
+import ../rules/starter_course { starter_course }
+import ../store
 import ./forms { Forms }
 import ./frames { Frames }
 import ./nouns { Nouns }
+import ./sharing { Sharing }
 
 table Part | title: Str {
   nouns    | "Nouns"
@@ -21,7 +24,13 @@ pub view Tables() {
         "A sentence comes up only if its noun and its frame are approved, and ticked as a pair."
       </p>
     </hgroup>
+    <Sharing/>
   </header>
+  if store.course == starter_course {
+    <p class="alert warning">
+      "A fluent speaker hasn’t checked these starter tables, so please read them before you teach with them."
+    </p>
+  }
   <div class="panel">
     <tabs.Tabs
       id="tables"

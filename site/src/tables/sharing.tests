@@ -1,0 +1,49 @@
+import test_tabs { BrowserTab, css, open_tab }
+import ../helpers { arrived, open_at }
+
+with test_tabs
+
+const reminder = "A fluent speaker hasn’t checked these starter tables, so please read them before you teach with them."
+
+fn open_tables_file(tab: BrowserTab, bytes: [u8]) {
+  tab.add_file("tables.json", "application/json", bytes)
+  tab.click("Open a file")
+  tab.type(css("input[type=file]"), "tables.json")
+}
+
+test "a teacher's file gives an agent the same tables, once she agrees" {
+  teacher = open_at(arrived, ["ikhadi", "isiguli"])
+  for step in ["Tables", "Save to a file"] { teacher.click(step) }
+  agent = open_tab("/?screen=tables", browser: "agent")
+  open_tables_file(agent, teacher.downloads()[0].body)
+  expect agent.is_visible(
+    "They have 2 nouns and 1 frame, and take the place of all three tables here."
+  )
+  agent.click("Cancel")
+  expect agent.is_visible(reminder)
+  open_tables_file(agent, teacher.downloads()[0].body)
+  agent.click("Replace the tables")
+  expect agent.texts(css("tbody b")) == ["ikhadi", "isiguli"] and not agent.is_visible(reminder)
+  agent.click("Practice")
+  expect agent.texts(css(".swap b")).sorted() == ["ikhadi", "isiguli"]
+}
+
+test "a file that isn't tables changes nothing" {
+  tab = open_at(arrived, ["ikhadi", "isiguli"])
+  tab.click("Tables")
+  open_tables_file(tab, each("", "hello", `{"nouns":[]}`).bytes)
+  expect tab.has_text(css(".toast"), "That isn’t a file of tables, so nothing has changed.")
+  expect tab.texts(css("tbody b")) == ["ikhadi", "isiguli"]
+}
+
+test "the starter tables can be restored" {
+  tab = open_at(arrived, ["ikhadi", "isiguli"])
+  for step in ["Tables", "Restore the starter", "Replace the tables"] { tab.click(step) }
+  expect tab.texts(css("tbody b"))[0] == "umphathi" and not tab.is_visible("Restore the starter")
+}
+
+test "saved tables that can't be read aren't replaced by the starter in silence" {
+  tab = open_tab("/")
+  tab.store(:local, "tables", "damaged")
+  expect tab.has_text(css("main [role=alert]"), "The saved tables couldn’t be read")
+}
