@@ -1,4 +1,5 @@
-// A teacher's changes to the tables.
+// A teacher's changes to the tables. A row that another tab has removed meanwhile is added again
+// when it's saved.
 import unicode
 import ./course { Course, Frame, Noun }
 
@@ -6,64 +7,48 @@ pub data AlreadyListed {}
 
 // Adds a noun, or puts it in the place of the one whose word is `replacing`. It's paired with just
 // the frames whose texts are in `paired`.
-pub fn with_noun(course: Course, replacing: Text?, noun: Noun, paired: [Text]) -> Course {
-  is_taken = course.nouns.any(
-    other => other.word != replacing and unicode.lower(other.word) == unicode.lower(noun.word)
-  )
-  if is_taken { fail AlreadyListed {} }
+pub fn save_noun(edit course: Course, replacing: Text?, noun: Noun, paired: [Text]) {
+  key = unicode.lower(noun.word)
+  if course.nouns.any(other => other.word != replacing and unicode.lower(other.word) == key) {
+    fail AlreadyListed {}
+  }
 
-  nouns = put(course.nouns, course.nouns.find_where(other => other.word == replacing), noun)
-  frames = course.frames.map(frame => {
-    var words = frame.nouns.filter(word => word != replacing and word != noun.word)
-    if paired.has(frame.pattern.text) { words.push(noun.word) }
-    Frame { ..frame, nouns: words }
-  })
+  match course.nouns.find_where(other => other.word == replacing) {
+    some(position) => course.nouns[position] = noun
+    none => course.nouns.push(noun)
+  }
 
-  Course { ..course, nouns, frames }
-}
-
-pub fn without_noun(course: Course, word: Str) -> Course {
-  Course {
-    ..course,
-    nouns: course.nouns.filter(noun => noun.word != word),
-    frames: course.frames.map(frame => Frame {
-      ..frame,
-      nouns: frame.nouns.filter(other => other != word),
-    }),
+  for edit frame in course.frames {
+    frame.nouns.retain(word => word != replacing and word != noun.word)
+    if paired.has(frame.pattern.text) { frame.nouns.push(noun.word) }
   }
 }
 
-pub fn with_noun_approval(course: Course, word: Str, is_approved: Bool) -> Course {
-  nouns =
-    course.nouns.map(noun => if noun.word == word { Noun { ..noun, is_approved } } else { noun })
-  Course { ..course, nouns }
+pub fn remove_noun(edit course: Course, word: Str) {
+  course.nouns.retain(noun => noun.word != word)
+  for edit frame in course.frames { frame.nouns.retain(other => other != word) }
+}
+
+pub fn approve_noun(edit course: Course, word: Str, is_approved: Bool) {
+  position = course.nouns.find_where(noun => noun.word == word) else return
+  course.nouns[position].is_approved = is_approved
 }
 
 // Adds a frame, or puts it in the place of the one whose text is `replacing`.
-pub fn with_frame(course: Course, replacing: Text?, frame: Frame) -> Course {
+pub fn save_frame(edit course: Course, replacing: Text?, frame: Frame) {
   text = frame.pattern.text
   if text != replacing and course.frame(text) is not none { fail AlreadyListed {} }
-  position = course.frames.find_where(other => other.pattern.text == replacing)
-  Course { ..course, frames: put(course.frames, position, frame) }
+  match course.frames.find_where(other => other.pattern.text == replacing) {
+    some(position) => course.frames[position] = frame
+    none => course.frames.push(frame)
+  }
 }
 
-pub fn without_frame(course: Course, text: Str) -> Course {
-  Course { ..course, frames: course.frames.filter(frame => frame.pattern.text != text) }
+pub fn remove_frame(edit course: Course, text: Str) {
+  course.frames.retain(frame => frame.pattern.text != text)
 }
 
-pub fn with_frame_approval(course: Course, text: Str, is_approved: Bool) -> Course {
-  frames = course.frames.map(frame => if frame.pattern.text == text {
-    Frame { ..frame, is_approved }
-  } else {
-    frame
-  })
-
-  Course { ..course, frames }
-}
-
-// A row that another tab has removed meanwhile has no position, so it's added again.
-fn put<T: Copy>(items: [T], position: Size?, item: T) -> List<T> {
-  var changed: List<T> = items
-  if position is some(at) { changed[at] = item } else { changed.push(item) }
-  changed
+pub fn approve_frame(edit course: Course, text: Str, is_approved: Bool) {
+  position = course.frames.find_where(frame => frame.pattern.text == text) else return
+  course.frames[position].is_approved = is_approved
 }

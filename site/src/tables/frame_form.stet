@@ -3,7 +3,7 @@ import widgets/dialog
 import widgets/toasts
 import ../rules/classes { Link }
 import ../rules/course { Filled, Frame, english_with }
-import ../rules/editing { with_frame, without_frame }
+import ../rules/editing { save_frame, remove_frame }
 import ../rules/pattern { Pattern }
 import ../store
 import ./pairings { Pairing, Pairings }
@@ -29,7 +29,7 @@ pub view FrameForm(saved: Frame?, on.close) {
 
     frame = Frame { pattern, english: translation, nouns: @paired, is_approved: @is_approved }
     replacing = saved?.pattern.text
-    store.tables.change(course => course = with_frame(course, replacing, frame)) catch _ {
+    store.tables.change(course => save_frame(edit course, replacing, frame)) catch _ {
       @problem = "That frame is already in the table."
       return
     }
@@ -42,7 +42,7 @@ pub view FrameForm(saved: Frame?, on.close) {
     skip if running
 
     if await dialog.confirm("Delete this frame?", text, accept: "Delete it", is_destructive: true) {
-      store.tables.change(course => course = without_frame(course, text))
+      store.tables.change(course => remove_frame(edit course, text))
       await on.close()
     }
   }

@@ -2,7 +2,7 @@ import fields
 import icons { Icon }
 import extra/data_table { DataTable }
 import ../rules/course { Frame }
-import ../rules/editing { with_frame_approval }
+import ../rules/editing { approve_frame }
 import ../store
 import ./frame_form { FrameForm }
 
@@ -19,7 +19,7 @@ fn row_of(frame: Frame) -> FrameRow {
 }
 
 fn approve(text: Str, is_approved: Bool) {
-  store.tables.change(course => course = with_frame_approval(course, text, is_approved))
+  store.tables.change(course => approve_frame(edit course, text, is_approved))
 }
 
 pub view Frames() {

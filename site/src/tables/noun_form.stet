@@ -3,7 +3,7 @@ import widgets/dialog
 import widgets/toasts
 import ../rules/classes { Class }
 import ../rules/course { Filled, Noun, english_with }
-import ../rules/editing { with_noun, without_noun }
+import ../rules/editing { save_noun, remove_noun }
 import ../store
 import ./pairings { Pairing, Pairings }
 
@@ -26,7 +26,7 @@ pub view NounForm(saved: Noun?, on.close) {
     }
 
     (replacing, frames) = (saved?.word, copy @paired)
-    store.tables.change(course => course = with_noun(course, replacing, noun, frames)) catch _ {
+    store.tables.change(course => save_noun(edit course, replacing, noun, frames)) catch _ {
       @problem = "“{noun.word}” is already in the table."
       return
     }
@@ -39,7 +39,7 @@ pub view NounForm(saved: Noun?, on.close) {
     skip if running
 
     if await dialog.confirm("Delete {noun.word}?", accept: "Delete it", is_destructive: true) {
-      store.tables.change(course => course = without_noun(course, noun.word))
+      store.tables.change(course => remove_noun(edit course, noun.word))
       await on.close()
     }
   }

@@ -2,7 +2,7 @@ import fields
 import icons { Icon }
 import extra/data_table { DataTable }
 import ../rules/course { Noun }
-import ../rules/editing { with_noun_approval }
+import ../rules/editing { approve_noun }
 import ../store
 import ./noun_form { NounForm }
 
@@ -20,7 +20,7 @@ fn row_of(noun: Noun) -> NounRow {
 }
 
 fn approve(word: Str, is_approved: Bool) {
-  store.tables.change(course => course = with_noun_approval(course, word, is_approved))
+  store.tables.change(course => approve_noun(edit course, word, is_approved))
 }
 
 pub view Nouns() {
