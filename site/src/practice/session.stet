@@ -42,9 +42,8 @@ task deal_from_the_tables {
 // A drill that's under way comes before the round's next sentence.
 pub fn deal() {
   var rng = random.new(Random.below(1 << 48))
-  if store.record.drill is some(under_way)
-      and dealer.deal_drill(store.course, under_way, @previous, edit rng) is some(step) {
-    return show(step, drilling: under_way.weakness)
+  if dealer.deal_drill(store.course, store.record, @previous, edit rng) is some(step) {
+    return show(step, drilling: store.record.drill?.weakness)
   }
 
   if store.rounds.is_full() { return show(none) }

@@ -2,7 +2,7 @@
 import random { Rng }
 import ./classes { Class, Concords, Link }
 import ./course { Course, Noun, Sentence }
-import ./record { Drill, Record, Weakness, membership_of }
+import ./record { Record, Weakness, membership_of }
 
 // One frame with two nouns. The learner is given `before`, and has to make it into `after`.
 pub data Swap { before: Sentence, after: Sentence }
@@ -41,11 +41,12 @@ pub fn deal_swap(course: Course, record: Record, previous: Sentence?, edit rng: 
   none
 }
 
-// The next step of a drill. It's none if the tables no longer have anything to drill it with.
-pub fn deal_drill(course: Course, drill: Drill, previous: Sentence?, edit rng: Rng) -> Exercise? {
+// The next step of her drill. It's none if she has none, or if the tables no longer allow it.
+pub fn deal_drill(course: Course, record: Record, previous: Sentence?, edit rng: Rng) -> Exercise? {
+  drill = try record.drill
   if not can_drill(course, drill.weakness) { return none }
   match drill.weakness {
-    :noun(word, _) => noun_step(course, try course.noun(word), drill.steps_done, edit rng)
+    :noun(word, _) => noun_step(course, record, try course.noun(word), drill.steps_done, edit rng)
     :form(class, link) => {
       sentences = shuffled(sentences_using(course, class, link), edit rng)
       sentence = try sentences.min_by(
@@ -70,8 +71,14 @@ pub fn can_drill(course: Course, weakness: Weakness) -> Bool {
 
 // She picks out another noun of the class, uses the noun in a sentence, and then names its class.
 // If the tables are too small for a step, she names the class there too.
-fn noun_step(course: Course, noun: Noun, steps_done: Int, edit rng: Rng) -> Exercise {
-  if steps_done == 0 and classmate_choices(course, noun, edit rng) is some(choices) {
+fn noun_step(
+  course: Course,
+  record: Record,
+  noun: Noun,
+  steps_done: Int,
+  edit rng: Rng,
+) -> Exercise {
+  if steps_done == 0 and classmate_choices(course, record, noun, edit rng) is some(choices) {
     return :pick_classmate(noun, choices)
   }
 
@@ -87,11 +94,14 @@ fn noun_step(course: Course, noun: Noun, steps_done: Int, edit rng: Rng) -> Exer
   :name_class(noun)
 }
 
-// One noun from this noun's class, among nouns from other classes.
-fn classmate_choices(course: Course, noun: Noun, edit rng: Rng) -> List<Noun>? {
+// One noun from this noun's class, among nouns from other classes. The classes that she has
+// mistaken it for are offered first, since those are the ones that she has to tell it from.
+fn classmate_choices(course: Course, record: Record, noun: Noun, edit rng: Rng) -> List<Noun>? {
   others = course.nouns.filter(other => other.is_approved and other.word != noun.word)
   var choices: List<Noun> = [try rng.choice(others.filter(other => other.class == noun.class))]
-  for other in shuffled(others, edit rng) {
+  decoys =
+    shuffled(others, edit rng).sorted_by(other => not was_mistaken_for(record, noun, other.class))
+  for other in decoys {
     if choices.size < max_choices and choices.all(chosen => chosen.class != other.class) {
       choices.push(other)
     }
@@ -99,6 +109,10 @@ fn classmate_choices(course: Course, noun: Noun, edit rng: Rng) -> List<Noun>? {
 
   if choices.size < 2 { return none }
   shuffled(choices, edit rng)
+}
+
+fn was_mistaken_for(record: Record, noun: Noun, class: Class) -> Bool {
+  record.mixups.any((mixup, _) => mixup.word == noun.word and mixup.followed.has(class))
 }
 
 // A swap into the first of these sentences that can have one. It always leaves something to repair.

@@ -13,8 +13,13 @@ fn is_from(course: Course, sentence: Sentence) -> Bool {
 }
 
 fn step_of(course: Course, weakness: Weakness, steps_done: Int, seed: u8) -> Exercise? {
-  var rng = random.new(seed)
-  deal_drill(course, Drill { weakness, steps_done }, none, edit rng)
+  var record = Record(), rng = random.new(seed)
+  record.start_drill(weakness)
+  if weakness is :noun(word, class) and course.noun(word) is some(noun) {
+    for _ in 0..steps_done { record.mark_class(noun, class) }
+  }
+
+  deal_drill(course, record, none, edit rng)
 }
 
 test "a swap is one of the course's frames with two of its nouns, and needs repair" (
@@ -75,6 +80,14 @@ test "a noun's drill then has a sentence that tells its class apart, and ends by
   expect step_of(starter_course, weakness, 2, seed) is some(:name_class(_))
 }
 
+test "the classmate is offered beside the class that the noun was taken for" (seed: u8) {
+  var record = Record(), rng = random.new(seed)
+  question = starter_course.noun("umbuzo") else panic("it's a starter noun")
+  _ = record.settle(starter_course.concords, question, [], :c1)
+  expect deal_drill(starter_course, record, none, edit rng) is some(:pick_classmate(_, choices))
+    and choices.any(choice => choice.class == :c1)
+}
+
 test "each form can be drilled, in a sentence that uses it" {
   (class, link) = (each(Class.all), each(Link.all))
   expect step_of(starter_course, :form(class, link), 0, 1) is some(:fill_in(sentence, asked))
@@ -86,5 +99,5 @@ test "each form can be drilled, in a sentence that uses it" {
 test "a noun isn't drilled once it's unapproved, removed or moved to another class" {
   expect step_of(course_without([0], []), :noun("umphathi", :c1), 2, 1) is none
   expect step_of(starter_course, :noun("inja", :c9), 2, 1) is none
-  expect step_of(starter_course, :noun("umphathi", :c3), 2, 1) is none
+  expect step_of(starter_course, :noun("umphathi", :c3), 0, 1) is none
 }

@@ -99,9 +99,13 @@ pub fn Record.settle(
   :wrong_class([named])
 }
 
-// Marks a drill's question about which class a noun is in.
+// Marks a drill's question about which class a noun is in. A miss isn't a mixup, since picking the
+// wrong classmate doesn't show which forms she would use.
 pub fn Record.mark_class(edit self, noun: Noun, named: Class) {
-  if named == noun.class { @advance(membership_of(noun)) } else { @blame_noun(noun, [named]) }
+  weakness = membership_of(noun)
+  if named == noun.class { return @advance(weakness) }
+  @add_mistake(weakness)
+  @start_drill(weakness)
 }
 
 // Marks a drill's question about one form. She was told the class, so the noun can't be to blame.
