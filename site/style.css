@@ -74,12 +74,13 @@ main.flow { max-width: 64rem }
   padding: 1.25rem;
   border: 1px solid var(--border);
   border-radius: 16px;
-  background: var(--sheet);
+  background: var(--background);
 }
 
+.alert { max-width: none }
 .panel > * { margin-block: 0 }
 .forms td { padding-block: 0.25rem }
-.forms .class-number { color: var(--thread); font-weight: 700 }
+.forms .class-number { padding-left: 0.5rem; color: var(--thread); font-weight: 700 }
 dialog.wide-dialog { width: min(60rem, 100% - 1.5rem); max-width: none }
 dialog.wide-dialog p { max-width: none; font-size: 0.9rem }
 

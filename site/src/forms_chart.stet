@@ -43,7 +43,7 @@ view FormCell(row: Row, link: Link) {
     <span lang="zu">{row.cell(link)}</span>
   } else {
     <mark class="is-{tone}">
-      <span lang="zu">{row.cell(link)}</span>" "<small>"missed {mistakes}×"</small>
+      <span lang="zu">{row.cell(link)}</span>" "<small>"×{mistakes}"</small>
     </mark>
   }
 }

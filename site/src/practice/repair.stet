@@ -57,7 +57,10 @@ pub view CheckRow(children: view()) {
     <p class="danger" role="alert">"Put a linking form in each box, in letters only."</p>
   }
   <div class="row actions">
-    <button class="primary">"Check"</button>
+    // The second half of a double click on Next would hand in a sentence that she hasn't seen.
+    <button class="primary" on.click={if event.click_count > 1 { event.prevent_default() }}>
+      "Check"
+    </button>
     children()
   </div>
 }

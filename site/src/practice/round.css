@@ -15,6 +15,13 @@
   from { scale: 0.2; translate: 1.5rem }
 }
 
+/* On a phone the beads speak for themselves, and leave room for the button beside them. */
+@media (max-width: 40rem) {
+  .string { gap: 0.15rem; padding-inline: 0.3rem }
+  .string .bead { --size: 0.8rem }
+  .count { position: absolute; clip-path: inset(50%) }
+}
+
 .praise { display: grid; outline: none }
 .praise span { color: var(--thread); font-size: 2.6rem }
 .praise small { font-size: 1rem; font-weight: 400 }

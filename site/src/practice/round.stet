@@ -16,7 +16,7 @@ pub view BeadString() {
         }
       }
     </div>
-    <small class="muted">"{beads.size} of {round_size} sentences"</small>
+    <small class="muted count">"{beads.size} of {round_size} sentences"</small>
   </div>
 }
 
@@ -24,7 +24,7 @@ pub view RoundSummary() {
   <div class="work">
     <h1 class="praise" tabindex="-1" autofocus>
       <span lang="zu">"Usebenzile!"</span>
-      <small>"Good work. That’s the end of the round."</small>
+      <small>"Good work. That’s the round, and its sentences are below, as they should be."</small>
     </h1>
     <dl class="tally">
       for outcome in Outcome.all {

@@ -58,3 +58,10 @@ test "two tabs add to one round, and join the same drill" {
   expect first.is_visible("2 of 10 sentences") and second.is_visible("2 of 10 sentences")
   expect first.is_visible("One mistake, about the noun") and second.is_visible("0 of 3 in a row")
 }
+
+test "a double click on Check doesn't hand in the sentence twice" {
+  tab = open_at(arrived, ["ikhadi", "isiguli"])
+  tab.double_click("Check")
+  tab.click("Progress")
+  expect tab.texts(css(".totals dd")) == ["1", "0", "1", "0"]
+}

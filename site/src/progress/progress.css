@@ -1,6 +1,6 @@
 .panels { display: grid; grid-template-columns: repeat(auto-fit, minmax(min(100%, 16rem), 1fr)); gap: 1rem }
 
-.totals { grid-template-columns: repeat(auto-fit, minmax(7rem, 1fr)); margin-bottom: 0 }
+.totals { grid-template-columns: repeat(auto-fit, minmax(7rem, 1fr)); margin-bottom: 1rem }
 .totals div { display: block }
 .totals dd { margin: 0; color: var(--tone, inherit); font-size: 2.2rem; font-weight: 700; line-height: 1.1 }
 

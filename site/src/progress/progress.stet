@@ -29,6 +29,9 @@ pub view Progress() {
     <hgroup><h1>"Your progress"</h1><p>"It’s kept in this browser."</p></hgroup>
     <button class="ghost" on.click={ask_to_forget()}>"Start over"</button>
   </header>
+  if store.learner.is_unreadable {
+    <p class="alert danger">"Your saved progress couldn’t be read, so it has started again."</p>
+  }
   <Totals/>
   <div class="panels">
     <WeakList
@@ -47,13 +50,20 @@ pub view Progress() {
     </WeakList>
     <Habits/>
   </div>
-  <div class="panel"><h2>"All the linking forms"</h2><FormsChart/></div>
+  <div class="panel">
+    <hgroup>
+      <h2>"All the linking forms"</h2>
+      <p>"A mark says how often you’ve missed a form, and turns green once it’s mended."</p>
+    </hgroup>
+    <FormsChart/>
+  </div>
 }
 
 view Totals() {
   <dl class="totals panel">
     <div>
-      <dt>"Sentences"</dt><dd>"{Outcome.all.sum(outcome => store.rounds.total(outcome))}"</dd>
+      <dt>"Sentences in rounds"</dt>
+      <dd>"{Outcome.all.sum(outcome => store.rounds.total(outcome))}"</dd>
     </div>
     for outcome in Outcome.all {
       <div class="is-{outcome.name}">
@@ -84,6 +94,7 @@ view WeakRow(spot: WeakSpot) {
     <div>
       <b>{title_of(spot.weakness)}</b>
       <small>
+        if spot.weakness is :noun(_, class) { "Class {class.number} · " }
         {spot.mistakes.with_noun("mistake", "mistakes")}
         if spot.is_mended { ", now mended" }
       </small>
@@ -98,7 +109,7 @@ view WeakRow(spot: WeakSpot) {
 
 fn title_of(weakness: Weakness) -> Text {
   match weakness {
-    :noun(word, class) => "{word}, class {class.number}"
+    :noun(word, _) => word
     :form(class, link) => "Class {class.number} {link.name}"
   }
 }

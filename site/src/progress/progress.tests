@@ -35,14 +35,19 @@ test "mistakes are listed under nouns or forms, and shared forms aren't given to
   tab = open_after_practice()
   expect tab.texts(css(".totals dd")) == ["7", "2", "4", "1"]
   expect listed(tab, ".spots.is-wrong_class") == [
-    "ikhadi, class 5", "2 mistakes", "imali, class 9", "1 mistake", "isiguli, class 7", "1 mistake",
+    "ikhadi",
+    "Class 5 · 2 mistakes",
+    "imali",
+    "Class 9 · 1 mistake",
+    "isiguli",
+    "Class 7 · 1 mistake",
   ]
 
   expect listed(tab, ".spots.is-wrong_form") == ["Class 7 possessive", "1 mistake"]
   expect listed(tab, ".habits")
     == ["Class 1 or 3", "3 times, for isiguli, ikhadi", "Class 5", "1 time, for imali"]
 
-  expect tab.texts(css(".forms mark")) == ["sa missed 1×"]
+  expect tab.texts(css(".forms mark")) == ["sa ×1"]
 }
 
 test "a weakness can be drilled from the list, and is then shown as mended" {
@@ -50,7 +55,7 @@ test "a weakness can be drilled from the list, and is then shown as mended" {
   for step in ["Drill the class of ikhadi", "Class 5", "Next"] { tab.click(step) }
   answer(tab, ["la", "li"])
   for step in ["Next", "Class 5", "Progress"] { tab.click(step) }
-  expect listed(tab, ".spots.is-wrong_class")[4..] == ["ikhadi, class 5", "2 mistakes, now mended"]
+  expect listed(tab, ".spots.is-wrong_class")[4..] == ["ikhadi", "Class 5 · 2 mistakes, now mended"]
 }
 
 test "starting over asks first, and keeps the tables" {

@@ -26,7 +26,7 @@ table nouns_of(class: Class) -> (Str, Str) {
   :c4  => ("imi-", "plural of 3")
   :c5  => ("i-", "things, many loans")
   :c6  => ("ama-", "plural of 5")
-  :c7  => ("isi-", "things, some people")
+  :c7  => ("isi-", "things, languages")
   :c8  => ("izi-", "plural of 7")
   :c9  => ("in-, im-, i-", "things, many loans")
   :c10 => ("izin-, izim-", "plural of 9 and 11")

@@ -55,8 +55,8 @@ pub view Sharing() {
       <Icon name={icons.folder_open}/>
       "Open a file"
     </uploads.FileButton>
-    if store.course != starter_course {
-      <button class="ghost" on.click={restore_starter()}>"Restore the starter"</button>
-    }
+    <button class="ghost" disabled={store.course == starter_course} on.click={restore_starter()}>
+      "Restore the starter"
+    </button>
   </div>
 }

@@ -3,8 +3,6 @@ import ../helpers { arrived, open_at }
 
 with test_tabs
 
-const reminder = "A fluent speaker hasn’t checked these starter tables, so please read them before you teach with them."
-
 fn open_tables_file(tab: BrowserTab, bytes: [u8]) {
   tab.add_file("tables.json", "application/json", bytes)
   tab.click("Open a file")
@@ -20,10 +18,10 @@ test "a teacher's file gives an agent the same tables, once she agrees" {
     "They have 2 nouns and 1 frame, and take the place of all three tables here."
   )
   agent.click("Cancel")
-  expect agent.is_visible(reminder)
+  expect agent.is_disabled("Restore the starter")
   open_tables_file(agent, teacher.downloads()[0].body)
   agent.click("Replace the tables")
-  expect agent.texts(css("tbody b")) == ["ikhadi", "isiguli"] and not agent.is_visible(reminder)
+  expect agent.texts(css("tbody b")) == ["ikhadi", "isiguli"]
   agent.click("Practice")
   expect agent.texts(css(".swap b")).sorted() == ["ikhadi", "isiguli"]
 }
@@ -39,7 +37,7 @@ test "a file that isn't tables changes nothing" {
 test "the starter tables can be restored" {
   tab = open_at(arrived, ["ikhadi", "isiguli"])
   for step in ["Tables", "Restore the starter", "Replace the tables"] { tab.click(step) }
-  expect tab.texts(css("tbody b"))[0] == "umphathi" and not tab.is_visible("Restore the starter")
+  expect tab.texts(css("tbody b"))[0] == "umphathi" and tab.is_disabled("Restore the starter")
 }
 
 test "saved tables that can't be read aren't replaced by the starter in silence" {

@@ -1,7 +1,5 @@
 // The teacher's screen.
 import widgets/tabs
-import ../rules/starter_course { starter_course }
-import ../store
 import ./forms { Forms }
 import ./frames { Frames }
 import ./nouns { Nouns }
@@ -26,11 +24,9 @@ pub view Tables() {
     </hgroup>
     <Sharing/>
   </header>
-  if store.course == starter_course {
-    <p class="alert warning">
-      "A fluent speaker hasn’t checked these starter tables, so please read them before you teach with them."
-    </p>
-  }
+  <p class="alert warning">
+    "A fluent speaker hasn’t checked the starter tables, so please read them before you teach with them."
+  </p>
   <div class="panel">
     <tabs.Tabs
       id="tables"
