@@ -8,8 +8,9 @@ import ./rules/starter_course { starter_course }
 
 pub data Learner is Json { record: Record = Record(), rounds: Rounds = Rounds() }
 
-// When another tab changes either one, the exercise that's showing here may no longer apply.
-pub live tables = storage.slot("tables", starter_course, on.outside_change: session.deal())
+pub live tables = storage.slot("tables", starter_course)
+
+// When she has been practicing in another tab, the exercise that's showing here may not apply.
 pub live learner = storage.slot("learner", Learner {}, on.outside_change: session.deal())
 
 pub live course = @tables.value

@@ -33,6 +33,7 @@ pub var turn = 0
 
 var previous: Sentence? = none
 
+// Any change to the tables, in this tab or another, may have withdrawn the sentence that's showing.
 task deal_from_the_tables {
   restart on store.course
 

@@ -58,6 +58,19 @@ test "a weakness can be drilled from the list, and is then shown as mended" {
   expect listed(tab, ".spots.is-wrong_class")[4..] == ["ikhadi", "Class 5 · 2 mistakes, now mended"]
 }
 
+test "a form's mark counts its misses, and turns green once it's mended" {
+  tab = open_after_practice()
+  tab.click("Drill the class 7 possessive form")
+  for form in ["si", "sa", "sa", "sa"] {
+    answer(tab, [form])
+    tab.press("enter")
+  }
+
+  tab.click("Progress")
+  expect tab.texts(css(".forms mark.is-right")) == ["sa ×2"]
+  expect tab.texts(css(".totals dd")) == ["7", "2", "4", "1"]
+}
+
 test "starting over asks first, and keeps the tables" {
   tab = open_after_practice()
   tables = tab.stored(:local, "tables")

@@ -94,11 +94,6 @@ pub fn Pattern.written_with(self, concords: Concords, noun: Str, class: Class) -
   @words.map(word => "{word.before}{word.filling(concords, noun, class)}{word.after}").join(" ")
 }
 
-// Which of the learner's answers belongs to the word at `position`, if that word has a link.
-pub fn Pattern.links_before(self, position: Size) -> Size {
-  @words[..position].count(word => word.link() is not none)
-}
-
 // Reads what was typed in this word's hole. It forgives capitals, the hyphens that grammars put
 // round a form, and typing the whole word. It's none if that leaves anything but letters.
 pub fn Word.read_spelling(self, concords: Concords, typed: Str) -> Text? {
