@@ -11,9 +11,9 @@ pub const send = 4
 
 pub fn small_course(frame: Int, words: [Str]) -> Course {
   Course {
-    ..starter_course,
-    nouns: starter_course.nouns.filter(noun => words.has(noun.word)),
-    frames: [starter_course.frames[frame]],
+    ..starter_course(),
+    nouns: starter_course().nouns.filter(noun => words.has(noun.word)),
+    frames: [starter_course().frames[frame]],
   }
 }
 

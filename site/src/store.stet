@@ -8,7 +8,7 @@ import ./rules/starter_course { starter_course }
 
 pub data Learner is Json { record: Record = Record(), rounds: Rounds = Rounds() }
 
-pub live tables = storage.slot("tables", starter_course)
+pub live tables = storage.slot("tables", starter_course())
 
 // When she has been practicing in another tab, the exercise that's showing here may not apply.
 pub live learner = storage.slot("learner", Learner {}, on.outside_change: session.deal())

@@ -104,3 +104,10 @@ test "the evidence has a bead under each class that has a form, and a string whe
   expect tab.texts(css(".evidence .strung")) == ["1", "1", "1"]
   expect tab.texts(css(".evidence th.own")) == ["5"]
 }
+
+test "the thread runs from the first word of the chain to its last" {
+  tab = open_at(send, ["umyalezo", "ikhadi"])
+  expect tab.texts(css(".to-right .tag")) == ["object", "noun"]
+  expect tab.texts(css(".from-left .tag")) == ["noun", "possessive"]
+  expect tab.count(css(".to-right, .from-left")) == 3
+}

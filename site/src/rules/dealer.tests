@@ -2,10 +2,10 @@ import ./starter_course { starter_course }
 
 // The starter course, with approval taken away from the nouns and frames at these positions.
 fn course_without(nouns: [u8], frames: [u8]) -> Course {
-  var all_nouns = copy starter_course.nouns, all_frames = copy starter_course.frames
+  var all_nouns = copy starter_course().nouns, all_frames = copy starter_course().frames
   for at in nouns { all_nouns[Int(at) % all_nouns.size].is_approved = false }
   for at in frames { all_frames[Int(at) % all_frames.size].is_approved = false }
-  Course { ..starter_course, nouns: all_nouns, frames: all_frames }
+  Course { ..starter_course(), nouns: all_nouns, frames: all_frames }
 }
 
 fn is_from(course: Course, sentence: Sentence) -> Bool {
@@ -40,23 +40,23 @@ test "a swap is one of the course's frames with two of its nouns, and needs repa
 }
 
 test "there's no swap among nouns that take the same forms" {
-  nouns = starter_course.nouns.filter(noun => noun.class is :c4 | :c9)
+  nouns = starter_course().nouns.filter(noun => noun.class is :c4 | :c9)
   var rng = random.new(1)
-  expect deal_swap(Course { ..starter_course, nouns }, Record(), none, edit rng) is none
+  expect deal_swap(Course { ..starter_course(), nouns }, Record(), none, edit rng) is none
 }
 
 test "every noun comes up, never twice running, and a missed one comes up most" {
   var record = Record(), rng = random.new(7), seen = Map<Text, Int>()
   var previous: Sentence? = none
-  record.mark_class(starter_course.noun("imali") else panic("it's a starter noun"), :c1)
+  record.mark_class(starter_course().noun("imali") else panic("it's a starter noun"), :c1)
   for _ in 0..400 {
-    swap = deal_swap(starter_course, record, previous, edit rng) else panic("there are swaps")
+    swap = deal_swap(starter_course(), record, previous, edit rng) else panic("there are swaps")
     expect swap.after.noun != previous?.noun
     seen.get_or_insert(swap.after.noun.word, 0) += 1
     previous = swap.after
   }
 
-  expect seen.size == starter_course.nouns.size
+  expect seen.size == starter_course().nouns.size
   expect seen.all((word, times) => if word == "imali" { times > 80 } else { times < 30 })
 }
 
@@ -72,25 +72,25 @@ test "a noun's drill then has a sentence that tells its class apart, and ends by
   seed: u8,
 ) {
   weakness = Weakness.noun("umyalezo", :c3)
-  expect step_of(starter_course, weakness, 0, seed) is some(:pick_classmate(_, _))
-  expect step_of(starter_course, weakness, 1, seed) is some(:repair(swap))
+  expect step_of(starter_course(), weakness, 0, seed) is some(:pick_classmate(_, _))
+  expect step_of(starter_course(), weakness, 1, seed) is some(:repair(swap))
     and swap.after.noun.word == "umyalezo"
     and swap.after.frame.pattern.links.has(:object)
 
-  expect step_of(starter_course, weakness, 2, seed) is some(:name_class(_))
+  expect step_of(starter_course(), weakness, 2, seed) is some(:name_class(_))
 }
 
 test "the classmate is offered beside the class that the noun was taken for" (seed: u8) {
   var record = Record(), rng = random.new(seed)
-  question = starter_course.noun("umbuzo") else panic("it's a starter noun")
-  _ = record.settle(starter_course.concords, question, [], :c1)
-  expect deal_drill(starter_course, record, none, edit rng) is some(:pick_classmate(_, choices))
+  question = starter_course().noun("umbuzo") else panic("it's a starter noun")
+  _ = record.settle(starter_course().concords, question, [], :c1)
+  expect deal_drill(starter_course(), record, none, edit rng) is some(:pick_classmate(_, choices))
     and choices.any(choice => choice.class == :c1)
 }
 
 test "each form can be drilled, in a sentence that uses it" {
   (class, link) = (each(Class.all), each(Link.all))
-  expect step_of(starter_course, :form(class, link), 0, 1) is some(:fill_in(sentence, asked))
+  expect step_of(starter_course(), :form(class, link), 0, 1) is some(:fill_in(sentence, asked))
     and asked == link
     and sentence.noun.class == class
     and sentence.frame.pattern.links.has(link)
@@ -98,6 +98,6 @@ test "each form can be drilled, in a sentence that uses it" {
 
 test "a noun isn't drilled once it's unapproved, removed or moved to another class" {
   expect step_of(course_without([0], []), :noun("umphathi", :c1), 2, 1) is none
-  expect step_of(starter_course, :noun("inja", :c9), 2, 1) is none
-  expect step_of(starter_course, :noun("umphathi", :c3), 0, 1) is none
+  expect step_of(starter_course(), :noun("inja", :c9), 2, 1) is none
+  expect step_of(starter_course(), :noun("umphathi", :c3), 0, 1) is none
 }

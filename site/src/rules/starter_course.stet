@@ -134,4 +134,4 @@ const frames: List<Frame> = [
   ),
 ]
 
-pub const starter_course = Course { concords: standard_forms, nouns, frames }
+pub fn starter_course() -> Course { Course { concords: standard_forms, nouns, frames } }

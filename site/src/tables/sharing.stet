@@ -32,7 +32,7 @@ action open_file(file: File) {
 action restore_starter() {
   skip if running
 
-  await ask_to_replace("Go back to the starter tables?", starter_course)
+  await ask_to_replace("Go back to the starter tables?", starter_course())
 }
 
 fn ask_to_replace(question: Str, course: Course) {
@@ -55,7 +55,7 @@ pub view Sharing() {
       <Icon name={icons.folder_open}/>
       "Open a file"
     </uploads.FileButton>
-    <button class="ghost" disabled={store.course == starter_course} on.click={restore_starter()}>
+    <button class="ghost" disabled={store.course == starter_course()} on.click={restore_starter()}>
       "Restore the starter"
     </button>
   </div>
