@@ -29,7 +29,7 @@ the page works at once, but a teacher should read them before anyone learns from
    follows "class 1 or 3". Right answers that are shared don't show that you know the noun either,
    so when a mixed sentence leaves its class in doubt, the page asks which you meant.
 3. **Only approved nouns and frames are combined,** and only in pairs that the teacher has ticked.
-   Her own forms preview the other pairs, so that she can judge them.
+   The editor previews the other pairs, so that she can judge them.
 
 ### Proved
 
@@ -39,8 +39,8 @@ These hold for any tables and any answers. The claims are in site/src/rules/.
   mistake to that noun and none to anything else, and makes that noun the drill.
 - The verdict on it names every class that fits all the answers, and no other. If nothing that you
   wrote tells two classes apart, no verdict drawn from your forms picks out one of them.
-- Forms are blamed only if your right answers rule out every other class, or you name the noun's
-  class. Each wrong form then counts once, and the noun doesn't.
+- In a repaired sentence, forms are blamed only if your right answers rule out every other class, or
+  you name the noun's class. Each wrong form then counts once, and the noun doesn't.
 - A right sentence adds no mistake, an unclear one changes nothing until it's settled, and marking a
   sentence never marks anything as mended.
 - A `Sentence`, which is what exercises are made of, can be built just when its noun and its frame
