@@ -73,15 +73,50 @@ pub data Concords { rows: List<Row> }
 
 pub Concords is Json
 
-pub fn Concords.row(self, class: Class) -> read Row { @rows[Int(class)] }
+pub fn Concords.row(self, class: Class) -> read Row {
+  claim result.class == class and @rows.has(result)
+
+  @rows[Int(class)]
+}
+
+// What the teacher has written for a link. The claims read the table by this, so that a slip in
+// `cell` can't be in them too.
+spec fn written(row: Row, link: Link) -> [u8] {
+  if link is :subject { return row.subject }
+  if link is :negative { return row.negative }
+  if link is :object { return row.object }
+  if link is :possessive { return row.possessive }
+  if link is :demonstrative { return row.demonstrative }
+  row.relative
+}
 
 // The spelling that the page shows.
-pub fn Concords.form(self, class: Class, link: Link) -> Text { @row(class).cell(link).cut('/').0 }
+pub fn Concords.form(self, class: Class, link: Link) -> Text {
+  claim every row in @rows {
+    if row.class == class { result == written(row, link).parts('/')[0] }
+  }
+
+  // Copying the page's own correction is never marked wrong.
+  claim @accepts(class, link, result)
+
+  @row(class).cell(link).cut('/').0
+}
 
 pub fn Concords.accepts(self, class: Class, link: Link, spelling: Str) -> Bool {
+  claim result == any row in @rows {
+    row.class == class and written(row, link).parts('/').has(spelling)
+  }
+
+  // A blank is never right, and nor is hedging with "la/lawa".
+  claim if result { spelling.size > 0 and not spelling.has('/') }
+
   @row(class).cell(link).split('/').any(accepted => accepted == spelling)
 }
 
 pub fn Concords.with_row(self, row: Row) -> Concords {
+  claim every class: Class {
+    result.row(class) == if class == row.class { row } else { @row(class) }
+  }
+
   Concords { rows: @rows.map(other => if other.class == row.class { row } else { other }) }
 }
