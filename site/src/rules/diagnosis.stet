@@ -23,9 +23,11 @@ pub fn fits_all(concords: Concords, class: Class, answers: [Answer]) -> Bool {
   answers.all(answer => fits(concords, class, answer))
 }
 
-// All the classes that have every one of these forms.
+// All the classes that have every one of these forms. They're in order, so that "class 1 or 3" is
+// always the same list.
 pub fn classes_fitting(concords: Concords, answers: [Answer]) -> List<Class> {
   claim every class: Class { result.has(class) == fits_all(concords, class, answers) }
+  claim result.strictly_sorted((one, next) => Int(one) < Int(next))
 
   Class.all.filter(class => fits_all(concords, class, answers))
 }
@@ -33,11 +35,25 @@ pub fn classes_fitting(concords: Concords, answers: [Answer]) -> List<Class> {
 // Whether she could have meant `other`: either her right answers are all its forms too, or it
 // explains more of her answers than the noun's own class does.
 fn is_rival(concords: Concords, own: Class, other: Class, answers: [Answer]) -> Bool {
+  claim result == (other != own and not is_ruled_out(concords, own, other, answers))
+
   shares_right_answers =
     answers.all(answer => not fits(concords, own, answer) or fits(concords, other, answer))
   own_score = answers.count(answer => fits(concords, own, answer))
   other_score = answers.count(answer => fits(concords, other, answer))
   other != own and (shares_right_answers or other_score > own_score)
+}
+
+// One of her right answers isn't a form of `other`, and `other` explains no more of the sentence
+// than the noun's own class does.
+spec fn is_ruled_out(concords: Concords, own: Class, other: Class, answers: [Answer]) -> Bool {
+  tells_apart = any answer in answers {
+    fits(concords, own, answer) and not fits(concords, other, answer)
+  }
+
+  tells_apart
+    and answers.count(answer => fits(concords, other, answer))
+      <= answers.count(answer => fits(concords, own, answer))
 }
 
 pub fn diagnose(concords: Concords, own: Class, answers: [Answer]) -> Verdict {
@@ -52,6 +68,8 @@ pub fn diagnose(concords: Concords, own: Class, answers: [Answer]) -> Verdict {
     every class: Class { followed.has(class) == fits_all(concords, class, answers) }
   }
 
+  claim if result is :wrong_class(followed) { followed == classes_fitting(concords, answers) }
+
   // Her forms are blamed only if her right answers rule out every other class.
   claim if result is :wrong_forms {
     every other: Class {
@@ -61,15 +79,18 @@ pub fn diagnose(concords: Concords, own: Class, answers: [Answer]) -> Verdict {
     }
   }
 
-  // She's asked only if there's another class that she could have meant.
-  claim if result is :unclear {
-    any other: Class { is_rival(concords, own, other, answers) }
+  // She's asked just when no class fits throughout, and there's another that she could have meant.
+  spec is_in_doubt = any other: Class {
+    other != own and not is_ruled_out(concords, own, other, answers)
   }
+
+  claim (result is :unclear) == (is_in_doubt and not agrees_throughout)
 
   if fits_all(concords, own, answers) { return :right }
   followed = classes_fitting(concords, answers)
   if not followed.is_empty() { return :wrong_class(followed) }
   if Class.all.any(other => is_rival(concords, own, other, answers)) { return :unclear }
+  prove every other: Class { not is_rival(concords, own, other, answers) }
   :wrong_forms
 }
 

@@ -52,3 +52,9 @@ test "a tie with another class goes to the class that a right answer shows" {
   ]
   expect diagnose(standard_forms, :c5, answers) == :wrong_forms
 }
+
+test "a link that comes twice is two answers, and can be right in one word and wrong in the other" {
+  twice = ["li", "u"].map(spelling => Answer { link: :subject, spelling })
+  expect diagnose(standard_forms, :c5, twice) == :wrong_forms
+  expect diagnose(standard_forms, :c1, twice) == :unclear
+}
