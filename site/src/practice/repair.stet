@@ -2,8 +2,9 @@
 import icons { Icon }
 import ../rules/course { Noun, Sentence }
 import ../rules/dealer { Swap }
-import ../rules/diagnosis { Answer, Verdict }
+import ../rules/diagnosis { Answer }
 import ../rules/explanation { explain_sentence }
+import ../rules/record { MarkedSentence }
 import ../rules/rounds { outcome_of }
 import ../store
 import ./chain { Chain }
@@ -15,7 +16,7 @@ import ./session
 pub view Repair(swap: Swap) {
   // While she's being asked for the class, the right forms would give it away.
   live marked_answers: List<Answer>? = match session.mark {
-    some(:sentence(answers, verdict, _)) if verdict != :unclear => answers
+    some(:sentence(marked)) if marked.verdict != :unclear => marked.answers
     else => none
   }
 
@@ -42,14 +43,7 @@ pub view Repair(swap: Swap) {
       </CheckRow>
     }
   </form>
-  if session.mark is some(:sentence(answers, verdict, was_asked)) {
-    <SentenceFeedback
-      noun={swap.after.noun}
-      answers={answers}
-      verdict={verdict}
-      was_asked={was_asked}
-    />
-  }
+  if session.mark is some(:sentence(marked)) { <SentenceFeedback marked={marked}/> }
 }
 
 pub view CheckRow(children: view()) {
@@ -78,10 +72,10 @@ view NounChip(noun: Noun, ...span) {
   <span ...><b lang="zu">{noun.word}</b><small>{noun.meaning}</small></span>
 }
 
-view SentenceFeedback(noun: Noun, answers: List<Answer>, verdict: Verdict, was_asked: Bool) {
-  explanation = explain_sentence(store.concords, noun, answers, verdict, was_asked)
+view SentenceFeedback(marked: MarkedSentence) {
+  MarkedSentence { noun, answers, verdict, .. } = marked
 
-  <Feedback outcome={outcome_of(verdict)} explanation={explanation}>
+  <Feedback outcome={outcome_of(verdict)} explanation={explain_sentence(marked)}>
     if verdict is :unclear {
       question = "Which class is {noun.word} in?"
       <h3>{question}</h3>

@@ -5,12 +5,12 @@ import ../rules/course { Noun, Sentence }
 import ../rules/dealer { Exercise }
 import ../rules/diagnosis { Answer, Verdict }
 import ../rules/pattern { Word }
-import ../rules/record { Weakness }
+import ../rules/record { MarkedSentence, Weakness }
 import ../rules/rounds { Bead, outcome_of }
 import ../store
 
 pub type Mark =
-  | sentence(answers: List<Answer>, verdict: Verdict, was_asked: Bool)
+  | sentence(MarkedSentence)
   | form(answer: Answer, is_right: Bool)
   | class(named: Class, chosen: Noun?)
 
@@ -148,24 +148,20 @@ pub fn check_class(noun: Noun, named: Class, chosen: Noun? = none) {
 
 fn check_sentence(sentence: Sentence, answers: List<Answer>) {
   concords = copy store.concords
-  verdict =
+  marked =
     store.learner.change(learner => learner.record.mark_sentence(concords, sentence.noun, answers))
 
-  add_bead(sentence, verdict)
-  @mark = :sentence(answers, verdict, was_asked: false)
+  add_bead(sentence, marked.verdict)
+  @mark = :sentence(marked)
 }
 
 // Answers the question that follows an unclear sentence.
 pub fn settle(named: Class) {
   some(:repair(swap)) = copy @exercise else return
-  some(:sentence(answers, :unclear, _)) = copy @mark else return
-  concords = copy store.concords
-  verdict = store.learner.change(
-    learner => learner.record.settle(concords, swap.after.noun, answers, named)
-  )
-
-  add_bead(swap.after, verdict)
-  @mark = :sentence(answers, verdict, was_asked: true)
+  some(:sentence(marked)) = copy @mark else return
+  settled = store.learner.change(learner => learner.record.settle(marked, named)) else return
+  add_bead(swap.after, settled.verdict)
+  @mark = :sentence(settled)
 }
 
 // A drill's sentences aren't part of the round.

@@ -1,3 +1,4 @@
+import ./diagnosis { Answer }
 import ./starter_course { starter_course }
 
 // The starter course, with approval taken away from the nouns and frames at these positions.
@@ -83,7 +84,8 @@ test "a noun's drill then has a sentence that tells its class apart, and ends by
 test "the classmate is offered beside the class that the noun was taken for" (seed: u8) {
   var record = Record(), rng = random.new(seed)
   question = starter_course().noun("umbuzo") else panic("it's a starter noun")
-  _ = record.settle(starter_course().concords, question, [], :c1)
+  answers = [Answer { link: :subject, spelling: "u" }, Answer { link: :object, spelling: "m" }]
+  _ = record.mark_sentence(starter_course().concords, question, answers)
   expect deal_drill(starter_course(), record, none, edit rng) is some(:pick_classmate(_, choices))
     and choices.any(choice => choice.class == :c1)
 }

@@ -1,9 +1,9 @@
 // Puts a verdict into words.
 import ./classes { Class, Concords }
 import ./course { Noun }
-import ./diagnosis { Answer, Verdict, classes_fitting, fits }
+import ./diagnosis { Answer, classes_fitting, fits }
 import ./pattern { capitalized }
-import ./record { Weakness }
+import ./record { MarkedSentence, Weakness }
 
 pub data Explanation { headline: Text, detail: Text }
 
@@ -27,14 +27,8 @@ fn correction(concords: Concords, class: Class, answer: Answer) -> Text {
   "The class {class.number} {answer.link.name} form is “{form}”, not “{answer.spelling}”."
 }
 
-// `was_asked` says that the verdict rests on the class that she named, and not on her forms.
-pub fn explain_sentence(
-  concords: Concords,
-  noun: Noun,
-  answers: [Answer],
-  verdict: Verdict,
-  was_asked: Bool,
-) -> Explanation {
+pub fn explain_sentence(marked: MarkedSentence) -> Explanation {
+  MarkedSentence { concords, noun, answers, verdict, was_asked } = marked
   match verdict {
     :right => explain_right(noun, classes_fitting(concords, answers))
     :wrong_class(followed) => Explanation {

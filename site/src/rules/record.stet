@@ -40,14 +40,31 @@ pub fn Record.start_drill(edit self, weakness: Weakness) {
 
 pub fn Record.leave_drill(edit self) { @drill = none }
 
+// A repaired sentence and its verdict. Only this file can make one, so `settle` can't be handed
+// answers that never led to a question.
+pub type MarkedSentence {
+  pub readonly concords: Concords,
+  pub readonly noun: Noun,
+  pub readonly answers: List<Answer>,
+  pub readonly verdict: Verdict,
+  // Whether the verdict rests on the class that she named, and not on her forms.
+  pub readonly was_asked: Bool = false,
+}
+  claim if @was_asked {
+    diagnose(@concords, @noun.class, @answers) is :unclear and @verdict is not :unclear
+  } else {
+    @verdict == diagnose(@concords, @noun.class, @answers)
+  }
+
 // Marks a repaired sentence. An unclear one counts for nothing until `settle` is called.
 pub fn Record.mark_sentence(
   edit self,
   concords: Concords,
   noun: Noun,
   answers: [Answer],
-) -> Verdict {
-  claim result == diagnose(concords, noun.class, answers)
+) -> MarkedSentence {
+  claim result.concords == concords and result.noun == noun and result.answers == answers
+  claim result.verdict == diagnose(concords, noun.class, answers) and not result.was_asked
 
   // A sentence that agrees throughout with a wrong class is one mistake about the noun, however
   // many words it spoils, and no mistake about anything else. That noun is drilled next.
@@ -56,9 +73,12 @@ pub fn Record.mark_sentence(
     adds_only(old self, self, membership_of(noun)) and @is_drilling(membership_of(noun))
   }
 
-  claim if result is :wrong_forms { adds_wrong_forms(old self, self, concords, noun, answers) }
-  claim if result is :right { identical(@mistakes, old @mistakes) }
-  claim if result is :unclear { identical(self, old self) }
+  claim if result.verdict is :wrong_forms {
+    adds_wrong_forms(old self, self, concords, noun, answers)
+  }
+
+  claim if result.verdict is :right { identical(@mistakes, old @mistakes) }
+  claim if result.verdict is :unclear { identical(self, old self) }
 
   // Even a right sentence may use only shared forms, so it never shows that a noun is mended.
   claim every weakness in @mended { (old @mended).has(weakness) }
@@ -73,30 +93,41 @@ pub fn Record.mark_sentence(
     :unclear => {}
   }
 
-  verdict
+  MarkedSentence { concords, noun, answers, verdict }
 }
 
-// Settles an unclear sentence, by the class that she says the noun is in.
-pub fn Record.settle(
-  edit self,
-  concords: Concords,
-  noun: Noun,
-  answers: [Answer],
-  named: Class,
-) -> Verdict {
-  claim if named == noun.class {
-    adds_wrong_forms(old self, self, concords, noun, answers)
-  } else {
-    adds_only(old self, self, membership_of(noun))
+// Settles an unclear sentence, by the class that she says the noun is in. Any other is refused.
+pub fn Record.settle(edit self, marked: MarkedSentence, named: Class) -> MarkedSentence? {
+  spec noun = marked.noun
+
+  claim (result is not none) == (marked.verdict is :unclear)
+  claim if result is none { identical(self, old self) }
+
+  // What comes back has a verdict, and so can't be settled again.
+  claim if result is some(settled) {
+    settled.was_asked
+      and settled.verdict
+        == if named == noun.class { Verdict.wrong_forms } else { :wrong_class([named]) }
+      and (settled.concords, settled.noun, settled.answers)
+        == (marked.concords, noun, marked.answers)
   }
 
-  if named == noun.class {
-    @blame_forms(concords, noun, answers)
-    return :wrong_forms
+  claim if result is not none {
+    if named == noun.class {
+      adds_wrong_forms(old self, self, marked.concords, noun, marked.answers)
+    } else {
+      adds_only(old self, self, membership_of(noun))
+    }
   }
 
-  @blame_noun(noun, [named])
-  :wrong_class([named])
+  if marked.verdict is not :unclear { return none }
+  if named == marked.noun.class {
+    @blame_forms(marked.concords, marked.noun, marked.answers)
+    return MarkedSentence { ..marked, verdict: :wrong_forms, was_asked: true }
+  }
+
+  @blame_noun(marked.noun, [named])
+  MarkedSentence { ..marked, verdict: :wrong_class([named]), was_asked: true }
 }
 
 // Marks a drill's question about which class a noun is in. A miss isn't a mixup, since picking the

@@ -47,11 +47,27 @@ test "of two wrong forms, the one that's missed more often is drilled" {
 test "an unclear sentence is settled by the class that she names" {
   answers = answers_of("ya", "i", "i")
   var knew = Record(), guessed = Record()
-  expect knew.mark_sentence(standard_forms, money, answers) == :unclear
-  expect knew.settle(standard_forms, money, answers, :c9) == :wrong_forms
+  marked = knew.mark_sentence(standard_forms, money, answers)
+  expect marked.verdict == :unclear
+  expect knew.settle(marked, :c9)?.verdict == Verdict.wrong_forms
   expect knew.mistakes.keys() == [:form(:c9, :object)] and knew.is_drilling(:form(:c9, :object))
-  expect guessed.settle(standard_forms, money, answers, :c4) == :wrong_class([:c4])
+  expect guessed.settle(marked, :c4)?.verdict == Verdict.wrong_class([:c4])
   expect guessed.mistakes.keys() == [membership_of(money)]
+}
+
+test "a sentence that already has a verdict can't be settled, or settled again" {
+  var record = Record()
+  right = record.mark_sentence(standard_forms, card, answers_of("la", "li", "li"))
+  wrong_class = record.mark_sentence(standard_forms, card, answers_of("wa", "u", "m"))
+  wrong_form = record.mark_sentence(standard_forms, card, answers_of("li", "li", "li"))
+  unclear = record.mark_sentence(standard_forms, card, answers_of("x", "y", "z"))
+  settled = record.settle(unclear, each(Class.c1, :c5)) else panic("it was unclear")
+  before = copy record
+  for marked in [right, wrong_class, wrong_form, settled] {
+    expect record.settle(marked, :c1) is none and record.settle(marked, :c5) is none
+  }
+
+  expect record == before
 }
 
 test "a form is mended by three right answers in a row, until it's missed again" {
