@@ -26,7 +26,11 @@ pub Noun is Json
 pub Frame is Json
 pub Course is Json
 
-fn are_distinct(names: [Text]) -> Bool { Set.of(names).size == names.size }
+fn are_distinct(names: [Text]) -> Bool {
+  claim result == every at, name in names { not names[..at].has(name) }
+
+  Set.of(names).size == names.size
+}
 
 // A noun in a frame. Every exercise gets its sentences as this type, which only this file can make.
 pub type Sentence { pub readonly noun: Noun, pub readonly frame: Frame }
@@ -64,7 +68,14 @@ pub fn english_with(english: Str, noun: Noun) -> Text {
   pattern.capitalized(written + rest)
 }
 
-pub fn Course.noun(self, word: Str) -> Noun? { @nouns.first_where(noun => noun.word == word) }
+pub fn Course.noun(self, word: Str) -> Noun? {
+  claim if result is some(noun) { @nouns.has(noun) and noun.word == word }
+  claim every noun in @nouns {
+    if noun.word == word { result == noun }
+  }
+
+  @nouns.first_where(noun => noun.word == word)
+}
 
 pub fn Course.frame(self, text: Str) -> Frame? {
   @frames.first_where(frame => frame.pattern.text == text)

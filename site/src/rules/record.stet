@@ -2,7 +2,7 @@
 import json { Json }
 import ./classes { Class, Concords, Link }
 import ./course { Noun }
-import ./diagnosis { Answer, Verdict, diagnose, fits, fits_all }
+import ./diagnosis { Answer, Verdict, classes_fitting, diagnose, fits, fits_all }
 
 // The two kinds of thing that can be misremembered. A noun is named with its class, so that if a
 // teacher corrects the class, the mistakes that were counted against the old one no longer apply.
@@ -25,6 +25,8 @@ pub type Record {
   pub readonly mended: Set<Weakness> = Set(),
   pub readonly drill: Drill? = none,
 }
+  // Only a whole sentence shows which class she reaches for.
+  claim every method except [mark_sentence, settle, blame_noun] { identical(@mixups, old @mixups) }
 
 pub Record is Json
 
@@ -77,6 +79,22 @@ pub fn Record.mark_sentence(
     adds_wrong_forms(old self, self, concords, noun, answers)
   }
 
+  // It's one mixup too, which is put down to every class that fits. No other sentence is a mixup.
+  claim if result.verdict is :wrong_class(_) {
+    adds_mixup(old self, self, noun, classes_fitting(concords, answers))
+  } else {
+    identical(@mixups, old @mixups)
+  }
+
+  // So a mixup never gains by forms that a class outside it has as well.
+  claim every mixup, times in @mixups {
+    if (old @mixups).get(mixup) != times {
+      every class: Class {
+        mixup.followed.has(class) == fits_all(concords, class, answers)
+      }
+    }
+  }
+
   claim if result.verdict is :right { identical(@mistakes, old @mistakes) }
   claim if result.verdict is :unclear { identical(self, old self) }
 
@@ -115,8 +133,9 @@ pub fn Record.settle(edit self, marked: MarkedSentence, named: Class) -> MarkedS
   claim if result is not none {
     if named == noun.class {
       adds_wrong_forms(old self, self, marked.concords, noun, marked.answers)
+        and identical(@mixups, old @mixups)
     } else {
-      adds_only(old self, self, membership_of(noun))
+      adds_only(old self, self, membership_of(noun)) and adds_mixup(old self, self, noun, [named])
     }
   }
 
@@ -204,6 +223,16 @@ fn Record.blame_forms(edit self, concords: Concords, noun: Noun, answers: [Answe
 spec fn adds_only(before: Record, after: Record, blamed: Weakness) -> Bool {
   every weakness: Weakness {
     after.count(weakness) == before.count(weakness) + if weakness == blamed { 1 } else { 0 }
+  }
+}
+
+spec fn adds_mixup(before: Record, after: Record, noun: Noun, followed: [Class]) -> Bool {
+  every mixup: Mixup {
+    if mixup.word == noun.word and mixup.class == noun.class and mixup.followed == followed {
+      after.mixups.get(mixup) == (before.mixups.get(mixup) else 0) + 1
+    } else {
+      after.mixups.get(mixup) == before.mixups.get(mixup)
+    }
   }
 }
 

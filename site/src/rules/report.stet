@@ -1,7 +1,7 @@
 // Sums up a learner's record for the progress screen.
 import ./classes { Class }
 import ./course { Course }
-import ./record { Record, Weakness }
+import ./record { Mixup, Record, Weakness }
 
 pub data WeakSpot { key weakness: Weakness, mistakes: Int, is_mended: Bool }
 
@@ -10,6 +10,17 @@ pub data Habit { key followed: List<Class>, times: Int, words: List<Text> }
 
 // Those that are still weak come first, and then those with the most mistakes.
 pub fn weak_spots(record: Record, course: Course) -> List<WeakSpot> {
+  claim every spot in result {
+    record.mistakes.get(spot.weakness) == spot.mistakes
+      and spot.is_mended == record.mended.has(spot.weakness)
+  }
+
+  // Only a noun that has left the tables, or its class, is left out.
+  claim every weakness, _ in record.mistakes {
+    is_gone = weakness is :noun(word, class) and not is_listed(course, word, class)
+    (any spot in result { spot.weakness == weakness }) == not is_gone
+  }
+
   var spots = List<WeakSpot>()
   for weakness, mistakes in record.mistakes {
     if weakness is :noun(word, class) and not is_listed(course, word, class) { continue }
@@ -21,8 +32,36 @@ pub fn weak_spots(record: Record, course: Course) -> List<WeakSpot> {
 
 // "Class 1 or 3" is a habit of its own, and is never added to class 1's or to class 3's.
 pub fn habits(record: Record, course: Course) -> List<Habit> {
+  // Each habit adds up just the mixups that have exactly its classes, and lists just their nouns.
+  claim every habit in result { is_habit_of(record.mixups.entry_list(), course, habit) }
+
+  // No mixup is left out or counted twice, and the commonest habit comes first.
+  claim every mixup, _ in record.mixups {
+    if is_listed(course, mixup.word, mixup.class) {
+      any habit in result { habit.followed == mixup.followed }
+    }
+  }
+
+  claim every at, habit in result {
+    every earlier in result[..at] {
+      earlier.followed != habit.followed and earlier.times >= habit.times
+    }
+  }
+
   var found = Map<List<Class>, Habit>()
+  spec entries = record.mixups.entry_list()
+  spec var done = 0
   for mixup, times in record.mixups {
+    invariant 0 <= done <= entries.size and _rest.entry_list() == entries[done..]
+    invariant every followed, habit in found {
+      habit.followed == followed and is_habit_of(entries[..done], course, habit)
+    }
+
+    invariant every entry in entries[..done] {
+      found.has(entry.key.followed) or not is_listed(course, entry.key.word, entry.key.class)
+    }
+
+    spec done += 1
     if not is_listed(course, mixup.word, mixup.class) { continue }
     blank = Habit { followed: mixup.followed, times: 0, words: [] }
     edit habit = found.get_or_insert(mixup.followed, blank)
@@ -33,4 +72,18 @@ pub fn habits(record: Record, course: Course) -> List<Habit> {
   found.values().sorted_by(habit => -habit.times)
 }
 
-fn is_listed(course: Course, word: Str, class: Class) -> Bool { course.noun(word)?.class == class }
+spec fn is_habit_of(mixups: [MapEntry<Mixup, Int>], course: Course, habit: Habit) -> Bool {
+  own = mixups.filter(
+    entry => entry.key.followed == habit.followed
+      and is_listed(course, entry.key.word, entry.key.class)
+  )
+  own.size > 0
+    and habit.times == own.sum(entry => entry.value)
+    and habit.words == own.map(entry => entry.key.word)
+}
+
+fn is_listed(course: Course, word: Str, class: Class) -> Bool {
+  claim result == any noun in course.nouns { noun.word == word and noun.class == class }
+
+  course.noun(word)?.class == class
+}
