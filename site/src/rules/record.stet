@@ -27,6 +27,12 @@ pub type Record {
 }
   // Only a whole sentence shows which class she reaches for.
   claim every method except [mark_sentence, settle, blame_noun] { identical(@mixups, old @mixups) }
+  // A run of right answers grows only by an answer, and only a drill's question mends anything.
+  claim every method except [mark_sentence, mark_class, mark_form, advance] {
+    gains_nothing(old self, self)
+  }
+  // A mistake always undoes the mending and the run, and is never forgotten.
+  claim every method except [add_mistake] { heeds_mistakes(old self, self) }
 
 pub Record is Json
 
@@ -37,10 +43,16 @@ pub fn Record.count(self, weakness: Weakness) -> Int { @mistakes.get(weakness) e
 pub fn Record.is_drilling(self, weakness: Weakness) -> Bool { @drill?.weakness == weakness }
 
 pub fn Record.start_drill(edit self, weakness: Weakness) {
+  claim identical(self, Record { ..old self, drill: Drill { weakness, steps_done: 0 } })
+
   @drill = Drill { weakness, steps_done: 0 }
 }
 
-pub fn Record.leave_drill(edit self) { @drill = none }
+pub fn Record.leave_drill(edit self) {
+  claim identical(self, Record { ..old self, drill: none })
+
+  @drill = none
+}
 
 // A repaired sentence and its verdict. Only this file can make one, so `settle` can't be handed
 // answers that never led to a question.
@@ -101,6 +113,23 @@ pub fn Record.mark_sentence(
   // Even a right sentence may use only shared forms, so it never shows that a noun is mended.
   claim every weakness in @mended { (old @mended).has(weakness) }
 
+  // It counts toward its noun's run if it's right, unless it would be the third.
+  claim every weakness: Weakness {
+    is_step = result.verdict is :right
+      and weakness == membership_of(noun)
+      and (old self).is_drilling(weakness)
+      and (old self).run(weakness) < 2
+    if is_step {
+      @run(weakness) == (old self).run(weakness) + 1
+    } else {
+      @run(weakness) <= (old self).run(weakness)
+    }
+  }
+
+  claim if result.verdict is :wrong_forms {
+    drills_weakest(old self, self, concords, noun, answers)
+  }
+
   verdict = diagnose(concords, noun.class, answers)
   match verdict {
     :right => if @drill is some(drill) and drill.steps_done < drill_steps - 1 {
@@ -134,8 +163,11 @@ pub fn Record.settle(edit self, marked: MarkedSentence, named: Class) -> MarkedS
     if named == noun.class {
       adds_wrong_forms(old self, self, marked.concords, noun, marked.answers)
         and identical(@mixups, old @mixups)
+        and drills_weakest(old self, self, marked.concords, noun, marked.answers)
     } else {
-      adds_only(old self, self, membership_of(noun)) and adds_mixup(old self, self, noun, [named])
+      adds_only(old self, self, membership_of(noun))
+        and adds_mixup(old self, self, noun, [named])
+        and @is_drilling(membership_of(noun))
     }
   }
 
@@ -152,6 +184,12 @@ pub fn Record.settle(edit self, marked: MarkedSentence, named: Class) -> MarkedS
 // Marks a drill's question about which class a noun is in. A miss isn't a mixup, since picking the
 // wrong classmate doesn't show which forms she would use.
 pub fn Record.mark_class(edit self, noun: Noun, named: Class) {
+  claim if named == noun.class {
+    counts_right(old self, self, membership_of(noun))
+  } else {
+    counts_wrong(old self, self, membership_of(noun))
+  }
+
   weakness = membership_of(noun)
   if named == noun.class { return @advance(weakness) }
   @add_mistake(weakness)
@@ -160,6 +198,13 @@ pub fn Record.mark_class(edit self, noun: Noun, named: Class) {
 
 // Marks a drill's question about one form. She was told the class, so the noun can't be to blame.
 pub fn Record.mark_form(edit self, concords: Concords, class: Class, answer: Answer) -> Bool {
+  claim result == concords.accepts(class, answer.link, answer.spelling)
+  claim if result {
+    counts_right(old self, self, :form(class, answer.link))
+  } else {
+    counts_wrong(old self, self, :form(class, answer.link))
+  }
+
   weakness = Weakness.form(class, answer.link)
   if fits(concords, class, answer) {
     @advance(weakness)
@@ -197,11 +242,18 @@ fn Record.blame_noun(edit self, noun: Noun, followed: [Class]) {
 fn Record.blame_forms(edit self, concords: Concords, noun: Noun, answers: [Answer]) {
   claim adds_wrong_forms(old self, self, concords, noun, answers)
   claim every weakness in @mended { (old @mended).has(weakness) }
+  claim if not fits_all(concords, noun.class, answers) {
+    drills_weakest(old self, self, concords, noun, answers)
+  }
 
   var missed = List<Link>()
   for at, answer in answers {
     invariant adds_wrong_forms(old self, self, concords, noun, answers[..at])
-    invariant every weakness in @mended { (old @mended).has(weakness) }
+    invariant every weakness: Weakness {
+      @mended.has(weakness)
+        == ((old @mended).has(weakness) and @count(weakness) == (old self).count(weakness))
+    }
+
     invariant every link: Link {
       missed.has(link) == any earlier in answers[..at] {
         earlier.link == link and not fits(concords, noun.class, earlier)
@@ -218,6 +270,68 @@ fn Record.blame_forms(edit self, concords: Concords, noun: Noun, answers: [Answe
   if @is_drilling(membership_of(noun)) { return }
   weakest = missed.max_by(link => @count(:form(noun.class, link))) else return
   @start_drill(:form(noun.class, weakest))
+}
+
+// How many right answers in a row she has given in this weakness's drill.
+spec fn Record.run(self, weakness: Weakness) -> Int {
+  if @drill is some(drill) and drill.weakness == weakness { drill.steps_done } else { 0 }
+}
+
+spec fn gains_nothing(before: Record, after: Record) -> Bool {
+  every weakness: Weakness {
+    after.run(weakness) <= before.run(weakness)
+      and (before.mended.has(weakness) or not after.mended.has(weakness))
+  }
+}
+
+spec fn heeds_mistakes(before: Record, after: Record) -> Bool {
+  every weakness: Weakness {
+    if after.count(weakness) == before.count(weakness) {
+      after.mended.has(weakness) or not before.mended.has(weakness)
+    } else {
+      after.count(weakness) > before.count(weakness)
+        and after.run(weakness) == 0
+        and not after.mended.has(weakness)
+    }
+  }
+}
+
+// A right answer adds one to its weakness's run, if that's being drilled, and the third mends it.
+spec fn counts_right(before: Record, after: Record, asked: Weakness) -> Bool {
+  if not before.is_drilling(asked) { return identical(after, before) }
+  is_third = before.run(asked) == 2
+  identical(after.mistakes, before.mistakes)
+    and (if is_third { after.drill is none } else { after.run(asked) == before.run(asked) + 1 })
+    and every weakness: Weakness {
+      after.mended.has(weakness)
+        == (before.mended.has(weakness) or (is_third and weakness == asked))
+    }
+}
+
+// A wrong answer is one mistake about what was asked, whose drill starts again.
+spec fn counts_wrong(before: Record, after: Record, asked: Weakness) -> Bool {
+  adds_only(before, after, asked) and after.is_drilling(asked) and gains_nothing(before, after)
+}
+
+// The noun's own drill goes on. Otherwise she's drilled on a form that she has just got wrong, and
+// has missed at least as often as the others.
+spec fn drills_weakest(
+  before: Record,
+  after: Record,
+  concords: Concords,
+  noun: Noun,
+  answers: [Answer],
+) -> Bool {
+  if before.is_drilling(membership_of(noun)) { return after.drill == before.drill }
+  any drilled in answers {
+    weakest = Weakness.form(noun.class, drilled.link)
+    not fits(concords, noun.class, drilled)
+      and after.is_drilling(weakest)
+      and every answer in answers {
+        fits(concords, noun.class, answer)
+          or after.count(:form(noun.class, answer.link)) <= after.count(weakest)
+      }
+  }
 }
 
 spec fn adds_only(before: Record, after: Record, blamed: Weakness) -> Bool {

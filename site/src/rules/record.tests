@@ -109,6 +109,58 @@ test "another noun's right answer doesn't advance a drill" {
   expect record.drill?.steps_done == 0
 }
 
+type Topic = card_class | money_class | card_possessive
+type Step = drill(Topic) | leave | right(Topic, times: Times) | wrong(Topic)
+type Times = Int where 1 <= it <= 4
+
+table weakness_of(topic: Topic) -> Weakness {
+  :card_class      => :noun("ikhadi", :c5)
+  :money_class     => :noun("imali", :c9)
+  :card_possessive => :form(:c5, :possessive)
+}
+
+fn Record.answer(edit self, topic: Topic, is_right: Bool) {
+  match topic {
+    :card_class => @mark_class(card, if is_right { :c5 } else { :c1 })
+    :money_class => @mark_class(money, if is_right { :c9 } else { :c4 })
+    :card_possessive => _ = @try_possessive(if is_right { "la" } else { "wa" })
+  }
+}
+
+// Reads the answer off the whole history, where the record keeps only a count. A topic is mended
+// if, since it was last missed, one of its drills got three right answers before another began.
+fn is_mended_by(history: [Step], topic: Topic) -> Bool {
+  last_miss = history.find_last_where(step => step == :wrong(topic)) else 0
+  for start in last_miss..history.size {
+    if history[start] != :drill(topic) and history[start] != :wrong(topic) { continue }
+    var right_answers = 0
+    for step in history[start + 1..] {
+      :right(answered, times) = step else break
+      if answered == topic { right_answers += times }
+    }
+
+    if right_answers >= 3 { return true }
+  }
+
+  false
+}
+
+test "in any history, just three right answers in a row mend a weakness" (steps: List<Step>) {
+  var record = Record()
+  for at, step in steps {
+    match step {
+      :drill(topic) => record.start_drill(weakness_of(topic))
+      :leave => record.leave_drill()
+      :right(topic, times) => for _ in 0..times { record.answer(topic, true) }
+      :wrong(topic) => record.answer(topic, false)
+    }
+
+    for topic in Topic.all {
+      expect record.mended.has(weakness_of(topic)) == is_mended_by(steps[..at + 1], topic)
+    }
+  }
+}
+
 test "a record reads back from JSON" {
   var record = Record()
   record.try_card("wa", "u", "m")
