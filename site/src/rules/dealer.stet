@@ -21,18 +21,29 @@ const max_choices = 4
 // A sentence for the round. If it can, it has another noun and another frame than `previous`.
 pub fn deal_swap(course: Course, record: Record, previous: Sentence?, edit rng: Rng) -> Swap? {
   is_review = rng.below(review_one_in) == 0
-  var nouns = copy course.nouns
-  rng.shuffle(edit nouns)
-  nouns.sort_by(
-    noun => (noun.word == previous?.noun.word, not (is_review and needs_review(record, noun)))
-  )
-
+  if is_review and review_swap(course, record, previous, edit rng) is some(swap) { return swap }
+  nouns = shuffled(course.nouns, edit rng).sorted_by(noun => noun.word == previous?.noun.word)
   for noun in nouns {
-    sentences = shuffled(course.sentences_with(noun), edit rng).sorted_by(
-      sentence => (
-        not (is_review and has_missed_form(record, sentence)),
-        sentence.frame.pattern.text == previous?.frame.pattern.text,
-      )
+    sentences = shuffled(course.sentences_with(noun), edit rng)
+      .sorted_by(sentence => has_same_frame(sentence, previous))
+
+    if first_swap(course, sentences, edit rng) is some(swap) { return swap }
+  }
+
+  none
+}
+
+// A sentence with a noun or a form that she has missed, and if it can, with both. It never has the
+// noun of `previous`.
+fn review_swap(course: Course, record: Record, previous: Sentence?, edit rng: Rng) -> Swap? {
+  for noun in shuffled(course.nouns, edit rng) {
+    if noun.word == previous?.noun.word or not needs_review(record, noun) { continue }
+    missed = course.sentences_with(noun).filter(
+      sentence => record.count(membership_of(noun)) > 0 or has_missed_form(record, sentence)
+    )
+
+    sentences = shuffled(missed, edit rng).sorted_by(
+      sentence => (not has_missed_form(record, sentence), has_same_frame(sentence, previous))
     )
 
     if first_swap(course, sentences, edit rng) is some(swap) { return swap }
@@ -50,10 +61,7 @@ pub fn deal_drill(course: Course, record: Record, previous: Sentence?, edit rng:
     :form(class, link) => {
       sentences = shuffled(sentences_using(course, class, link), edit rng)
       sentence = try sentences.min_by(
-        sentence => (
-          sentence.frame.pattern.text == previous?.frame.pattern.text,
-          sentence.noun.word == previous?.noun.word,
-        )
+        sentence => (has_same_frame(sentence, previous), sentence.noun.word == previous?.noun.word)
       )
 
       :fill_in(sentence, link)
@@ -148,6 +156,10 @@ fn needs_review(record: Record, noun: Noun) -> Bool {
 
 fn has_missed_form(record: Record, sentence: Sentence) -> Bool {
   sentence.frame.pattern.links.any(link => record.count(:form(sentence.noun.class, link)) > 0)
+}
+
+fn has_same_frame(sentence: Sentence, previous: Sentence?) -> Bool {
+  sentence.frame.pattern.text == previous?.frame.pattern.text
 }
 
 fn shuffled<T>(take items: List<T>, edit rng: Rng) -> List<T> {

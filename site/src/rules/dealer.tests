@@ -61,6 +61,52 @@ test "every noun comes up, never twice running, and a missed one comes up most" 
   expect seen.all((word, times) => if word == "imali" { times > 80 } else { times < 30 })
 }
 
+// Of this many sentences in a row, how many are wanted?
+fn count_dealt(total: Int, record: Record, is_wanted: fn(Sentence) -> Bool) -> Int {
+  course = starter_course()
+  var rng = random.new(7), previous: Sentence? = none, wanted = 0
+  for _ in 0..total {
+    swap = deal_swap(course, record, previous, edit rng) else panic("there are swaps")
+    if is_wanted(swap.after) { wanted += 1 }
+    previous = swap.after
+  }
+
+  wanted
+}
+
+fn miss_form(edit record: Record, class: Class, link: Link) {
+  _ = record.mark_form(starter_course().concords, class, Answer { link, spelling: "x" })
+}
+
+// A noun never comes twice running, so a form that only one noun has comes back once in four.
+test "a missed form comes back, even if few of its class's nouns have a sentence with it" {
+  (class, link) = each((Class.c1, Link.relative), (:c3, :negative), (:c5, :demonstrative))
+  var record = Record()
+  miss_form(edit record, class, link)
+  times = count_dealt(600, record, sentence => {
+    sentence.noun.class == class and sentence.frame.pattern.links.has(link)
+  })
+
+  expect 130 <= times <= 240
+}
+
+test "a missed noun comes back in a sentence that has its class's missed form, if it has one" {
+  var record = Record(), rng = random.new(each(0..20))
+  miss_form(edit record, :c11, :negative)
+  record.mark_class(starter_course().noun("ucingo") else panic("it's a starter noun"), :c1)
+  expect review_swap(starter_course(), record, none, edit rng) is some(swap)
+    and swap.after.frame.pattern.links.has(:negative)
+}
+
+test "with nothing missed, a frame never comes twice running" {
+  var rng = random.new(7), previous: Sentence? = none
+  for _ in 0..200 {
+    swap = deal_swap(starter_course(), Record(), previous, edit rng) else panic("there are swaps")
+    expect swap.after.frame != previous?.frame
+    previous = swap.after
+  }
+}
+
 test "a noun's drill offers one classmate, among approved nouns" (nouns: List<u8>, seed: u8) {
   course = course_without(nouns, [])
   some(:pick_classmate(noun, choices)) = step_of(course, :noun("ikhadi", :c5), 0, seed) else return
