@@ -81,10 +81,23 @@ pub fn Course.frame(self, text: Str) -> Frame? {
   @frames.first_where(frame => frame.pattern.text == text)
 }
 
+// Whether a sentence's noun and frame are this course's, as they stand, and not some other copies.
+pub spec fn Course.allows(self, sentence: Sentence) -> Bool {
+  @nouns.has(sentence.noun) and @frames.has(sentence.frame)
+}
+
 pub fn Course.sentences_with(self, noun: Noun) -> List<Sentence> {
+  claim every sentence: Sentence {
+    result.has(sentence) == (sentence.noun == noun and @frames.has(sentence.frame))
+  }
+
   @frames.filter_map(frame => Sentence.of(noun, frame))
 }
 
 pub fn Course.sentences_in(self, frame: Frame) -> List<Sentence> {
+  claim every sentence: Sentence {
+    result.has(sentence) == (sentence.frame == frame and @nouns.has(sentence.noun))
+  }
+
   @nouns.filter_map(noun => Sentence.of(noun, frame))
 }

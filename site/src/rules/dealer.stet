@@ -18,12 +18,68 @@ const review_one_in = 3
 
 const max_choices = 4
 
+// Both sentences are the course's, in one frame, and the old one's forms won't all do for the new
+// noun.
+spec fn is_fair(course: Course, swap: Swap) -> Bool {
+  (before, after, concords) = (swap.before, swap.after, course.concords)
+  course.allows(before)
+    and course.allows(after)
+    and before.frame == after.frame
+    and any link in after.frame.pattern.links {
+      not concords.accepts(after.noun.class, link, concords.form(before.noun.class, link))
+    }
+}
+
+spec fn is_approved_in(course: Course, noun: Noun) -> Bool {
+  course.nouns.has(noun) and noun.is_approved
+}
+
+// The exercise is about this weakness, and shows nothing that the course doesn't approve.
+spec fn is_drill_of(course: Course, weakness: Weakness, exercise: Exercise) -> Bool {
+  match exercise {
+    :repair(swap) => weakness == membership_of(swap.after.noun) and is_fair(course, swap)
+    :fill_in(sentence, link) => weakness == :form(sentence.noun.class, link)
+      and uses_form(course, sentence, sentence.noun.class, link)
+    :pick_classmate(noun, choices) => weakness == membership_of(noun)
+      and is_approved_in(course, noun)
+      and has_one_classmate(course, noun, choices)
+    :name_class(noun) => weakness == membership_of(noun) and is_approved_in(course, noun)
+  }
+}
+
+spec fn has_one_classmate(course: Course, noun: Noun, choices: [Noun]) -> Bool {
+  2 <= choices.size <= 4
+    and choices.count(choice => choice.class == noun.class) == 1
+    and every choice in choices { is_approved_in(course, choice) and choice.word != noun.word }
+}
+
+spec fn uses_form(course: Course, sentence: Sentence, class: Class, link: Link) -> Bool {
+  course.allows(sentence)
+    and sentence.noun.class == class
+    and sentence.frame.pattern.links.has(link)
+}
+
+spec fn was_missed(record: Record, sentence: Sentence) -> Bool {
+  record.count(membership_of(sentence.noun)) > 0 or any link in sentence.frame.pattern.links {
+    record.count(:form(sentence.noun.class, link)) > 0
+  }
+}
+
 // A sentence for the round. If it can, it has another noun and another frame than `previous`.
 pub fn deal_swap(course: Course, record: Record, previous: Sentence?, edit rng: Rng) -> Swap? {
+  claim if result is some(swap) { is_fair(course, swap) }
+  claim if result is none {
+    every swap: Swap { not is_fair(course, swap) }
+  }
+
   is_review = rng.below(review_one_in) == 0
   if is_review and review_swap(course, record, previous, edit rng) is some(swap) { return swap }
   nouns = shuffled(course.nouns, edit rng).sorted_by(noun => noun.word == previous?.noun.word)
-  for noun in nouns {
+  for at, noun in nouns {
+    invariant every swap: Swap {
+      not (is_fair(course, swap) and nouns[..at].has(swap.after.noun))
+    }
+
     sentences = shuffled(course.sentences_with(noun), edit rng)
       .sorted_by(sentence => has_same_frame(sentence, previous))
 
@@ -36,7 +92,25 @@ pub fn deal_swap(course: Course, record: Record, previous: Sentence?, edit rng: 
 // A sentence with a noun or a form that she has missed, and if it can, with both. It never has the
 // noun of `previous`.
 fn review_swap(course: Course, record: Record, previous: Sentence?, edit rng: Rng) -> Swap? {
-  for noun in shuffled(course.nouns, edit rng) {
+  claim if result is some(swap) { is_fair(course, swap) and was_missed(record, swap.after) }
+  claim if result is none {
+    every swap: Swap {
+      if is_fair(course, swap) and was_missed(record, swap.after) {
+        swap.after.noun.word == previous?.noun.word
+      }
+    }
+  }
+
+  nouns = shuffled(course.nouns, edit rng)
+  for at, noun in nouns {
+    invariant every swap: Swap {
+      if is_fair(course, swap)
+          and was_missed(record, swap.after)
+          and nouns[..at].has(swap.after.noun) {
+        swap.after.noun.word == previous?.noun.word
+      }
+    }
+
     if noun.word == previous?.noun.word or not needs_review(record, noun) { continue }
     missed = course.sentences_with(noun).filter(
       sentence => record.count(membership_of(noun)) > 0 or has_missed_form(record, sentence)
@@ -54,6 +128,14 @@ fn review_swap(course: Course, record: Record, previous: Sentence?, edit rng: Rn
 
 // The next step of her drill. It's none if she has none, or if the tables no longer allow it.
 pub fn deal_drill(course: Course, record: Record, previous: Sentence?, edit rng: Rng) -> Exercise? {
+  claim (result is not none) == (record.drill is some(drill) and can_drill(course, drill.weakness))
+  claim if result is some(exercise) and record.drill is some(drill) {
+    is_drill_of(course, drill.weakness, exercise)
+  }
+
+  // A sentence can't finish a drill, so she would be stuck on one at the last step.
+  claim if result is some(:repair(_)) { record.drill?.steps_done == 1 }
+
   drill = try record.drill
   if not can_drill(course, drill.weakness) { return none }
   match drill.weakness {
@@ -70,10 +152,15 @@ pub fn deal_drill(course: Course, record: Record, previous: Sentence?, edit rng:
 }
 
 pub fn can_drill(course: Course, weakness: Weakness) -> Bool {
+  claim result == match weakness {
+    :noun(_, _) => any noun in course.nouns { noun.is_approved and membership_of(noun) == weakness }
+    :form(class, link) => any sentence: Sentence { uses_form(course, sentence, class, link) }
+  }
+
   match weakness {
     :noun(word, class) =>
       course.noun(word) is some(noun) and noun.is_approved and noun.class == class
-    :form(class, link) => not sentences_using(course, class, link).is_empty()
+    :form(class, link) => sentences_using(course, class, link).first() is not none
   }
 }
 
@@ -86,6 +173,10 @@ fn noun_step(
   steps_done: Int,
   edit rng: Rng,
 ) -> Exercise {
+  proved require is_approved_in(course, noun)
+  claim is_drill_of(course, membership_of(noun), result)
+  claim if result is :repair(_) { steps_done == 1 }
+
   if steps_done == 0 and classmate_choices(course, record, noun, edit rng) is some(choices) {
     return :pick_classmate(noun, choices)
   }
@@ -105,11 +196,18 @@ fn noun_step(
 // One noun from this noun's class, among nouns from other classes. The classes that she has
 // mistaken it for are offered first, since those are the ones that she has to tell it from.
 fn classmate_choices(course: Course, record: Record, noun: Noun, edit rng: Rng) -> List<Noun>? {
+  claim if result is some(offered) { has_one_classmate(course, noun, offered) }
+
   others = course.nouns.filter(other => other.is_approved and other.word != noun.word)
   var choices: List<Noun> = [try rng.choice(others.filter(other => other.class == noun.class))]
   decoys =
     shuffled(others, edit rng).sorted_by(other => not was_mistaken_for(record, noun, other.class))
   for other in decoys {
+    invariant choices.size <= 4 and choices.count(choice => choice.class == noun.class) == 1
+    invariant every choice in choices {
+      is_approved_in(course, choice) and choice.word != noun.word
+    }
+
     if choices.size < max_choices and choices.all(chosen => chosen.class != other.class) {
       choices.push(other)
     }
@@ -125,6 +223,12 @@ fn was_mistaken_for(record: Record, noun: Noun, class: Class) -> Bool {
 
 // A swap into the first of these sentences that can have one. It always leaves something to repair.
 fn first_swap(course: Course, sentences: [Sentence], edit rng: Rng) -> Swap? {
+  proved require every sentence in sentences { course.allows(sentence) }
+  claim if result is some(swap) { is_fair(course, swap) and sentences.has(swap.after) }
+  claim if result is none {
+    every swap: Swap { not (is_fair(course, swap) and sentences.has(swap.after)) }
+  }
+
   for after in sentences {
     starts = course.sentences_in(after.frame)
       .filter(before => not reads_alike(course.concords, before, after.noun.class))
@@ -143,10 +247,22 @@ fn reads_alike(concords: Concords, sentence: Sentence, class: Class) -> Bool {
 }
 
 fn sentences_using(course: Course, class: Class, link: Link) -> List<Sentence> {
-  course.nouns
-    .filter(noun => noun.class == class)
-    .flat_map(noun => course.sentences_with(noun))
-    .filter(sentence => sentence.frame.pattern.links.has(link))
+  claim every sentence: Sentence {
+    result.has(sentence) == uses_form(course, sentence, class, link)
+  }
+
+  var found = List<Sentence>()
+  for at, noun in course.nouns {
+    invariant every sentence: Sentence {
+      found.has(sentence)
+        == (uses_form(course, sentence, class, link) and course.nouns[..at].has(sentence.noun))
+    }
+
+    if noun.class != class { continue }
+    found += course.sentences_with(noun).filter(sentence => sentence.frame.pattern.links.has(link))
+  }
+
+  found
 }
 
 fn needs_review(record: Record, noun: Noun) -> Bool {
@@ -163,6 +279,8 @@ fn has_same_frame(sentence: Sentence, previous: Sentence?) -> Bool {
 }
 
 fn shuffled<T>(take items: List<T>, edit rng: Rng) -> List<T> {
+  claim is_permutation(result, old items)
+
   var mixed = items
   rng.shuffle(edit mixed)
   mixed

@@ -13,6 +13,15 @@ fn is_from(course: Course, sentence: Sentence) -> Bool {
   course.nouns.has(sentence.noun) and course.frames.has(sentence.frame)
 }
 
+// Whether some approved frame reads differently with two of its approved nouns' classes.
+fn has_swap(course: Course) -> Bool {
+  course.frames.any(frame => {
+    nouns = course.nouns.filter(noun => noun.is_approved and frame.nouns.has(noun.word))
+    readings = nouns.map(noun => frame.pattern.written_with(course.concords, "noun", noun.class))
+    frame.is_approved and Set.of(readings).size > 1
+  })
+}
+
 fn step_of(course: Course, weakness: Weakness, steps_done: Int, seed: u8) -> Exercise? {
   var record = Record(), rng = random.new(seed)
   record.start_drill(weakness)
@@ -30,7 +39,9 @@ test "a swap is one of the course's frames with two of its nouns, and needs repa
 ) {
   course = course_without(nouns, frames)
   var rng = random.new(seed)
-  swap = deal_swap(course, Record(), none, edit rng) else return
+  dealt = deal_swap(course, Record(), none, edit rng)
+  expect (dealt is not none) == has_swap(course)
+  swap = dealt else return
   expect is_from(course, swap.before) and is_from(course, swap.after)
   expect swap.before.frame == swap.after.frame
   unrepaired = swap.after.frame.pattern.written_with(
@@ -38,6 +49,22 @@ test "a swap is one of the course's frames with two of its nouns, and needs repa
   )
 
   expect unrepaired != swap.after.zulu(course.concords)
+}
+
+test "with just two nouns and one frame approved, a swap is dealt whenever they make one" {
+  var course = starter_course(), rng = random.new(1)
+  for edit frame in course.frames { frame.is_approved = frame.english.ends_with("arrived.") }
+  var dealt = 0
+  for second in 0..course.nouns.size {
+    for first in 0..second {
+      for at in 0..course.nouns.size { course.nouns[at].is_approved = at == first or at == second }
+      is_dealt = deal_swap(course, Record(), none, edit rng) is not none
+      expect is_dealt == has_swap(course)
+      if is_dealt { dealt += 1 }
+    }
+  }
+
+  expect 0 < dealt < course.nouns.size * (course.nouns.size - 1) / 2
 }
 
 test "there's no swap among nouns that take the same forms" {
@@ -109,10 +136,34 @@ test "with nothing missed, a frame never comes twice running" {
 
 test "a noun's drill offers one classmate, among approved nouns" (nouns: List<u8>, seed: u8) {
   course = course_without(nouns, [])
-  some(:pick_classmate(noun, choices)) = step_of(course, :noun("ikhadi", :c5), 0, seed) else return
+  step = step_of(course, :noun("ikhadi", :c5), 0, seed)
+  approved = course.nouns.filter(noun => noun.is_approved)
+  is_drilled = approved.any(noun => noun.word == "ikhadi")
+  has_choices = 2 <= approved.count(noun => noun.class == :c5) < approved.size
+  expect (step is not none) == is_drilled
+  expect (step is some(:pick_classmate(_, _))) == (is_drilled and has_choices)
+  some(:pick_classmate(noun, choices)) = step else return
   expect noun.word == "ikhadi" and not choices.has(noun)
   expect choices.count(choice => choice.class == :c5) == 1
   expect choices.all(choice => choice.is_approved)
+}
+
+test "a noun with no classmate, or with only classmates, is asked for its class instead" {
+  other = each("isiguli", "iphasela")
+  nouns = starter_course().nouns.filter(noun => noun.word == "ikhadi" or noun.word == other)
+  expect step_of(Course { ..starter_course(), nouns }, :noun("ikhadi", :c5), 0, 1)
+    is some(:name_class(_))
+}
+
+test "a form's drill changes its frame at each step, if it can" {
+  var record = Record(), rng = random.new(3), previous: Sentence? = none
+  record.start_drill(:form(:c5, :possessive))
+  for _ in 0..50 {
+    some(:fill_in(sentence, _)) =
+      deal_drill(starter_course(), record, previous, edit rng) else panic("it can be drilled")
+    expect sentence.frame != previous?.frame and sentence.noun != previous?.noun
+    previous = sentence
+  }
 }
 
 test "a noun's drill then has a sentence that tells its class apart, and ends by asking" (
