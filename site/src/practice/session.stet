@@ -1,5 +1,6 @@
 // The exercise that's on the screen, and how far the learner has got with it.
 import random
+import tab
 import ../rules/classes { Class }
 import ../rules/course { Noun, Sentence }
 import ../rules/dealer { Exercise }
@@ -40,8 +41,25 @@ task deal_from_the_tables {
   deal()
 }
 
+task catch_up_when_shown {
+  run while tab.visible
+
+  _ = catch_up()
+}
+
+// A tab that was frozen may have missed what others saved. This reads it, and returns true if there
+// was any, since the exercise is then replaced. Marking has to ask first, or its own save would
+// replace the exercise, and leave the mark on the new one.
+fn catch_up() -> Bool {
+  (old_course, old_turn) = (copy store.course, copy @turn)
+  store.tables.read_again()
+  store.learner.read_again()
+  store.course != old_course or @turn != old_turn
+}
+
 // A drill that's under way comes before the round's next sentence.
 pub fn deal() {
+  _ = catch_up()
   var rng = random.new(Random.below(1 << 48))
   if dealer.deal_drill(store.course, store.record, @previous, edit rng) is some(step) {
     return show(step, drilling: store.record.drill?.weakness)
@@ -124,7 +142,7 @@ fn read_answers() -> List<Answer>? {
 }
 
 pub fn check() {
-  if @mark is not none { return }
+  if catch_up() or @mark is not none { return }
   answers = read_answers() else return
   match copy @exercise {
     some(:repair(swap)) => check_sentence(swap.after, answers)
@@ -141,7 +159,7 @@ fn check_form(class: Class, answer: Answer) {
 
 // Answers a drill's question about a noun. `chosen` is the noun that she picked, if there was one.
 pub fn check_class(noun: Noun, named: Class, chosen: Noun? = none) {
-  if @mark is not none { return }
+  if catch_up() or @mark is not none { return }
   store.learner.change(learner => learner.record.mark_class(noun, named))
   @mark = :class(named, chosen)
 }
@@ -157,6 +175,7 @@ fn check_sentence(sentence: Sentence, answers: List<Answer>) {
 
 // Answers the question that follows an unclear sentence.
 pub fn settle(named: Class) {
+  if catch_up() { return }
   some(:repair(swap)) = copy @exercise else return
   some(:sentence(marked)) = copy @mark else return
   settled = store.learner.change(learner => learner.record.settle(marked, named)) else return
