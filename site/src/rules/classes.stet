@@ -108,7 +108,9 @@ pub fn Concords.accepts(self, class: Class, link: Link, spelling: Str) -> Bool {
   }
 
   // A blank is never right, and nor is hedging with "la/lawa".
-  claim if result { spelling.size > 0 and not spelling.has('/') }
+  claim if result {
+    is_spelling(spelling) and spelling.size > 0 and not spelling.has('/')
+  }
 
   @row(class).cell(link).split('/').any(accepted => accepted == spelling)
 }

@@ -1,6 +1,6 @@
 // A sentence with holes, as a teacher writes it: "[noun] [possessive]kho [subject]fikile."
 import unicode
-import ./classes { Class, Concords, Link }
+import ./classes { Class, Concords, Link, is_spelling }
 
 pub type Hole = noun | link(Link)
 
@@ -28,9 +28,18 @@ pub type Pattern {
   // With only one link, any slip into another class's form would agree throughout.
   claim has_two_kinds(@links)
 
-fn has_two_kinds(links: [Link]) -> Bool { links.any(link => link != links[0]) }
+fn has_two_kinds(links: [Link]) -> Bool {
+  claim result == any one in links {
+    any other in links { one != other }
+  }
+
+  links.any(link => link != links[0])
+}
 
 pub fn Pattern.parse(text: Str) -> Pattern {
+  // The boxes are drawn from `words`, and the dealer goes by `links`.
+  claim if succeeds { result.links == result.words.filter_map(word => word.link()) }
+
   var words = List<Word>(), starts_sentence = true
   for written in text.words() {
     words.push(parse_word(written, starts_sentence))
@@ -97,8 +106,17 @@ pub fn Pattern.written_with(self, concords: Concords, noun: Str, class: Class) -
 // Reads what was typed in this word's hole. It forgives capitals, the hyphens that grammars put
 // round a form, and typing the whole word. It's none if that leaves anything but letters.
 pub fn Word.read_spelling(self, concords: Concords, typed: Str) -> Text? {
+  // What she types is never turned into another answer if it's one of the table's forms.
+  claim every class: Class {
+    if @link() is some(link) and concords.accepts(class, link, typed) { result == typed }
+  }
+
   link = try @link()
   tidied = unicode.trim(typed).lower_ascii().replace("-", "")
+  prove if is_spelling(typed) { unicode.trim(typed) == typed }
+  prove if is_spelling(typed) { typed.lower_ascii() == typed }
+  prove if is_spelling(typed) { typed.replace("-", "") == typed }
+  prove if is_spelling(typed) { tidied == typed }
 
   // A real form is left whole, even if it happens to end as its word does.
   if Class.all.any(class => concords.accepts(class, link, tidied)) { return tidied }

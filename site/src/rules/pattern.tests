@@ -1,4 +1,5 @@
 import ./standard_forms { standard_forms }
+import ./starter_course { starter_course }
 
 const blocked = "[noun] [possessive]kho [subject]vinjiwe, kodwa sizo[object]vula."
 
@@ -35,6 +36,21 @@ test "a typed form is read despite capitals, hyphens and the rest of its word" {
   word = Pattern.parse(blocked).words[4]
   expect word.read_spelling(standard_forms, each("li", " Li ", "-li-", "sizolivula", "SIZOLIVULA"))
     == "li"
+}
+
+test "in every starter frame, each class's form is read as itself, alone or in its whole word" {
+  for frame in starter_course().frames {
+    for word in frame.pattern.words {
+      link = word.link() else continue
+      for class in Class.all {
+        for form in standard_forms.row(class).cell(link).split('/') {
+          whole = "{word.before}{form}{word.after.trim_chars(ascii_set(".,;?"))}"
+          expect word.read_spelling(standard_forms, form) == form
+          expect word.read_spelling(standard_forms, whole) == form
+        }
+      }
+    }
+  }
 }
 
 test "a blank, or anything but letters, isn't an answer" {

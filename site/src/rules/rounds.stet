@@ -32,6 +32,11 @@ pub fn Rounds.start_next(edit self) {
 }
 
 pub fn Rounds.add(edit self, bead: Bead) {
+  claim @beads == if (old @beads).size == 10 { [bead] } else { old @beads + [bead] }
+  claim every outcome: Outcome {
+    @total(outcome) == (old self).total(outcome) + if outcome == bead.outcome { 1 } else { 0 }
+  }
+
   @start_next()
   @beads.push(bead)
   @totals.get_or_insert(bead.outcome, 0) += 1
