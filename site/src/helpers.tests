@@ -24,6 +24,10 @@ pub fn open_with(course: Course) -> BrowserTab {
   tab
 }
 
+pub fn saved_course(tab: BrowserTab) -> Course? {
+  json.try_decode<Course>(try tab.stored(:local, "tables"))
+}
+
 // Opens a course of one frame, at a sentence whose new noun is the first of `words`.
 pub fn open_at(frame: Int, words: [Str]) -> BrowserTab {
   tab = open_with(small_course(frame, words))

@@ -1,5 +1,5 @@
 import test_tabs { BrowserTab, css }
-import ../helpers { answer, arrived, feedback, open_at, skip_to }
+import ../helpers { answer, arrived, feedback, open_at, saved_course, skip_to }
 
 with test_tabs
 
@@ -28,6 +28,14 @@ test "a changed form is the one that's marked right" {
   skip_to(tab, "isiguli")
   answer(tab, ["sa", "si"])
   expect tab.texts(css(".chain ins")) == ["se"]
+}
+
+test "a paste from a spreadsheet changes every row that it covers" {
+  tab = open_at(arrived, ["ikhadi", "isiguli"])
+  for step in ["Tables", "Linking forms", css("td", "lolu")] { tab.click(step) }
+  tab.paste(css(":focus"), "lolo\nlobo")
+  concords = saved_course(tab)?.concords else panic("the tables were saved")
+  expect concords.rows[10..].map(row => Text(row.demonstrative)) == ["lolo", "lobo", "lokhu"]
 }
 
 test "a cell that isn't a form is refused, with the reason" {

@@ -1,5 +1,7 @@
 import test_tabs { BrowserTab, css }
-import ../helpers { answer, arrived, feedback, open_at, skip_to }
+import ../helpers {
+  answer, arrived, feedback, open_at, open_with, saved_course, skip_to, small_course,
+}
 
 with test_tabs
 
@@ -35,6 +37,30 @@ test "a new frame is practiced with just the nouns that were ticked" {
   expect tab.is_visible("I see this money.")
   answer(tab, ["yi", "lena"])
   expect feedback(tab)[0] == "Every word agrees"
+}
+
+test "saving a frame's form untouched changes nothing, and so doesn't approve it" {
+  var course = small_course(arrived, ["ikhadi", "isiguli"])
+  course.frames[0].is_approved = each(false, true)
+  tab = open_with(course)
+  for step in ["Tables", "Frames", "Edit {first_frame}", "Save"] { tab.click(step) }
+  expect tab.count(css("dialog")) == 0 and saved_course(tab) == course
+}
+
+test "a frame that loses its approval in its form leaves practice, until it's switched on" {
+  tab = open_frames()
+  for step in ["Edit {first_frame}", "Approved for practice", "Save"] { tab.click(step) }
+  expect tab.is_visible("Saved. It won’t come up until it’s approved.")
+  tab.click("Practice")
+  expect tab.is_visible("There’s nothing to practice yet")
+  for step in ["Tables", "Frames", "Approve {first_frame}", "Practice"] { tab.click(step) }
+  expect tab.is_visible("Check")
+}
+
+test "deleting a frame asks first" {
+  tab = open_frames()
+  for step in ["Edit {first_frame}", "Delete", "Cancel"] { tab.click(step) }
+  expect saved_course(tab)?.frames.size == 1
 }
 
 test "a frame that can't be used isn't saved, and the form says why" {

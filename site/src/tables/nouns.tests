@@ -1,5 +1,7 @@
 import test_tabs { BrowserTab, css, open_tab }
-import ../helpers { answer, arrived, feedback, open_at, skip_to }
+import ../helpers {
+  answer, arrived, feedback, open_at, open_with, saved_course, skip_to, small_course,
+}
 
 with test_tabs
 
@@ -43,6 +45,22 @@ test "taking away approval removes the sentence that's showing, in every tab" {
   expect learner.is_visible("There’s nothing to practice yet")
   teacher.click("Practice")
   expect teacher.is_visible("There’s nothing to practice yet")
+}
+
+test "saving a noun's form untouched changes nothing, and so doesn't approve it" {
+  var course = small_course(arrived, ["amakhadi", "isiguli"])
+  course.nouns[0].is_approved = each(false, true)
+  course.frames[0].nouns = each<List<Text>>(["isiguli"], ["isiguli", "amakhadi"])
+  tab = open_with(course)
+  for step in ["Tables", "Edit amakhadi", "Save"] { tab.click(step) }
+  expect tab.count(css("dialog")) == 0 and saved_course(tab) == course
+}
+
+test "a noun that loses its approval or its tick in its form leaves practice" {
+  tab = open_nouns()
+  untick = each("Approved for practice", "Ikhadi lakho lifikile.")
+  for step in ["Edit ikhadi", untick, "Save", "Practice"] { tab.click(step) }
+  expect tab.is_visible("There’s nothing to practice yet")
 }
 
 test "a renamed noun keeps its sentences" {

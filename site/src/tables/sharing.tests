@@ -1,5 +1,6 @@
 import test_tabs { BrowserTab, css, open_tab }
-import ../helpers { arrived, open_at }
+import ../helpers { arrived, open_at, open_with, saved_course, small_course }
+import ../rules/classes { Row }
 
 with test_tabs
 
@@ -24,6 +25,19 @@ test "a teacher's file gives an agent the same tables, once she agrees" {
   expect agent.texts(css("tbody b")) == ["ikhadi", "isiguli"]
   agent.click("Practice")
   expect agent.texts(css(".swap b")).sorted() == ["ikhadi", "isiguli"]
+}
+
+test "the file carries the teacher's own forms, and what she hasn't approved stays so" {
+  var course = small_course(arrived, ["ikhadi", "isiguli"])
+  course.concords = course.concords.with_row(Row { ..course.concords.row(:c7), possessive: "se" })
+  course.nouns[0].is_approved = false
+  course.frames[0].is_approved = false
+  teacher = open_with(course)
+  for step in ["Tables", "Save to a file"] { teacher.click(step) }
+  agent = open_tab("/?screen=tables", browser: "agent")
+  open_tables_file(agent, teacher.downloads()[0].body)
+  agent.click("Replace the tables")
+  expect saved_course(agent) == course
 }
 
 test "a file that isn't tables changes nothing" {
