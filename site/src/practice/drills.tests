@@ -1,5 +1,5 @@
 import test_tabs { BrowserTab, css }
-import ../helpers { answer, blocked, feedback, open_at }
+import ../helpers { answer, arrived, blocked, feedback, open_at, send }
 
 with test_tabs
 
@@ -67,6 +67,32 @@ test "a wrong form drills that form alone, with the class and the other words gi
 
   expect feedback(tab) == ["That’s the form", "The class 5 possessive form is “la”."]
   expect drill_bar(tab) == ["Mended the class 5 possessive form", "3 of 3 in a row"]
+}
+
+test "a form's drill asks for that link, wherever it is" {
+  tab = open_at(blocked, ["ikhadi", "ucingo"])
+  answer(tab, ["la", "li", "lu"])
+  tab.click("Drill the class 5 object form")
+  expect tab.texts(css(".chain .given")) == ["la", "li"] and tab.count(css(".chain input")) == 1
+  answer(tab, ["li"])
+  expect feedback(tab) == ["That’s the form", "The class 5 object form is “li”."]
+}
+
+test "a form's drill takes the class's nouns in turn" {
+  tab = open_at(arrived, ["ikhadi", "iphasela", "isiguli"])
+  answer(tab, ["li", "li"])
+  for noun in ["Iphasela", "Ikhadi", "Iphasela"] {
+    tab.press("enter")
+    expect tab.texts(css(".chain .noun")) == [noun]
+    answer(tab, ["la"])
+  }
+}
+
+test "a noun whose class has all the same forms still isn't a classmate" {
+  tab = open_at(send, ["imali", "ikhadi", "imiyalezo", "ingane"])
+  answer(tab, ["li", "la"])
+  for step in ["Drill the class of imali", "imiyalezo"] { tab.click(step) }
+  expect feedback(tab) == ["Not that class", "Imiyalezo is in class 4. Imali is in class 9."]
 }
 
 test "a drill outlasts a reload, until it's left" {

@@ -96,6 +96,14 @@ test "an empty box is pointed out, and isn't marked" {
   expect feedback(tab)[0] == "Every word agrees"
 }
 
+test "the warning about an empty box doesn't carry over to the next sentence" {
+  tab = open_at(blocked, ["ikhadi", "ucingo"])
+  answer(tab, ["", "li", "li"])
+  expect tab.count(css(".work [role=alert]")) == 1
+  tab.click("Another sentence")
+  expect tab.count(css(".work [role=alert]")) == 0
+}
+
 test "the evidence has a bead under each class that has a form, and a string where all do" {
   tab = open_at(blocked, ["ikhadi", "ucingo"])
   answer(tab, ["wa", "u", "m"])
@@ -103,6 +111,33 @@ test "the evidence has a bead under each class that has a form, and a string whe
   expect tab.texts(css(".evidence .bead")) == ["1", "3", "1", "3", "1"]
   expect tab.texts(css(".evidence .strung")) == ["1", "1", "1"]
   expect tab.texts(css(".evidence th.own")) == ["5"]
+}
+
+test "the evidence strings every class that shares all the forms" {
+  tab = open_at(arrived, ["ikhadi", "isiguli"])
+  answer(tab, ["wa", "u"])
+  expect tab.texts(css(".evidence .strung")) == ["1", "3", "1", "3"]
+}
+
+test "holding Enter doesn't run through the boxes, and hand in the old forms" {
+  tab = open_at(blocked, ["ikhadi", "ucingo"])
+  tab.key_down("enter")
+  for _ in 0..5 { tab.key_repeat("enter") }
+  tab.key_up("enter")
+  expect tab.is_focused("Subject form in …vinjiwe,") and feedback(tab).is_empty()
+}
+
+test "typing replaces the old form" {
+  tab = open_at(blocked, ["ikhadi", "ucingo"])
+  for key in ["l", "a"] { tab.press(key) }
+  expect tab.value(possessive) == "la"
+}
+
+test "the boxes can't be changed while she's asked for the class" {
+  tab = open_at(blocked, ["ikhadi", "ucingo"])
+  expect tab.attribute(possessive, "readonly") is none
+  answer(tab, ["x", "y", "z"])
+  expect tab.attribute(possessive, "readonly") is not none
 }
 
 test "the thread runs from the first word of the chain to its last" {

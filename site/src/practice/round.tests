@@ -1,5 +1,8 @@
+import json
 import test_tabs { BrowserTab, css, open_tab }
 import ../helpers { answer, arrived, open_at }
+import ../rules/rounds { Bead }
+import ../store { Learner }
 
 with test_tabs
 
@@ -48,6 +51,20 @@ test "a skipped sentence, an unsettled one and a drill's own add no beads" {
   for step in ["Drill the class of isiguli", "Class 7", "Next"] { tab.click(step) }
   answer_rightly(tab)
   expect tab.is_visible("2 of 3 in a row") and tab.is_visible("1 of 10 sentences")
+}
+
+test "a settled sentence adds one bead, which has the new noun" {
+  tab = open_at(arrived, ["ikhadi", "isiguli"])
+  answer(tab, ["x", "y"])
+  tab.click("Class 5")
+  learner = json.decode<Learner>(tab.stored(:local, "learner") else "")
+  expect learner.rounds.beads == [
+    Bead {
+      zulu: "Ikhadi lakho lifikile.",
+      english: "Your card has arrived.",
+      outcome: :wrong_form,
+    },
+  ]
 }
 
 test "two tabs add to one round, and join the same drill" {

@@ -1,5 +1,6 @@
 import test_tabs { BrowserTab, css, open_tab }
 import ../helpers { answer, arrived, open_with, skip_to, small_course }
+import ../rules/classes { Row }
 
 with test_tabs
 
@@ -79,6 +80,31 @@ test "starting over asks first, and keeps the tables" {
   for step in ["Start over", "Forget it all"] { tab.click(step) }
   expect tab.texts(css(".totals dd"))[0] == "0" and tab.count(css(".panels li")) == 0
   expect tab.stored(:local, "tables") == tables
+}
+
+test "starting over ends the drill that was showing" {
+  tab = open_after_practice()
+  tab.click("Drill the class of ikhadi")
+  for step in ["Progress", "Start over", "Forget it all", "Practice"] { tab.click(step) }
+  expect tab.count(css(".drill-bar")) == 0 and tab.is_visible("Another sentence")
+}
+
+test "a noun that has lost its approval is still listed, but can't be drilled" {
+  tab = open_after_practice()
+  for step in ["Tables", "Approve ikhadi", "Progress"] { tab.click(step) }
+  expect listed(tab, ".spots.is-wrong_class")[0] == "ikhadi"
+  expect tab.is_visible("Drill the class of imali")
+    and not tab.is_visible("Drill the class of ikhadi")
+}
+
+test "a habit that three classes share names all three" {
+  var course = small_course(arrived, ["ikhadi", "isiguli"])
+  shared = Row { ..course.concords.row(:c11), possessive: "lwa/wa", subject: "lu/u" }
+  course.concords = course.concords.with_row(shared)
+  tab = open_with(course)
+  try_sentence(tab, "ikhadi", ["wa", "u"])
+  tab.click("Progress")
+  expect listed(tab, ".habits") == ["Class 1, 3 or 11", "1 time, for ikhadi"]
 }
 
 test "a half-repaired sentence survives looking up the forms, and a visit to another screen" {

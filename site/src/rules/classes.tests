@@ -14,6 +14,15 @@ test "each link reads its own column" {
   expect Link.all.map(link => standard_forms.form(:c3, link)) == ["u", "awu", "wu", "wa", "lo", "o"]
 }
 
+test "only classes 4 and 9, and 8 and 10, have all the same forms" {
+  twins = Class.all.filter(one => Class.all.any(other => {
+    one != other
+      and Link.all.all(link => standard_forms.accepts(other, link, standard_forms.form(one, link)))
+  }))
+
+  expect twins == [:c4, :c8, :c9, :c10]
+}
+
 test "a cell can't be blank, or hold anything but spellings" {
   expect Form.of(each("", "la/", "/", "La", "la-", "l a")) is none
 }

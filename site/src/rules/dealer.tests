@@ -75,16 +75,18 @@ test "there's no swap among nouns that take the same forms" {
 
 test "every noun comes up, never twice running, and a missed one comes up most" {
   var record = Record(), rng = random.new(7), seen = Map<Text, Int>()
+  var started_from = Set<Text>()
   var previous: Sentence? = none
   record.mark_class(starter_course().noun("imali") else panic("it's a starter noun"), :c1)
   for _ in 0..400 {
     swap = deal_swap(starter_course(), record, previous, edit rng) else panic("there are swaps")
     expect swap.after.noun != previous?.noun
+    started_from.add(swap.before.noun.word)
     seen.get_or_insert(swap.after.noun.word, 0) += 1
     previous = swap.after
   }
 
-  expect seen.size == starter_course().nouns.size
+  expect seen.size == starter_course().nouns.size and started_from.size == seen.size
   expect seen.all((word, times) => if word == "imali" { times > 80 } else { times < 30 })
 }
 
@@ -146,6 +148,18 @@ test "a noun's drill offers one classmate, among approved nouns" (nouns: List<u8
   expect noun.word == "ikhadi" and not choices.has(noun)
   expect choices.count(choice => choice.class == :c5) == 1
   expect choices.all(choice => choice.is_approved)
+}
+
+test "the classmate is one of four, and can be in any place" {
+  var places = Set<Int>()
+  for seed in 0..40 {
+    some(:pick_classmate(_, choices)) =
+      step_of(starter_course(), :noun("ikhadi", :c5), 0, u8(seed)) else panic("it has classmates")
+    expect choices.size == 4
+    places.add(choices.find_where(choice => choice.class == :c5) else panic("one is right"))
+  }
+
+  expect places.size == 4
 }
 
 test "a noun with no classmate, or with only classmates, is asked for its class instead" {
