@@ -1,5 +1,5 @@
 import test_tabs { BrowserTab, css }
-import ../helpers { answer, arrived, blocked, feedback, open_at, send }
+import ../helpers { answer, arrived, blocked, feedback, open_at, send, skip_to }
 
 with test_tabs
 
@@ -103,6 +103,15 @@ test "a drill outlasts a reload, until it's left" {
   tab.click("Leave the drill")
   tab.reload()
   expect drill_bar(tab).is_empty() and tab.is_visible("Another sentence")
+}
+
+test "a drill whose noun has lost its approval isn't offered, and the round goes on" {
+  tab = open_at(arrived, ["ikhadi", "isiguli", "imali"])
+  answer(tab, ["wa", "u"])
+  for step in ["Tables", "Approve ikhadi", "Practice"] { tab.click(step) }
+  skip_to(tab, "imali")
+  answer(tab, ["ya", "i"])
+  expect tab.texts(css(".feedback button")) == ["Next"]
 }
 
 test "holding Enter doesn't skip the feedback" {
