@@ -113,10 +113,11 @@ pub fn Word.read_spelling(self, concords: Concords, typed: Str) -> Text? {
 
   link = try @link()
   tidied = unicode.trim(typed).lower_ascii().replace("-", "")
+
+  // Tidying does nothing to a word of small letters.
   prove if is_spelling(typed) { unicode.trim(typed) == typed }
   prove if is_spelling(typed) { typed.lower_ascii() == typed }
   prove if is_spelling(typed) { typed.replace("-", "") == typed }
-  prove if is_spelling(typed) { tidied == typed }
 
   // A real form is left whole, even if it happens to end as its word does.
   if Class.all.any(class => concords.accepts(class, link, tidied)) { return tidied }

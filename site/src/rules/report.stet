@@ -61,7 +61,11 @@ pub fn habits(record: Record, course: Course) -> List<Habit> {
       found.has(entry.key.followed) or not is_listed(course, entry.key.word, entry.key.class)
     }
 
+    // Each pass takes the next entry. Saying so keeps the proof quick.
+    prove entries[done].key == mixup and entries[done].value == times
+    prove entries[..done + 1] == entries[..done] + [entries[done]]
     spec done += 1
+
     if not is_listed(course, mixup.word, mixup.class) { continue }
     blank = Habit { followed: mixup.followed, times: 0, words: [] }
     edit habit = found.get_or_insert(mixup.followed, blank)
