@@ -33,25 +33,73 @@ the page works at once, but a teacher should read them before anyone learns from
 
 ### Proved
 
-These hold for any tables and any answers. The claims are in site/src/rules/.
+These hold for any tables and any answers, in each call that returns. The claims are in
+site/src/rules/, and they stop there: that the screens pass these functions the right noun, answers
+and tables, and show what comes back, is only tested.
+
+**Forms**
+
+- A spelling is right just when it's one of those in its class's cell. The form that the page shows
+  is the cell's first, and a form that you type as the table has it is read as that form.
+
+**Verdicts**
 
 - Marking a sentence that fits another class throughout, and not the noun's own, adds exactly one
   mistake to that noun and none to anything else, and makes that noun the drill.
 - The verdict on it names every class that fits all the answers, and no other. If nothing that you
   wrote tells two classes apart, no verdict drawn from your forms picks out one of them.
-- In a repaired sentence, forms are blamed only if your right answers rule out every other class, or
-  you name the noun's class. Each wrong form then counts once, and the noun doesn't.
-- A right sentence adds no mistake, an unclear one changes nothing until it's settled, and marking a
-  sentence never marks anything as mended.
-- A `Sentence`, which is what exercises are made of, can be built just when its noun and its frame
-  are approved and paired. Every frame has at least two kinds of link.
+- If no class fits throughout, you're asked just when another class has all your right answers, or
+  more of your answers than the noun's own has. Otherwise your forms are blamed.
+- When forms are blamed, each wrong one counts once, and the noun doesn't. Of those, the one that
+  you've missed most is drilled, unless the noun's own drill is under way.
+- A right sentence adds no mistake, and an unclear one changes nothing until it's settled. Naming the
+  noun's class then blames your forms, and naming another is one mistake about the noun.
+- Only an unclear sentence can be settled, and what comes back can't be settled again. That the page
+  keeps what comes back, in place of the question, is only tested.
+
+**Progress**
+
+- A sentence that follows a wrong class is recorded once, under all the classes that fit it, or
+  under the one that you named when asked. Nothing else adds to the classes that you reach for.
+- Each line of that list adds up just the records that have exactly its classes, so "class 1 or 3"
+  never counts toward class 1. The lists leave out only nouns that have left the tables, or their
+  class.
+- A weakness is mended just by the third right answer in a row in its own drill, and never by a
+  repaired sentence. A mistake about it undoes the run, and the mending.
+- Adding a sentence to a round adds one bead, and one to its outcome's total.
+
+**Exercises**
+
+- Every noun and frame in an exercise is an approved one from the tables that the dealer was given,
+  and every sentence is a ticked pair. That includes a drill's choices, of which just one is right.
+- A swap keeps its frame, and leaves something to repair. Every frame has at least two kinds of link.
+- A swap is dealt whenever the tables allow one, and so is a drill's next step, which is about that
+  drill's weakness.
+- A review sentence has a noun or a form that you've missed, and is found whenever there is one with
+  another noun than the last.
+- Saving, approving or deleting a noun or a frame changes no other, apart from that noun's ticks. A
+  saved noun is in just the frames that were ticked for it.
+
+### Checked as it runs
+
+Whenever the tables are changed or read, they're checked to have a row for each class, only
+spellings in their cells, and no noun or frame twice. The proofs rely on that. A saved record is
+trusted, so one that's edited by hand can say anything.
 
 ### Only tested
 
-- Reading what you type, and looking a spelling up in the table, on which those proofs rest.
-- That exercises come from the tables as they are now, and go when approval is withdrawn.
-- Just when a mixed sentence leads to a question, which weak form is drilled, and the drills' steps.
-- All that's drawn, worded, added up, edited and saved, including from two tabs.
+- Reading a form that's typed with capitals, hyphens or the rest of its word, and reading a frame's
+  text into words.
+- That the wording of a verdict, and of Progress, names all of its classes.
+- That exercises come from the tables as they are now, and go when approval is withdrawn, even in a
+  tab that has missed another's save.
+- That the teacher's forms and files keep just what she approved and ticked.
+- How often review comes, which sentence the dealer prefers, and the order of a drill's steps.
+- That a double click or a held Enter doesn't answer for you. test/double_click.py tries the clicks
+  on the built site, and needs Python and Chromium.
+- All else that's drawn, worded and saved, including from two tabs.
+
+Nothing checks that the starter tables are good Zulu.
 
 To check it all, run `stet prove --thorough`, and then `stet test --thorough --scripts`.
 
@@ -66,6 +114,12 @@ To check it all, run `stet prove --thorough`, and then `stet test --thorough --s
 - A noun is known by its spelling, so it can be listed only once. If it's renamed or moved to another
   class, its old mistakes leave the lists.
 - A slip of form during a noun's drill is counted, but doesn't break the run of three.
+- A noun doesn't come twice running if another can, so one missed noun by itself comes back about
+  once in four.
+- If another tab changes the tables or your progress, the exercise here is replaced, and an answer
+  that you hadn't handed in isn't counted. A round's summary still lists sentences that have since
+  lost their approval.
+- If a frame has the same link twice, that form's drill blanks only the first, and shows the other.
 - Anyone at the browser can edit the tables.
 
 ## The code
