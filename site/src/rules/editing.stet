@@ -1,22 +1,36 @@
 // A teacher's changes to the tables. A row that another tab has removed meanwhile is added again
 // when it's saved.
 import unicode
+import ./classes { Class, Link, Row }
 import ./course { Course, Frame, Noun }
 
 pub data AlreadyListed {}
 
-// Adds a noun, or puts it in the place of the one whose word is `replacing`. It's paired with just
-// the frames whose texts are in `paired`.
-pub fn save_noun(edit course: Course, replacing: Text?, noun: Noun, paired: [Text]) {
+// A noun, and the texts of the frames that are ticked for it.
+pub data NounEntry { noun: Noun, paired: List<Text> }
+
+pub fn noun_entry(course: Course, word: Str) -> NounEntry? {
+  frames = course.frames.filter(frame => frame.nouns.has(word))
+  NounEntry { noun: try course.noun(word), paired: frames.map(frame => frame.pattern.text) }
+}
+
+// Adds a noun, or puts it in the place of `seen`, which is the one that her form was opened on.
+// It's paired with just the frames whose texts are in `paired`.
+pub fn save_noun(edit course: Course, seen: NounEntry?, noun: Noun, paired: [Text]) {
+  spec replaced = seen?.noun.word
+
+  // She never saves over an approval, a tick or a wording that she hasn't seen.
+  claim if succeeds and seen is some(entry) { has_noun_as_seen(old course, entry) }
+
   claim if fails { identical(course, old course) }
   claim fails == any other in (old course).nouns {
-    other.word != replacing and unicode.lower(other.word) == unicode.lower(noun.word)
+    other.word != replaced and unicode.lower(other.word) == unicode.lower(noun.word)
   }
 
   claim if succeeds {
     every other: Noun {
       course.nouns.has(other)
-        == (other == noun or ((old course).nouns.has(other) and other.word != replacing))
+        == (other == noun or ((old course).nouns.has(other) and other.word != replaced))
     }
   }
 
@@ -30,12 +44,13 @@ pub fn save_noun(edit course: Course, replacing: Text?, noun: Noun, paired: [Tex
           == if word == noun.word {
             paired.has(was.pattern.text)
           } else {
-            was.nouns.has(word) and word != replacing
+            was.nouns.has(word) and word != replaced
           }
       }
     }
   }
 
+  replacing = seen?.noun.word
   key = unicode.lower(noun.word)
   if course.nouns.any(other => other.word != replacing and unicode.lower(other.word) == key) {
     fail AlreadyListed {}
@@ -82,23 +97,28 @@ pub fn approve_noun(edit course: Course, word: Str, is_approved: Bool) {
   course.nouns[position].is_approved = is_approved
 }
 
-// Adds a frame, or puts it in the place of the one whose text is `replacing`.
-pub fn save_frame(edit course: Course, replacing: Text?, frame: Frame) {
+// Adds a frame, or puts it in the place of `seen`, which is the one that her form was opened on.
+pub fn save_frame(edit course: Course, seen: Frame?, frame: Frame) {
+  spec replaced = seen?.pattern.text
+
+  // She never saves over an approval, a tick or a wording that she hasn't seen.
+  claim if succeeds and seen is some(was) { has_frame_as_seen(old course, was) }
+
   claim if fails { identical(course, old course) }
   claim fails == any other in (old course).frames {
-    other.pattern.text != replacing and other.pattern.text == frame.pattern.text
+    other.pattern.text != replaced and other.pattern.text == frame.pattern.text
   }
 
   claim if succeeds {
     every other: Frame {
       course.frames.has(other)
-        == (other == frame or ((old course).frames.has(other) and other.pattern.text != replacing))
+        == (other == frame or ((old course).frames.has(other) and other.pattern.text != replaced))
     }
   }
 
   claim course.nouns == (old course).nouns and course.concords == (old course).concords
 
-  text = frame.pattern.text
+  (replacing, text) = (seen?.pattern.text, frame.pattern.text)
   if text != replacing and course.frame(text) is not none { fail AlreadyListed {} }
   match course.frames.find_where(other => other.pattern.text == replacing) {
     some(position) => course.frames[position] = frame
@@ -127,6 +147,41 @@ pub fn approve_frame(edit course: Course, text: Str, is_approved: Bool) {
 
   position = course.frames.find_where(frame => frame.pattern.text == text) else return
   course.frames[position].is_approved = is_approved
+}
+
+// Saves a row of linking forms, which was `seen` when she began to change it.
+pub fn save_row(edit course: Course, seen: Row, row: Row) {
+  // The cells that she changed are saved, and every other cell stays as it is now.
+  claim every class: Class {
+    (was, now) = ((old course).concords.row(class), course.concords.row(class))
+    if class != row.class {
+      now == was
+    } else {
+      now.prefix == (if row.prefix == seen.prefix { was.prefix } else { row.prefix })
+        and now.holds == (if row.holds == seen.holds { was.holds } else { row.holds })
+        and every link: Link {
+          now.cell(link)
+            == if row.cell(link) == seen.cell(link) { was.cell(link) } else { row.cell(link) }
+        }
+    }
+  }
+
+  claim course.nouns == (old course).nouns and course.frames == (old course).frames
+
+  course.concords = course.concords.with_row(row)
+}
+
+spec fn has_noun_as_seen(course: Course, seen: NounEntry) -> Bool {
+  course.nouns.has(seen.noun) and every frame in course.frames {
+    frame.nouns.has(seen.noun.word) == seen.paired.has(frame.pattern.text)
+  }
+}
+
+spec fn has_frame_as_seen(course: Course, seen: Frame) -> Bool {
+  any frame in course.frames {
+    differs_only_in_nouns(frame, seen)
+      and every word: Text { frame.nouns.has(word) == seen.nouns.has(word) }
+  }
 }
 
 spec fn differs_only_in_nouns(frame: Frame, was: Frame) -> Bool {

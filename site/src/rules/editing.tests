@@ -4,14 +4,15 @@ test "a removed or renamed noun leaves no pairings behind under its old word" {
   var course = starter_course()
   money = course.noun("imali") else panic("it's a starter noun")
   remove_noun(edit course, "ikhadi")
-  save_noun(edit course, "imali", Noun { ..money, word: "inkokhelo" }, [])
+  save_noun(edit course, noun_entry(course, "imali"), Noun { ..money, word: "inkokhelo" }, [])
   expect course.frames.all(frame => not frame.nouns.has("ikhadi") and not frame.nouns.has("imali"))
 }
 
 test "a noun that was removed while its form was open is added again" {
   var course = starter_course()
   money = course.noun("imali") else panic("it's a starter noun")
+  seen = noun_entry(course, "imali")
   remove_noun(edit course, "imali")
-  save_noun(edit course, "imali", money, [course.frames[1].pattern.text])
+  save_noun(edit course, seen, money, [course.frames[1].pattern.text])
   expect course.nouns.last() == money and course.sentences_with(money).size == 1
 }

@@ -2,6 +2,7 @@ import extra/data_table
 import extra/data_table/grid
 import ../forms_chart { form_columns }
 import ../rules/classes { Row }
+import ../rules/editing { save_row }
 import ../store
 
 // These let the whole grid fit on a laptop's screen.
@@ -14,9 +15,9 @@ table width_of(field: Str) -> data_table.Width {
   else            => 86
 }
 
-fn save(rows: List<Row>) {
+fn save(changes: List<grid.Edit<Row>>) {
   store.tables.change(course => {
-    for row in rows { course.concords = course.concords.with_row(row) }
+    for change in changes { save_row(edit course, change.before, change.after) }
   })
 }
 
@@ -25,11 +26,7 @@ pub view Forms() {
     form_columns().map(column => data_table.Column { ..column, width: width_of(column.field) })
   live table =
     data_table.table(store.concords.rows, row => row.class.name, @columns, is_paged: false)
-  live cursor = grid.cursor(
-    @table,
-    can_edit: (_, field) => field != "class",
-    on.edit: save(value.map(change => change.after)),
-  )
+  live cursor = grid.cursor(@table, can_edit: (_, field) => field != "class", on.edit: save(value))
 
   <p class="muted">
     "Double-click a cell to change it, or paste from a spreadsheet. Write la/lawa to accept both "

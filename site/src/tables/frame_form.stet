@@ -28,8 +28,8 @@ pub view FrameForm(saved: Frame?, on.close) {
     }
 
     frame = Frame { pattern, english: translation, nouns: @paired, is_approved: @is_approved }
-    replacing = saved?.pattern.text
-    store.tables.change(course => save_frame(edit course, replacing, frame)) catch _ {
+    seen = copy saved
+    store.tables.change(course => save_frame(edit course, seen, frame)) catch _ {
       @problem = "That frame is already in the table."
       return
     }

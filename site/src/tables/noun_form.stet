@@ -3,18 +3,18 @@ import widgets/dialog
 import widgets/toasts
 import ../rules/classes { Class }
 import ../rules/course { Filled, Noun, english_with }
-import ../rules/editing { save_noun, remove_noun }
+import ../rules/editing { NounEntry, save_noun, remove_noun }
 import ../store
 import ./pairings { Pairing, Pairings }
 
 // `saved` is none for a new noun.
-pub view NounForm(saved: Noun?, on.close) {
-  var word: Text = saved?.word else ""
-  var meaning: Text = saved?.meaning else ""
-  var class: Class? = saved?.class
-  var is_plural = saved?.is_plural else false
-  var is_approved = saved?.is_approved else false
-  var paired = frames_paired_with(saved)
+pub view NounForm(saved: NounEntry?, on.close) {
+  var word: Text = saved?.noun.word else ""
+  var meaning: Text = saved?.noun.meaning else ""
+  var class: Class? = saved?.noun.class
+  var is_plural = saved?.noun.is_plural else false
+  var is_approved = saved?.noun.is_approved else false
+  var paired: List<Text> = saved?.paired else []
   var problem = ""
 
   live drafted = draft_noun(@word, @meaning, @class, @is_plural, @is_approved)
@@ -25,8 +25,8 @@ pub view NounForm(saved: Noun?, on.close) {
       return
     }
 
-    (replacing, frames) = (saved?.word, copy @paired)
-    store.tables.change(course => save_noun(edit course, replacing, noun, frames)) catch _ {
+    (seen, frames) = (copy saved, copy @paired)
+    store.tables.change(course => save_noun(edit course, seen, noun, frames)) catch _ {
       @problem = "“{noun.word}” is already in the table."
       return
     }
@@ -81,7 +81,7 @@ pub view NounForm(saved: Noun?, on.close) {
       <footer>
         <button class="primary">"Save"</button>
         <button type="button" on.click={on.close()}>"Discard"</button>
-        if saved is some(noun) {
+        if saved?.noun is some(noun) {
           <button type="button" class="ghost danger end" on.click={remove(noun)}>"Delete"</button>
         }
       </footer>
@@ -97,11 +97,6 @@ fn draft_noun(word: Str, meaning: Str, class: Class?, is_plural: Bool, is_approv
     is_plural,
     is_approved,
   }
-}
-
-fn frames_paired_with(saved: Noun?) -> List<Text> {
-  noun = saved else return []
-  store.course.frames.filter(frame => frame.nouns.has(noun.word)).map(frame => frame.pattern.text)
 }
 
 fn pairings_of(noun: Noun) -> List<Pairing> {

@@ -2,7 +2,7 @@ import fields
 import icons { Icon }
 import extra/data_table { DataTable }
 import ../rules/course { Noun }
-import ../rules/editing { approve_noun }
+import ../rules/editing { NounEntry, approve_noun, noun_entry }
 import ../store
 import ./noun_form { NounForm }
 
@@ -25,7 +25,7 @@ fn approve(word: Str, is_approved: Bool) {
 
 pub view Nouns() {
   var is_editing = false
-  var edited: Noun? = none
+  var edited: NounEntry? = none
 
   live columns = [
     data_table.column("word", "Noun"),
@@ -43,8 +43,8 @@ pub view Nouns() {
     default_sort: "class",
   )
 
-  fn open(noun: Noun?) {
-    @edited = noun
+  fn open(entry: NounEntry?) {
+    @edited = entry
     @is_editing = true
   }
 
@@ -65,7 +65,7 @@ pub view Nouns() {
         "actions" => <button
           class="ghost icon small"
           aria-label="Edit {row.word}"
-          on.click={open(store.course.noun(row.word))}
+          on.click={open(noun_entry(store.course, row.word))}
         >
           <Icon name={icons.pencil}/>
         </button>
@@ -74,6 +74,6 @@ pub view Nouns() {
     }
   </DataTable>
   if @is_editing {
-    <NounForm key={@edited?.word} saved={@edited} on.close={@is_editing = false}/>
+    <NounForm key={@edited?.noun.word} saved={@edited} on.close={@is_editing = false}/>
   }
 }
