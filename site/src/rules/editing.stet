@@ -1,10 +1,9 @@
-// A teacher's changes to the tables. A row that another tab has removed meanwhile is added again
-// when it's saved.
+// A teacher's changes to the tables, which another tab may have changed while she was editing.
 import unicode
 import ./classes { Class, Link, Row }
 import ./course { Course, Frame, Noun }
 
-pub data AlreadyListed {}
+pub type Refusal = already_listed | changed_elsewhere
 
 // A noun, and the texts of the frames that are ticked for it.
 pub data NounEntry { noun: Noun, paired: List<Text> }
@@ -23,9 +22,11 @@ pub fn save_noun(edit course: Course, seen: NounEntry?, noun: Noun, paired: [Tex
   claim if succeeds and seen is some(entry) { has_noun_as_seen(old course, entry) }
 
   claim if fails { identical(course, old course) }
-  claim fails == any other in (old course).nouns {
-    other.word != replaced and unicode.lower(other.word) == unicode.lower(noun.word)
-  }
+  spec is_stale = seen is some(entry) and not has_noun_as_seen(old course, entry)
+  claim fails
+    == (is_stale or any other in (old course).nouns {
+      other.word != replaced and unicode.lower(other.word) == unicode.lower(noun.word)
+    })
 
   claim if succeeds {
     every other: Noun {
@@ -50,10 +51,11 @@ pub fn save_noun(edit course: Course, seen: NounEntry?, noun: Noun, paired: [Tex
     }
   }
 
+  if seen is some(entry) and has_noun_changed(course, entry) { fail Refusal.changed_elsewhere }
   replacing = seen?.noun.word
   key = unicode.lower(noun.word)
   if course.nouns.any(other => other.word != replacing and unicode.lower(other.word) == key) {
-    fail AlreadyListed {}
+    fail Refusal.already_listed
   }
 
   match course.nouns.find_where(other => other.word == replacing) {
@@ -65,6 +67,13 @@ pub fn save_noun(edit course: Course, seen: NounEntry?, noun: Noun, paired: [Tex
     frame.nouns.retain(word => word != replacing and word != noun.word)
     if paired.has(frame.pattern.text) { frame.nouns.push(noun.word) }
   }
+}
+
+fn has_noun_changed(course: Course, seen: NounEntry) -> Bool {
+  not course.nouns.has(seen.noun)
+    or course.frames.any(
+      frame => frame.nouns.has(seen.noun.word) != seen.paired.has(frame.pattern.text)
+    )
 }
 
 pub fn remove_noun(edit course: Course, word: Str) {
@@ -105,9 +114,11 @@ pub fn save_frame(edit course: Course, seen: Frame?, frame: Frame) {
   claim if succeeds and seen is some(was) { has_frame_as_seen(old course, was) }
 
   claim if fails { identical(course, old course) }
-  claim fails == any other in (old course).frames {
-    other.pattern.text != replaced and other.pattern.text == frame.pattern.text
-  }
+  spec is_stale = seen is some(was) and not has_frame_as_seen(old course, was)
+  claim fails
+    == (is_stale or any other in (old course).frames {
+      other.pattern.text != replaced and other.pattern.text == frame.pattern.text
+    })
 
   claim if succeeds {
     every other: Frame {
@@ -118,12 +129,24 @@ pub fn save_frame(edit course: Course, seen: Frame?, frame: Frame) {
 
   claim course.nouns == (old course).nouns and course.concords == (old course).concords
 
+  if seen is some(was) and has_frame_changed(course, was) { fail Refusal.changed_elsewhere }
   (replacing, text) = (seen?.pattern.text, frame.pattern.text)
-  if text != replacing and course.frame(text) is not none { fail AlreadyListed {} }
+  if text != replacing and course.frame(text) is not none { fail Refusal.already_listed }
   match course.frames.find_where(other => other.pattern.text == replacing) {
     some(position) => course.frames[position] = frame
     none => course.frames.push(frame)
   }
+}
+
+// The order of its nouns doesn't count, since saving a noun can change that.
+fn has_frame_changed(course: Course, seen: Frame) -> Bool {
+  not course.frames.any(
+    frame => frame.pattern == seen.pattern
+      and frame.english == seen.english
+      and frame.is_approved == seen.is_approved
+      and frame.nouns.all(word => seen.nouns.has(word))
+      and seen.nouns.all(word => frame.nouns.has(word))
+  )
 }
 
 pub fn remove_frame(edit course: Course, text: Str) {
@@ -168,7 +191,22 @@ pub fn save_row(edit course: Course, seen: Row, row: Row) {
 
   claim course.nouns == (old course).nouns and course.frames == (old course).frames
 
-  course.concords = course.concords.with_row(row)
+  current = course.concords.row(row.class)
+  course.concords = course.concords.with_row(Row {
+    class: row.class,
+    prefix: merged(seen.prefix, row.prefix, current.prefix),
+    holds: merged(seen.holds, row.holds, current.holds),
+    subject: merged(seen.subject, row.subject, current.subject),
+    negative: merged(seen.negative, row.negative, current.negative),
+    object: merged(seen.object, row.object, current.object),
+    possessive: merged(seen.possessive, row.possessive, current.possessive),
+    demonstrative: merged(seen.demonstrative, row.demonstrative, current.demonstrative),
+    relative: merged(seen.relative, row.relative, current.relative),
+  })
+}
+
+fn merged<T: Equal + Copy>(seen: T, edited: T, current: T) -> T {
+  if edited == seen { current } else { edited }
 }
 
 spec fn has_noun_as_seen(course: Course, seen: NounEntry) -> Bool {

@@ -8,11 +8,12 @@ test "a removed or renamed noun leaves no pairings behind under its old word" {
   expect course.frames.all(frame => not frame.nouns.has("ikhadi") and not frame.nouns.has("imali"))
 }
 
-test "a noun that was removed while its form was open is added again" {
+test "a noun that was removed while its form was open comes back only as a new one" {
   var course = starter_course()
   money = course.noun("imali") else panic("it's a starter noun")
   seen = noun_entry(course, "imali")
   remove_noun(edit course, "imali")
-  save_noun(edit course, seen, money, [course.frames[1].pattern.text])
+  expect save_noun(edit course, seen, money, []) fails :changed_elsewhere
+  save_noun(edit course, none, money, [course.frames[1].pattern.text])
   expect course.nouns.last() == money and course.sentences_with(money).size == 1
 }

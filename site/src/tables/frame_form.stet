@@ -6,6 +6,7 @@ import ../rules/course { Filled, Frame, english_with }
 import ../rules/editing { save_frame, remove_frame }
 import ../rules/pattern { Pattern }
 import ../store
+import ./editor { ask_to_save_over }
 import ./pairings { Pairing, Pairings }
 
 // `saved` is none for a new frame.
@@ -16,7 +17,7 @@ pub view FrameForm(saved: Frame?, on.close) {
   var paired: List<Text> = saved?.nouns else []
   var problem = ""
 
-  fn save() {
+  fn save(seen: Frame?) {
     pattern = Pattern.parse(@zulu) catch error {
       @problem = error.message()
       return
@@ -28,14 +29,21 @@ pub view FrameForm(saved: Frame?, on.close) {
     }
 
     frame = Frame { pattern, english: translation, nouns: @paired, is_approved: @is_approved }
-    seen = copy saved
-    store.tables.change(course => save_frame(edit course, seen, frame)) catch _ {
-      @problem = "That frame is already in the table."
+    store.tables.change(course => save_frame(edit course, seen, frame)) catch refusal {
+      match refusal {
+        :already_listed => @problem = "That frame is already in the table."
+        :changed_elsewhere => {
+          store.tables.read_again()
+          latest = store.course.frame(seen?.pattern.text else panic("a new frame can't be stale"))
+          if await ask_to_save_over() { await save(latest) }
+        }
+      }
+
       return
     }
 
     toasts.show(saved_notice(frame))
-    on.close()
+    await on.close()
   }
 
   action remove(text: Text) {
@@ -48,7 +56,7 @@ pub view FrameForm(saved: Frame?, on.close) {
   }
 
   <dialog.AlertDialog aria-label="Frame" class="wide-dialog" on.close={on.close()}>
-    <form class="editor" on.submit={save()} on.input={@problem = ""}>
+    <form class="editor" on.submit={await save(saved)} on.input={@problem = ""}>
       <h2>
         if saved is none { "Add a frame" } else { "Edit a frame" }
       </h2>

@@ -3,8 +3,9 @@ import widgets/dialog
 import widgets/toasts
 import ../rules/classes { Class }
 import ../rules/course { Filled, Noun, english_with }
-import ../rules/editing { NounEntry, save_noun, remove_noun }
+import ../rules/editing { NounEntry, noun_entry, save_noun, remove_noun }
 import ../store
+import ./editor { ask_to_save_over }
 import ./pairings { Pairing, Pairings }
 
 // `saved` is none for a new noun.
@@ -19,20 +20,28 @@ pub view NounForm(saved: NounEntry?, on.close) {
 
   live drafted = draft_noun(@word, @meaning, @class, @is_plural, @is_approved)
 
-  fn save() {
+  fn save(seen: NounEntry?) {
     noun = copy @drafted else {
       @problem = "Give the noun, its meaning and its class."
       return
     }
 
-    (seen, frames) = (copy saved, copy @paired)
-    store.tables.change(course => save_noun(edit course, seen, noun, frames)) catch _ {
-      @problem = "“{noun.word}” is already in the table."
+    frames = copy @paired
+    store.tables.change(course => save_noun(edit course, seen, noun, frames)) catch refusal {
+      match refusal {
+        :already_listed => @problem = "“{noun.word}” is already in the table."
+        :changed_elsewhere => {
+          store.tables.read_again()
+          latest = noun_entry(store.course, seen?.noun.word else panic("a new noun can't be stale"))
+          if await ask_to_save_over() { await save(latest) }
+        }
+      }
+
       return
     }
 
     toasts.show(saved_notice(noun))
-    on.close()
+    await on.close()
   }
 
   action remove(noun: Noun) {
@@ -45,7 +54,7 @@ pub view NounForm(saved: NounEntry?, on.close) {
   }
 
   <dialog.AlertDialog aria-label="Noun" class="wide-dialog" on.close={on.close()}>
-    <form class="editor" on.submit={save()} on.input={@problem = ""}>
+    <form class="editor" on.submit={await save(saved)} on.input={@problem = ""}>
       <h2>
         if saved is none { "Add a noun" } else { "Edit a noun" }
       </h2>
