@@ -6,7 +6,7 @@ import ../rules/course { Filled, Frame, english_with }
 import ../rules/editing { save_frame, remove_frame }
 import ../rules/pattern { Pattern }
 import ../store
-import ./editor { ask_to_save_over }
+import ./editor { Editor, ask_to_save_over }
 import ./pairings { Pairing, Pairings }
 
 // `saved` is none for a new frame.
@@ -55,7 +55,7 @@ pub view FrameForm(saved: Frame?, on.close) {
     }
   }
 
-  <dialog.AlertDialog aria-label="Frame" class="wide-dialog" on.close={on.close()}>
+  <Editor label="Frame" on.close={on.close()}>
     <form class="editor" on.submit={await save(saved)} on.input={@problem = ""}>
       <h2>
         if saved is none { "Add a frame" } else { "Edit a frame" }
@@ -106,7 +106,7 @@ pub view FrameForm(saved: Frame?, on.close) {
         }
       </footer>
     </form>
-  </dialog.AlertDialog>
+  </Editor>
 }
 
 fn pairings_of(pattern: Pattern, english: Str) -> List<Pairing> {

@@ -5,7 +5,7 @@ import ../rules/classes { Class }
 import ../rules/course { Filled, Noun, english_with }
 import ../rules/editing { NounEntry, noun_entry, save_noun, remove_noun }
 import ../store
-import ./editor { ask_to_save_over }
+import ./editor { Editor, ask_to_save_over }
 import ./pairings { Pairing, Pairings }
 
 // `saved` is none for a new noun.
@@ -53,7 +53,7 @@ pub view NounForm(saved: NounEntry?, on.close) {
     }
   }
 
-  <dialog.AlertDialog aria-label="Noun" class="wide-dialog" on.close={on.close()}>
+  <Editor label="Noun" on.close={on.close()}>
     <form class="editor" on.submit={await save(saved)} on.input={@problem = ""}>
       <h2>
         if saved is none { "Add a noun" } else { "Edit a noun" }
@@ -95,7 +95,7 @@ pub view NounForm(saved: NounEntry?, on.close) {
         }
       </footer>
     </form>
-  </dialog.AlertDialog>
+  </Editor>
 }
 
 fn draft_noun(word: Str, meaning: Str, class: Class?, is_plural: Bool, is_approved: Bool) -> Noun? {
