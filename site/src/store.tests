@@ -1,0 +1,32 @@
+// What the page says when its storage can't be read or written.
+import test_tabs { BrowserTab, css, open_blank_tab }
+import ./helpers { arrived, open_at }
+
+with test_tabs
+
+fn open_damaged(key: Str, address: Str) -> BrowserTab {
+  tab = open_blank_tab()
+  tab.store(:local, key, "damaged")
+  tab.visit(address)
+  tab
+}
+
+test "she's told that her progress is gone on the screen that she starts at" {
+  tab = open_damaged("learner", "/")
+  expect tab.is_visible("Your saved progress couldn’t be read, so it has started again.")
+}
+
+test "a noun that couldn't be stored isn't said to be saved" {
+  tab = open_at(arrived, ["ikhadi", "isiguli"])
+  tab.set_storage_full(true)
+  for step in ["Tables", "Edit ikhadi", "Plural in English", "Save"] { tab.click(step) }
+  expect not tab.is_visible("Saved. It’s in 1 sentence.")
+}
+
+test "the starter can be restored in place of tables that can't be read" {
+  tab = open_damaged("tables", "/?screen=tables")
+  expect tab.count(css("main [role=alert]")) == 1 and not tab.is_disabled("Restore the starter")
+  for step in ["Restore the starter", "Replace the tables"] { tab.click(step) }
+  tab.reload()
+  expect tab.count(css("main [role=alert]")) == 0
+}
