@@ -30,3 +30,39 @@ test "the starter can be restored in place of tables that can't be read" {
   tab.reload()
   expect tab.count(css("main [role=alert]")) == 0
 }
+
+const addresses: List<Str> = ["/", "/?screen=progress", "/?screen=tables"]
+
+test "whatever can't be read is reported on every screen" {
+  (key, words) = each(("learner", "saved progress"), ("tables", "saved tables"))
+  tab = open_damaged(key, each(addresses))
+  expect tab.has_text(css("main [role=alert]"), "{words} couldn’t be read")
+}
+
+test "however the tables are changed, a failed save is reported until one works" {
+  tab = open_at(arrived, ["ikhadi", "isiguli"])
+  tab.click("Tables")
+  tab.set_storage_full(true)
+  edit_frame = "Edit [noun] [possessive]kho [subject]fikile."
+  steps = each<List<Str>>(
+    ["Approve ikhadi"],
+    ["Edit ikhadi", "Plural in English", "Save"],
+    ["Edit ikhadi", "Delete", "Delete it"],
+    ["Frames", edit_frame, "Approved for practice", "Save"],
+    ["Restore the starter", "Replace the tables"],
+  )
+
+  for step in steps { tab.click(step) }
+  expect tab.count(css(".toast")) == 0
+  for screen in ["Practice", "Progress", "Tables"] {
+    tab.click(screen)
+    expect tab.has_text(
+      css("main [role=alert]"),
+      "The latest changes to the tables couldn’t be saved",
+    )
+  }
+
+  tab.set_storage_full(false)
+  for step in ["Edit isiguli", "Save"] { tab.click(step) }
+  expect tab.count(css(".toast")) == 1 and tab.count(css("main [role=alert]")) == 0
+}
