@@ -29,12 +29,7 @@ view Page(screen: Screen = :practice) at "/" {
       </nav>
     </header>
     <main class="flow">
-      if store.tables.is_unreadable {
-        <p class="alert danger" role="alert">
-          "The saved tables couldn’t be read, so these are the starter ones. "
-          "Open your teacher’s file again, under Tables."
-        </p>
-      }
+      <StorageAlerts/>
       match screen {
         :practice => <Practice/>
         :progress => <Progress/>
@@ -44,4 +39,25 @@ view Page(screen: Screen = :practice) at "/" {
     <dialog.ConfirmDialog/>
     <toasts.ToastList/>
   </div>
+}
+
+// These are on every screen, since the next save clears them.
+view StorageAlerts() {
+  if store.tables.is_unreadable {
+    <p class="alert danger" role="alert">
+      "The saved tables couldn’t be read, so these are the starter ones. "
+      "Open your teacher’s file again, under Tables."
+    </p>
+  }
+  if store.tables.has_failed {
+    <p class="alert danger" role="alert">
+      "The latest changes to the tables couldn’t be saved in this browser, and will go when this "
+      "tab is closed or reloaded. To keep them, save them to a file, under Tables."
+    </p>
+  }
+  if store.learner.is_unreadable {
+    <p class="alert danger" role="alert">
+      "Your saved progress couldn’t be read, so it has started again."
+    </p>
+  }
 }

@@ -27,6 +27,7 @@ test "the starter can be restored in place of tables that can't be read" {
   tab = open_damaged("tables", "/?screen=tables")
   expect tab.count(css("main [role=alert]")) == 1 and not tab.is_disabled("Restore the starter")
   for step in ["Restore the starter", "Replace the tables"] { tab.click(step) }
+  expect tab.count(css("main [role=alert]")) == 0
   tab.reload()
   expect tab.count(css("main [role=alert]")) == 0
 }

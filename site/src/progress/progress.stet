@@ -29,9 +29,6 @@ pub view Progress() {
     <hgroup><h1>"Your progress"</h1><p>"It’s kept in this browser."</p></hgroup>
     <button class="ghost" on.click={ask_to_forget()}>"Start over"</button>
   </header>
-  if store.learner.is_unreadable {
-    <p class="alert danger">"Your saved progress couldn’t be read, so it has started again."</p>
-  }
   <Totals/>
   <div class="panels">
     <WeakList

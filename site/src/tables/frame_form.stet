@@ -42,7 +42,7 @@ pub view FrameForm(saved: Frame?, on.close) {
       return
     }
 
-    toasts.show(saved_notice(frame))
+    if not store.tables.has_failed { toasts.show(saved_notice(frame)) }
     await on.close()
   }
 

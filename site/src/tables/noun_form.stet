@@ -40,7 +40,7 @@ pub view NounForm(saved: NounEntry?, on.close) {
       return
     }
 
-    toasts.show(saved_notice(noun))
+    if not store.tables.has_failed { toasts.show(saved_notice(noun)) }
     await on.close()
   }
 

@@ -40,7 +40,7 @@ fn ask_to_replace(question: Str, course: Course) {
   frames = course.frames.size.with_noun("frame", "frames")
   detail = "They have {nouns} and {frames}, and take the place of all three tables here."
   if await dialog.confirm(question, detail, accept: "Replace the tables", is_destructive: true) {
-    store.tables.set(course)
+    store.replace_tables(course)
   }
 }
 
@@ -55,7 +55,11 @@ pub view Sharing() {
       <Icon name={icons.folder_open}/>
       "Open a file"
     </uploads.FileButton>
-    <button class="ghost" disabled={store.course == starter_course()} on.click={restore_starter()}>
+    <button
+      class="ghost"
+      disabled={store.course == starter_course() and not store.tables.is_unreadable}
+      on.click={restore_starter()}
+    >
       "Restore the starter"
     </button>
   </div>
