@@ -82,3 +82,20 @@ test "a double click on Check doesn't hand in the sentence twice" {
   tab.click("Progress")
   expect tab.texts(css(".totals dd")) == ["1", "0", "1", "0"]
 }
+
+// Ikhadi and isiguli have five sentences each.
+fn open_summary() -> BrowserTab {
+  tab = open_at(arrived, ["ikhadi", "isiguli"])
+  for _ in 0..10 {
+    answer_rightly(tab)
+    tab.click("Next")
+  }
+
+  tab
+}
+
+test "the summary doesn't hold up a sentence whose noun has lost its approval" {
+  tab = open_summary()
+  for step in ["Tables", "Approve ikhadi", "Practice"] { tab.click(step) }
+  expect tab.texts(css(".sentences [lang]")) == List.filled(5, Text("Isiguli sakho sifikile."))
+}
