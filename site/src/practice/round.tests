@@ -1,6 +1,7 @@
 import json
 import test_tabs { BrowserTab, css, open_tab }
-import ../helpers { answer, arrived, open_at }
+import ../helpers { answer, arrived, open_at, small_course }
+import ../rules/classes { Row }
 import ../rules/rounds { Bead }
 import ../store { Learner }
 
@@ -98,4 +99,28 @@ test "the summary doesn't hold up a sentence whose noun has lost its approval" {
   tab = open_summary()
   for step in ["Tables", "Approve ikhadi", "Practice"] { tab.click(step) }
   expect tab.texts(css(".sentences [lang]")) == List.filled(5, Text("Isiguli sakho sifikile."))
+}
+
+test "after any change to the tables, the summary shows just the sentences that they still make" {
+  var course = small_course(arrived, ["ikhadi", "isiguli"])
+  var still_made: List<Text> = ["Isiguli sakho sifikile."]
+  match each("nothing", "noun", "class", "meaning", "tick", "form", "deleted", "frame") {
+    "nothing" => still_made.insert(0, "Ikhadi lakho lifikile.")
+    "noun" => course.nouns[0].is_approved = false
+    "class" => course.nouns[0].class = :c9
+    "meaning" => course.nouns[0].meaning = "ticket"
+    "tick" => course.frames[0].nouns = ["isiguli"]
+    "form" =>
+      course.concords = course.concords.with_row(Row { ..course.concords.row(:c5), subject: "le" })
+    "deleted" => _ = course.nouns.remove(0)
+    else => {
+      course.frames[0].is_approved = false
+      still_made.clear()
+    }
+  }
+
+  tab = open_summary()
+  tab.store(:local, "tables", json.encode(course))
+  expect tab.texts(css(".sentences [lang]")) == List.filled(5, still_made).flat_map(pair => pair)
+  expect tab.count(css(".sentences li.is-right")) == 10 and tab.texts(css(".tally dd"))[0] == "10"
 }
