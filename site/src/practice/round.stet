@@ -44,7 +44,11 @@ pub view RoundSummary() {
     for position, bead in store.rounds.beads key position {
       <li class="is-{bead.outcome.name}">
         <span class="bead"></span>
-        <div><span lang="zu">{bead.zulu}</span><small class="muted">{bead.english}</small></div>
+        if bead.is_in(store.course) {
+          <div><span lang="zu">{bead.zulu}</span><small class="muted">{bead.english}</small></div>
+        } else {
+          <div class="muted">"This sentence has since been changed or withdrawn."</div>
+        }
         <small class="outcome">{bead.outcome.label}</small>
       </li>
     }

@@ -1,5 +1,6 @@
 // Practice goes in rounds, and each sentence adds a bead to the round's string.
 import json { Json }
+import ./course { Course }
 import ./diagnosis { Verdict }
 
 pub const round_size = 10
@@ -12,6 +13,13 @@ pub table Outcome | label: Str {
 
 // The sentence is kept as it should have been written.
 pub data Bead { zulu: Text, english: Text, outcome: Outcome }
+
+// Whether the tables still make this sentence, word for word.
+pub fn Bead.is_in(self, course: Course) -> Bool {
+  course.nouns.any(noun => course.sentences_with(noun).any(
+    sentence => sentence.english() == @english and sentence.zulu(course.concords) == @zulu
+  ))
+}
 
 pub type Rounds {
   pub readonly beads: List<Bead> = [],
