@@ -1,5 +1,8 @@
 import test_tabs { BrowserTab, css }
-import ../helpers { answer, arrived, blocked, feedback, open_at, send, skip_to }
+import ../helpers {
+  answer, arrived, blocked, feedback, open_at, open_with, send, skip_to, small_course,
+}
+import ../rules/pattern { Pattern }
 
 with test_tabs
 
@@ -121,4 +124,30 @@ test "holding Enter doesn't skip the feedback" {
   for _ in 0..5 { tab.key_repeat("enter") }
   tab.key_up("enter")
   expect feedback(tab)[0] == "That’s the form" and drill_bar(tab)[1] == "1 of 3 in a row"
+}
+
+fn open_frame(zulu: Str) -> BrowserTab {
+  var course = small_course(arrived, ["ikhadi", "isiguli"])
+  course.frames[0].pattern = Pattern.parse(zulu) catch _ { panic("it's a good frame") }
+  tab = open_with(course)
+  skip_to(tab, "ikhadi")
+  tab
+}
+
+const subject_twice = "[noun] [possessive]kho [subject]fikile, [subject]lapha."
+
+test "a form's drill doesn't show its answer in another word with the same link" {
+  tab = open_frame(subject_twice)
+  answer(tab, ["la", "x", "x"])
+  tab.click("Drill the class 5 subject form")
+  expect tab.texts(css(".chain .given")) == ["la"]
+}
+
+test "a form that's missed in two words is one wrong form, and is corrected once" {
+  tab = open_frame(subject_twice)
+  answer(tab, ["la", "x", "x"])
+  expect feedback(tab) == [
+    "Right class, one wrong form",
+    "What you got right fits only class 5, so you know the noun. The class 5 subject form is “li”, not “x”.",
+  ]
 }
