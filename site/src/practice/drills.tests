@@ -2,7 +2,9 @@ import test_tabs { BrowserTab, css }
 import ../helpers {
   answer, arrived, blocked, feedback, open_at, open_with, send, skip_to, small_course,
 }
+import ../rules/classes { Link }
 import ../rules/pattern { Pattern }
+import ../rules/standard_forms { standard_forms }
 
 with test_tabs
 
@@ -150,4 +152,24 @@ test "a form that's missed in two words is one wrong form, and is corrected once
     "Right class, one wrong form",
     "What you got right fits only class 5, so you know the noun. The class 5 subject form is “li”, not “x”.",
   ]
+}
+
+test "however often a link comes, it's one form, which its drill hides until she has answered" {
+  (link, times) = (each(Link.all), each(1, 2, 3))
+  other = if link is :possessive { Link.subject } else { :possessive }
+  (form, other_form) = (standard_forms.form(:c5, link), standard_forms.form(:c5, other))
+  tab = open_frame("[noun] [{other.name}]" + " [{link.name}]".repeat(times))
+  answer(tab, [other_form])
+  for spelling in ["x", "y", "x"][..times] { answer(tab, [spelling]) }
+  misspelled = if times == 1 { "“x”" } else { "“x” or “y”" }
+  expect feedback(tab) == [
+    "Right class, one wrong form",
+    "What you got right fits only class 5, so you know the noun. The class 5 {link.name} form is “{form}”, not {misspelled}.",
+  ]
+
+  tab.press("enter")
+  expect tab.texts(css(".chain .letters b")) == ["Ikhadi", other_form]
+  answer(tab, [form])
+  expect tab.texts(css(".chain .letters b"))[2..] == List.filled(times, form)
+  expect drill_bar(tab)[1] == "1 of 3 in a row"
 }
