@@ -54,6 +54,9 @@ view Filling(sentence: Sentence, position: Size, answers: List<Answer>?) {
         is_first={index == 0}
       />
     }
+  } else if answers is none and session.blanks.any(blank => blank.word.hole == word.hole) {
+    // This word has the form that's being asked for, and would give it away.
+    <span class="muted">"…"</span>
   } else if word.hole is not none {
     <b class={if word.hole == Hole.noun { "noun" } else { "given" }}>
       {right}

@@ -1,5 +1,5 @@
 // Puts a verdict into words.
-import ./classes { Class, Concords }
+import ./classes { Class, Concords, Link }
 import ./course { Noun }
 import ./diagnosis { Answer, classes_fitting, fits }
 import ./pattern { capitalized }
@@ -22,9 +22,9 @@ fn described(concords: Concords, class: Class) -> Text {
 
 fn class_of(noun: Noun) -> Text { "{capitalized(noun.word)} is in class {noun.class.number}." }
 
-fn correction(concords: Concords, class: Class, answer: Answer) -> Text {
-  form = concords.form(class, answer.link)
-  "The class {class.number} {answer.link.name} form is “{form}”, not “{answer.spelling}”."
+fn correction(concords: Concords, class: Class, link: Link, spellings: [Text]) -> Text {
+  quoted = spellings.map(spelling => "“{spelling}”").join(" or ")
+  "The class {class.number} {link.name} form is “{concords.form(class, link)}”, not {quoted}."
 }
 
 pub fn explain_sentence(marked: MarkedSentence) -> Explanation {
@@ -68,8 +68,16 @@ fn explain_wrong_forms(
   answers: [Answer],
   was_asked: Bool,
 ) -> Explanation {
-  wrong = answers.filter(answer => not fits(concords, noun.class, answer))
-  corrections = wrong.map(answer => correction(concords, noun.class, answer)).join(" ")
+  // A link that comes in several words is still one form.
+  var wrong = Map<Link, List<Text>>()
+  for answer in answers {
+    if fits(concords, noun.class, answer) { continue }
+    edit spellings = wrong.get_or_insert(answer.link, [])
+    if not spellings.has(answer.spelling) { spellings.push(answer.spelling) }
+  }
+
+  corrections =
+    wrong.map((link, spellings) => correction(concords, noun.class, link, spellings)).join(" ")
   reason = if was_asked { "You named" } else { "What you got right fits only" }
   Explanation {
     headline: if wrong.size == 1 {
@@ -83,7 +91,8 @@ fn explain_wrong_forms(
 
 pub fn explain_form(concords: Concords, class: Class, answer: Answer) -> Explanation {
   if not fits(concords, class, answer) {
-    return Explanation { headline: "Not that form", detail: correction(concords, class, answer) }
+    detail = correction(concords, class, answer.link, [answer.spelling])
+    return Explanation { headline: "Not that form", detail }
   }
 
   Explanation {
