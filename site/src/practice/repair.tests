@@ -146,3 +146,10 @@ test "the thread runs from the first word of the chain to its last" {
   expect tab.texts(css(".from-left .tag")) == ["noun", "possessive"]
   expect tab.count(css(".to-right, .from-left")) == 3
 }
+
+test "Enter with Shift still down doesn't hand in a sentence that's half repaired" {
+  tab = open_at(blocked, ["ikhadi", "ucingo"])
+  tab.type(possessive, "LA")
+  tab.press("shift+enter")
+  expect feedback(tab).is_empty() and tab.is_focused("Subject form in …vinjiwe,")
+}
