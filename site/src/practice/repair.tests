@@ -153,3 +153,17 @@ test "Enter with Shift still down doesn't hand in a sentence that's half repaire
   tab.press("shift+enter")
   expect feedback(tab).is_empty() and tab.is_focused("Subject form in …vinjiwe,")
 }
+
+test "with or without Shift, each press of Enter is one step, and its repeats are none" {
+  tab = open_at(blocked, ["ikhadi", "ucingo"])
+  for modifier in each<List<Str>>([], ["shift"]) { tab.key_down(modifier) }
+  for form in ["la", "li", "li"] {
+    expect feedback(tab).is_empty()
+    tab.type(css("input:focus"), form)
+    tab.key_down("enter")
+    for _ in 0..3 { tab.key_repeat("enter") }
+    tab.key_up("enter")
+  }
+
+  expect feedback(tab) == ["Every word agrees", "Ikhadi is in class 5."]
+}
