@@ -64,7 +64,8 @@ view Filling(sentence: Sentence, position: Size, answers: List<Answer>?) {
   }
 }
 
-// Enter goes on to the next blank, and checks the sentence from the last one.
+// Enter goes on to the next blank, and checks the sentence from the last one. `on.keydown.enter`
+// wouldn't hear it with Shift held, and the browser would then hand the sentence in.
 view BlankField(blank: Blank, next: Size?, is_first: Bool) {
   link = blank.word.link() else return
 
@@ -82,7 +83,8 @@ view BlankField(blank: Blank, next: Size?, is_first: Bool) {
     value={blank.typed}
     on.input={session.type_in(blank.position, value)}
     on.focus={select_blank(blank.position)}
-    on.keydown.enter={
+    on.keydown={
+      if event.key != "Enter" { return }
       if event.repeat {
         event.prevent_default()
       } else if next is some(position) {
