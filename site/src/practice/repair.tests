@@ -167,3 +167,9 @@ test "with or without Shift, each press of Enter is one step, and its repeats ar
 
   expect feedback(tab) == ["Every word agrees", "Ikhadi is in class 5."]
 }
+
+test "a right form with the end of its word isn't a wrong form" {
+  tab = open_at(blocked, ["ikhadi", "ucingo"])
+  answer(tab, ["lakho", "livinjiwe", "livula"])
+  expect feedback(tab)[0] == "Every word agrees"
+}
