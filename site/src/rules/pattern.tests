@@ -38,15 +38,16 @@ test "a typed form is read despite capitals, hyphens and the rest of its word" {
     == "li"
 }
 
-test "in every starter frame, each class's form is read as itself, alone or in its whole word" {
+test "in every starter frame, each form is read as itself, with or without each end of its word" {
   for frame in starter_course().frames {
     for word in frame.pattern.words {
       link = word.link() else continue
       for class in Class.all {
         for form in standard_forms.row(class).cell(link).split('/') {
-          whole = "{word.before}{form}{word.after.trim_chars(ascii_set(".,;?"))}"
-          expect word.read_spelling(standard_forms, form) == form
-          expect word.read_spelling(standard_forms, whole) == form
+          (start, end) = (word.before, word.after.trim_chars(ascii_set(".,;?")))
+          for typed in ["{form}", "{start}{form}", "{form}{end}", "{start}{form}{end}"] {
+            expect word.read_spelling(standard_forms, typed) == form
+          }
         }
       }
     }
