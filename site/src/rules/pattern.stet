@@ -104,7 +104,7 @@ pub fn Pattern.written_with(self, concords: Concords, noun: Str, class: Class) -
 }
 
 // Reads what was typed in this word's hole. It forgives capitals, the hyphens that grammars put
-// round a form, and typing the whole word. It's none if that leaves anything but letters.
+// round a form, and typing the rest of the word. It's none unless that leaves letters alone.
 pub fn Word.read_spelling(self, concords: Concords, typed: Str) -> Text? {
   // What she types is never turned into another answer if it's one of the table's forms.
   claim every class: Class {
@@ -120,13 +120,24 @@ pub fn Word.read_spelling(self, concords: Concords, typed: Str) -> Text? {
   prove if is_spelling(typed) { typed.replace("-", "") == typed }
 
   // A real form is left whole, even if it happens to end as its word does.
-  if Class.all.any(class => concords.accepts(class, link, tidied)) { return tidied }
+  if is_form(concords, link, tidied) { return tidied }
 
   (before, after) = (letters_of(@before), letters_of(@after))
-  inside = tidied.strip_prefix(before)?.strip_suffix(after) else ""
-  spelling: Text = if inside.is_empty() { tidied } else { inside }
+  inside = tidied.strip_prefix(before)?.strip_suffix(after)
+
+  // One end of the word could be there by chance, so it's only dropped if that leaves a real form.
+  if inside is none {
+    if tidied.strip_suffix(after) is some(rest) and is_form(concords, link, rest) { return rest }
+    if tidied.strip_prefix(before) is some(rest) and is_form(concords, link, rest) { return rest }
+  }
+
+  spelling: Text = inside else tidied
   if spelling.is_empty() or letters_of(spelling) != spelling { return none }
   spelling
+}
+
+fn is_form(concords: Concords, link: Link, spelling: Str) -> Bool {
+  Class.all.any(class => concords.accepts(class, link, spelling))
 }
 
 fn letters_of(text: Str) -> Text {

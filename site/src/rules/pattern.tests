@@ -46,7 +46,10 @@ test "in every starter frame, each form is read as itself, with or without each 
         for form in standard_forms.row(class).cell(link).split('/') {
           (start, end) = (word.before, word.after.trim_chars(ascii_set(".,;?")))
           for typed in ["{form}", "{start}{form}", "{form}{end}", "{start}{form}{end}"] {
-            expect word.read_spelling(standard_forms, typed) == form
+            // "sitholile" may be Si…tholile with no form in it, so she has to type it again.
+            is_bare_word = typed.lower_ascii() == "{start}{end}".lower_ascii()
+            expect word.read_spelling(standard_forms, typed)
+              == if is_bare_word { none } else { form }
           }
         }
       }
@@ -62,4 +65,9 @@ test "a blank, or anything but letters, isn't an answer" {
 test "a form that ends as its word does isn't mistaken for the whole word" {
   word = Pattern.parse("[noun] [possessive]mi [negative]ka").words[2]
   expect word.read_spelling(standard_forms, "aka") == "aka"
+}
+
+test "a wrong form that only begins as its word does is left as she typed it" {
+  word = Pattern.parse("Si[object]tholile [noun] [possessive]kho.").words[0]
+  expect word.read_spelling(standard_forms, "sisa") == "sisa"
 }
