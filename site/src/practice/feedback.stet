@@ -36,7 +36,7 @@ view NextButton() {
     class="primary"
     autofocus
     on.click={if event.click_count <= 1 { session.deal() }}
-    on.keydown={if event.key == "Enter" and event.repeat { event.prevent_default() }}
+    on.keydown.enter={if event.repeat { event.prevent_default() }}
   >
     {next_label()}
     <Icon name={icons.arrow_right}/>
