@@ -1,3 +1,4 @@
+import json
 import ./diagnosis { Answer }
 import ./starter_course { starter_course }
 
@@ -213,4 +214,23 @@ test "a noun isn't drilled once it's unapproved, removed or moved to another cla
   expect step_of(course_without([0], []), :noun("umphathi", :c1), 2, 1) is none
   expect step_of(starter_course(), :noun("inja", :c9), 2, 1) is none
   expect step_of(starter_course(), :noun("umphathi", :c3), 0, 1) is none
+}
+
+test "a file of tables with a damaged byte is refused, or else can be practiced" (
+  at: u16,
+  letter: u8,
+) {
+  var bytes = json.encode(starter_course()).into_bytes()
+  bytes[Int(at) % bytes.size] = letter
+  course = json.try_decode<Course>(bytes.utf8_lossy()) else return
+  var record = Record(), rng = random.new(at)
+  swap = deal_swap(course, record, none, edit rng) else panic("one byte can't spoil every frame")
+  unrepaired = swap.before.frame.pattern.links.map(link => Answer {
+    link,
+    spelling: course.concords.form(swap.before.noun.class, link),
+  })
+
+  expect record.mark_sentence(course.concords, swap.after.noun, unrepaired).verdict
+    is :wrong_class(_)
+  expect deal_drill(course, record, none, edit rng) is not none
 }
