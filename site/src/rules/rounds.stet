@@ -16,9 +16,10 @@ pub data Bead { zulu: Text, english: Text, outcome: Outcome }
 
 // Whether the tables still make this sentence, word for word.
 pub fn Bead.is_in(self, course: Course) -> Bool {
-  course.nouns.any(noun => course.sentences_with(noun).any(
-    sentence => sentence.english() == @english and sentence.zulu(course.concords) == @zulu
-  ))
+  course.nouns.any(
+    noun => course.sentences_with(noun)
+      .any(sentence => sentence.english() == @english and sentence.zulu(course.concords) == @zulu)
+  )
 }
 
 pub type Rounds {
