@@ -10,10 +10,34 @@ pages are experimental, and this one has been tried only in Chromium.
 **A fluent speaker hasn't checked the starter tables.** Their nouns and frames come approved so that
 the page works at once, but a teacher should read them before anyone learns from them.
 
+## Questions for the owner
+
+The spec leaves these open, or can be read two ways. Each says what the page does today.
+
+1. **Should the starter tables count as approved?** They do, though no teacher has approved them.
+   They also stand in, under a red alert, for saved tables that can't be read, which brings back any
+   starter sentence that the teacher had withdrawn. The page could deal nothing until she approves.
+2. **Should shared forms earn a step in a noun's drill?** A right sentence is the second of its three
+   steps, even if it would fit another class too, as any sentence does in classes 4, 8, 9 and 10.
+   It's never the last step, which asks for the class. The drill could ask there too.
+3. **Should a slip of form break a noun's run of three?** It's counted, and she gets another
+   sentence, but the run stands and that form isn't drilled then. It could restart the run.
+4. **Should a noun keep its history when its spelling is corrected?** A noun is known by its
+   spelling, so even a new capital takes its mistakes off the lists, and two nouns can't be spelled
+   alike. Giving nouns ids would mend both, and would change the teacher's file.
+5. **Should any change to the tables replace the exercise?** It does, as does practice in another
+   tab, and an answer that's half typed or waiting for its class isn't counted. The page could keep
+   an exercise that still applies.
+6. **Should agents be able to edit the tables?** Anyone at the browser can, and can edit her saved
+   record by hand. Preventing that needs a server.
+7. **Should a frame whose stem begins with a vowel be refused?** A form is joined on as it's written,
+   so `[subject]enzekile` gives *lienzekile* for *lenzekile*. The editor warns and previews, and
+   leaves it to the teacher's ticks. The same goes for adjectives.
+
 ## Using it
 
     stet run --watch    # serves it at http://127.0.0.1:8080, and needs Node 22.15 or later
-    stet release        # writes the site to site/dist
+    stet release        # writes the site to site/dist, to serve at the top of a site
 
 - **Practice.** Type over each box and press Enter. A round is ten sentences. A mistake starts a
   drill, which ends after three right answers in a row, or when you leave it. About one sentence in
@@ -79,6 +103,10 @@ and tables, and show what comes back, is only tested.
   another noun than the last.
 - Saving, approving or deleting a noun or a frame changes no other, apart from that noun's ticks. A
   saved noun is in just the frames that were ticked for it.
+- Saving a noun or a frame is refused just when it's already listed, or when it or its ticks are no
+  longer what its form was opened on. Saving a row of linking forms changes just the cells that she
+  changed. That the editors pass in what she saw, and ask before they save over a change, is only
+  tested.
 
 ### Checked as it runs
 
@@ -93,13 +121,17 @@ trusted, so one that's edited by hand can say anything.
 - That the wording of a verdict, and of Progress, names all of its classes.
 - That exercises come from the tables as they are now, and go when approval is withdrawn, even in a
   tab that has missed another's save.
-- That the teacher's forms and files keep just what she approved and ticked.
+- That a round's summary shows only sentences that the tables still make.
+- That the teacher's forms and files keep just what she approved and ticked, and that a changed form
+  asks before Escape, Back or a reload discards it.
+- That she's told, on every screen, when storage can't be read or the tables can't be saved.
 - How often review comes, which sentence the dealer prefers, and the order of a drill's steps.
 - That a double click or a held Enter doesn't answer for you. test/double_click.py tries the clicks
   on the built site, and needs Python and Chromium.
 - All else that's drawn, worded and saved, including from two tabs.
 
-Nothing checks that the starter tables are good Zulu.
+A test checks that the starter's linking forms follow the regular pattern. Nothing checks that its
+nouns and frames are good Zulu.
 
 To check it all, run `stet prove --thorough`, and then `stet test --thorough --scripts`.
 
@@ -107,20 +139,20 @@ To check it all, run `stet prove --thorough`, and then `stet test --thorough --s
 
 - Classes 1a and 2a are listed under 1 and 2, whose forms they take. A teacher can change any form,
   but not the list of classes or the six kinds of link.
-- A form is joined to its stem as it's written. So frames can't have stems that begin with a vowel,
-  or adjectives, where the sounds merge.
 - Classes 4 and 9 have the same six forms, as do 8 and 10. So a slip of form with one of their nouns
   always leads to the question.
-- A noun is known by its spelling, so it can be listed only once. If it's renamed or moved to another
-  class, its old mistakes leave the lists.
-- A slip of form during a noun's drill is counted, but doesn't break the run of three.
+- If a noun is moved to another class, its old mistakes leave the lists.
+- A box that has its word with no form in it is pointed out, as an empty one is, and isn't counted.
+- Drill, under Progress, starts from the first step, even if that drill is under way.
 - A noun doesn't come twice running if another can, so one missed noun by itself comes back about
   once in four.
-- If another tab changes the tables or your progress, the exercise here is replaced, and an answer
-  that you hadn't handed in isn't counted. A round's summary still lists sentences that have since
-  lost their approval.
-- If a frame has the same link twice, that form's drill blanks only the first, and shows the other.
-- Anyone at the browser can edit the tables.
+- If a frame has the same link twice, that form's drill asks for the first, and hides the other.
+- If another tab renames a noun or rewords a frame while its form is open, saving over that adds the
+  form's as a second one.
+- Nothing can be undone in the tables. Deleting a noun or a frame asks first, and changing a cell
+  doesn't. A phone may not ask before it reloads a form that hasn't been saved.
+- With 500 nouns and 100 frames, a step takes a quarter of a second at most. But if tables that large
+  allow no swap at all, as when every noun is in one class, finding that out takes 15 seconds.
 
 ## The code
 
