@@ -28,6 +28,12 @@ pub fn saved_course(tab: BrowserTab) -> Course? {
   json.try_decode<Course>(try tab.stored(:local, "tables"))
 }
 
+pub fn open_tables_file(tab: BrowserTab, bytes: [u8]) {
+  tab.add_file("tables.json", "application/json", bytes)
+  tab.click("Open a file")
+  tab.type(css("input[type=file]"), "tables.json")
+}
+
 // Opens a course of one frame, at a sentence whose new noun is the first of `words`.
 pub fn open_at(frame: Int, words: [Str]) -> BrowserTab {
   tab = open_with(small_course(frame, words))

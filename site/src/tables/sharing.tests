@@ -1,14 +1,8 @@
-import test_tabs { BrowserTab, css, open_tab }
-import ../helpers { arrived, open_at, open_with, saved_course, small_course }
+import test_tabs { css, open_tab }
+import ../helpers { arrived, open_at, open_tables_file, open_with, saved_course, small_course }
 import ../rules/classes { Row }
 
 with test_tabs
-
-fn open_tables_file(tab: BrowserTab, bytes: [u8]) {
-  tab.add_file("tables.json", "application/json", bytes)
-  tab.click("Open a file")
-  tab.type(css("input[type=file]"), "tables.json")
-}
 
 test "a teacher's file gives an agent the same tables, once she agrees" {
   teacher = open_at(arrived, ["ikhadi", "isiguli"])
