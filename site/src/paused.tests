@@ -1,7 +1,9 @@
 // While the saved tables can't be read, nothing stands in for them.
 import json
 import test_tabs { BrowserTab, css, open_tab }
-import ./helpers { arrived, open_at, open_tables_file, saved_course, small_course }
+import ./helpers { answer, arrived, open_at, open_tables_file, saved_course, small_course }
+import ./rules/course { Course }
+import ./rules/starter_course { starter_course }
 
 with test_tabs
 
@@ -50,4 +52,141 @@ test "a file of the tables that the tab last read brings those back, and not the
   tab.click("Replace the tables")
   expect tab.texts(css("tbody b")) == ["ikhadi", "isiguli"]
   expect saved_course(tab) == small_course(arrived, words)
+}
+
+// Each thing that a tab can be in the middle of.
+type Situation =
+  | sentence
+  | verdict
+  | class_question
+  | noun_drill
+  | form_drill
+  | lookup
+  | summary
+  | progress
+  | asked_to_start_over
+  | nouns
+  | noun_form
+  | asked_to_discard
+  | asked_to_delete_noun
+  | asked_to_save_over
+  | frames
+  | frame_form
+  | asked_to_delete_frame
+  | failed_save
+
+const frame_text = "[noun] [possessive]kho [subject]fikile."
+
+fn click_all(tab: BrowserTab, steps: [Str]) {
+  for step in steps { tab.click(step) }
+}
+
+fn open_in(situation: Situation) -> BrowserTab {
+  tab = open_at(arrived, words)
+  match situation {
+    :sentence => answer(tab, ["la"])
+    :class_question => answer(tab, ["x", "y"])
+    :verdict | :noun_drill | :progress | :asked_to_start_over => answer(tab, ["sa", "si"])
+    :form_drill => answer(tab, ["li", "li"])
+    :lookup => tab.click("Look up the forms")
+    :summary => finish_round(tab)
+    :nouns | :failed_save => tab.click("Tables")
+    :noun_form | :asked_to_discard | :asked_to_delete_noun | :asked_to_save_over =>
+      click_all(tab, ["Tables", "Edit ikhadi", "Plural in English"])
+    :frames => click_all(tab, ["Tables", "Frames"])
+    :frame_form | :asked_to_delete_frame =>
+      click_all(tab, ["Tables", "Frames", "Edit {frame_text}"])
+  }
+
+  match situation {
+    :noun_drill | :form_drill => tab.press("enter")
+    :progress => tab.click("Progress")
+    :asked_to_start_over => click_all(tab, ["Progress", "Start over"])
+    :asked_to_discard => tab.press("escape")
+    :asked_to_delete_noun | :asked_to_delete_frame => tab.click("Delete")
+    :asked_to_save_over => {
+      tab.store(:local, "tables", json.encode(small_course(arrived, ["isiguli"])))
+      tab.click("Save")
+    }
+    :failed_save => {
+      tab.set_storage_full(true)
+      click_all(tab, ["Edit ikhadi", "Plural in English", "Save", "Practice"])
+      tab.set_storage_full(false)
+    }
+    else => {}
+  }
+
+  if situation is :form_drill { tab.type(css(".chain input"), "la") }
+  tab
+}
+
+// Hands in ten sentences unrepaired.
+fn finish_round(tab: BrowserTab) {
+  for _ in 0..10 {
+    click_all(tab, ["Check", css(".feedback .primary"), "Leave the drill"])
+  }
+}
+
+// What she could press, short of the two ways out. The buttons that have text are read off the
+// screen, so one that's added later is tried too.
+fn controls(tab: BrowserTab) -> List<Text> {
+  scopes: List<Str> = ["dialog:not(.wide-dialog)", "dialog", "main"]
+  scope = scopes.first_where(scope => tab.count(css(scope)) > 0) else panic("there's a main")
+  ways_out: List<Str> = ["Open a file", "Restore the starter"]
+  buttons = tab.texts(css("{scope} button"))
+    .filter(text => not text.is_empty() and not ways_out.has(text))
+    .map(text => css("{scope} button", text))
+
+  if scope != "main" { return buttons }
+  others: List<Text> = ["Progress", "Approve ikhadi", "Edit ikhadi", "Approve {frame_text}"]
+  buttons + others.filter(label => tab.count(label) == 1)
+}
+
+// All the Zulu on the page is marked as such.
+fn expect_paused(tab: BrowserTab) {
+  expect has_alert(tab)
+  expect tab.count(css("[lang=zu], table, dialog, .toast")) == 0 and tab.downloads().is_empty()
+}
+
+test "whatever an open tab was doing, and whatever is pressed, it pauses and saves nothing" {
+  set_time_limit(5m)
+  tab = open_in(each(Situation.all))
+  (learner, is_heard) = (tab.stored(:local, "learner"), each(true, false))
+  damaged = damage(tab, is_heard: is_heard)
+  if not is_heard { tab.click(each(controls(tab))) }
+  expect_paused(tab)
+  for screen in ["Tables", "Progress", "Practice"] {
+    tab.click(screen)
+    expect_paused(tab)
+    expect tab.count(css("main button")) == if screen == "Tables" { 2 } else { 0 }
+  }
+
+  expect tab.stored(:local, "tables") == damaged and tab.stored(:local, "learner") == learner
+}
+
+test "either way out gives every tab just the tables that were chosen" {
+  tab = open_in(each(Situation.nouns, :failed_save))
+  other = open_tab("/?screen=tables")
+  _ = damage(tab, is_heard: each(true, false))
+  if each(false, true) { tab.reload() }
+  if not tab.is_visible("Open a file") { tab.click("Tables") }
+  file = each<Course?>(
+    none,
+    starter_course(),
+    small_course(arrived, words),
+    small_course(arrived, ["imali", "ucingo"]),
+  )
+
+  match file {
+    some(course) => open_tables_file(tab, json.encode(course))
+    none => tab.click("Restore the starter")
+  }
+
+  tab.click("Replace the tables")
+  for shown in [tab, other, open_tab("/?screen=tables")] {
+    shown.click("Save to a file")
+    saved = shown.downloads().last() else panic("a file was saved")
+    expect json.decode<Course>(saved.body.utf8_lossy()) == (file else starter_course())
+    expect shown.count(css("main [role=alert]")) == 0
+  }
 }
