@@ -41,21 +41,20 @@ view Page(screen: Screen = :practice) at "/" {
   </div>
 }
 
-// These are on every screen, since the next save clears them.
+// These are on every screen, so that none is cleared before she has seen it.
 view StorageAlerts() {
-  if store.tables.is_unreadable {
+  if store.course is none {
     <p class="alert danger" role="alert">
-      "The saved tables couldn’t be read, so these are the starter ones. "
+      "The saved tables couldn’t be read, so nothing can be practiced or edited. "
       "Open your teacher’s file again, under Tables."
     </p>
-  }
-  if store.tables.has_failed {
+  } else if store.are_tables_unsaved {
     <p class="alert danger" role="alert">
       "The latest changes to the tables couldn’t be saved in this browser, and will go when this "
       "tab is closed or reloaded. To keep them, save them to a file, under Tables."
     </p>
   }
-  if store.learner.is_unreadable {
+  if store.is_progress_unreadable {
     <p class="alert danger" role="alert">
       "Your saved progress couldn’t be read, so it has started again."
     </p>

@@ -1,6 +1,6 @@
 // The table of linking forms, for the learner to read, with the ones that she has missed marked.
 import extra/data_table
-import ./rules/classes { Link, Row }
+import ./rules/classes { Concords, Link, Row }
 import ./rules/record { Weakness }
 import ./store
 
@@ -18,8 +18,8 @@ pub fn form_columns() -> List<data_table.Column> {
   about_nouns + Link.all.map(link => column(link.name, link.title))
 }
 
-pub view FormsChart() {
-  live table = data_table.table(store.concords.rows, row => row.class.name, form_columns())
+pub view FormsChart(concords: Concords) {
+  live table = data_table.table(concords.rows, row => row.class.name, form_columns())
 
   <data_table.Table table={@table} label="Linking forms" cards={false} class="forms pin-first">
     view cell(row, field) {

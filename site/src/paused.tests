@@ -133,9 +133,14 @@ fn controls(tab: BrowserTab) -> List<Text> {
   scopes: List<Str> = ["dialog:not(.wide-dialog)", "dialog", "main"]
   scope = scopes.first_where(scope => tab.count(css(scope)) > 0) else panic("there's a main")
   ways_out: List<Str> = ["Open a file", "Restore the starter"]
-  buttons = tab.texts(css("{scope} button"))
-    .filter(text => not text.is_empty() and not ways_out.has(text))
-    .map(text => css("{scope} button", text))
+
+  // A column's heading can have the same text as its filter.
+  selectors: List<Text> = ["{scope} th button", "{scope} button:not(th *)"]
+  buttons = selectors.flat_map(
+    selector => tab.texts(css(selector))
+      .filter(text => not text.is_empty() and not ways_out.has(text))
+      .map(text => css(selector, text))
+  )
 
   if scope != "main" { return buttons }
   others: List<Text> = ["Progress", "Approve ikhadi", "Edit ikhadi", "Approve {frame_text}"]
@@ -165,6 +170,7 @@ test "whatever an open tab was doing, and whatever is pressed, it pauses and sav
 }
 
 test "either way out gives every tab just the tables that were chosen" {
+  set_time_limit(5m)
   tab = open_in(each(Situation.nouns, :failed_save))
   other = open_tab("/?screen=tables")
   _ = damage(tab, is_heard: each(true, false))

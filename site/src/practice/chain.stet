@@ -36,13 +36,14 @@ pub view Chain(sentence: Sentence, answers: List<Answer>?) {
 }
 
 view Filling(sentence: Sentence, position: Size, answers: List<Answer>?) {
+  concords = store.concords else return
   word = sentence.frame.pattern.words[position]
-  right = word.filling(store.concords, sentence.noun.word, sentence.noun.class)
+  right = word.filling(concords, sentence.noun.word, sentence.noun.class)
   found = session.blanks.find_where(blank => blank.position == position)
 
   if found is some(index) {
     if answers?.get(index) is some(answer) {
-      if fits(store.concords, sentence.noun.class, answer) {
+      if fits(concords, sentence.noun.class, answer) {
         <b class="form right">{word.cased(answer.spelling)}</b>
       } else {
         <span class="corrected"><del>{answer.spelling}</del><ins class="form">{right}</ins></span>

@@ -36,6 +36,7 @@ pub view DrillBar(weakness: Weakness) {
 
 pub view FillIn(sentence: Sentence, link: Link) {
   live answers: List<Answer>? = if session.mark is some(:form(answer, _)) { [answer] } else { none }
+  concords = store.concords else return
   class = sentence.noun.class
 
   <form class="work" on.submit={session.check()}>
@@ -45,7 +46,7 @@ pub view FillIn(sentence: Sentence, link: Link) {
   </form>
   if session.mark is some(:form(answer, is_right)) {
     outcome = if is_right { Outcome.right } else { :wrong_form }
-    <Feedback outcome={outcome} explanation={explain_form(store.concords, class, answer)}/>
+    <Feedback outcome={outcome} explanation={explain_form(concords, class, answer)}/>
   }
 }
 
@@ -80,6 +81,8 @@ pub view NameClass(noun: Noun) {
 }
 
 view NounQuestion(noun: Noun, question: Str, children: view()) {
+  concords = store.concords else return
+
   <div class="work">
     <h1>{question}</h1>
     <p class="featured"><b lang="zu">{noun.word}</b><span class="muted">{noun.meaning}</span></p>
@@ -87,6 +90,6 @@ view NounQuestion(noun: Noun, question: Str, children: view()) {
   </div>
   if session.mark is some(:class(named, chosen)) {
     outcome = if named == noun.class { Outcome.right } else { :wrong_class }
-    <Feedback outcome={outcome} explanation={explain_class(store.concords, noun, named, chosen)}/>
+    <Feedback outcome={outcome} explanation={explain_class(concords, noun, named, chosen)}/>
   }
 }

@@ -5,6 +5,8 @@ import ../rules/diagnosis { Answer, fits, fits_all }
 import ../store
 
 pub view Evidence(own: Class, answers: List<Answer>) {
+  concords = store.concords else return
+
   <table class="evidence">
     <caption>"The classes that have each of your forms"</caption>
     <thead>
@@ -22,8 +24,8 @@ pub view Evidence(own: Class, answers: List<Answer>) {
             <small>{answer.link.name}</small>" "<b lang="zu">{answer.spelling}</b>
           </th>
           for class in Class.all {
-            <td class.own={class == own} class.strung={fits_all(store.concords, class, answers)}>
-              if fits(store.concords, class, answer) {
+            <td class.own={class == own} class.strung={fits_all(concords, class, answers)}>
+              if fits(concords, class, answer) {
                 <span class="bead"><span class="sr-only">"{class.number}"</span></span>
               }
             </td>

@@ -44,7 +44,9 @@ view NextButton() {
 }
 
 fn next_label() -> Text {
-  if store.record.drill is some(drill) and can_drill(store.course, drill.weakness) {
+  if store.record.drill is some(drill)
+      and store.course is some(course)
+      and can_drill(course, drill.weakness) {
     return if session.drilled == drill.weakness {
       "Next"
     } else {

@@ -1,9 +1,9 @@
 import icons { Icon }
 import widgets/dialog
 import ../forms_chart { FormsChart }
-import ../rules/classes { Link }
+import ../rules/classes { Concords, Link }
 
-pub view Lookup() {
+pub view Lookup(concords: Concords) {
   var is_open = false
 
   <button class="ghost" on.click={@is_open = true}>
@@ -15,7 +15,7 @@ pub view Lookup() {
         <h2>"Linking forms"</h2>
         <button class="end" on.click={@is_open = false}>"Close"</button>
       </div>
-      <FormsChart/>
+      <FormsChart concords={concords}/>
       <p class="muted links">
         for link in Link.all { <span><b>"{link.title}: "</b>"{link.role}. "</span> }
       </p>

@@ -1,3 +1,4 @@
+import ../rules/course { Course }
 import ../store
 import ./drills { DrillBar, FillIn, NameClass, PickClassmate }
 import ./lookup { Lookup }
@@ -7,8 +8,25 @@ import ./session
 
 pub view Practice() {
   <title>"Zulu Agreement Chains"</title>
+  if store.course is some(course) { <Exercises course={course}/> } else { <Paused/> }
+}
+
+view Paused() {
+  <div class="sheet-card">
+    <div class="band"></div>
+    <div class="work">
+      <h1>"Practice is paused"</h1>
+      <span>
+        "Your mistakes, your round and any drill are kept, and go on once there are tables again."
+      </span>
+      <a href="/?screen=tables">"Open the tables"</a>
+    </div>
+  </div>
+}
+
+view Exercises(course: Course) {
   <div class="practice">
-    <div class="row toolbar"><BeadString/><Lookup/></div>
+    <div class="row toolbar"><BeadString/><Lookup concords={course.concords}/></div>
     <div class="sheet-card" key={session.turn}>
       <div class="band"></div>
       if session.drilled is some(weakness) { <DrillBar weakness={weakness}/> }
@@ -17,7 +35,7 @@ pub view Practice() {
         some(:fill_in(sentence, link)) => <FillIn sentence={sentence} link={link}/>
         some(:pick_classmate(noun, choices)) => <PickClassmate noun={noun} choices={choices}/>
         some(:name_class(noun)) => <NameClass noun={noun}/>
-        none if store.rounds.is_full() => <RoundSummary/>
+        none if store.rounds.is_full() => <RoundSummary course={course}/>
         none => <NothingToDeal/>
       }
     </div>

@@ -60,10 +60,12 @@ pub view CheckRow(children: view()) {
 }
 
 view Highlighted(sentence: Sentence) {
+  concords = store.concords else return
+
   for position, word in sentence.frame.pattern.words key position {
     if position > 0 { " " }
     {word.before}
-    <b>{word.filling(store.concords, sentence.noun.word, sentence.noun.class)}</b>
+    <b>{word.filling(concords, sentence.noun.word, sentence.noun.class)}</b>
     {word.after}
   }
 }

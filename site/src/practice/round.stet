@@ -1,4 +1,5 @@
 // The round's string of beads, and the summary that ends it.
+import ../rules/course { Course }
 import ../rules/rounds { Outcome, round_size }
 import ../store
 import ./session
@@ -20,7 +21,7 @@ pub view BeadString() {
   </div>
 }
 
-pub view RoundSummary() {
+pub view RoundSummary(course: Course) {
   <div class="work">
     <h1 class="praise" tabindex="-1" autofocus>
       <span lang="zu">"Usebenzile!"</span>
@@ -44,7 +45,7 @@ pub view RoundSummary() {
     for position, bead in store.rounds.beads key position {
       <li class="is-{bead.outcome.name}">
         <span class="bead"></span>
-        if bead.is_in(store.course) {
+        if bead.is_in(course) {
           <div><span lang="zu">{bead.zulu}</span><small class="muted">{bead.english}</small></div>
         } else {
           <div class="muted">"This sentence has since been changed or withdrawn."</div>

@@ -1,7 +1,7 @@
 // The exercise that's on the screen, and how far the learner has got with it.
 import random
 import tab
-import ../rules/classes { Class }
+import ../rules/classes { Class, Concords }
 import ../rules/course { Noun, Sentence }
 import ../rules/dealer { Exercise }
 import ../rules/diagnosis { Answer, Verdict }
@@ -18,7 +18,7 @@ pub type Mark =
 // One box that she types in. `position` is its word's place in the sentence.
 pub data Blank { key position: Size, word: Word, typed: Text }
 
-// This is none at the end of a round, and if the tables allow no swap.
+// This is none at the end of a round, and if the tables allow no swap or can't be read.
 pub var exercise: Exercise? = none
 pub var blanks: List<Blank> = []
 pub var mark: Mark? = none
@@ -52,36 +52,37 @@ task catch_up_when_shown {
 // replace the exercise, and leave the mark on the new one.
 fn catch_up() -> Bool {
   (old_course, old_turn) = (copy store.course, copy @turn)
-  store.tables.read_again()
-  store.learner.read_again()
+  _ = store.can_read_tables()
+  store.read_learner_again()
   store.course != old_course or @turn != old_turn
 }
 
 // A drill that's under way comes before the round's next sentence.
 pub fn deal() {
   _ = catch_up()
+  course = store.course else return show(none)
   var rng = random.new(Random.below(1 << 48))
-  if dealer.deal_drill(store.course, store.record, @previous, edit rng) is some(step) {
+  if dealer.deal_drill(course, store.record, @previous, edit rng) is some(step) {
     return show(step, drilling: store.record.drill?.weakness)
   }
 
   if store.rounds.is_full() { return show(none) }
-  swap = dealer.deal_swap(store.course, store.record, @previous, edit rng)
+  swap = dealer.deal_swap(course, store.record, @previous, edit rng)
   show(swap.map(found => Exercise.repair(found)))
 }
 
 pub fn start_next_round() {
-  store.learner.change(learner => learner.rounds.start_next())
+  store.change_learner(learner => learner.rounds.start_next())
   deal()
 }
 
 pub fn start_drill(weakness: Weakness) {
-  store.learner.change(learner => learner.record.start_drill(weakness))
+  store.change_learner(learner => learner.record.start_drill(weakness))
   deal()
 }
 
 pub fn leave_drill() {
-  store.learner.change(learner => learner.record.leave_drill())
+  store.change_learner(learner => learner.record.leave_drill())
   deal()
 }
 
@@ -106,12 +107,16 @@ fn show(next: Exercise?, drilling: Weakness? = none) {
   }
 }
 
+fn concords_in_use() -> Concords {
+  store.concords else panic("there's no exercise while the tables can't be read")
+}
+
 // A blank for each dependent word, which starts with that word's form in `sentence`.
 fn blanks_holding(sentence: Sentence) -> List<Blank> {
   var found = List<Blank>()
   for position, word in sentence.frame.pattern.words {
     link = word.link() else continue
-    found.push(Blank { position, word, typed: store.concords.form(sentence.noun.class, link) })
+    found.push(Blank { position, word, typed: concords_in_use().form(sentence.noun.class, link) })
   }
 
   found
@@ -129,7 +134,7 @@ pub fn type_in(position: Size, typed: Str) {
 fn read_answers() -> List<Answer>? {
   var answers = List<Answer>()
   for blank in copy @blanks {
-    spelling = blank.word.read_spelling(store.concords, blank.typed) else {
+    spelling = blank.word.read_spelling(concords_in_use(), blank.typed) else {
       @unreadable = blank.position
       Window.focus("blank-{blank.position}")
       return none
@@ -152,22 +157,24 @@ pub fn check() {
 }
 
 fn check_form(class: Class, answer: Answer) {
-  concords = copy store.concords
-  is_right = store.learner.change(learner => learner.record.mark_form(concords, class, answer))
+  concords = concords_in_use()
+  is_right =
+    store.change_learner(learner => learner.record.mark_form(concords, class, answer)) else return
   @mark = :form(answer, is_right)
 }
 
 // Answers a drill's question about a noun. `chosen` is the noun that she picked, if there was one.
 pub fn check_class(noun: Noun, named: Class, chosen: Noun? = none) {
   if catch_up() or @mark is not none { return }
-  store.learner.change(learner => learner.record.mark_class(noun, named))
+  store.change_learner(learner => learner.record.mark_class(noun, named))
   @mark = :class(named, chosen)
 }
 
 fn check_sentence(sentence: Sentence, answers: List<Answer>) {
-  concords = copy store.concords
-  marked =
-    store.learner.change(learner => learner.record.mark_sentence(concords, sentence.noun, answers))
+  concords = concords_in_use()
+  marked = store.change_learner(
+    learner => learner.record.mark_sentence(concords, sentence.noun, answers)
+  ) else return
 
   add_bead(sentence, marked.verdict)
   @mark = :sentence(marked)
@@ -178,7 +185,8 @@ pub fn settle(named: Class) {
   if catch_up() { return }
   some(:repair(swap)) = copy @exercise else return
   some(:sentence(marked)) = copy @mark else return
-  settled = store.learner.change(learner => learner.record.settle(marked, named)) else return
+  some(some(settled)) =
+    store.change_learner(learner => learner.record.settle(marked, named)) else return
   add_bead(swap.after, settled.verdict)
   @mark = :sentence(settled)
 }
@@ -187,6 +195,6 @@ pub fn settle(named: Class) {
 fn add_bead(sentence: Sentence, verdict: Verdict) {
   if @drilled is not none { return }
   outcome = outcome_of(verdict) else return
-  bead = Bead { zulu: sentence.zulu(store.concords), english: sentence.english(), outcome }
-  store.learner.change(learner => learner.rounds.add(bead))
+  bead = Bead { zulu: sentence.zulu(concords_in_use()), english: sentence.english(), outcome }
+  store.change_learner(learner => learner.rounds.add(bead))
 }

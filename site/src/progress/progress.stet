@@ -1,35 +1,48 @@
 // What the learner has missed, as nouns, as forms and as habits.
 import router
-import widgets/dialog
 import ../forms_chart { FormsChart }
 import ../practice/session
+import ../questions { confirm_loss }
+import ../rules/course { Course }
 import ../rules/dealer { can_drill }
 import ../rules/explanation { either_class, name_of }
 import ../rules/pattern { capitalized }
 import ../rules/record { Weakness }
 import ../rules/report { WeakSpot, habits, weak_spots }
 import ../rules/rounds { Outcome }
-import ../store { Learner }
+import ../store
 
 action ask_to_forget() {
   skip if running
 
   detail = "Your mistakes and rounds go. The teacher’s tables stay."
-  if await dialog.confirm("Start over?", detail, accept: "Forget it all", is_destructive: true) {
-    store.learner.set(Learner {})
+  if await confirm_loss("Start over?", detail, accept: "Forget it all") {
+    store.forget_learner()
     session.deal()
   }
 }
 
 pub view Progress() {
-  live spots = weak_spots(store.record, store.course)
-
   <title>"Progress · Zulu Agreement Chains"</title>
   <header>
     <hgroup><h1>"Your progress"</h1><p>"It’s kept in this browser."</p></hgroup>
-    <button class="ghost" on.click={ask_to_forget()}>"Start over"</button>
+    if store.course is not none {
+      <button class="ghost" on.click={ask_to_forget()}>"Start over"</button>
+    }
   </header>
   <Totals/>
+  if store.course is some(course) {
+    <Mistakes course={course}/>
+  } else {
+    <div class="panel muted">
+      "Your lists, the chart and the drills will be back with the tables."
+    </div>
+  }
+}
+
+view Mistakes(course: Course) {
+  live spots = weak_spots(store.record, course)
+
   <div class="panels">
     <WeakList
       title="Nouns to place"
@@ -45,14 +58,14 @@ pub view Progress() {
     >
       "A form comes here when you know the class but miss the link."
     </WeakList>
-    <Habits/>
+    <Habits course={course}/>
   </div>
   <div class="panel">
     <hgroup>
       <h2>"All the linking forms"</h2>
       <p>"A mark says how often you’ve missed a form, and turns green once it’s mended."</p>
     </hgroup>
-    <FormsChart/>
+    <FormsChart concords={course.concords}/>
   </div>
 }
 
@@ -96,7 +109,7 @@ view WeakRow(spot: WeakSpot) {
         if spot.is_mended { ", now mended" }
       </small>
     </div>
-    if can_drill(store.course, spot.weakness) {
+    if store.course is some(course) and can_drill(course, spot.weakness) {
       <button class="small" aria-label="Drill {name_of(spot.weakness)}" on.click={drill()}>
         "Drill"
       </button>
@@ -111,8 +124,8 @@ fn title_of(weakness: Weakness) -> Text {
   }
 }
 
-view Habits() {
-  live found = habits(store.record, store.course)
+view Habits(course: Course) {
+  live found = habits(store.record, course)
 
   <div class="panel habits">
     <h2>"Classes you reach for"</h2>

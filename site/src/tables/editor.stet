@@ -1,6 +1,7 @@
 // What the noun's form and the frame's form have in common.
 import router
 import widgets/dialog
+import ../questions { confirm_loss }
 
 // The dialog round a form. Once she has changed anything in it, every way out but its own buttons
 // asks first.
@@ -17,11 +18,10 @@ pub view Editor(label: Str, children: view(), on.close) {
     skip if running
 
     if not @is_changed
-        or await dialog.confirm(
+        or await confirm_loss(
           "Discard your changes?",
           accept: "Discard them",
           decline: "Keep editing",
-          is_destructive: true,
         ) {
       await on.close()
     }
@@ -38,10 +38,9 @@ pub view Editor(label: Str, children: view(), on.close) {
 }
 
 pub fn ask_to_save_over() -> Bool {
-  await dialog.confirm(
+  await confirm_loss(
     "Save over another tab’s change?",
     "It has been changed or deleted since you opened it. Saving replaces that with all that’s in this form, including its approval and its ticks.",
     accept: "Save over it",
-    is_destructive: true,
   )
 }

@@ -1,7 +1,7 @@
 import extra/data_table
 import extra/data_table/grid
 import ../forms_chart { form_columns }
-import ../rules/classes { Row }
+import ../rules/classes { Concords, Row }
 import ../rules/editing { save_row }
 import ../store
 
@@ -16,16 +16,15 @@ table width_of(field: Str) -> data_table.Width {
 }
 
 fn save(changes: List<grid.Edit<Row>>) {
-  store.tables.change(course => {
+  store.change_tables(course => {
     for change in changes { save_row(edit course, change.before, change.after) }
   })
 }
 
-pub view Forms() {
+pub view Forms(concords: Concords) {
   live columns =
     form_columns().map(column => data_table.Column { ..column, width: width_of(column.field) })
-  live table =
-    data_table.table(store.concords.rows, row => row.class.name, @columns, is_paged: false)
+  live table = data_table.table(concords.rows, row => row.class.name, @columns, is_paged: false)
   live cursor = grid.cursor(@table, can_edit: (_, field) => field != "class", on.edit: save(value))
 
   <p class="muted">

@@ -1,8 +1,8 @@
 import unicode
-import widgets/dialog
 import widgets/toasts
+import ../questions { confirm_loss }
 import ../rules/classes { Link }
-import ../rules/course { Filled, Frame, english_with }
+import ../rules/course { Course, Filled, Frame, english_with }
 import ../rules/editing { save_frame, remove_frame }
 import ../rules/pattern { Pattern }
 import ../store
@@ -10,7 +10,7 @@ import ./editor { Editor, ask_to_save_over }
 import ./pairings { Pairing, Pairings }
 
 // `saved` is none for a new frame.
-pub view FrameForm(saved: Frame?, on.close) {
+pub view FrameForm(course: Course, saved: Frame?, on.close) {
   var zulu: Text = saved?.pattern.text else ""
   var english: Text = saved?.english else ""
   var is_approved = saved?.is_approved else false
@@ -29,12 +29,12 @@ pub view FrameForm(saved: Frame?, on.close) {
     }
 
     frame = Frame { pattern, english: translation, nouns: @paired, is_approved: @is_approved }
-    store.tables.change(course => save_frame(edit course, seen, frame)) catch refusal {
+    store.change_tables(tables => save_frame(edit tables, seen, frame)) catch refusal {
       match refusal {
         :already_listed => @problem = "That frame is already in the table."
         :changed_elsewhere => {
-          store.tables.read_again()
-          latest = store.course.frame(seen?.pattern.text else panic("a new frame can't be stale"))
+          tables = store.course else return
+          latest = tables.frame(seen?.pattern.text else panic("a new frame can't be stale"))
           if await ask_to_save_over() { await save(latest) }
         }
       }
@@ -42,15 +42,18 @@ pub view FrameForm(saved: Frame?, on.close) {
       return
     }
 
-    if not store.tables.has_failed { toasts.show(saved_notice(frame)) }
+    if store.course is some(tables) and not store.are_tables_unsaved {
+      toasts.show(saved_notice(tables, frame))
+    }
+
     await on.close()
   }
 
   action remove(text: Text) {
     skip if running
 
-    if await dialog.confirm("Delete this frame?", text, accept: "Delete it", is_destructive: true) {
-      store.tables.change(course => remove_frame(edit course, text))
+    if await confirm_loss("Delete this frame?", text, accept: "Delete it") {
+      store.change_tables(tables => remove_frame(edit tables, text))
       await on.close()
     }
   }
@@ -87,7 +90,7 @@ pub view FrameForm(saved: Frame?, on.close) {
       if Pattern.from_stand_in(@zulu) is some(pattern) {
         <Pairings
           legend="Tick the sentences that make sense"
-          pairings={pairings_of(pattern, @english)}
+          pairings={pairings_of(course, pattern, @english)}
           ticked={edit @paired}
         />
       } else {
@@ -109,15 +112,15 @@ pub view FrameForm(saved: Frame?, on.close) {
   </Editor>
 }
 
-fn pairings_of(pattern: Pattern, english: Str) -> List<Pairing> {
-  store.course.nouns.map(noun => Pairing {
+fn pairings_of(course: Course, pattern: Pattern, english: Str) -> List<Pairing> {
+  course.nouns.map(noun => Pairing {
     name: noun.word,
-    zulu: pattern.written_with(store.concords, noun.word, noun.class),
+    zulu: pattern.written_with(course.concords, noun.word, noun.class),
     english: english_with(english, noun),
   })
 }
 
-fn saved_notice(frame: Frame) -> Text {
+fn saved_notice(course: Course, frame: Frame) -> Text {
   if not frame.is_approved { return "Saved. It won’t come up until it’s approved." }
-  "Saved. It makes {store.course.sentences_in(frame).size.with_noun("sentence", "sentences")}."
+  "Saved. It makes {course.sentences_in(frame).size.with_noun("sentence", "sentences")}."
 }

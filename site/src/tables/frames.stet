@@ -1,7 +1,7 @@
 import fields
 import icons { Icon }
 import extra/data_table { DataTable }
-import ../rules/course { Frame }
+import ../rules/course { Course, Frame }
 import ../rules/editing { approve_frame }
 import ../store
 import ./frame_form { FrameForm }
@@ -9,20 +9,20 @@ import ./frame_form { FrameForm }
 data FrameRow { zulu: Text, english: Text, sentences: Int, is_approved: Bool }
 FrameRow is fields.Fields
 
-fn row_of(frame: Frame) -> FrameRow {
+fn row_of(course: Course, frame: Frame) -> FrameRow {
   FrameRow {
     zulu: frame.pattern.text,
     english: frame.english,
-    sentences: store.course.sentences_in(frame).size,
+    sentences: course.sentences_in(frame).size,
     is_approved: frame.is_approved,
   }
 }
 
 fn approve(text: Str, is_approved: Bool) {
-  store.tables.change(course => approve_frame(edit course, text, is_approved))
+  store.change_tables(course => approve_frame(edit course, text, is_approved))
 }
 
-pub view Frames() {
+pub view Frames(course: Course) {
   var is_editing = false
   var edited: Frame? = none
 
@@ -33,7 +33,8 @@ pub view Frames() {
     data_table.actions_column("Edit"),
   ]
 
-  live table = data_table.table(store.course.frames.map(row_of), row => row.zulu, @columns)
+  live table =
+    data_table.table(course.frames.map(frame => row_of(course, frame)), row => row.zulu, @columns)
 
   fn open(frame: Frame?) {
     @edited = frame
@@ -57,7 +58,7 @@ pub view Frames() {
         "actions" => <button
           class="ghost icon small"
           aria-label="Edit {row.zulu}"
-          on.click={open(store.course.frame(row.zulu))}
+          on.click={open(course.frame(row.zulu))}
         >
           <Icon name={icons.pencil}/>
         </button>
@@ -66,12 +67,17 @@ pub view Frames() {
     }
   </DataTable>
   if @is_editing {
-    <FrameForm key={@edited?.pattern.text} saved={@edited} on.close={@is_editing = false}/>
+    <FrameForm
+      key={@edited?.pattern.text}
+      course={course}
+      saved={@edited}
+      on.close={@is_editing = false}
+    />
   }
 }
 
 view FrameText(zulu: Str, english: Str) {
-  frame = store.course.frame(zulu) else return
+  frame = store.course?.frame(zulu) else return
 
   <div class="frame">
     <span lang="zu">

@@ -1,15 +1,15 @@
 import unicode
-import widgets/dialog
 import widgets/toasts
+import ../questions { confirm_loss }
 import ../rules/classes { Class }
-import ../rules/course { Filled, Noun, english_with }
+import ../rules/course { Course, Filled, Noun, english_with }
 import ../rules/editing { NounEntry, noun_entry, save_noun, remove_noun }
 import ../store
 import ./editor { Editor, ask_to_save_over }
 import ./pairings { Pairing, Pairings }
 
 // `saved` is none for a new noun.
-pub view NounForm(saved: NounEntry?, on.close) {
+pub view NounForm(course: Course, saved: NounEntry?, on.close) {
   var word: Text = saved?.noun.word else ""
   var meaning: Text = saved?.noun.meaning else ""
   var class: Class? = saved?.noun.class
@@ -27,12 +27,12 @@ pub view NounForm(saved: NounEntry?, on.close) {
     }
 
     frames = copy @paired
-    store.tables.change(course => save_noun(edit course, seen, noun, frames)) catch refusal {
+    store.change_tables(tables => save_noun(edit tables, seen, noun, frames)) catch refusal {
       match refusal {
         :already_listed => @problem = "“{noun.word}” is already in the table."
         :changed_elsewhere => {
-          store.tables.read_again()
-          latest = noun_entry(store.course, seen?.noun.word else panic("a new noun can't be stale"))
+          tables = store.course else return
+          latest = noun_entry(tables, seen?.noun.word else panic("a new noun can't be stale"))
           if await ask_to_save_over() { await save(latest) }
         }
       }
@@ -40,15 +40,18 @@ pub view NounForm(saved: NounEntry?, on.close) {
       return
     }
 
-    if not store.tables.has_failed { toasts.show(saved_notice(noun)) }
+    if store.course is some(tables) and not store.are_tables_unsaved {
+      toasts.show(saved_notice(tables, noun))
+    }
+
     await on.close()
   }
 
   action remove(noun: Noun) {
     skip if running
 
-    if await dialog.confirm("Delete {noun.word}?", accept: "Delete it", is_destructive: true) {
-      store.tables.change(course => remove_noun(edit course, noun.word))
+    if await confirm_loss("Delete {noun.word}?", accept: "Delete it") {
+      store.change_tables(tables => remove_noun(edit tables, noun.word))
       await on.close()
     }
   }
@@ -67,7 +70,7 @@ pub view NounForm(saved: NounEntry?, on.close) {
           "Its class"
           <select value={edit @class}>
             <option value="">"Choose…"</option>
-            for row in store.concords.rows key row.class {
+            for row in course.concords.rows key row.class {
               <option value={row.class.name}>"{row.class.number}: {row.prefix}"</option>
             }
           </select>
@@ -80,7 +83,7 @@ pub view NounForm(saved: NounEntry?, on.close) {
       if @drafted is some(noun) {
         <Pairings
           legend="Tick the sentences that make sense"
-          pairings={pairings_of(noun)}
+          pairings={pairings_of(course, noun)}
           ticked={edit @paired}
         />
       } else {
@@ -108,15 +111,15 @@ fn draft_noun(word: Str, meaning: Str, class: Class?, is_plural: Bool, is_approv
   }
 }
 
-fn pairings_of(noun: Noun) -> List<Pairing> {
-  store.course.frames.map(frame => Pairing {
+fn pairings_of(course: Course, noun: Noun) -> List<Pairing> {
+  course.frames.map(frame => Pairing {
     name: frame.pattern.text,
-    zulu: frame.pattern.written_with(store.concords, noun.word, noun.class),
+    zulu: frame.pattern.written_with(course.concords, noun.word, noun.class),
     english: english_with(frame.english, noun),
   })
 }
 
-fn saved_notice(noun: Noun) -> Text {
+fn saved_notice(course: Course, noun: Noun) -> Text {
   if not noun.is_approved { return "Saved. It won’t come up until it’s approved." }
-  "Saved. It’s in {store.course.sentences_with(noun).size.with_noun("sentence", "sentences")}."
+  "Saved. It’s in {course.sentences_with(noun).size.with_noun("sentence", "sentences")}."
 }

@@ -1,7 +1,7 @@
 import fields
 import icons { Icon }
 import extra/data_table { DataTable }
-import ../rules/course { Noun }
+import ../rules/course { Course, Noun }
 import ../rules/editing { NounEntry, approve_noun, noun_entry }
 import ../store
 import ./noun_form { NounForm }
@@ -9,21 +9,21 @@ import ./noun_form { NounForm }
 data NounRow { word: Text, meaning: Text, class: Int, sentences: Int, is_approved: Bool }
 NounRow is fields.Fields
 
-fn row_of(noun: Noun) -> NounRow {
+fn row_of(course: Course, noun: Noun) -> NounRow {
   NounRow {
     word: noun.word,
     meaning: noun.meaning,
     class: noun.class.number,
-    sentences: store.course.sentences_with(noun).size,
+    sentences: course.sentences_with(noun).size,
     is_approved: noun.is_approved,
   }
 }
 
 fn approve(word: Str, is_approved: Bool) {
-  store.tables.change(course => approve_noun(edit course, word, is_approved))
+  store.change_tables(course => approve_noun(edit course, word, is_approved))
 }
 
-pub view Nouns() {
+pub view Nouns(course: Course) {
   var is_editing = false
   var edited: NounEntry? = none
 
@@ -37,7 +37,7 @@ pub view Nouns() {
   ]
 
   live table = data_table.table(
-    store.course.nouns.map(row_of),
+    course.nouns.map(noun => row_of(course, noun)),
     row => row.word,
     @columns,
     default_sort: "class",
@@ -65,7 +65,7 @@ pub view Nouns() {
         "actions" => <button
           class="ghost icon small"
           aria-label="Edit {row.word}"
-          on.click={open(noun_entry(store.course, row.word))}
+          on.click={open(noun_entry(course, row.word))}
         >
           <Icon name={icons.pencil}/>
         </button>
@@ -74,6 +74,11 @@ pub view Nouns() {
     }
   </DataTable>
   if @is_editing {
-    <NounForm key={@edited?.noun.word} saved={@edited} on.close={@is_editing = false}/>
+    <NounForm
+      key={@edited?.noun.word}
+      course={course}
+      saved={@edited}
+      on.close={@is_editing = false}
+    />
   }
 }

@@ -10,7 +10,9 @@ import ../rules/starter_course { starter_course }
 import ../store
 
 fn download() {
-  Files.download(File([json.pretty(json.encode(store.course))], "zulu-tables.json"))
+  if store.can_read_tables() and store.course is some(course) {
+    Files.download(File([json.pretty(json.encode(course))], "zulu-tables.json"))
+  }
 }
 
 action open_file(file: File) {
@@ -41,12 +43,21 @@ fn ask_to_replace(question: Str, course: Course) {
   detail = "They have {nouns} and {frames}, and take the place of all three tables here."
   if await dialog.confirm(question, detail, accept: "Replace the tables", is_destructive: true) {
     store.replace_tables(course)
+    if store.course is none {
+      toasts.show(
+        "Those tables couldn’t be saved in this browser, so practice is still paused.",
+        kind: :error,
+        duration: 0s,
+      )
+    }
   }
 }
 
 pub view Sharing() {
   <div class="row">
-    <button on.click={download()}><Icon name={icons.download}/>"Save to a file"</button>
+    if store.course is not none {
+      <button on.click={download()}><Icon name={icons.download}/>"Save to a file"</button>
+    }
     <uploads.FileButton
       accept=".json,application/json"
       multiple={false}
@@ -55,11 +66,7 @@ pub view Sharing() {
       <Icon name={icons.folder_open}/>
       "Open a file"
     </uploads.FileButton>
-    <button
-      class="ghost"
-      disabled={store.course == starter_course() and not store.tables.is_unreadable}
-      on.click={restore_starter()}
-    >
+    <button class="ghost" disabled={store.course == starter_course()} on.click={restore_starter()}>
       "Restore the starter"
     </button>
   </div>

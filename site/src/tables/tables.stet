@@ -1,5 +1,7 @@
 // The teacher's screen.
 import widgets/tabs
+import ../rules/course { Course }
+import ../store
 import ./forms { Forms }
 import ./frames { Frames }
 import ./nouns { Nouns }
@@ -12,8 +14,6 @@ table Part | title: Str {
 }
 
 pub view Tables() {
-  var part = Part.nouns
-
   <title>"Tables · Zulu Agreement Chains"</title>
   <header>
     <hgroup>
@@ -27,6 +27,18 @@ pub view Tables() {
   <p class="alert warning">
     "A fluent speaker hasn’t checked the starter tables, so please read them before you teach with them."
   </p>
+  if store.course is some(course) {
+    <Parts course={course}/>
+  } else {
+    <div class="panel muted">
+      "There’s nothing to edit until you open a file or restore the starter."
+    </div>
+  }
+}
+
+view Parts(course: Course) {
+  var part = Part.nouns
+
   <div class="panel">
     <tabs.Tabs
       id="tables"
@@ -39,9 +51,9 @@ pub view Tables() {
     </tabs.Tabs>
     <tabs.Panel id="tables">
       match @part {
-        :nouns => <Nouns/>
-        :frames => <Frames/>
-        :forms => <Forms/>
+        :nouns => <Nouns course={course}/>
+        :frames => <Frames course={course}/>
+        :forms => <Forms concords={course.concords}/>
       }
     </tabs.Panel>
   </div>
