@@ -4,7 +4,18 @@ import widgets/toasts
 import ./practice/practice { Practice }
 import ./progress/progress { Progress }
 import ./store
+import ./tables/sharing
 import ./tables/tables { Tables }
+
+// Every save goes through the store, and only the function that asks can replace the tables.
+claim never uses Storage.set except [
+  store.change_tables,
+  store.change_learner,
+  store.forget_learner,
+  store.replace_tables,
+]
+
+claim never uses store.replace_tables except [sharing.ask_to_replace]
 
 type Screen = practice | progress | tables
 

@@ -1,7 +1,9 @@
 // While the saved tables can't be read, nothing stands in for them.
 import json
 import test_tabs { BrowserTab, css, open_tab }
-import ./helpers { answer, arrived, open_at, open_tables_file, saved_course, small_course }
+import ./helpers {
+  answer, arrived, open_at, open_tables_file, open_with, saved_course, small_course,
+}
 import ./rules/course { Course }
 import ./rules/starter_course { starter_course }
 
@@ -52,6 +54,116 @@ test "a file of the tables that the tab last read brings those back, and not the
   tab.click("Replace the tables")
   expect tab.texts(css("tbody b")) == ["ikhadi", "isiguli"]
   expect saved_course(tab) == small_course(arrived, words)
+}
+
+test "her mistakes and her drill are kept, and go on once the file is opened" {
+  tab = open_at(arrived, words)
+  answer(tab, ["sa", "si"])
+  click_all(tab, ["Drill the class of ikhadi", "Class 5", "Tables", "Save to a file", "Progress"])
+  file = copy tab.downloads()[0].body
+  _ = damage(tab)
+  tab.reload()
+  expect tab.texts(css(".totals dd")) == ["1", "0", "1", "0"]
+  expect tab.count(css("main button, main li, main table")) == 0
+  expect tab.is_visible("Your lists, the chart and the drills will be back with the tables.")
+  tab.click("Tables")
+  open_tables_file(tab, file)
+  click_all(tab, ["Replace the tables", "Practice"])
+  expect not has_alert(tab)
+  expect tab.is_visible("Drilling the class of ikhadi") and tab.is_visible("1 of 3 in a row")
+  tab.click("Progress")
+  expect tab.texts(css(".spots li div > *")) == ["ikhadi", "Class 5 · 1 mistake"]
+}
+
+test "damaged tables outlast a bad file and a declined question, and go when she confirms" {
+  tab = open_in(:nouns)
+  damaged = damage(tab)
+  tab.reload()
+  open_tables_file(tab, "hello")
+  click_all(tab, ["Restore the starter", "Cancel"])
+  open_tables_file(tab, json.encode(small_course(arrived, words)))
+  tab.click("Cancel")
+  expect has_alert(tab) and tab.stored(:local, "tables") == damaged
+  tab.click("Restore the starter")
+  expect tab.has_text(css("dialog"), "They have 32 nouns and 14 frames")
+  tab.click("Replace the tables")
+  expect tab.is_disabled("Restore the starter") and tab.stored(:local, "tables.unread") == damaged
+  tab.click("Practice")
+  expect tab.is_visible("Check")
+  tab.reload()
+  expect tab.is_visible("Check") and not has_alert(tab)
+}
+
+test "a round's sentences are hidden while the tables are damaged, and come back with them" {
+  tab = open_with(starter_course())
+  finish_round(tab)
+  sentences = tab.texts(css(".sentences [lang]"))
+  _ = damage(tab)
+  tab.reload()
+  expect sentences.size == 10 and not sentences.any(sentence => tab.screen().contains(sentence))
+  click_all(tab, ["Tables", "Restore the starter", "Replace the tables", "Practice"])
+  expect tab.texts(css(".sentences [lang]")) == sentences
+}
+
+test "a browser with nothing saved practices the starter, until unreadable text turns up" {
+  tab = open_tab("/")
+  expect tab.count(css(".chain")) == 1 and tab.count(css("main [role=alert]")) == 0
+  text = each("", "null", "damaged")
+  tab.store(:local, "tables", text, is_heard: false)
+  tab.click("Check")
+  expect_paused(tab)
+  expect tab.stored(:local, "learner") is none and tab.stored(:local, "tables") == text
+}
+
+test "a typed answer and a changed form, in two tabs, are neither counted nor saved" {
+  agent = open_in(:sentence)
+  agent.type(css("input:focus"), "li")
+  teacher = open_tab("/?screen=tables")
+  teacher.click("Edit ikhadi")
+  teacher.type("English meaning", "bank card")
+  damaged = damage(each(agent, teacher), is_heard: each(true, false))
+  for tab in [agent, teacher] {
+    tab.press("enter")
+    expect_paused(tab)
+  }
+
+  expect agent.stored(:local, "learner") is none and agent.stored(:local, "tables") == damaged
+  open_tables_file(teacher, json.encode(small_course(arrived, words)))
+  teacher.click("Replace the tables")
+  expect teacher.count(css("dialog")) == 0 and saved_course(teacher) == small_course(arrived, words)
+  expect agent.is_visible("Check") and agent.is_visible("0 of 10 sentences")
+}
+
+test "a key that saves nothing still shows a tab the damage that it missed" {
+  (situation, key) = each((Situation.sentence, "tab"), (Situation.noun_form, "escape"))
+  tab = open_in(situation)
+  _ = damage(tab, is_heard: false)
+  tab.press(key)
+  expect_paused(tab)
+}
+
+test "a linking form that was being typed isn't saved over damaged tables" {
+  tab = open_in(:nouns)
+  tab.click("Linking forms")
+  tab.double_click(css("td", "lwa"))
+  tab.type(css("td input"), "lwe")
+  damaged = damage(tab, is_heard: each(true, false))
+  tab.press("enter")
+  expect_paused(tab)
+  expect tab.stored(:local, "tables") == damaged
+}
+
+test "a file that can't be stored leaves practice paused, but the starter needs no room" {
+  tab = open_in(:nouns)
+  damaged = damage(tab)
+  tab.set_storage_full(true)
+  open_tables_file(tab, json.encode(small_course(arrived, ["imali", "ucingo"])))
+  tab.click("Replace the tables")
+  expect tab.has_text(css(".toast"), "Those tables couldn’t be saved in this browser")
+  expect has_alert(tab) and tab.count(css("main [role=alert]")) == 1
+  expect tab.stored(:local, "tables") == damaged and tab.count(css("table")) == 0
+  click_all(tab, ["Restore the starter", "Replace the tables"])
+  expect tab.is_disabled("Restore the starter") and tab.count(css("main [role=alert]")) == 0
 }
 
 // Each thing that a tab can be in the middle of.

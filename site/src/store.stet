@@ -64,11 +64,15 @@ pub fn forget_learner() {
 
 // This is the only way to replace tables that can't be read.
 pub fn replace_tables(replacement: Course) {
-  @tables.set(replacement)
-  if can_read_tables() { return }
+  if can_read_tables() { return @tables.set(replacement) }
 
-  // A slot saves nothing if its value stays the same, even over unreadable text. The starter needs
-  // no text, so it can be restored when storage is full.
+  // A slot saves nothing if it already holds these tables, as it may from before the damage. The
+  // starter needs no text, so it can be restored when storage is full.
+  unreadable = Storage.get(:local, "tables")
   text: Text? = if replacement == starter_course() { none } else { json.encode(replacement) }
-  _ = Storage.set(:local, "tables", text)
+  if not Storage.set(:local, "tables", text) { return }
+
+  // The old text is kept where a slot would keep it, if there's room.
+  _ = Storage.set(:local, "tables.unread", unreadable)
+  if @tables.has_failed { @tables.set(replacement) }
 }

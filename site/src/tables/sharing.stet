@@ -43,7 +43,7 @@ fn ask_to_replace(question: Str, course: Course) {
   detail = "They have {nouns} and {frames}, and take the place of all three tables here."
   if await dialog.confirm(question, detail, accept: "Replace the tables", is_destructive: true) {
     store.replace_tables(course)
-    if store.course is none {
+    if not store.can_read_tables() {
       toasts.show(
         "Those tables couldn’t be saved in this browser, so practice is still paused.",
         kind: :error,
