@@ -11,8 +11,11 @@ import time
 from chromium import open_site
 
 CHECK = ".actions .primary"
+NEXT = ".feedback .primary"
 ANOTHER = ".actions .ghost"
 NOTHING = "There’s nothing to practice yet"
+CLASSES = [1, 2, 3, 4, 5, 6, 7, 8, 9, 10, 11, 14, 15]
+LINKS = ["subject", "negative", "object", "possessive", "demonstrative", "relative"]
 
 
 def noun(word, number):
@@ -36,6 +39,24 @@ def with_one_pair(tables):
     return {"nouns": tables["nouns"] + pair, "frames": tables["frames"] + [frame(100, pair)]}
 
 
+def with_classes_apart(tables):
+    halves = [[each for each in tables["nouns"] if each["class"] == name] for name in ["c5", "c7"]]
+    return {**tables, "frames": [frame(number, halves[number % 2]) for number in range(100)]}
+
+
+def with_class_7_accepting_5(tables, concords):
+    rows = [{**row, "possessive": "sa/la", "subject": "si/li"} if row["class"] == "c7" else row
+            for row in concords["rows"]]
+    return {**tables, "concords": {"rows": rows}}
+
+
+def missed_everything(tables, drilled=None):
+    weaknesses = [{"form": [f"c{number}", link]} for number in CLASSES for link in LINKS]
+    weaknesses += [{"noun": [each["word"], each["class"]]} for each in tables["nouns"]]
+    return {"record": {"mistakes": [[weakness, 1] for weakness in weaknesses],
+                       "drill": drilled and {"weakness": drilled, "steps_done": 0}}}
+
+
 class TimedPage:
     def __init__(self, browser):
         self.browser = browser
@@ -47,36 +68,54 @@ class TimedPage:
         self.concords = json.loads(browser.value_of("localStorage.tables"))["concords"]
 
     def seconds_worked(self):
+        """This starts from 0 each time that the page loads."""
         metrics = self.browser.call("Performance.getMetrics")["metrics"]
         return next(metric["value"] for metric in metrics if metric["name"] == "ThreadTime")
 
-    def timed(self, name, step):
-        start = self.seconds_worked()
-        step()
+    def screen_in_time(self, name, start):
         screen = self.browser.screen()
         seconds = self.seconds_worked() - start
         report = f"{self.name}, {name}: {seconds:.2f} s"
         if not 0 < seconds <= 1:
             sys.exit(report)
         print(report)
+        assert "couldn’t be read" not in screen
         return screen
 
-    def open(self, name, tables):
+    def open(self, name, tables, learner=None):
         self.name = name
-        text = json.dumps({"concords": self.concords, **tables})
-        self.browser.value_of(f"localStorage.clear(); localStorage.tables = {json.dumps(text)}")
-        return self.timed("opening", self.load)
-
-    def load(self):
+        saved = {"tables": {"concords": self.concords, **tables}, "learner": learner or {}}
+        for key, value in saved.items():
+            self.browser.value_of(f"void (localStorage.{key} = {json.dumps(json.dumps(value))})")
         self.browser.value_of("window.is_old = true; location.assign('/')")
         while not self.browser.value_of("!window.is_old && !!document.querySelector('main h1')"):
             time.sleep(0.05)
+        return self.screen_in_time("opening", start=0)
 
     def click(self, selector):
-        return self.timed(selector, lambda: self.browser.click(selector))
+        start = self.seconds_worked()
+        self.browser.click(selector)
+        return self.screen_in_time(selector, start)
 
     def swapped(self):
         return self.browser.value_of("[...document.querySelectorAll('.swap b')].map(b => b.innerText)")
+
+
+def try_each_screen(page, name, tables, has_swap):
+    assert (NOTHING not in page.open(name, tables, missed_everything(tables))) == has_swap
+    for selector in [ANOTHER] * 3 + [CHECK, NEXT] if has_swap else []:
+        page.click(selector)
+    page.click("a[href*=progress]")
+    page.click("a[href*=tables]")
+
+    form = {"form": [tables["nouns"][0]["class"], "subject"]}
+    assert "Fill in its" in page.open(f"{name}, a drill", tables, missed_everything(tables, form))
+    page.browser.call("Input.insertText", text="x")
+    page.click(CHECK)
+
+    # A sentence that has gone takes the longest to look for.
+    bead = {"zulu": "Inja yakho ifikile.", "english": "Your dog has arrived.", "outcome": "right"}
+    assert "withdrawn" in page.open(f"{name}, a summary", tables, {"rounds": {"beads": [bead] * 10}})
 
 
 with open_site() as browser:
@@ -87,3 +126,13 @@ with open_site() as browser:
     for _ in range(6):
         assert sorted(page.swapped()) == ["isiguli", "umphathi"]
         page.click(ANOTHER)
+
+    one_way = with_class_7_accepting_5(all_ticked([7] * 499 + [5]), page.concords)
+    for name, tables, has_swap in [
+        ("classes with the same forms", all_ticked([4, 9] * 250), False),
+        ("classes that share no frame", with_classes_apart(all_ticked([5, 7] * 250)), False),
+        ("one pair", with_one_pair(all_ticked([5] * 500)), True),
+        ("swaps into just one noun", one_way, True),
+        ("every class", all_ticked((CLASSES * 39)[:500]), True),
+    ]:
+        try_each_screen(page, name, tables, has_swap)

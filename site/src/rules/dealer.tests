@@ -1,4 +1,6 @@
 import json
+import ./classes { Row }
+import ./course { Frame }
 import ./diagnosis { Answer }
 import ./starter_course { starter_course }
 
@@ -135,6 +137,116 @@ test "with nothing missed, a frame never comes twice running" {
     expect swap.after.frame != previous?.frame
     previous = swap.after
   }
+}
+
+// Classes 4 and 9 have the same forms, and 1 and 3 differ only in some links.
+const drawn_classes: List<Class> = [:c5, :c7, :c1, :c3, :c4, :c9]
+
+data DrawnNoun { class: u8, is_withdrawn: Bool, is_missed: Bool, unticked: [Bool; 3] }
+
+// Class 7 accepts class 5's forms here, so their swaps go only one way.
+fn drawn_course(drawn: [DrawnNoun]) -> Course {
+  var nouns = List<Noun>()
+  var frames = starter_course().frames[..3].map(frame => Frame { ..frame, nouns: [] })
+  for at, noun in drawn {
+    nouns.push(Noun {
+      word: "noun{at}",
+      meaning: "thing",
+      is_plural: false,
+      class: drawn_classes[(Int(noun.class) + at) % drawn_classes.size],
+      is_approved: not noun.is_withdrawn,
+    })
+
+    for position in 0..3 {
+      if not noun.unticked[position] { frames[position].nouns.push("noun{at}") }
+    }
+  }
+
+  standard = starter_course().concords
+  lenient = Row { ..standard.row(:c7), subject: "si/li", possessive: "sa/la", object: "si/li" }
+  Course { concords: standard.with_row(lenient), nouns, frames }
+}
+
+fn all_swaps(course: Course) -> List<Swap> {
+  var swaps = List<Swap>()
+  for frame in course.frames {
+    sentences = course.nouns.filter_map(noun => Sentence.of(noun, frame))
+    for before in sentences {
+      for after in sentences {
+        needs_repair = frame.pattern.links.any(link => {
+          not course.concords.accepts(
+            after.noun.class,
+            link,
+            course.concords.form(before.noun.class, link),
+          )
+        })
+
+        if needs_repair { swaps.push(Swap { before, after }) }
+      }
+    }
+  }
+
+  swaps
+}
+
+// For each new noun, the swaps into it that have the lowest cost.
+fn best_for_each_noun(swaps: [Swap], cost: fn(Sentence) -> Int) -> List<Swap> {
+  swaps.filter(
+    swap => swaps.all(
+      other => other.after.noun != swap.after.noun or cost(swap.after) <= cost(other.after)
+    )
+  )
+}
+
+// A slow model of which swaps may be dealt, whether as review or not.
+fn preferred_swaps(course: Course, record: Record, previous: Sentence?) -> List<Swap> {
+  swaps = all_swaps(course)
+  fresh = swaps.filter(swap => swap.after.noun != previous?.noun)
+  ordinary = best_for_each_noun(
+    if fresh.is_empty() { swaps } else { fresh },
+    sentence => if sentence.frame == previous?.frame { 1 } else { 0 },
+  )
+
+  review = best_for_each_noun(
+    fresh.filter(
+      swap => record.count(membership_of(swap.after.noun)) + form_mistakes(record, swap.after) > 0
+    ),
+    sentence => {
+      repeat_cost = if sentence.frame == previous?.frame { 1 } else { 0 }
+      repeat_cost + if form_mistakes(record, sentence) == 0 { 2 } else { 0 }
+    },
+  )
+
+  ordinary + review
+}
+
+fn form_mistakes(record: Record, sentence: Sentence) -> Int {
+  sentence.frame.pattern.links.sum(link => record.count(:form(sentence.noun.class, link)))
+}
+
+test "just the preferred swaps are dealt, and each of them comes up" (
+  drawn: [DrawnNoun; 5],
+  missed_link: Link,
+  seed: u8,
+) {
+  course = drawn_course(drawn)
+  var record = Record(), rng = random.new(seed)
+  miss_form(edit record, course.nouns[0].class, missed_link)
+  for at, noun in course.nouns {
+    if drawn[at].is_missed { record.mark_class(noun, :c15) }
+  }
+
+  previous = rng.choice(all_swaps(course))?.after
+  preferred = preferred_swaps(course, record, previous)
+  var unseen = copy preferred
+  for times in 0..5000 {
+    if times >= 30 and unseen.is_empty() { break }
+    swap = deal_swap(course, record, previous, edit rng) else break
+    expect preferred.has(swap)
+    unseen.retain(other => other != swap)
+  }
+
+  expect unseen.is_empty()
 }
 
 test "a noun's drill offers one classmate, among approved nouns" (nouns: List<u8>, seed: u8) {
