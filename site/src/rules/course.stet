@@ -101,3 +101,17 @@ pub fn Course.sentences_in(self, frame: Frame) -> List<Sentence> {
 
   @nouns.filter_map(noun => Sentence.of(noun, frame))
 }
+
+// The classes of the nouns that make a sentence with this frame.
+pub fn Course.classes_in(self, frame: Frame) -> List<Class> {
+  claim every class: Class {
+    result.has(class)
+      == any noun in @nouns { noun.class == class and Sentence.of(noun, frame) is not none }
+  }
+
+  if not frame.is_approved { return [] }
+  ticked = Set.of(frame.nouns)
+  Class.all.filter(
+    class => @nouns.any(noun => noun.class == class and noun.is_approved and ticked.has(noun.word))
+  )
+}

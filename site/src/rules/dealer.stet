@@ -1,7 +1,7 @@
 // Chooses the next exercise.
 import random { Rng }
 import ./classes { Class, Concords, Link }
-import ./course { Course, Noun, Sentence }
+import ./course { Course, Frame, Noun, Sentence }
 import ./record { Record, Weakness, membership_of }
 
 // One frame with two nouns. The learner is given `before`, and has to make it into `after`.
@@ -12,6 +12,10 @@ pub type Exercise =
   | fill_in(sentence: Sentence, link: Link)
   | pick_classmate(noun: Noun, choices: List<Noun>)
   | name_class(Noun)
+
+// A frame, and the classes for which one of its sentences would need repair. Whether a noun can be
+// swapped in depends only on its class, so this is worked out once for all the nouns.
+data Opening { frame: read Frame, classes: List<Class> }
 
 // One sentence in this many goes back to something that she has missed.
 const review_one_in = 3
@@ -74,13 +78,14 @@ pub fn deal_swap(course: Course, record: Record, previous: Sentence?, edit rng: 
 
   is_review = rng.below(review_one_in) == 0
   if is_review and review_swap(course, record, previous, edit rng) is some(swap) { return swap }
+  openings = openings_in(course)
   nouns = shuffled(course.nouns, edit rng).sorted_by(noun => noun.word == previous?.noun.word)
   for at, noun in nouns {
     invariant every swap: Swap {
       not (is_fair(course, swap) and nouns[..at].has(swap.after.noun))
     }
 
-    sentences = shuffled(course.sentences_with(noun), edit rng)
+    sentences = shuffled(swappable_sentences(openings, noun), edit rng)
       .sorted_by(sentence => has_same_frame(sentence, previous))
 
     if first_swap(course, sentences, edit rng) is some(swap) { return swap }
@@ -101,6 +106,7 @@ fn review_swap(course: Course, record: Record, previous: Sentence?, edit rng: Rn
     }
   }
 
+  openings = openings_in(course)
   nouns = shuffled(course.nouns, edit rng)
   for at, noun in nouns {
     invariant every swap: Swap {
@@ -112,7 +118,7 @@ fn review_swap(course: Course, record: Record, previous: Sentence?, edit rng: Rn
     }
 
     if noun.word == previous?.noun.word or not needs_review(record, noun) { continue }
-    missed = course.sentences_with(noun).filter(
+    missed = swappable_sentences(openings, noun).filter(
       sentence => record.count(membership_of(noun)) > 0 or has_missed_form(record, sentence)
     )
 
@@ -184,7 +190,9 @@ fn noun_step(
   if steps_done == 1 {
     // The best sentence is the one that the fewest other classes would fit.
     sentences = shuffled(course.sentences_with(noun), edit rng).sorted_by(
-      sentence => Class.all.count(class => reads_alike(course.concords, sentence, class))
+      sentence => Class.all.count(
+        class => reads_alike(course.concords, sentence.frame, noun.class, class)
+      )
     )
 
     if first_swap(course, sentences, edit rng) is some(swap) { return :repair(swap) }
@@ -221,6 +229,55 @@ fn was_mistaken_for(record: Record, noun: Noun, class: Class) -> Bool {
   record.mixups.any((mixup, _) => mixup.word == noun.word and mixup.followed.has(class))
 }
 
+// They're the course's frames, and leave out no swap.
+spec fn are_openings_of(course: Course, openings: [Opening]) -> Bool {
+  openings.size == course.frames.size and every at, opening in openings {
+    opening.frame == course.frames[at] and every swap: Swap {
+      if is_fair(course, swap) and swap.after.frame == opening.frame {
+        opening.classes.has(swap.after.noun.class)
+      }
+    }
+  }
+}
+
+fn openings_in(course: Course) -> List<Opening> {
+  claim are_openings_of(course, result)
+
+  course.frames.map(frame => Opening { frame, classes: classes_to_swap_in(course, frame) })
+}
+
+fn classes_to_swap_in(course: Course, frame: Frame) -> List<Class> {
+  claim every swap: Swap {
+    if is_fair(course, swap) and swap.after.frame == frame { result.has(swap.after.noun.class) }
+  }
+
+  present = course.classes_in(frame)
+  prove every swap: Swap {
+    if is_fair(course, swap) and swap.after.frame == frame {
+      present.has(swap.before.noun.class)
+        and not reads_alike(course.concords, frame, swap.before.noun.class, swap.after.noun.class)
+    }
+  }
+
+  Class.all.filter(to => present.any(from => not reads_alike(course.concords, frame, from, to)))
+}
+
+// The sentences with this noun that a swap can end in.
+fn swappable_sentences(openings: [Opening], noun: Noun) -> List<Sentence> {
+  claim every sentence: Sentence {
+    result.has(sentence)
+      == (sentence.noun == noun and any opening in openings {
+        opening.frame == sentence.frame and opening.classes.has(noun.class)
+      })
+  }
+
+  openings.filter_map(opening => if opening.classes.has(noun.class) {
+    Sentence.of(noun, opening.frame)
+  } else {
+    none
+  })
+}
+
 // A swap into the first of these sentences that can have one. It always leaves something to repair.
 fn first_swap(course: Course, sentences: [Sentence], edit rng: Rng) -> Swap? {
   proved require every sentence in sentences { course.allows(sentence) }
@@ -230,8 +287,9 @@ fn first_swap(course: Course, sentences: [Sentence], edit rng: Rng) -> Swap? {
   }
 
   for after in sentences {
-    starts = course.sentences_in(after.frame)
-      .filter(before => not reads_alike(course.concords, before, after.noun.class))
+    starts = course.sentences_in(after.frame).filter(
+      before => not reads_alike(course.concords, after.frame, before.noun.class, after.noun.class)
+    )
 
     if rng.choice(starts) is some(before) { return Swap { before, after } }
   }
@@ -239,11 +297,9 @@ fn first_swap(course: Course, sentences: [Sentence], edit rng: Rng) -> Swap? {
   none
 }
 
-// Whether the sentence's forms would also be right for a noun of `class`.
-fn reads_alike(concords: Concords, sentence: Sentence, class: Class) -> Bool {
-  sentence.frame.pattern.links.all(
-    link => concords.accepts(class, link, concords.form(sentence.noun.class, link))
-  )
+// Whether the frame's forms for a noun of class `from` would also be right for one of class `to`.
+fn reads_alike(concords: Concords, frame: Frame, from: Class, to: Class) -> Bool {
+  frame.pattern.links.all(link => concords.accepts(to, link, concords.form(from, link)))
 }
 
 fn sentences_using(course: Course, class: Class, link: Link) -> List<Sentence> {
