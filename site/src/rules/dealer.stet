@@ -166,7 +166,10 @@ pub fn can_drill(course: Course, weakness: Weakness) -> Bool {
   match weakness {
     :noun(word, class) =>
       course.noun(word) is some(noun) and noun.is_approved and noun.class == class
-    :form(class, link) => sentences_using(course, class, link).first() is not none
+    :form(class, link) => course.nouns.any(
+      noun => noun.class == class
+        and course.sentences_with(noun).any(sentence => sentence.frame.pattern.links.has(link))
+    )
   }
 }
 
