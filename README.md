@@ -10,30 +10,6 @@ pages are experimental, and this one has been tried only in Chromium.
 **A fluent speaker hasn't checked the starter tables.** Their nouns and frames come approved so that
 the page works at once, but a teacher should read them before anyone learns from them.
 
-## Questions for the owner
-
-The spec leaves these open, or can be read two ways. Each says what the page does today.
-
-1. **Should the starter tables count as approved?** They do, though no teacher has approved them.
-   They also stand in, under a red alert, for saved tables that can't be read, which brings back any
-   starter sentence that the teacher had withdrawn. The page could deal nothing until she approves.
-2. **Should shared forms earn a step in a noun's drill?** A right sentence is the second of its three
-   steps, even if it would fit another class too, as any sentence does in classes 4, 8, 9 and 10.
-   It's never the last step, which asks for the class. The drill could ask there too.
-3. **Should a slip of form break a noun's run of three?** It's counted, and she gets another
-   sentence, but the run stands and that form isn't drilled then. It could restart the run.
-4. **Should a noun keep its history when its spelling is corrected?** A noun is known by its
-   spelling, so even a new capital takes its mistakes off the lists, and two nouns can't be spelled
-   alike. Giving nouns ids would mend both, and would change the teacher's file.
-5. **Should any change to the tables replace the exercise?** It does, as does practice in another
-   tab, and an answer that's half typed or waiting for its class isn't counted. The page could keep
-   an exercise that still applies.
-6. **Should agents be able to edit the tables?** Anyone at the browser can, and can edit her saved
-   record by hand. Preventing that needs a server.
-7. **Should a frame whose stem begins with a vowel be refused?** A form is joined on as it's written,
-   so `[subject]enzekile` gives *lienzekile* for *lenzekile*. The editor warns and previews, and
-   leaves it to the teacher's ticks. The same goes for adjectives.
-
 ## Using it
 
     stet run --watch    # serves it at http://127.0.0.1:8080, and needs Node 22.15 or later
@@ -54,6 +30,9 @@ The spec leaves these open, or can be read two ways. Each says what the page doe
    so when a mixed sentence leaves its class in doubt, the page asks which you meant.
 3. **Only approved nouns and frames are combined,** and only in pairs that the teacher has ticked.
    The editor previews the other pairs, so that she can judge them.
+4. **Nothing stands in for saved tables that can't be read.** No sentence is dealt or shown, and no
+   answer is counted, in any tab. Progress shows just the totals, and your mistakes, round and drill
+   are kept. Only confirming "Open a file" or "Restore the starter" replaces those tables.
 
 ### Proved
 
@@ -108,6 +87,12 @@ and tables, and show what comes back, is only tested.
   changed. That the editors pass in what she saw, and ask before they save over a change, is only
   tested.
 
+### Checked by the compiler
+
+The page saves only through four functions in store.stet, and only the function that asks "Replace
+the tables" calls the one that replaces them. Those claims are in app.stet. That the other three
+refuse while the tables can't be read, and that the answer has to be yes, is only tested.
+
 ### Checked as it runs
 
 Whenever the tables are changed or read, they're checked to have a row for each class, only
@@ -125,7 +110,11 @@ trusted, so one that's edited by hand can say anything.
 - That the teacher's forms and files keep just what she approved and ticked, and that a changed form
   asks before Escape, Back or a reload discards it.
 - That she's told, on every screen, when storage can't be read or the tables can't be saved.
-- How often review comes, which sentence the dealer prefers, and the order of a drill's steps.
+- The fourth rule, including in a tab that was open and didn't hear of the damage.
+- How often review comes, and the order of a drill's steps. Which swaps the dealer prefers is
+  compared with a slow model.
+- That the page answers within a second on 500 nouns and 100 frames. test/large_tables.py times the
+  built site, and needs Python and Chromium.
 - That a double click or a held Enter doesn't answer for you. test/double_click.py tries the clicks
   on the built site, and needs Python and Chromium.
 - All else that's drawn, worded and saved, including from two tabs.
@@ -137,6 +126,18 @@ To check it all, run `stet prove --thorough`, and then `stet test --thorough --s
 
 ## Decisions and limits
 
+- The starter comes approved, with its warning. A browser that has never saved tables begins with it.
+- A right sentence earns the second step of a noun's drill, even with shared forms. That step is
+  practice, and the last one asks for the class.
+- A slip of form doesn't break a noun's run, since it isn't a mistake about the noun.
+- A noun that's spelled anew is a new noun, with no history.
+- Any change to the tables replaces the exercise, as does practice in another tab. An answer that was
+  waiting isn't counted.
+- Anyone at the browser may edit the tables.
+- A form is joined on as it's written, so a stem that begins with a vowel is left to the teacher's
+  ticks.
+- When the tables become unreadable, an open form goes without asking, and "Start over" isn't offered
+  until they're back. A file that there's no room to store leaves practice paused.
 - Classes 1a and 2a are listed under 1 and 2, whose forms they take. A teacher can change any form,
   but not the list of classes or the six kinds of link.
 - Classes 4 and 9 have the same six forms, as do 8 and 10. So a slip of form with one of their nouns
@@ -151,8 +152,8 @@ To check it all, run `stet prove --thorough`, and then `stet test --thorough --s
   form's as a second one.
 - Nothing can be undone in the tables. Deleting a noun or a frame asks first, and changing a cell
   doesn't. A phone may not ask before it reloads a form that hasn't been saved.
-- With 500 nouns and 100 frames, a step takes a quarter of a second at most. But if tables that large
-  allow no swap at all, as when every noun is in one class, finding that out takes 15 seconds.
+- With 500 nouns and 100 frames, a step takes about a quarter of a second at most, whether they allow
+  no swap, one or many.
 
 ## The code
 
