@@ -18,7 +18,8 @@ pub data Bead { zulu: Text, english: Text, outcome: Outcome }
 // Whether the tables still make this sentence, word for word.
 pub fn Bead.is_in(self, course: Course) -> Bool {
   // Large tables make too many sentences to write them all out.
-  mentioned = course.nouns.filter(noun => @zulu.contains(noun.word) or @zulu.contains(capitalized(noun.word)))
+  mentioned =
+    course.nouns.filter(noun => @zulu.contains(noun.word) or @zulu.contains(capitalized(noun.word)))
   mentioned.any(
     noun => course.sentences_with(noun)
       .any(sentence => sentence.english() == @english and sentence.zulu(course.concords) == @zulu)
