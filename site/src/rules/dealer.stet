@@ -168,7 +168,9 @@ pub fn can_drill(course: Course, weakness: Weakness) -> Bool {
       course.noun(word) is some(noun) and noun.is_approved and noun.class == class
     :form(class, link) => course.nouns.any(
       noun => noun.class == class
-        and course.sentences_with(noun).any(sentence => sentence.frame.pattern.links.has(link))
+        and course.frames.any(
+          frame => frame.pattern.links.has(link) and Sentence.of(noun, frame) is not none
+        )
     )
   }
 }
