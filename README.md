@@ -17,8 +17,11 @@ the page works at once, but a teacher should read them before anyone learns from
 
 - **Practice.** Type over each box and press Enter. A round is ten sentences. A mistake starts a
   drill, which ends after three right answers in a row, or when you leave it. About one sentence in
-  three goes back to something that you've missed.
-- **Progress** lists the nouns and forms that you've missed, and the classes that you use by mistake.
+  three goes back to a weakness that's still open. Recalls that are due come after any drill, and
+  before the round. "Later" puts them off until the next round or the next day.
+- **Progress** lists the nouns and forms that you've missed, as open, mended or learned, with their
+  recalls, and the classes that you use by mistake. What's learned is folded away, and leaves the
+  chart's marks and that last list until it's missed again.
 - **Tables** is for the teacher: nouns, sentence frames and linking forms. She ticks each sentence
   that a noun and a frame may make, and saves her tables to a file for the agents to open.
 
@@ -33,6 +36,26 @@ the page works at once, but a teacher should read them before anyone learns from
 4. **Nothing stands in for saved tables that can't be read.** No sentence is dealt or shown, and no
    answer is counted, in any tab. Progress shows just the totals, and your mistakes, round and drill
    are kept. Only confirming "Open a file" or "Restore the starter" replaces those tables.
+5. **A weakness is learned only by three recalls passed since its last mistake, each when due.** None
+   passes on a day when you've already missed, drilled or recalled that weakness, in any tab.
+6. **Forms that another class shares never pass a noun's recall by themselves.** The page asks for
+   the noun's class, and counts nothing until you name it.
+7. **A recall shows only what the tables approve.** One that they can't supply isn't dealt or counted
+   as due, and keeps its place until they can.
+
+### Recalls
+
+- The first is due the day after your last mistake, the second 3 days after you pass the first, and
+  the third 7 days after you pass the second. Passing the first mends the weakness, as its drill
+  does, and passing the third makes it learned. Any mistake about it reopens it, with none passed.
+- Answering a step of its drill puts a due recall off to the next day. A drill never advances or
+  undoes recalls.
+- Days are the browser's calendar dates, taken when you answer. If the clock goes back, recalls wait.
+  Weaknesses that were saved before there were recalls are due at once.
+- Nouns come first and then forms, each with the longest overdue first. They add no beads or totals,
+  and there's nothing to look up until you've answered.
+- A form's recall is one fill-in. A noun's is one sentence to repair, or naming its class if there's
+  no swap. The noun passes if only your forms are blamed. Mistakes count and start drills as usual.
 
 ### Proved
 
