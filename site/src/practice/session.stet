@@ -1,6 +1,7 @@
 // The exercise that's on the screen, and how far the learner has got with it.
 import random
 import tab
+import ../calendar
 import ../rules/classes { Class, Concords }
 import ../rules/course { Noun, Sentence }
 import ../rules/dealer { Exercise }
@@ -157,23 +158,25 @@ pub fn check() {
 }
 
 fn check_form(class: Class, answer: Answer) {
-  concords = concords_in_use()
-  is_right =
-    store.change_learner(learner => learner.record.mark_form(concords, class, answer)) else return
+  (concords, today) = (concords_in_use(), calendar.read_clock())
+  is_right = store.change_learner(
+    learner => learner.record.mark_form(concords, class, answer, today)
+  ) else return
   @mark = :form(answer, is_right)
 }
 
 // Answers a drill's question about a noun. `chosen` is the noun that she picked, if there was one.
 pub fn check_class(noun: Noun, named: Class, chosen: Noun? = none) {
   if catch_up() or @mark is not none { return }
-  store.change_learner(learner => learner.record.mark_class(noun, named))
+  today = calendar.read_clock()
+  store.change_learner(learner => learner.record.mark_class(noun, named, today))
   @mark = :class(named, chosen)
 }
 
 fn check_sentence(sentence: Sentence, answers: List<Answer>) {
-  concords = concords_in_use()
+  (concords, today) = (concords_in_use(), calendar.read_clock())
   marked = store.change_learner(
-    learner => learner.record.mark_sentence(concords, sentence.noun, answers)
+    learner => learner.record.mark_sentence(concords, sentence.noun, answers, today)
   ) else return
 
   add_bead(sentence, marked.verdict)
@@ -185,8 +188,9 @@ pub fn settle(named: Class) {
   if catch_up() { return }
   some(:repair(swap)) = copy @exercise else return
   some(:sentence(marked)) = copy @mark else return
+  today = calendar.read_clock()
   some(some(settled)) =
-    store.change_learner(learner => learner.record.settle(marked, named)) else return
+    store.change_learner(learner => learner.record.settle(marked, named, today)) else return
   add_bead(swap.after, settled.verdict)
   @mark = :sentence(settled)
 }

@@ -4,6 +4,8 @@ import ./course { Frame }
 import ./diagnosis { Answer }
 import ./starter_course { starter_course }
 
+const today = 1
+
 // The starter course, with approval taken away from the nouns and frames at these positions.
 fn course_without(nouns: [u8], frames: [u8]) -> Course {
   var all_nouns = copy starter_course().nouns, all_frames = copy starter_course().frames
@@ -29,7 +31,7 @@ fn step_of(course: Course, weakness: Weakness, steps_done: Int, seed: u8) -> Exe
   var record = Record(), rng = random.new(seed)
   record.start_drill(weakness)
   if weakness is :noun(word, class) and course.noun(word) is some(noun) {
-    for _ in 0..steps_done { record.mark_class(noun, class) }
+    for _ in 0..steps_done { record.mark_class(noun, class, today) }
   }
 
   deal_drill(course, record, none, edit rng)
@@ -80,7 +82,7 @@ test "every noun comes up, never twice running, and a missed one comes up most" 
   var record = Record(), rng = random.new(7), seen = Map<Text, Int>()
   var started_from = Set<Text>()
   var previous: Sentence? = none
-  record.mark_class(starter_course().noun("imali") else panic("it's a starter noun"), :c1)
+  record.mark_class(starter_course().noun("imali") else panic("it's a starter noun"), :c1, today)
   for _ in 0..400 {
     swap = deal_swap(starter_course(), record, previous, edit rng) else panic("there are swaps")
     expect swap.after.noun != previous?.noun
@@ -107,7 +109,7 @@ fn count_dealt(total: Int, record: Record, is_wanted: fn(Sentence) -> Bool) -> I
 }
 
 fn miss_form(edit record: Record, class: Class, link: Link) {
-  _ = record.mark_form(starter_course().concords, class, Answer { link, spelling: "x" })
+  _ = record.mark_form(starter_course().concords, class, Answer { link, spelling: "x" }, today)
 }
 
 // A noun never comes twice running, so a form that only one noun has comes back once in four.
@@ -125,7 +127,7 @@ test "a missed form comes back, even if few of its class's nouns have a sentence
 test "a missed noun comes back in a sentence that has its class's missed form, if it has one" {
   var record = Record(), rng = random.new(each(0..20))
   miss_form(edit record, :c11, :negative)
-  record.mark_class(starter_course().noun("ucingo") else panic("it's a starter noun"), :c1)
+  record.mark_class(starter_course().noun("ucingo") else panic("it's a starter noun"), :c1, today)
   expect review_swap(starter_course(), record, none, edit rng) is some(swap)
     and swap.after.frame.pattern.links.has(:negative)
 }
@@ -233,7 +235,7 @@ test "just the preferred swaps are dealt, and each of them comes up" (
   var record = Record(), rng = random.new(seed)
   miss_form(edit record, course.nouns[0].class, missed_link)
   for at, noun in course.nouns {
-    if drawn[at].is_missed { record.mark_class(noun, :c15) }
+    if drawn[at].is_missed { record.mark_class(noun, :c15, today) }
   }
 
   previous = rng.choice(all_swaps(course))?.after
@@ -309,7 +311,7 @@ test "the classmate is offered beside the class that the noun was taken for" (se
   var record = Record(), rng = random.new(seed)
   question = starter_course().noun("umbuzo") else panic("it's a starter noun")
   answers = [Answer { link: :subject, spelling: "u" }, Answer { link: :object, spelling: "m" }]
-  _ = record.mark_sentence(starter_course().concords, question, answers)
+  _ = record.mark_sentence(starter_course().concords, question, answers, today)
   expect deal_drill(starter_course(), record, none, edit rng) is some(:pick_classmate(_, choices))
     and choices.any(choice => choice.class == :c1)
 }
@@ -342,7 +344,7 @@ test "a file of tables with a damaged byte is refused, or else can be practiced"
     spelling: course.concords.form(swap.before.noun.class, link),
   })
 
-  expect record.mark_sentence(course.concords, swap.after.noun, unrepaired).verdict
+  expect record.mark_sentence(course.concords, swap.after.noun, unrepaired, today).verdict
     is :wrong_class(_)
   expect deal_drill(course, record, none, edit rng) is not none
 }

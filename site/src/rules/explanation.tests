@@ -2,6 +2,8 @@ import ./classes { Row }
 import ./record { Record }
 import ./standard_forms { standard_forms }
 
+const today = 1
+
 // Tables in which the given classes share the subject "a" and the object "b". They don't say what a
 // class holds, so each number in an explanation names a class.
 fn concords_of(with_a: [Class], with_b: [Class]) -> Concords {
@@ -22,7 +24,7 @@ fn numbers_in(text: Str) -> List<Int> {
 fn explained(concords: Concords, class: Class, answers: [Answer]) -> Explanation {
   var record = Record()
   noun = Noun { word: "into", meaning: "thing", is_plural: false, class, is_approved: true }
-  explain_sentence(record.mark_sentence(concords, noun, answers))
+  explain_sentence(record.mark_sentence(concords, noun, answers, today))
 }
 
 test "every set of classes is listed in full" {

@@ -1,8 +1,9 @@
-// What the learner has got wrong, and what she's being drilled on.
+// What the learner has got wrong, what she's being drilled on, and when she's to recall it.
 import json { Json }
 import ./classes { Class, Concords, Link }
 import ./course { Noun }
 import ./diagnosis { Answer, Verdict, classes_fitting, diagnose, fits, fits_all }
+import ./schedule { Day, Schedule }
 
 // The two kinds of thing that can be misremembered. A noun is named with its class, so that if a
 // teacher corrects the class, the mistakes that were counted against the old one no longer apply.
@@ -24,6 +25,7 @@ pub type Record {
   // The weaknesses whose drill has been finished since their last mistake.
   pub readonly mended: Set<Weakness> = Set(),
   pub readonly drill: Drill? = none,
+  schedules: Map<Weakness, Schedule> = Map(),
 }
   // Only a whole sentence shows which class she reaches for.
   claim every method except [mark_sentence, settle, blame_noun] { identical(@mixups, old @mixups) }
@@ -39,6 +41,10 @@ pub Record is Json
 pub fn Record.new() -> Record { Record {} }
 
 pub fn Record.count(self, weakness: Weakness) -> Int { @mistakes.get(weakness) else 0 }
+
+pub fn Record.schedule(self, weakness: Weakness) -> Schedule {
+  @schedules.get(weakness) else Schedule()
+}
 
 pub fn Record.is_drilling(self, weakness: Weakness) -> Bool { @drill?.weakness == weakness }
 
@@ -76,6 +82,7 @@ pub fn Record.mark_sentence(
   concords: Concords,
   noun: Noun,
   answers: [Answer],
+  today: Day,
 ) -> MarkedSentence {
   claim result.concords == concords and result.noun == noun and result.answers == answers
   claim result.verdict == diagnose(concords, noun.class, answers) and not result.was_asked
@@ -130,13 +137,23 @@ pub fn Record.mark_sentence(
     drills_weakest(old self, self, concords, noun, answers)
   }
 
+  claim if result.verdict is not :unclear {
+    dates_answer(old self, self, membership_of(noun), today)
+  }
+
   verdict = diagnose(concords, noun.class, answers)
   match verdict {
-    :right => if @drill is some(drill) and drill.steps_done < drill_steps - 1 {
-      @advance(membership_of(noun))
+    :right => {
+      @date_drill_step(membership_of(noun), today)
+      if @drill is some(drill) and drill.steps_done < drill_steps - 1 {
+        @advance(membership_of(noun))
+      }
     }
-    :wrong_class(followed) => @blame_noun(noun, followed)
-    :wrong_forms => @blame_forms(concords, noun, answers)
+    :wrong_class(followed) => @blame_noun(noun, followed, today)
+    :wrong_forms => {
+      @date_drill_step(membership_of(noun), today)
+      @blame_forms(concords, noun, answers, today)
+    }
     :unclear => {}
   }
 
@@ -144,7 +161,12 @@ pub fn Record.mark_sentence(
 }
 
 // Settles an unclear sentence, by the class that she says the noun is in. Any other is refused.
-pub fn Record.settle(edit self, marked: MarkedSentence, named: Class) -> MarkedSentence? {
+pub fn Record.settle(
+  edit self,
+  marked: MarkedSentence,
+  named: Class,
+  today: Day,
+) -> MarkedSentence? {
   spec noun = marked.noun
 
   claim (result is not none) == (marked.verdict is :unclear)
@@ -171,33 +193,48 @@ pub fn Record.settle(edit self, marked: MarkedSentence, named: Class) -> MarkedS
     }
   }
 
+  claim if result is not none { dates_answer(old self, self, membership_of(noun), today) }
+
   if marked.verdict is not :unclear { return none }
   if named == marked.noun.class {
-    @blame_forms(marked.concords, marked.noun, marked.answers)
+    @date_drill_step(membership_of(marked.noun), today)
+    @blame_forms(marked.concords, marked.noun, marked.answers, today)
     return MarkedSentence { ..marked, verdict: :wrong_forms, was_asked: true }
   }
 
-  @blame_noun(marked.noun, [named])
+  @blame_noun(marked.noun, [named], today)
   MarkedSentence { ..marked, verdict: :wrong_class([named]), was_asked: true }
 }
 
 // Marks a drill's question about which class a noun is in. A miss isn't a mixup, since picking the
 // wrong classmate doesn't show which forms she would use.
-pub fn Record.mark_class(edit self, noun: Noun, named: Class) {
+pub fn Record.mark_class(edit self, noun: Noun, named: Class, today: Day) {
   claim if named == noun.class {
     counts_right(old self, self, membership_of(noun))
   } else {
     counts_wrong(old self, self, membership_of(noun))
   }
 
+  claim dates_answer(old self, self, membership_of(noun), today)
+
   weakness = membership_of(noun)
-  if named == noun.class { return @advance(weakness) }
-  @add_mistake(weakness)
+  if named == noun.class {
+    @date_drill_step(weakness, today)
+    return @advance(weakness)
+  }
+
+  @add_mistake(weakness, today)
   @start_drill(weakness)
 }
 
 // Marks a drill's question about one form. She was told the class, so the noun can't be to blame.
-pub fn Record.mark_form(edit self, concords: Concords, class: Class, answer: Answer) -> Bool {
+pub fn Record.mark_form(
+  edit self,
+  concords: Concords,
+  class: Class,
+  answer: Answer,
+  today: Day,
+) -> Bool {
   claim result == concords.accepts(class, answer.link, answer.spelling)
   claim if result {
     counts_right(old self, self, :form(class, answer.link))
@@ -205,13 +242,16 @@ pub fn Record.mark_form(edit self, concords: Concords, class: Class, answer: Ans
     counts_wrong(old self, self, :form(class, answer.link))
   }
 
+  claim dates_answer(old self, self, :form(class, answer.link), today)
+
   weakness = Weakness.form(class, answer.link)
   if fits(concords, class, answer) {
+    @date_drill_step(weakness, today)
     @advance(weakness)
     return true
   }
 
-  @add_mistake(weakness)
+  @add_mistake(weakness, today)
   @start_drill(weakness)
   false
 }
@@ -227,19 +267,27 @@ fn Record.advance(edit self, weakness: Weakness) {
   }
 }
 
-fn Record.add_mistake(edit self, weakness: Weakness) {
-  @mistakes[weakness] = @count(weakness) + 1
-  @mended.swap_remove(weakness)
+fn Record.date_drill_step(edit self, weakness: Weakness, today: Day) {
+  if @is_drilling(weakness) {
+    @schedules[weakness] = @schedule(weakness).after_drill_step(today)
+  }
 }
 
-fn Record.blame_noun(edit self, noun: Noun, followed: [Class]) {
-  @add_mistake(membership_of(noun))
+fn Record.add_mistake(edit self, weakness: Weakness, today: Day) {
+  @mistakes[weakness] = @count(weakness) + 1
+  @mended.swap_remove(weakness)
+  @schedules[weakness] = @schedule(weakness).after_mistake(today)
+}
+
+fn Record.blame_noun(edit self, noun: Noun, followed: [Class], today: Day) {
+  @add_mistake(membership_of(noun), today)
   @mixups.get_or_insert(Mixup { word: noun.word, class: noun.class, followed }, 0) += 1
   @start_drill(membership_of(noun))
 }
 
 // Each wrong form counts once, and the one that she's missed most often is drilled.
-fn Record.blame_forms(edit self, concords: Concords, noun: Noun, answers: [Answer]) {
+fn Record.blame_forms(edit self, concords: Concords, noun: Noun, answers: [Answer], today: Day) {
+  claim dates_mistakes(old self, self, today)
   claim adds_wrong_forms(old self, self, concords, noun, answers)
   claim every weakness in @mended { (old @mended).has(weakness) }
   claim if not fits_all(concords, noun.class, answers) {
@@ -249,6 +297,7 @@ fn Record.blame_forms(edit self, concords: Concords, noun: Noun, answers: [Answe
   var missed = List<Link>()
   for at, answer in answers {
     invariant adds_wrong_forms(old self, self, concords, noun, answers[..at])
+    invariant dates_mistakes(old self, self, today)
     invariant every weakness: Weakness {
       @mended.has(weakness)
         == ((old @mended).has(weakness) and @count(weakness) == (old self).count(weakness))
@@ -262,7 +311,7 @@ fn Record.blame_forms(edit self, concords: Concords, noun: Noun, answers: [Answe
 
     if not fits(concords, noun.class, answer) and not missed.has(answer.link) {
       missed.push(answer.link)
-      @add_mistake(:form(noun.class, answer.link))
+      @add_mistake(:form(noun.class, answer.link), today)
     }
   }
 
@@ -293,6 +342,32 @@ spec fn heeds_mistakes(before: Record, after: Record) -> Bool {
         and after.run(weakness) == 0
         and not after.mended.has(weakness)
     }
+  }
+}
+
+// Whatever she has just missed starts its recalls again, and a step of a drill is dated. No other
+// schedule changes.
+spec fn dates_answer(before: Record, after: Record, asked: Weakness, today: Day) -> Bool {
+  every weakness: Weakness {
+    after.schedule(weakness)
+      == if after.count(weakness) != before.count(weakness) {
+        before.schedule(weakness).after_mistake(today)
+      } else if weakness == asked and before.is_drilling(asked) {
+        before.schedule(weakness).after_drill_step(today)
+      } else {
+        before.schedule(weakness)
+      }
+  }
+}
+
+spec fn dates_mistakes(before: Record, after: Record, today: Day) -> Bool {
+  every weakness: Weakness {
+    after.schedule(weakness)
+      == if after.count(weakness) != before.count(weakness) {
+        before.schedule(weakness).after_mistake(today)
+      } else {
+        before.schedule(weakness)
+      }
   }
 }
 

@@ -1,6 +1,8 @@
 import json
 import ./standard_forms { standard_forms }
 
+const today = 1
+
 const card = Noun {
   word: "ikhadi",
   meaning: "card",
@@ -20,11 +22,11 @@ fn answers_of(possessive: Str, subject: Str, object: Str) -> List<Answer> {
 }
 
 fn Record.try_card(edit self, possessive: Str, subject: Str, object: Str) {
-  _ = @mark_sentence(standard_forms, card, answers_of(possessive, subject, object))
+  _ = @mark_sentence(standard_forms, card, answers_of(possessive, subject, object), today)
 }
 
 fn Record.try_possessive(edit self, spelling: Str) -> Bool {
-  @mark_form(standard_forms, :c5, Answer { link: :possessive, spelling })
+  @mark_form(standard_forms, :c5, Answer { link: :possessive, spelling }, today)
 }
 
 test "three words that follow one wrong class are one mistake" {
@@ -47,24 +49,24 @@ test "of two wrong forms, the one that's missed more often is drilled" {
 test "an unclear sentence is settled by the class that she names" {
   answers = answers_of("ya", "i", "i")
   var knew = Record(), guessed = Record()
-  marked = knew.mark_sentence(standard_forms, money, answers)
+  marked = knew.mark_sentence(standard_forms, money, answers, today)
   expect marked.verdict == :unclear
-  expect knew.settle(marked, :c9)?.verdict == Verdict.wrong_forms
+  expect knew.settle(marked, :c9, today)?.verdict == Verdict.wrong_forms
   expect knew.mistakes.keys() == [:form(:c9, :object)] and knew.is_drilling(:form(:c9, :object))
-  expect guessed.settle(marked, :c4)?.verdict == Verdict.wrong_class([:c4])
+  expect guessed.settle(marked, :c4, today)?.verdict == Verdict.wrong_class([:c4])
   expect guessed.mistakes.keys() == [membership_of(money)]
 }
 
 test "a sentence that already has a verdict can't be settled, or settled again" {
   var record = Record()
-  right = record.mark_sentence(standard_forms, card, answers_of("la", "li", "li"))
-  wrong_class = record.mark_sentence(standard_forms, card, answers_of("wa", "u", "m"))
-  wrong_form = record.mark_sentence(standard_forms, card, answers_of("li", "li", "li"))
-  unclear = record.mark_sentence(standard_forms, card, answers_of("x", "y", "z"))
-  settled = record.settle(unclear, each(Class.c1, :c5)) else panic("it was unclear")
+  right = record.mark_sentence(standard_forms, card, answers_of("la", "li", "li"), today)
+  wrong_class = record.mark_sentence(standard_forms, card, answers_of("wa", "u", "m"), today)
+  wrong_form = record.mark_sentence(standard_forms, card, answers_of("li", "li", "li"), today)
+  unclear = record.mark_sentence(standard_forms, card, answers_of("x", "y", "z"), today)
+  settled = record.settle(unclear, each(Class.c1, :c5), today) else panic("it was unclear")
   before = copy record
   for marked in [right, wrong_class, wrong_form, settled] {
-    expect record.settle(marked, :c1) is none and record.settle(marked, :c5) is none
+    expect record.settle(marked, :c1, today) is none and record.settle(marked, :c5, today) is none
   }
 
   expect record == before
@@ -86,17 +88,17 @@ test "a form is mended by three right answers in a row, until it's missed again"
 test "a noun's drill ends only when she names its class" {
   var record = Record()
   record.try_card("wa", "u", "m")
-  record.mark_class(card, :c5)
+  record.mark_class(card, :c5, today)
   for _ in 0..3 { record.try_card("la", "li", "li") }
   expect record.drill?.steps_done == 2
-  record.mark_class(card, :c5)
+  record.mark_class(card, :c5, today)
   expect record.mended.has(membership_of(card)) and record.drill is none
 }
 
 test "a slip of form is counted during a noun's drill, which goes on" {
   var record = Record()
   record.try_card("wa", "u", "m")
-  record.mark_class(card, :c5)
+  record.mark_class(card, :c5, today)
   record.try_card("li", "li", "li")
   expect record.count(:form(:c5, :possessive)) == 1
   expect record.drill == Drill { weakness: membership_of(card), steps_done: 1 }
@@ -105,7 +107,7 @@ test "a slip of form is counted during a noun's drill, which goes on" {
 test "another noun's right answer doesn't advance a drill" {
   var record = Record()
   record.try_card("wa", "u", "m")
-  record.mark_class(money, :c9)
+  record.mark_class(money, :c9, today)
   expect record.drill?.steps_done == 0
 }
 
@@ -121,8 +123,8 @@ table weakness_of(topic: Topic) -> Weakness {
 
 fn Record.answer(edit self, topic: Topic, is_right: Bool) {
   match topic {
-    :card_class => @mark_class(card, if is_right { :c5 } else { :c1 })
-    :money_class => @mark_class(money, if is_right { :c9 } else { :c4 })
+    :card_class => @mark_class(card, if is_right { :c5 } else { :c1 }, today)
+    :money_class => @mark_class(money, if is_right { :c9 } else { :c4 }, today)
     :card_possessive => _ = @try_possessive(if is_right { "la" } else { "wa" })
   }
 }
@@ -164,7 +166,46 @@ test "in any history, just three right answers in a row mend a weakness" (steps:
 test "a record reads back from JSON" {
   var record = Record()
   record.try_card("wa", "u", "m")
-  for _ in 0..3 { record.mark_class(card, :c5) }
+  for _ in 0..3 { record.mark_class(card, :c5, today) }
   record.try_card("li", "li", "li")
   expect json.try_decode<Record>(json.encode(record)) == record
+}
+
+test "each kind of mistake makes just what was missed due the next day" {
+  (forms, missed) = each<([Str; 3], List<Weakness>)>(
+    (["wa", "u", "m"], [:noun("ikhadi", :c5)]),
+    (["li", "li", "lu"], [:form(:c5, :possessive), :form(:c5, :object)]),
+  )
+
+  var record = Record()
+  record.try_card(forms[0], forms[1], forms[2])
+  expect record.schedules.keys() == missed
+  expect missed.all(weakness => record.schedule(weakness).next_day(today) == today + 1)
+}
+
+test "any answer to a step of a noun's drill puts its due recall off, but starting one doesn't" {
+  var record = Record()
+  record.try_card("wa", "u", "m")
+  record.start_drill(membership_of(card))
+  expect record.schedule(membership_of(card)).is_due(5)
+  match each("class", "right", "slip", "asked") {
+    "class" => record.mark_class(card, :c5, 5)
+    "right" => _ = record.mark_sentence(standard_forms, card, answers_of("la", "li", "li"), 5)
+    "slip" => _ = record.mark_sentence(standard_forms, card, answers_of("la", "li", "lu"), 5)
+    else => {
+      unclear = record.mark_sentence(standard_forms, card, answers_of("x", "y", "z"), 5)
+      _ = record.settle(unclear, :c5, 5)
+    }
+  }
+
+  expect record.schedule(membership_of(card)).next_day(5) == 6
+  expect record.schedule(membership_of(card)).passed == 0
+}
+
+test "a right sentence in a round leaves its noun's recall due" {
+  var record = Record()
+  record.try_card("wa", "u", "m")
+  record.leave_drill()
+  _ = record.mark_sentence(standard_forms, card, answers_of("la", "li", "li"), 5)
+  expect record.schedule(membership_of(card)).is_due(5)
 }

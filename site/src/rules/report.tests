@@ -3,11 +3,18 @@ import ./diagnosis { Answer }
 import ./editing { remove_noun }
 import ./starter_course { starter_course }
 
+const today = 1
+
 fn repair(edit record: Record, noun: Noun, possessive: Str, subject: Str) {
-  _ = record.mark_sentence(starter_course().concords, noun, [
-    Answer { link: :possessive, spelling: possessive },
-    Answer { link: :subject, spelling: subject },
-  ])
+  _ = record.mark_sentence(
+    starter_course().concords,
+    noun,
+    [
+      Answer { link: :possessive, spelling: possessive },
+      Answer { link: :subject, spelling: subject },
+    ],
+    today,
+  )
 }
 
 fn noun_called(word: Str) -> Noun { starter_course().noun(word) else panic("no such noun") }
@@ -34,10 +41,12 @@ test "a habit of one class is kept apart from one that it shares, and loses a re
   var record = Record(), course = starter_course()
   repair(edit record, noun_called("ikhadi"), "wa", "u")
   for word in ["ikhadi", "imali", "imali"] {
-    _ = record.mark_sentence(course.concords, noun_called(word), [
-      Answer { link: :subject, spelling: "u" },
-      Answer { link: :object, spelling: "m" },
-    ])
+    _ = record.mark_sentence(
+      course.concords,
+      noun_called(word),
+      [Answer { link: :subject, spelling: "u" }, Answer { link: :object, spelling: "m" }],
+      today,
+    )
   }
 
   shared = Habit { followed: [:c1, :c3], times: 1, words: ["ikhadi"] }
