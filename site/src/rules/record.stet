@@ -19,22 +19,53 @@ pub data Drill { weakness: Weakness, steps_done: Int } where 0 <= steps_done < d
 // A noun that was given another class's forms. `followed` has every class that they could be from.
 pub data Mixup { word: Text, class: Class, followed: List<Class> }
 
+pub table Standing | title: Str {
+  open             | "Open"
+  mended           | "Mended"
+  learned          | "Learned"
+}
+
 pub type Record {
   pub readonly mistakes: Map<Weakness, Int> = Map(),
   pub readonly mixups: Map<Mixup, Int> = Map(),
-  // The weaknesses whose drill has been finished since their last mistake.
+  // The weaknesses whose drill has been finished, or a recall passed, since their last mistake.
   pub readonly mended: Set<Weakness> = Set(),
   pub readonly drill: Drill? = none,
   schedules: Map<Weakness, Schedule> = Map(),
 }
   // Only a whole sentence shows which class she reaches for.
-  claim every method except [mark_sentence, settle, blame_noun] { identical(@mixups, old @mixups) }
-  // A run of right answers grows only by an answer, and only a drill's question mends anything.
-  claim every method except [mark_sentence, mark_class, mark_form, advance] {
-    gains_nothing(old self, self)
+  claim every method except [mark_sentence, settle, recall_sentence, settle_recall, blame_noun] {
+    identical(@mixups, old @mixups)
   }
+  // A run of right answers grows only by an answer, and only a drill's question or a recall mends
+  // anything.
+  claim every method except [
+    mark_sentence,
+    mark_class,
+    mark_form,
+    advance,
+    recall_sentence,
+    settle_recall,
+    recall_class,
+    recall_form,
+    pass_recall,
+  ] { gains_nothing(old self, self) }
   // A mistake always undoes the mending and the run, and is never forgotten.
   claim every method except [add_mistake] { heeds_mistakes(old self, self) }
+  // Recalls are passed one at a time, each on a day when it's due, and a mistake undoes them all.
+  claim every method { earns_recalls(old self, self) }
+  // Nothing but a recall passes one, so neither a drill nor a round does.
+  claim every method except [
+    recall_sentence,
+    settle_recall,
+    recall_class,
+    recall_form,
+    pass_recall,
+  ] {
+    every weakness: Weakness {
+      @schedule(weakness).passed <= (old self).schedule(weakness).passed
+    }
+  }
 
 pub Record is Json
 
@@ -44,6 +75,15 @@ pub fn Record.count(self, weakness: Weakness) -> Int { @mistakes.get(weakness) e
 
 pub fn Record.schedule(self, weakness: Weakness) -> Schedule {
   @schedules.get(weakness) else Schedule()
+}
+
+// How far she has got with something that she has missed.
+pub fn Record.standing(self, weakness: Weakness) -> Standing {
+  claim (result is :learned) == (@schedule(weakness).passed == 3)
+  claim if result is not :learned { (result is :mended) == @mended.has(weakness) }
+
+  if @schedule(weakness).is_learned() { return :learned }
+  if @mended.has(weakness) { :mended } else { :open }
 }
 
 pub fn Record.is_drilling(self, weakness: Weakness) -> Bool { @drill?.weakness == weakness }
@@ -75,6 +115,16 @@ pub type MarkedSentence {
   } else {
     @verdict == diagnose(@concords, @noun.class, @answers)
   }
+
+// Whether it's right, but would be just as right for a noun of another class.
+pub fn MarkedSentence.is_shared(self) -> Bool {
+  claim result
+    == (@verdict is :right and any other: Class {
+      other != @noun.class and fits_all(@concords, other, @answers)
+    })
+
+  @verdict is :right and classes_fitting(@concords, @answers).any(class => class != @noun.class)
+}
 
 // Marks a repaired sentence. An unclear one counts for nothing until `settle` is called.
 pub fn Record.mark_sentence(
@@ -256,6 +306,138 @@ pub fn Record.mark_form(
   false
 }
 
+// Marks a noun's recall. A right sentence that another class shares counts for nothing until
+// `recall_class` is called, and an unclear one for nothing until `settle_recall` is.
+pub fn Record.recall_sentence(
+  edit self,
+  concords: Concords,
+  noun: Noun,
+  answers: [Answer],
+  today: Day,
+) -> MarkedSentence {
+  spec asked = membership_of(noun)
+
+  claim result.concords == concords and result.noun == noun and result.answers == answers
+  claim result.verdict == diagnose(concords, noun.class, answers) and not result.was_asked
+  claim if result.is_shared() or result.verdict is :unclear { identical(self, old self) }
+  claim if result.verdict is :right {
+    identical(@mistakes, old @mistakes) and identical(@mixups, old @mixups)
+  }
+
+  claim if result.verdict is :wrong_class(followed) {
+    adds_only(old self, self, asked)
+      and adds_mixup(old self, self, noun, followed)
+      and @is_drilling(asked)
+  }
+
+  claim if result.verdict is :wrong_forms {
+    adds_wrong_forms(old self, self, concords, noun, answers)
+      and identical(@mixups, old @mixups)
+      and drills_weakest(old self, self, concords, noun, answers)
+  }
+
+  claim if not result.is_shared() and result.verdict is not :unclear {
+    dates_recall(old self, self, asked, today)
+  }
+
+  // The harm is to pass a noun whose class she may not know. So it gains nothing while there's
+  // another class that has all the forms that she got right.
+  claim every other: Class {
+    is_lookalike = other != noun.class and every answer in answers {
+      fits(concords, other, answer) or not fits(concords, noun.class, answer)
+    }
+
+    if is_lookalike {
+      @schedule(asked).passed <= (old self).schedule(asked).passed
+        and ((old @mended).has(asked) or not @mended.has(asked))
+    }
+  }
+
+  marked = MarkedSentence {
+    concords,
+    noun,
+    answers,
+    verdict: diagnose(concords, noun.class, answers),
+  }
+
+  if marked.is_shared() { return marked }
+  if marked.verdict is :right | :wrong_forms { @pass_recall(membership_of(noun), today) }
+  @mark_sentence(concords, noun, answers, today)
+}
+
+// Settles a recall's unclear sentence. If she names the noun's class, only her forms are blamed.
+pub fn Record.settle_recall(
+  edit self,
+  marked: MarkedSentence,
+  named: Class,
+  today: Day,
+) -> MarkedSentence? {
+  spec noun = marked.noun
+
+  claim (result is not none) == (marked.verdict is :unclear)
+  claim if result is none {
+    identical(self, old self)
+  } else {
+    dates_recall(old self, self, membership_of(noun), today)
+  }
+
+  claim if result is not none {
+    if named == noun.class {
+      adds_wrong_forms(old self, self, marked.concords, noun, marked.answers)
+        and identical(@mixups, old @mixups)
+        and drills_weakest(old self, self, marked.concords, noun, marked.answers)
+    } else {
+      adds_only(old self, self, membership_of(noun))
+        and adds_mixup(old self, self, noun, [named])
+        and @is_drilling(membership_of(noun))
+    }
+  }
+
+  if marked.verdict is :unclear and named == marked.noun.class {
+    @pass_recall(membership_of(marked.noun), today)
+  }
+
+  @settle(marked, named, today)
+}
+
+// Marks the class that she names in a noun's recall, after shared forms or in place of a sentence.
+pub fn Record.recall_class(edit self, noun: Noun, named: Class, today: Day) {
+  claim dates_recall(old self, self, membership_of(noun), today)
+  claim if named == noun.class {
+    identical(@mistakes, old @mistakes) and @drill == old @drill
+  } else {
+    counts_wrong(old self, self, membership_of(noun))
+  }
+
+  if named == noun.class { return @pass_recall(membership_of(noun), today) }
+  @mark_class(noun, named, today)
+}
+
+pub fn Record.recall_form(
+  edit self,
+  concords: Concords,
+  class: Class,
+  answer: Answer,
+  today: Day,
+) -> Bool {
+  claim result == concords.accepts(class, answer.link, answer.spelling)
+  claim dates_recall(old self, self, :form(class, answer.link), today)
+  claim if result {
+    identical(@mistakes, old @mistakes) and @drill == old @drill
+  } else {
+    counts_wrong(old self, self, :form(class, answer.link))
+  }
+
+  if not fits(concords, class, answer) { return @mark_form(concords, class, answer, today) }
+  @pass_recall(:form(class, answer.link), today)
+  true
+}
+
+fn Record.pass_recall(edit self, weakness: Weakness, today: Day) {
+  if @schedule(weakness).is_due(today) { @mended.add(weakness) }
+  @schedules[weakness] = @schedule(weakness).after_right_recall(today)
+}
+
 fn Record.advance(edit self, weakness: Weakness) {
   drill = @drill else return
   if drill.weakness != weakness { return }
@@ -356,6 +538,35 @@ spec fn dates_answer(before: Record, after: Record, asked: Weakness, today: Day)
         before.schedule(weakness).after_drill_step(today)
       } else {
         before.schedule(weakness)
+      }
+  }
+}
+
+// What was asked passes unless she has just missed it, and is mended if it was due. Whatever she
+// has missed starts its recalls again, and nothing else gains.
+spec fn dates_recall(before: Record, after: Record, asked: Weakness, today: Day) -> Bool {
+  every weakness: Weakness {
+    was = before.schedule(weakness)
+    if after.count(weakness) != before.count(weakness) {
+      after.schedule(weakness) == was.after_mistake(today)
+    } else if weakness == asked {
+      after.schedule(weakness) == was.after_right_recall(today)
+        and after.mended.has(weakness) == (before.mended.has(weakness) or was.is_due(today))
+    } else {
+      after.schedule(weakness) == was and after.mended.has(weakness) == before.mended.has(weakness)
+    }
+  }
+}
+
+spec fn earns_recalls(before: Record, after: Record) -> Bool {
+  every weakness: Weakness {
+    (was, now) = (before.schedule(weakness), after.schedule(weakness))
+    is_earned = now.passed == was.passed + 1 and any day in now.practiced { was.is_due(day) }
+    (every day in was.practiced { now.practiced.has(day) })
+      and if after.count(weakness) == before.count(weakness) {
+        now.passed == was.passed or is_earned
+      } else {
+        now.passed == 0
       }
   }
 }

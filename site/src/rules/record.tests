@@ -209,3 +209,109 @@ test "a right sentence in a round leaves its noun's recall due" {
   _ = record.mark_sentence(standard_forms, card, answers_of("la", "li", "li"), 5)
   expect record.schedule(membership_of(card)).is_due(5)
 }
+
+// The card was put in the wrong class on day 1, and its drill was left.
+fn with_card_due() -> Record {
+  var record = Record()
+  record.try_card("wa", "u", "m")
+  record.leave_drill()
+  record
+}
+
+test "a noun's recall passes if the sentence is right, or only her forms are blamed" {
+  (object, missed) = each<(Str, List<Weakness>)>(("li", []), ("lu", [:form(:c5, :object)]))
+  var record = with_card_due()
+  _ = record.recall_sentence(standard_forms, card, answers_of("la", "li", object), 2)
+  expect record.standing(membership_of(card)) == :mended
+  expect record.schedule(membership_of(card)).next_day(2) == 5
+  expect record.mistakes.keys()[1..] == missed and record.drill?.weakness == missed.first()
+}
+
+test "a right sentence that another class shares counts for nothing in a recall" {
+  var record = Record()
+  record.mark_class(money, :c1, 1)
+  if each(true, false) { record.leave_drill() }
+  before = copy record
+  expect record.recall_sentence(standard_forms, money, answers_of("ya", "i", "yi"), 2).is_shared()
+  expect record == before
+}
+
+test "an unclear recall passes if she names the noun's class, and is a mixup if not" {
+  var knew = with_card_due(), guessed = with_card_due()
+  unclear = knew.recall_sentence(standard_forms, card, answers_of("x", "y", "z"), 2)
+  expect knew == guessed
+  _ = knew.settle_recall(unclear, :c5, 2)
+  expect knew.schedule(membership_of(card)).passed == 1 and knew.mistakes.size == 4
+  _ = guessed.settle_recall(unclear, :c7, 2)
+  expect guessed.mistakes.values() == [2] and guessed.mixups.size == 2
+  expect guessed.schedule(membership_of(card)).next_day(2) == 3
+}
+
+// The clock can jump either way between any two of these.
+type Act = miss | drill_step | recall | miss_recall
+type Jump = Int where -4 <= it <= 8
+data Dated { day: Int, topic: Topic, act: Act }
+
+// A slow model, which reads how many recalls have been passed, and whether the next is due on
+// `day`, off one topic's whole history.
+fn recalls_by(history: [Dated], day: Int) -> (Int, Bool) {
+  var passed = 0, due = history[0].day + 1
+  for at, event in history {
+    was_due = passed < 3 and due <= event.day and history[..at].all(other => other.day != event.day)
+    match event.act {
+      :miss | :miss_recall => {
+        passed = 0
+        due = event.day + 1
+      }
+      :drill_step if was_due => due = event.day + 1
+      :recall if was_due => {
+        passed += 1
+        due = event.day + if passed == 1 { 3 } else { 7 }
+      }
+      else => {}
+    }
+  }
+
+  (passed, passed < 3 and due <= day and history.all(event => event.day != day))
+}
+
+fn Record.take_part(edit self, event: Dated) {
+  Dated { day, topic, act } = event
+  noun = if topic is :money_class { money } else { card }
+  is_right = act is :drill_step | :recall
+  named = if is_right { noun.class } else { Class.c1 }
+  answer = Answer { link: :possessive, spelling: if is_right { "la" } else { "wa" } }
+  if act is :drill_step { @start_drill(weakness_of(topic)) }
+  match (topic, act) {
+    (:card_possessive, :miss | :drill_step) => _ = @mark_form(standard_forms, :c5, answer, day)
+    (:card_possessive, _) => _ = @recall_form(standard_forms, :c5, answer, day)
+    (_, :miss | :drill_step) => @mark_class(noun, named, day)
+    else => @recall_class(noun, named, day)
+  }
+}
+
+test "in any history, recalls are passed and due as the slow model says" (
+  steps: List<(Jump, Topic, Act?)>,
+) {
+  var record = Record(), day = 0
+  var history = Topic.all.map(topic => Dated { day: 0, topic, act: :miss })
+  for event in history { record.take_part(event) }
+
+  // Right recalls are the likeliest, or little would ever be learned.
+  for (jump, topic, act) in steps {
+    day += jump
+    event = Dated { day, topic, act: act else :recall }
+    record.take_part(event)
+    history.push(event)
+    for checked in Topic.all {
+      schedule = record.schedule(weakness_of(checked))
+      own = history.filter(other => other.topic == checked)
+      for ahead in 0..9 {
+        expect (schedule.passed, schedule.is_due(day + ahead)) == recalls_by(own, day + ahead)
+      }
+
+      expect record.standing(weakness_of(checked))
+        == [Standing.open, :mended, :mended, :learned][schedule.passed]
+    }
+  }
+}
