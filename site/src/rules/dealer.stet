@@ -17,7 +17,7 @@ pub type Exercise =
 // swapped in depends only on its class, so this is worked out once for all the nouns.
 data Opening { frame: read Frame, classes: List<Class> }
 
-// One sentence in this many goes back to something that she has missed.
+// One sentence in this many goes back to a weakness that's still open.
 const review_one_in = 3
 
 const max_choices = 4
@@ -63,10 +63,9 @@ spec fn uses_form(course: Course, sentence: Sentence, class: Class, link: Link) 
     and sentence.frame.pattern.links.has(link)
 }
 
-spec fn was_missed(record: Record, sentence: Sentence) -> Bool {
-  record.count(membership_of(sentence.noun)) > 0 or any link in sentence.frame.pattern.links {
-    record.count(:form(sentence.noun.class, link)) > 0
-  }
+spec fn has_open_weakness(record: Record, sentence: Sentence) -> Bool {
+  record.is_open(membership_of(sentence.noun))
+    or any link in sentence.frame.pattern.links { record.is_open(:form(sentence.noun.class, link)) }
 }
 
 // A sentence for the round. If it can, it has another noun and another frame than `previous`.
@@ -94,13 +93,16 @@ pub fn deal_swap(course: Course, record: Record, previous: Sentence?, edit rng: 
   none
 }
 
-// A sentence with a noun or a form that she has missed, and if it can, with both. It never has the
+// A sentence with a noun or a form that's still open, and if it can, with both. It never has the
 // noun of `previous`.
 fn review_swap(course: Course, record: Record, previous: Sentence?, edit rng: Rng) -> Swap? {
-  claim if result is some(swap) { is_fair(course, swap) and was_missed(record, swap.after) }
+  claim if result is some(swap) {
+    is_fair(course, swap) and has_open_weakness(record, swap.after)
+  }
+
   claim if result is none {
     every swap: Swap {
-      if is_fair(course, swap) and was_missed(record, swap.after) {
+      if is_fair(course, swap) and has_open_weakness(record, swap.after) {
         swap.after.noun.word == previous?.noun.word
       }
     }
@@ -111,19 +113,18 @@ fn review_swap(course: Course, record: Record, previous: Sentence?, edit rng: Rn
   for at, noun in nouns {
     invariant every swap: Swap {
       if is_fair(course, swap)
-          and was_missed(record, swap.after)
+          and has_open_weakness(record, swap.after)
           and nouns[..at].has(swap.after.noun) {
         swap.after.noun.word == previous?.noun.word
       }
     }
 
     if noun.word == previous?.noun.word or not needs_review(record, noun) { continue }
-    missed = swappable_sentences(openings, noun).filter(
-      sentence => record.count(membership_of(noun)) > 0 or has_missed_form(record, sentence)
-    )
+    missed = swappable_sentences(openings, noun)
+      .filter(sentence => record.is_open(membership_of(noun)) or has_open_form(record, sentence))
 
     sentences = shuffled(missed, edit rng).sorted_by(
-      sentence => (not has_missed_form(record, sentence), has_same_frame(sentence, previous))
+      sentence => (not has_open_form(record, sentence), has_same_frame(sentence, previous))
     )
 
     if first_swap(course, sentences, edit rng) is some(swap) { return swap }
@@ -327,12 +328,12 @@ fn sentences_using(course: Course, class: Class, link: Link) -> List<Sentence> {
 }
 
 fn needs_review(record: Record, noun: Noun) -> Bool {
-  record.count(membership_of(noun)) > 0
-    or Link.all.any(link => record.count(:form(noun.class, link)) > 0)
+  record.is_open(membership_of(noun))
+    or Link.all.any(link => record.is_open(:form(noun.class, link)))
 }
 
-fn has_missed_form(record: Record, sentence: Sentence) -> Bool {
-  sentence.frame.pattern.links.any(link => record.count(:form(sentence.noun.class, link)) > 0)
+fn has_open_form(record: Record, sentence: Sentence) -> Bool {
+  sentence.frame.pattern.links.any(link => record.is_open(:form(sentence.noun.class, link)))
 }
 
 fn has_same_frame(sentence: Sentence, previous: Sentence?) -> Bool {

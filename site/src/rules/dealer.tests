@@ -112,6 +112,25 @@ fn miss_form(edit record: Record, class: Class, link: Link) {
   _ = record.mark_form(starter_course().concords, class, Answer { link, spelling: "x" }, today)
 }
 
+fn mend_form(edit record: Record, class: Class, link: Link) {
+  concords = starter_course().concords
+  miss_form(edit record, class, link)
+  right = Answer { link, spelling: concords.form(class, link) }
+  for _ in 0..3 { _ = record.mark_form(concords, class, right, today) }
+}
+
+test "mended forms take no review from an open noun" {
+  var record = Record()
+  record.mark_class(starter_course().noun("ikhadi") else panic("it's a starter noun"), :c1, today)
+  alone = count_dealt(600, record, sentence => sentence.noun.word == "ikhadi")
+  for class in [Class.c1, :c2, :c3, :c6, :c7, :c9, :c10, :c11] {
+    mend_form(edit record, class, :subject)
+  }
+
+  expect count_dealt(600, record, sentence => sentence.noun.word == "ikhadi") == alone
+  expect 130 <= alone <= 180
+}
+
 // A noun never comes twice running, so a form that only one noun has comes back once in four.
 test "a missed form comes back, even if few of its class's nouns have a sentence with it" {
   (class, link) = each((Class.c1, Link.relative), (:c3, :negative), (:c5, :demonstrative))
@@ -144,7 +163,13 @@ test "with nothing missed, a frame never comes twice running" {
 // Classes 4 and 9 have the same forms, and 1 and 3 differ only in some links.
 const drawn_classes: List<Class> = [:c5, :c7, :c1, :c3, :c4, :c9]
 
-data DrawnNoun { class: u8, is_withdrawn: Bool, is_missed: Bool, unticked: [Bool; 3] }
+data DrawnNoun {
+  class: u8,
+  is_withdrawn: Bool,
+  is_missed: Bool,
+  is_mended: Bool,
+  unticked: [Bool; 3],
+}
 
 // Class 7 accepts class 5's forms here, so their swaps go only one way.
 fn drawn_course(drawn: [DrawnNoun]) -> Course {
@@ -211,7 +236,9 @@ fn preferred_swaps(course: Course, record: Record, previous: Sentence?) -> List<
 
   review = best_for_each_noun(
     fresh.filter(
-      swap => record.count(membership_of(swap.after.noun)) + form_mistakes(record, swap.after) > 0
+      swap => open_mistakes(record, membership_of(swap.after.noun))
+          + form_mistakes(record, swap.after)
+        > 0
     ),
     sentence => {
       repeat_cost = if sentence.frame == previous?.frame { 1 } else { 0 }
@@ -222,20 +249,29 @@ fn preferred_swaps(course: Course, record: Record, previous: Sentence?) -> List<
   ordinary + review
 }
 
+fn open_mistakes(record: Record, weakness: Weakness) -> Int {
+  if record.mended.has(weakness) { 0 } else { record.count(weakness) }
+}
+
 fn form_mistakes(record: Record, sentence: Sentence) -> Int {
-  sentence.frame.pattern.links.sum(link => record.count(:form(sentence.noun.class, link)))
+  sentence.frame.pattern.links.sum(link => open_mistakes(record, :form(sentence.noun.class, link)))
 }
 
 test "just the preferred swaps are dealt, and each of them comes up" (
   drawn: [DrawnNoun; 5],
   missed_link: Link,
+  mended_link: Link,
   seed: u8,
 ) {
   course = drawn_course(drawn)
   var record = Record(), rng = random.new(seed)
   miss_form(edit record, course.nouns[0].class, missed_link)
+  mend_form(edit record, course.nouns[1].class, mended_link)
   for at, noun in course.nouns {
     if drawn[at].is_missed { record.mark_class(noun, :c15, today) }
+    if drawn[at].is_missed and drawn[at].is_mended {
+      record.recall_class(noun, noun.class, today + 1)
+    }
   }
 
   previous = rng.choice(all_swaps(course))?.after

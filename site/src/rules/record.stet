@@ -86,6 +86,13 @@ pub fn Record.standing(self, weakness: Weakness) -> Standing {
   if @mended.has(weakness) { :mended } else { :open }
 }
 
+// Whether she has missed it, and hasn't mended it since.
+pub fn Record.is_open(self, weakness: Weakness) -> Bool {
+  claim result == (@count(weakness) > 0 and not @mended.has(weakness) and @schedule(weakness).passed < 3)
+
+  @count(weakness) > 0 and @standing(weakness) is :open
+}
+
 pub fn Record.is_drilling(self, weakness: Weakness) -> Bool { @drill?.weakness == weakness }
 
 pub fn Record.start_drill(edit self, weakness: Weakness) {
