@@ -2,7 +2,7 @@
 import random { Rng }
 import ./classes { Class, Concords, Link }
 import ./course { Course, Frame, Noun, Sentence }
-import ./record { Record, Weakness, membership_of }
+import ./record { Drill, Record, Weakness, membership_of }
 
 // One frame with two nouns. The learner is given `before`, and has to make it into `after`.
 pub data Swap { before: Sentence, after: Sentence }
@@ -22,6 +22,9 @@ const review_one_in = 3
 
 const max_choices = 4
 
+// The step of a noun's drill that's a sentence to repair.
+const sentence_step = 1
+
 // Both sentences are the course's, in one frame, and the old one's forms won't all do for the new
 // noun.
 spec fn is_fair(course: Course, swap: Swap) -> Bool {
@@ -32,6 +35,10 @@ spec fn is_fair(course: Course, swap: Swap) -> Bool {
     and any link in after.frame.pattern.links {
       not concords.accepts(after.noun.class, link, concords.form(before.noun.class, link))
     }
+}
+
+spec fn has_no_swap(course: Course, noun: Noun) -> Bool {
+  every swap: Swap { not (is_fair(course, swap) and swap.after.noun == noun) }
 }
 
 spec fn is_approved_in(course: Course, noun: Noun) -> Bool {
@@ -144,6 +151,35 @@ pub fn deal_drill(course: Course, record: Record, previous: Sentence?, edit rng:
   claim if result is some(:repair(_)) { record.drill?.steps_done == 1 }
 
   drill = try record.drill
+  deal_step(course, record, drill, previous, edit rng)
+}
+
+// A recall is a fill-in or a sentence, as in that weakness's drill. If a noun has no swap, she
+// names its class.
+pub fn deal_recall(
+  course: Course,
+  record: Record,
+  weakness: Weakness,
+  previous: Sentence?,
+  edit rng: Rng,
+) -> Exercise? {
+  claim (result is not none) == can_drill(course, weakness)
+  claim if result is some(exercise) {
+    is_drill_of(course, weakness, exercise) and exercise is not :pick_classmate(_, _)
+  }
+
+  claim if result is some(:name_class(noun)) { has_no_swap(course, noun) }
+
+  deal_step(course, record, Drill { weakness, steps_done: sentence_step }, previous, edit rng)
+}
+
+fn deal_step(
+  course: Course,
+  record: Record,
+  drill: Drill,
+  previous: Sentence?,
+  edit rng: Rng,
+) -> Exercise? {
   if not can_drill(course, drill.weakness) { return none }
   match drill.weakness {
     :noun(word, _) => noun_step(course, record, try course.noun(word), drill.steps_done, edit rng)
@@ -188,12 +224,15 @@ fn noun_step(
   proved require is_approved_in(course, noun)
   claim is_drill_of(course, membership_of(noun), result)
   claim if result is :repair(_) { steps_done == 1 }
+  claim if steps_done == 1 and result is not :repair(_) {
+    result == :name_class(noun) and has_no_swap(course, noun)
+  }
 
   if steps_done == 0 and classmate_choices(course, record, noun, edit rng) is some(choices) {
     return :pick_classmate(noun, choices)
   }
 
-  if steps_done == 1 {
+  if steps_done == sentence_step {
     // The best sentence is the one that the fewest other classes would fit.
     sentences = shuffled(course.sentences_with(noun), edit rng).sorted_by(
       sentence => Class.all.count(

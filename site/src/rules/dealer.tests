@@ -384,3 +384,16 @@ test "a file of tables with a damaged byte is refused, or else can be practiced"
     is :wrong_class(_)
   expect deal_drill(course, record, none, edit rng) is not none
 }
+
+test "a noun's recall is its drill's sentence, and a form's is its drill's fill-in" (
+  nouns: List<u8>,
+  frames: List<u8>,
+  seed: u8,
+) {
+  course = course_without(nouns, frames)
+  for weakness in [Weakness.noun("umyalezo", :c3), :form(:c5, :object)] {
+    var rng = random.new(seed)
+    expect deal_recall(course, Record(), weakness, none, edit rng)
+      == step_of(course, weakness, 1, seed)
+  }
+}

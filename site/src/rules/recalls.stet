@@ -1,0 +1,54 @@
+// Which recalls are due, and in what order, of those that the tables can supply.
+import ./course { Course }
+import ./dealer { can_drill }
+import ./record { Record, Weakness }
+import ./schedule { Day }
+
+// Nouns come first, since a form's recall tells her a noun's class.
+pub fn due_recalls(record: Record, course: Course, today: Day) -> List<Weakness> {
+  claim every weakness: Weakness {
+    result.has(weakness)
+      == (record.mistakes.has(weakness)
+        and record.schedule(weakness).is_due(today)
+        and can_drill(course, weakness))
+  }
+
+  claim every at, weakness in result {
+    every earlier in result[..at] {
+      earlier != weakness and may_precede(record, earlier, weakness)
+    }
+  }
+
+  record.mistakes.keys()
+    .filter(weakness => record.schedule(weakness).is_due(today) and can_drill(course, weakness))
+    .sorted_by(
+      weakness => (weakness is :form(_, _), record.schedule(weakness).due else Int.min_value())
+    )
+}
+
+// A noun comes before a form, and otherwise the longest overdue, which is one that has no date.
+spec fn may_precede(record: Record, one: Weakness, other: Weakness) -> Bool {
+  if (one is :noun(_, _)) != (other is :noun(_, _)) { return one is :noun(_, _) }
+  since = record.schedule(one).due else return true
+  record.schedule(other).due is some(other_since) and since <= other_since
+}
+
+// The first day, from today on, that has a recall.
+pub fn next_recall_day(record: Record, course: Course, today: Day) -> Day? {
+  claim if result is some(next) {
+    any weakness, _ in record.mistakes {
+      can_drill(course, weakness) and record.schedule(weakness).next_day(today) == next
+    }
+  }
+
+  claim every weakness, _ in record.mistakes {
+    if can_drill(course, weakness) and record.schedule(weakness).next_day(today) is some(own) {
+      result is some(next) and next <= own
+    }
+  }
+
+  record.mistakes.keys()
+    .filter(weakness => can_drill(course, weakness))
+    .filter_map(weakness => record.schedule(weakness).next_day(today))
+    .min()
+}
