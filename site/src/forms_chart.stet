@@ -1,4 +1,5 @@
-// The table of linking forms, for the learner to read, with the ones that she has missed marked.
+// The table of linking forms, for the learner to read, with those that she has missed marked
+// until they're learned.
 import extra/data_table
 import ./rules/classes { Concords, Link, Row }
 import ./rules/record { Weakness }
@@ -37,9 +38,10 @@ pub view FormsChart(concords: Concords) {
 view FormCell(row: Row, link: Link) {
   weakness = Weakness.form(row.class, link)
   mistakes = store.record.count(weakness)
-  tone = if store.record.mended.has(weakness) { "right" } else { "wrong_form" }
+  standing = store.record.standing(weakness)
+  tone = if standing is :mended { "right" } else { "wrong_form" }
 
-  if mistakes == 0 {
+  if mistakes == 0 or standing is :learned {
     <span lang="zu">{row.cell(link)}</span>
   } else {
     <mark class="is-{tone}">

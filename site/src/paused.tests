@@ -72,7 +72,8 @@ test "her mistakes and her drill are kept, and go on once the file is opened" {
   expect not has_alert(tab)
   expect tab.is_visible("Drilling the class of ikhadi") and tab.is_visible("1 of 3 in a row")
   tab.click("Progress")
-  expect tab.texts(css(".spots li div > *")) == ["ikhadi", "Class 5 · 1 mistake"]
+  expect tab.texts(css(".spots li div > *"))
+    == ["ikhadi", "Class 5 · 1 mistake", "0 of 3 passed · next on Mar 2, 2027"]
 }
 
 test "damaged tables outlast a bad file and a declined question, and go when she confirms" {

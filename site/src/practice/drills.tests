@@ -53,7 +53,8 @@ test "a wrong classmate or a wrong class starts the noun's drill again" {
   expect feedback(tab)[1] == "You chose class 1 (a person). Ikhadi is in class 5."
   expect drill_bar(tab)[1] == "0 of 3 in a row"
   tab.click("Progress")
-  expect tab.texts(css(".panels li small")) == ["Class 5 · 3 mistakes", "1 time, for ikhadi"]
+  expect tab.texts(css(".panels li small"))
+    == ["Class 5 · 3 mistakes", "0 of 3 passed · next on Mar 2, 2027", "1 time, for ikhadi"]
 }
 
 test "a wrong form drills that form alone, with the class and the other words given" {

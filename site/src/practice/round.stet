@@ -1,4 +1,5 @@
 // The round's string of beads, and the summary that ends it.
+import ../recall_status { RecallsDue }
 import ../rules/course { Course }
 import ../rules/rounds { Outcome, round_size }
 import ../store
@@ -35,6 +36,7 @@ pub view RoundSummary(course: Course) {
         </div>
       }
     </dl>
+    <RecallsDue course={course}/>
     <div class="row">
       <button class="primary" on.click={if event.click_count <= 1 { session.start_next_round() }}>
         "Start the next round"

@@ -38,6 +38,7 @@ test "a round ends after ten sentences and its last drill, with a summary" {
     == ["Ikhadi lakho lifikile.", "Isiguli sakho sifikile."]
 
   expect tab.count(css(".string .is-right")) == 7 and tab.count(css(".sentences li")) == 10
+  expect tab.is_visible("Your next recall is on Mar 2, 2027.")
   tab.click("Start the next round")
   expect tab.is_visible("0 of 10 sentences") and tab.is_visible("Check")
 }

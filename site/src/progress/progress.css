@@ -9,3 +9,6 @@ ul:empty { display: none }
 li { display: flex; align-items: center; gap: 0.7rem; margin: 0 }
 li div { display: grid; flex: 1; line-height: 1.3 }
 li small { color: var(--muted-foreground) }
+
+h3, summary { color: var(--muted-foreground); font-family: var(--font-sans); font-size: 0.85rem; font-weight: 600 }
+details ul { margin-top: 0.7rem }

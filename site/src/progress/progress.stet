@@ -1,13 +1,15 @@
 // What the learner has missed, as nouns, as forms and as habits.
 import router
+import ../calendar
 import ../forms_chart { FormsChart }
 import ../practice/session
 import ../questions { confirm_loss }
+import ../recall_status { RecallsDue, recall_status }
 import ../rules/course { Course }
 import ../rules/dealer { can_drill }
 import ../rules/explanation { either_class, name_of }
 import ../rules/pattern { capitalized }
-import ../rules/record { Weakness }
+import ../rules/record { Standing, Weakness }
 import ../rules/report { WeakSpot, habits, weak_spots }
 import ../rules/rounds { Outcome }
 import ../store
@@ -15,7 +17,7 @@ import ../store
 action ask_to_forget() {
   skip if running
 
-  detail = "Your mistakes and rounds go. The teacher’s tables stay."
+  detail = "Your mistakes, recalls and rounds go. The teacher’s tables stay."
   if await confirm_loss("Start over?", detail, accept: "Forget it all") {
     store.forget_learner()
     session.deal()
@@ -43,6 +45,7 @@ pub view Progress() {
 view Mistakes(course: Course) {
   live spots = weak_spots(store.record, course)
 
+  <RecallsDue course={course}/>
   <div class="panels">
     <WeakList
       title="Nouns to place"
@@ -63,7 +66,9 @@ view Mistakes(course: Course) {
   <div class="panel">
     <hgroup>
       <h2>"All the linking forms"</h2>
-      <p>"A mark says how often you’ve missed a form, and turns green once it’s mended."</p>
+      <p>
+        "A mark says how often you’ve missed a form, turns green once it’s mended, and goes once it’s learned."
+      </p>
     </hgroup>
     <FormsChart concords={course.concords}/>
   </div>
@@ -87,29 +92,54 @@ view WeakList(title: Str, outcome: Outcome, spots: List<WeakSpot>, children: vie
   <div class="panel spots is-{outcome.name}">
     <h2>{title}</h2>
     if spots.is_empty() { <p class="muted">children()</p> }
-    <ul>
-      for spot in spots { <WeakRow spot={spot}/> }
-    </ul>
+    for standing in Standing.all {
+      group = spots.filter(spot => spot.standing == standing)
+      if group.is_empty() { continue }
+      if standing is :learned {
+        <details>
+          <summary>"{standing.title} ({group.size})"</summary>
+          <WeakRows spots={group}/>
+        </details>
+      } else {
+        <h3>{standing.title}</h3>
+        <WeakRows spots={group}/>
+      }
+    }
   </div>
 }
 
+view WeakRows(spots: List<WeakSpot>) {
+  <ul>
+    for spot in spots { <WeakRow spot={spot}/> }
+  </ul>
+}
+
 view WeakRow(spot: WeakSpot) {
+  live schedule = store.record.schedule(spot.weakness)
+  live is_supplied = store.course is some(course) and can_drill(course, spot.weakness)
+
   fn drill() {
     session.start_drill(spot.weakness)
     router.push("/")
   }
 
   <li>
-    <span class="bead" class.is-right={spot.is_mended}></span>
+    <span class="bead" class.is-right={spot.standing is not :open}></span>
     <div>
       <b>{title_of(spot.weakness)}</b>
       <small>
-        if spot.weakness is :noun(_, class) { "Class {class.number} · " }
+        // Its class is what a noun's recall asks for.
+        if spot.weakness is :noun(_, class) and not @schedule.is_due(calendar.today) {
+          "Class {class.number} · "
+        }
         {spot.mistakes.with_noun("mistake", "mistakes")}
-        if spot.is_mended { ", now mended" }
+        if spot.standing is :mended { ", now mended" }
       </small>
+      if spot.standing is not :learned {
+        <small>{recall_status(@schedule, @is_supplied)}</small>
+      }
     </div>
-    if store.course is some(course) and can_drill(course, spot.weakness) {
+    if @is_supplied {
       <button class="small" aria-label="Drill {name_of(spot.weakness)}" on.click={drill()}>
         "Drill"
       </button>

@@ -1,8 +1,14 @@
-import test_tabs { BrowserTab, css, open_tab }
+import json
+import test_tabs { BrowserTab, css, open_tab, wait }
 import ../helpers { answer, arrived, open_with, skip_to, small_course }
 import ../rules/classes { Row }
+import ../rules/diagnosis { Answer }
+import ../store { Learner }
 
 with test_tabs
+
+// A test's clock starts on 1 March 2027.
+const due_tomorrow = "0 of 3 passed · next on Mar 2, 2027"
 
 fn try_sentence(tab: BrowserTab, word: Str, forms: [Str]) {
   skip_to(tab, word)
@@ -38,13 +44,16 @@ test "mistakes are listed under nouns or forms, and shared forms aren't given to
   expect listed(tab, ".spots.is-wrong_class") == [
     "ikhadi",
     "Class 5 · 2 mistakes",
+    due_tomorrow,
     "imali",
     "Class 9 · 1 mistake",
+    due_tomorrow,
     "isiguli",
     "Class 7 · 1 mistake",
+    due_tomorrow,
   ]
 
-  expect listed(tab, ".spots.is-wrong_form") == ["Class 7 possessive", "1 mistake"]
+  expect listed(tab, ".spots.is-wrong_form") == ["Class 7 possessive", "1 mistake", due_tomorrow]
   expect listed(tab, ".habits")
     == ["Class 1 or 3", "3 times, for isiguli, ikhadi", "Class 5", "1 time, for imali"]
 
@@ -56,7 +65,9 @@ test "a weakness can be drilled from the list, and is then shown as mended" {
   for step in ["Drill the class of ikhadi", "Class 5", "Next"] { tab.click(step) }
   answer(tab, ["la", "li"])
   for step in ["Next", "Class 5", "Progress"] { tab.click(step) }
-  expect listed(tab, ".spots.is-wrong_class")[4..] == ["ikhadi", "Class 5 · 2 mistakes, now mended"]
+  expect listed(tab, ".spots.is-wrong_class")[6..]
+    == ["ikhadi", "Class 5 · 2 mistakes, now mended", due_tomorrow]
+  expect tab.texts(css(".spots.is-wrong_class h3")) == ["Open", "Mended"]
 }
 
 test "a form's mark counts its misses, and turns green once it's mended" {
@@ -116,4 +127,62 @@ test "a half-repaired sentence survives looking up the forms, and a visit to ano
 
   for step in ["Close", "Progress", "Practice"] { tab.click(step) }
   expect tab.value("Possessive form in …kho") == "lwa"
+}
+
+fn recalls_due(tab: BrowserTab) -> List<Text> { tab.texts(css(".recalls-due")) }
+
+test "at midnight, recalls fall due and their nouns' classes are hidden" {
+  tab = open_after_practice()
+  expect recalls_due(tab) == ["Your next recall is on Mar 2, 2027."]
+  wait(15h + 1m)
+  expect recalls_due(tab) == ["4 recalls are due."]
+  expect listed(tab, ".spots.is-wrong_class")[..3]
+    == ["ikhadi", "2 mistakes", "0 of 3 passed · due"]
+  for step in ["Tables", "Approve ikhadi", "Progress"] { tab.click(step) }
+  expect recalls_due(tab) == ["3 recalls are due."]
+  expect listed(tab, ".spots.is-wrong_class")[2] == "0 of 3 passed · waiting for the tables"
+  for step in ["Start over", "Forget it all"] { tab.click(step) }
+  expect recalls_due(tab).is_empty()
+}
+
+// Ikhadi and the class 7 possessive were each missed once, long ago, and have been learned.
+fn open_learned() -> BrowserTab {
+  course = small_course(arrived, ["ikhadi", "isiguli"])
+  (concords, card) = (course.concords, course.nouns[0])
+  right = Answer { link: :possessive, spelling: "sa" }
+  var learner = Learner {}
+  _ = learner.record.mark_sentence(concords, card, [right], 1)
+  _ = learner.record.mark_form(concords, :c7, Answer { ..right, spelling: "x" }, 1)
+  learner.record.leave_drill()
+  for day in [2, 5, 12] {
+    learner.record.recall_class(card, :c5, day)
+    _ = learner.record.recall_form(concords, :c7, right, day)
+  }
+
+  tab = open_with(course)
+  tab.store(:local, "learner", json.encode(learner))
+  tab.click("Progress")
+  tab
+}
+
+test "what's learned is folded away, and has no mark, habit or next recall" {
+  tab = open_learned()
+  expect tab.texts(css(".spots summary")) == ["Learned (1)", "Learned (1)"]
+  expect not tab.is_visible("ikhadi") and not tab.is_visible("Class 7 possessive")
+  tab.click(css(".spots.is-wrong_class summary"))
+  expect tab.is_visible("ikhadi")
+    and listed(tab, ".spots.is-wrong_class") == ["ikhadi", "Class 5 · 1 mistake"]
+  expect tab.count(css(".forms mark, .habits li, .spots h3, .recalls-due")) == 0
+}
+
+test "what's learned comes back with its old counts, once it's missed again" {
+  tab = open_learned()
+  tab.click("Practice")
+  try_sentence(tab, "ikhadi", ["sa", "si"])
+  try_sentence(tab, "isiguli", ["si", "si"])
+  tab.click("Progress")
+  expect tab.texts(css(".spots h3, .spots summary")) == ["Open", "Open"]
+  expect listed(tab, ".spots.is-wrong_class") == ["ikhadi", "Class 5 · 2 mistakes", due_tomorrow]
+  expect listed(tab, ".habits") == ["Class 7", "2 times, for ikhadi"]
+  expect tab.texts(css(".forms mark.is-wrong_form")) == ["sa ×2"]
 }

@@ -88,7 +88,8 @@ pub fn Record.standing(self, weakness: Weakness) -> Standing {
 
 // Whether she has missed it, and hasn't mended it since.
 pub fn Record.is_open(self, weakness: Weakness) -> Bool {
-  claim result == (@count(weakness) > 0 and not @mended.has(weakness) and @schedule(weakness).passed < 3)
+  claim result
+    == (@count(weakness) > 0 and not @mended.has(weakness) and @schedule(weakness).passed < 3)
 
   @count(weakness) > 0 and @standing(weakness) is :open
 }

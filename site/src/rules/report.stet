@@ -1,18 +1,18 @@
 // Sums up a learner's record for the progress screen.
 import ./classes { Class }
 import ./course { Course }
-import ./record { Mixup, Record, Weakness }
+import ./record { Mixup, Record, Standing, Weakness }
 
-pub data WeakSpot { key weakness: Weakness, mistakes: Int, is_mended: Bool }
+pub data WeakSpot { key weakness: Weakness, mistakes: Int, standing: Standing }
 
 // The nouns that were given one class's forms, or forms that several classes share.
 pub data Habit { key followed: List<Class>, times: Int, words: List<Text> }
 
-// Those that are still weak come first, and then those with the most mistakes.
+// Those with the most mistakes come first.
 pub fn weak_spots(record: Record, course: Course) -> List<WeakSpot> {
   claim every spot in result {
     record.mistakes.get(spot.weakness) == spot.mistakes
-      and spot.is_mended == record.mended.has(spot.weakness)
+      and spot.standing == record.standing(spot.weakness)
   }
 
   // Only a noun that has left the tables, or its class, is left out.
@@ -24,20 +24,22 @@ pub fn weak_spots(record: Record, course: Course) -> List<WeakSpot> {
   var spots = List<WeakSpot>()
   for weakness, mistakes in record.mistakes {
     if weakness is :noun(word, class) and not is_listed(course, word, class) { continue }
-    spots.push(WeakSpot { weakness, mistakes, is_mended: record.mended.has(weakness) })
+    spots.push(WeakSpot { weakness, mistakes, standing: record.standing(weakness) })
   }
 
-  spots.sorted_by(spot => (spot.is_mended, -spot.mistakes))
+  spots.sorted_by(spot => -spot.mistakes)
 }
 
 // "Class 1 or 3" is a habit of its own, and is never added to class 1's or to class 3's.
 pub fn habits(record: Record, course: Course) -> List<Habit> {
   // Each habit adds up just the mixups that have exactly its classes, and lists just their nouns.
-  claim every habit in result { is_habit_of(record.mixups.entry_list(), course, habit) }
+  claim every habit in result {
+    is_habit_of(record.mixups.entry_list(), record, course, habit)
+  }
 
-  // No mixup is left out or counted twice, and the commonest habit comes first.
+  // No mixup that still counts is left out or counted twice, and the commonest habit comes first.
   claim every mixup, _ in record.mixups {
-    if is_listed(course, mixup.word, mixup.class) {
+    if still_counts(record, course, mixup) {
       any habit in result { habit.followed == mixup.followed }
     }
   }
@@ -54,11 +56,11 @@ pub fn habits(record: Record, course: Course) -> List<Habit> {
   for mixup, times in record.mixups {
     invariant 0 <= done <= entries.size and _rest.entry_list() == entries[done..]
     invariant every followed, habit in found {
-      habit.followed == followed and is_habit_of(entries[..done], course, habit)
+      habit.followed == followed and is_habit_of(entries[..done], record, course, habit)
     }
 
     invariant every entry in entries[..done] {
-      found.has(entry.key.followed) or not is_listed(course, entry.key.word, entry.key.class)
+      found.has(entry.key.followed) or not still_counts(record, course, entry.key)
     }
 
     // Each pass takes the next entry. Saying so keeps the proof quick.
@@ -66,7 +68,7 @@ pub fn habits(record: Record, course: Course) -> List<Habit> {
     prove entries[..done + 1] == entries[..done] + [entries[done]]
     spec done += 1
 
-    if not is_listed(course, mixup.word, mixup.class) { continue }
+    if not still_counts(record, course, mixup) { continue }
     blank = Habit { followed: mixup.followed, times: 0, words: [] }
     edit habit = found.get_or_insert(mixup.followed, blank)
     habit.times += times
@@ -76,14 +78,24 @@ pub fn habits(record: Record, course: Course) -> List<Habit> {
   found.values().sorted_by(habit => -habit.times)
 }
 
-spec fn is_habit_of(mixups: [MapEntry<Mixup, Int>], course: Course, habit: Habit) -> Bool {
+spec fn is_habit_of(
+  mixups: [MapEntry<Mixup, Int>],
+  record: Record,
+  course: Course,
+  habit: Habit,
+) -> Bool {
   own = mixups.filter(
-    entry => entry.key.followed == habit.followed
-      and is_listed(course, entry.key.word, entry.key.class)
+    entry => entry.key.followed == habit.followed and still_counts(record, course, entry.key)
   )
   own.size > 0
     and habit.times == own.sum(entry => entry.value)
     and habit.words == own.map(entry => entry.key.word)
+}
+
+// A mixup is left out once its noun is learned, and while the tables don't have it in that class.
+fn still_counts(record: Record, course: Course, mixup: Mixup) -> Bool {
+  is_listed(course, mixup.word, mixup.class)
+    and record.standing(:noun(mixup.word, mixup.class)) is not :learned
 }
 
 fn is_listed(course: Course, word: Str, class: Class) -> Bool {
