@@ -1,6 +1,7 @@
 // Steps that the page tests share.
 import json
-import test_tabs { BrowserTab, css, open_blank_tab }
+import test_tabs { BrowserTab, css, open_blank_tab, wait }
+import time
 import ./rules/course { Course }
 import ./rules/starter_course { starter_course }
 
@@ -59,3 +60,11 @@ pub fn answer(tab: BrowserTab, forms: [Str]) {
 }
 
 pub fn feedback(tab: BrowserTab) -> List<Text> { tab.texts(css(".feedback [role=status] > *")) }
+
+// A test's clock starts at 09:00 UTC on 1 March 2027. This comes back on another day of that month.
+pub fn come_back_on(tab: BrowserTab, day: Int) {
+  tab.hide()
+  wait(24h * (day - time.date(Clock.now()).day))
+  tab.show()
+  tab.visit("/")
+}

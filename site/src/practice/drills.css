@@ -1,4 +1,4 @@
-div.drill-bar {
+div.drill-bar, div.recall-bar {
   display: flex;
   flex-wrap: wrap;
   align-items: center;
@@ -8,7 +8,7 @@ div.drill-bar {
   background: color-mix(in srgb, var(--bead) 13%, var(--sheet));
 }
 
-.drill-bar strong { margin-right: auto; color: var(--tone) }
+.drill-bar strong, .recall-bar strong { margin-right: auto; color: var(--tone) }
 .drill-bar .row { --gap: 0.35rem }
 
 .featured { display: grid; max-width: none; margin: 0 }

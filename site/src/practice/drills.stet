@@ -1,16 +1,18 @@
-// The exercises that drill one weakness.
+// The exercises that drill or recall one weakness.
+import ../recall_status { recall_status }
 import ../rules/classes { Link }
 import ../rules/course { Noun, Sentence }
 import ../rules/diagnosis { Answer }
 import ../rules/explanation { explain_class, explain_form, name_of }
 import ../rules/record { Weakness, drill_steps }
 import ../rules/rounds { Outcome }
+import ../rules/schedule { recalls_to_learn }
 import ../store
 import ./chain { Chain }
 import ./class_picker { ClassPicker }
 import ./feedback { Feedback }
 import ./repair { CheckRow }
-import ./session
+import ./session { Recall }
 
 pub view DrillBar(weakness: Weakness) {
   is_finished = not store.record.is_drilling(weakness)
@@ -31,6 +33,16 @@ pub view DrillBar(weakness: Weakness) {
     if not is_finished {
       <button class="ghost small" on.click={session.leave_drill()}>"Leave the drill"</button>
     }
+  </div>
+}
+
+pub view RecallBar(recall: Recall) {
+  <div class="recall-bar is-unclear">
+    <strong>"Recall {recall.number} of {recalls_to_learn}: {name_of(recall.weakness)}"</strong>
+    if not session.is_recall_unanswered {
+      <small>{recall_status(store.record.schedule(recall.weakness), true)}</small>
+    }
+    <small>"{session.due_recalls.size} due"</small>
   </div>
 }
 

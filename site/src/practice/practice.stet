@@ -1,6 +1,6 @@
 import ../rules/course { Course }
 import ../store
-import ./drills { DrillBar, FillIn, NameClass, PickClassmate }
+import ./drills { DrillBar, FillIn, NameClass, PickClassmate, RecallBar }
 import ./lookup { Lookup }
 import ./repair { Repair }
 import ./round { BeadString, RoundSummary }
@@ -26,10 +26,14 @@ view Paused() {
 
 view Exercises(course: Course) {
   <div class="practice">
-    <div class="row toolbar"><BeadString/><Lookup concords={course.concords}/></div>
+    <div class="row toolbar">
+      <BeadString/>
+      if not session.is_recall_unanswered { <Lookup concords={course.concords}/> }
+    </div>
     <div class="sheet-card" key={session.turn}>
       <div class="band"></div>
       if session.drilled is some(weakness) { <DrillBar weakness={weakness}/> }
+      if session.recall is some(recall) { <RecallBar recall={recall}/> }
       match session.exercise {
         some(:repair(swap)) => <Repair swap={swap}/>
         some(:fill_in(sentence, link)) => <FillIn sentence={sentence} link={link}/>
@@ -56,8 +60,11 @@ view Legend() {
     <div class="is-right">
       <dt><span class="bead"></span>"Agreement"</dt>
       <dd>
-        "Each Zulu noun has a class, and the words round it take that class’s linking forms, as in "
-        <span lang="zu">"ikhadi "<b>"la"</b>"kho "<b>"li"</b>"fikile"</span>
+        "Each Zulu noun has a class, and the words round it take that class’s linking forms"
+        if not session.is_recall_unanswered {
+          ", as in "
+          <span lang="zu">"ikhadi "<b>"la"</b>"kho "<b>"li"</b>"fikile"</span>
+        }
         "."
       </dd>
     </div>

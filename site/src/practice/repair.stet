@@ -1,11 +1,12 @@
 // The main exercise, in which the noun is swapped and the learner repairs the sentence.
 import icons { Icon }
+import ../rules/classes { Class }
 import ../rules/course { Noun, Sentence }
 import ../rules/dealer { Swap }
 import ../rules/diagnosis { Answer }
-import ../rules/explanation { explain_sentence }
+import ../rules/explanation { explain_sentence, explain_shared }
 import ../rules/record { MarkedSentence }
-import ../rules/rounds { outcome_of }
+import ../rules/rounds { Outcome, outcome_of }
 import ../store
 import ./chain { Chain }
 import ./class_picker { ClassPicker }
@@ -17,6 +18,7 @@ pub view Repair(swap: Swap) {
   // While she's being asked for the class, the right forms would give it away.
   live marked_answers: List<Answer>? = match session.mark {
     some(:sentence(marked)) if marked.verdict != :unclear => marked.answers
+    some(:shared(marked, some(_))) => marked.answers
     else => none
   }
 
@@ -37,13 +39,16 @@ pub view Repair(swap: Swap) {
     <Chain sentence={swap.after} answers={@marked_answers}/>
     if session.mark is none {
       <CheckRow>
-        if session.drilled is none {
+        if session.drilled is none and session.recall is none {
           <button type="button" class="ghost" on.click={session.deal()}>"Another sentence"</button>
         }
       </CheckRow>
     }
   </form>
   if session.mark is some(:sentence(marked)) { <SentenceFeedback marked={marked}/> }
+  if session.mark is some(:shared(marked, named)) {
+    <SharedFeedback marked={marked} named={named}/>
+  }
 }
 
 pub view CheckRow(children: view()) {
@@ -79,12 +84,31 @@ view SentenceFeedback(marked: MarkedSentence) {
 
   <Feedback outcome={outcome_of(verdict)} explanation={explain_sentence(marked)}>
     if verdict is :unclear {
-      question = "Which class is {noun.word} in?"
-      <h3>{question}</h3>
-      <ClassPicker label={question} on.pick={session.settle(value)}/>
+      <ClassQuestion noun={noun} on.pick={session.settle(value)}/>
     }
     view aside() {
       if verdict is not :unclear { <Evidence own={noun.class} answers={answers}/> }
     }
   </Feedback>
+}
+
+view SharedFeedback(marked: MarkedSentence, named: Class?) {
+  MarkedSentence { noun, answers, .. } = marked
+  outcome = named.map(class => if class == noun.class { Outcome.right } else { :wrong_class })
+
+  <Feedback outcome={outcome} explanation={explain_shared(marked, named)}>
+    if named is none {
+      <ClassQuestion noun={noun} on.pick={session.settle_shared(value)}/>
+    }
+    view aside() {
+      if named is not none { <Evidence own={noun.class} answers={answers}/> }
+    }
+  </Feedback>
+}
+
+view ClassQuestion(noun: Noun, on.pick: Class) {
+  question = "Which class is {noun.word} in?"
+
+  <h3>{question}</h3>
+  <ClassPicker label={question} on.pick={on.pick(value)}/>
 }

@@ -7,6 +7,7 @@ import ../rules/course { Noun, Sentence }
 import ../rules/dealer { Exercise }
 import ../rules/diagnosis { Answer, Verdict }
 import ../rules/pattern { Word }
+import ../rules/recalls
 import ../rules/record { MarkedSentence, Weakness }
 import ../rules/rounds { Bead, outcome_of }
 import ../store
@@ -15,6 +16,11 @@ pub type Mark =
   | sentence(MarkedSentence)
   | form(answer: Answer, is_right: Bool)
   | class(named: Class, chosen: Noun?)
+  // A recall's right sentence that another class shares, and the class that she has then named.
+  | shared(marked: MarkedSentence, named: Class?)
+
+// `number` says which of the weakness's three recalls it is.
+pub data Recall { weakness: Weakness, number: Int }
 
 // One box that she types in. `position` is its word's place in the sentence.
 pub data Blank { key position: Size, word: Word, typed: Text }
@@ -26,6 +32,21 @@ pub var mark: Mark? = none
 
 // What this exercise drills, if it's part of a drill.
 pub var drilled: Weakness? = none
+
+// What this exercise recalls, if it's a recall.
+pub var recall: Recall? = none
+
+pub live due_recalls: List<Weakness> = match store.course {
+  some(course) => recalls.due_recalls(store.record, course, calendar.today)
+  none => []
+}
+
+// She hasn't finished answering a recall while she's being asked for its noun's class.
+pub live is_recall_unanswered = @recall is not none and match @mark {
+  none | some(:shared(_, none)) => true
+  some(:sentence(marked)) => marked.verdict is :unclear
+  else => false
+}
 
 // The position of a blank that couldn't be read when she last pressed Check.
 pub var unreadable: Size? = none
@@ -40,6 +61,13 @@ task deal_from_the_tables {
   restart on store.course
 
   deal()
+}
+
+// With nothing to practice, there's no next exercise to bring a recall that has fallen due.
+task deal_on_a_new_day {
+  restart on calendar.today
+
+  if @exercise is none and not store.rounds.is_full() { deal() }
 }
 
 task catch_up_when_shown {
@@ -58,13 +86,21 @@ fn catch_up() -> Bool {
   store.course != old_course or @turn != old_turn
 }
 
-// A drill that's under way comes before the round's next sentence.
+// A drill that's under way comes first, then the recalls that are due, and then the round. They
+// come before its summary too, whose sentences could give them away.
 pub fn deal() {
   _ = catch_up()
+  _ = calendar.read_clock()
   course = store.course else return show(none)
   var rng = random.new(Random.below(1 << 48))
   if dealer.deal_drill(course, store.record, @previous, edit rng) is some(step) {
     return show(step, drilling: store.record.drill?.weakness)
+  }
+
+  if @due_recalls.first() is some(weakness) {
+    step = dealer.deal_recall(course, store.record, weakness, @previous, edit rng)
+    number = store.record.schedule(weakness).passed + 1
+    return show(step, recalling: Recall { weakness, number })
   }
 
   if store.rounds.is_full() { return show(none) }
@@ -87,9 +123,10 @@ pub fn leave_drill() {
   deal()
 }
 
-fn show(next: Exercise?, drilling: Weakness? = none) {
+fn show(next: Exercise?, drilling: Weakness? = none, recalling: Recall? = none) {
   @exercise = next
   @drilled = drilling
+  @recall = recalling
   @blanks = []
   @mark = none
   @unreadable = none
@@ -158,29 +195,42 @@ pub fn check() {
 }
 
 fn check_form(class: Class, answer: Answer) {
-  (concords, today) = (concords_in_use(), calendar.read_clock())
-  is_right = store.change_learner(
-    learner => learner.record.mark_form(concords, class, answer, today)
-  ) else return
+  (concords, today, is_recall) = (concords_in_use(), calendar.read_clock(), @recall is not none)
+  is_right = store.change_learner(learner => if is_recall {
+    learner.record.recall_form(concords, class, answer, today)
+  } else {
+    learner.record.mark_form(concords, class, answer, today)
+  }) else return
+
   @mark = :form(answer, is_right)
 }
 
-// Answers a drill's question about a noun. `chosen` is the noun that she picked, if there was one.
+// Answers a question about a noun's class. `chosen` is the noun that she picked, if there was one.
 pub fn check_class(noun: Noun, named: Class, chosen: Noun? = none) {
   if catch_up() or @mark is not none { return }
-  today = calendar.read_clock()
-  store.change_learner(learner => learner.record.mark_class(noun, named, today))
+  count_class(noun, named)
   @mark = :class(named, chosen)
 }
 
+fn count_class(noun: Noun, named: Class) {
+  (today, is_recall) = (calendar.read_clock(), @recall is not none)
+  store.change_learner(learner => if is_recall {
+    learner.record.recall_class(noun, named, today)
+  } else {
+    learner.record.mark_class(noun, named, today)
+  })
+}
+
 fn check_sentence(sentence: Sentence, answers: List<Answer>) {
-  (concords, today) = (concords_in_use(), calendar.read_clock())
-  marked = store.change_learner(
-    learner => learner.record.mark_sentence(concords, sentence.noun, answers, today)
-  ) else return
+  (concords, today, is_recall) = (concords_in_use(), calendar.read_clock(), @recall is not none)
+  marked = store.change_learner(learner => if is_recall {
+    learner.record.recall_sentence(concords, sentence.noun, answers, today)
+  } else {
+    learner.record.mark_sentence(concords, sentence.noun, answers, today)
+  }) else return
 
   add_bead(sentence, marked.verdict)
-  @mark = :sentence(marked)
+  @mark = if is_recall and marked.is_shared() { :shared(marked, none) } else { :sentence(marked) }
 }
 
 // Answers the question that follows an unclear sentence.
@@ -188,16 +238,28 @@ pub fn settle(named: Class) {
   if catch_up() { return }
   some(:repair(swap)) = copy @exercise else return
   some(:sentence(marked)) = copy @mark else return
-  today = calendar.read_clock()
-  some(some(settled)) =
-    store.change_learner(learner => learner.record.settle(marked, named, today)) else return
+  (today, is_recall) = (calendar.read_clock(), @recall is not none)
+  some(some(settled)) = store.change_learner(learner => if is_recall {
+    learner.record.settle_recall(marked, named, today)
+  } else {
+    learner.record.settle(marked, named, today)
+  }) else return
+
   add_bead(swap.after, settled.verdict)
   @mark = :sentence(settled)
 }
 
-// A drill's sentences aren't part of the round.
+// Answers the question that follows a recall's shared forms.
+pub fn settle_shared(named: Class) {
+  if catch_up() { return }
+  some(:shared(marked, none)) = copy @mark else return
+  count_class(marked.noun, named)
+  @mark = :shared(marked, named)
+}
+
+// A drill's sentences aren't part of the round, and nor are recalls.
 fn add_bead(sentence: Sentence, verdict: Verdict) {
-  if @drilled is not none { return }
+  if @drilled is not none or @recall is not none { return }
   outcome = outcome_of(verdict) else return
   bead = Bead { zulu: sentence.zulu(concords_in_use()), english: sentence.english(), outcome }
   store.change_learner(learner => learner.rounds.add(bead))

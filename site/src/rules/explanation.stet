@@ -112,6 +112,19 @@ pub fn explain_class(concords: Concords, noun: Noun, named: Class, chosen: Noun?
   Explanation { headline: "Not that class", detail: "{choice} {class_of(noun)}" }
 }
 
+// A recall's right sentence that another class shares. Until she has named the noun's class, even
+// saying that it's right would narrow her choice.
+pub fn explain_shared(marked: MarkedSentence, named: Class?) -> Explanation {
+  if named is some(class) {
+    return explain_class(marked.concords, marked.noun, class, none)
+  }
+
+  Explanation {
+    headline: "One more question",
+    detail: "Your words don’t show which class you had in mind, so nothing is counted yet.",
+  }
+}
+
 // It leaves out a noun's class, which is what that noun's drill asks for.
 pub fn name_of(weakness: Weakness) -> Text {
   match weakness {
