@@ -2,7 +2,7 @@
 import json
 import test_tabs { BrowserTab, css, open_tab }
 import ./helpers {
-  answer, arrived, open_at, open_tables_file, open_with, saved_course, small_course,
+  answer, arrived, come_back_on, open_at, open_tables_file, open_with, saved_course, small_course,
 }
 import ./rules/course { Course }
 import ./rules/starter_course { starter_course }
@@ -174,6 +174,7 @@ type Situation =
   | class_question
   | noun_drill
   | form_drill
+  | recall
   | lookup
   | summary
   | progress
@@ -199,7 +200,7 @@ fn open_in(situation: Situation) -> BrowserTab {
   match situation {
     :sentence => answer(tab, ["la"])
     :class_question => answer(tab, ["x", "y"])
-    :verdict | :noun_drill | :progress | :asked_to_start_over => answer(tab, ["sa", "si"])
+    :verdict | :noun_drill | :recall | :progress | :asked_to_start_over => answer(tab, ["sa", "si"])
     :form_drill => answer(tab, ["li", "li"])
     :lookup => tab.click("Look up the forms")
     :summary => finish_round(tab)
@@ -213,6 +214,11 @@ fn open_in(situation: Situation) -> BrowserTab {
 
   match situation {
     :noun_drill | :form_drill => tab.press("enter")
+    :recall => {
+      click_all(tab, ["Drill the class of ikhadi", "Leave the drill"])
+      come_back_on(tab, 2)
+      answer(tab, ["la"])
+    }
     :progress => tab.click("Progress")
     :asked_to_start_over => click_all(tab, ["Progress", "Start over"])
     :asked_to_discard => tab.press("escape")

@@ -54,5 +54,5 @@ fn next_label() -> Text {
     }
   }
 
-  if session.drilled is none or not session.due_recalls.is_empty() { "Next" } else { "Back to the round" }
+  if session.drilled is none or session.next_recall is not none { "Next" } else { "Back to the round" }
 }

@@ -1,6 +1,7 @@
 import json
 import test_tabs { BrowserTab, css, open_blank_tab, open_tab, wait }
 import ../helpers { answer, arrived, come_back_on, feedback, open_with, skip_to, small_course }
+import ../store { Learner }
 
 with test_tabs
 
@@ -299,4 +300,129 @@ test "if the date goes back, a recall waits for its day" {
   wait(1h)
   western.click("Another sentence")
   expect bar(western) == ["Recall 1 of 3: the class of ikhadi", "1 due"]
+}
+
+fn asked(tab: BrowserTab) -> List<Text> { tab.texts(css(".chain .noun")) }
+
+fn answer_rightly(tab: BrowserTab) {
+  forms: [Str; 2] = match asked(tab)[0] {
+    "Ikhadi" => ["la", "li"]
+    "Isiguli" => ["sa", "si"]
+    else => ["wa", "u"]
+  }
+
+  answer(tab, forms)
+}
+
+// On the 6th, the class 7 subject form has been due since the 2nd, umphathi since the 3rd and
+// ikhadi since the 5th.
+fn open_three_due() -> BrowserTab {
+  tab = open_practice()
+  miss(tab, "isiguli", ["sa", "x"])
+  for (day, word) in [(2, "umphathi"), (4, "ikhadi")] {
+    come_back_on(tab, day)
+    tab.click("Later")
+    miss(tab, word)
+  }
+
+  come_back_on(tab, 6)
+  tab
+}
+
+test "nouns come first, the longest overdue first, and a withdrawn one keeps its place" {
+  tab = open_three_due()
+  click_all(tab, ["Tables", "Approve umphathi", "Practice"])
+  expect bar(tab) == ["Recall 1 of 3: the class of ikhadi", "2 due"]
+  expect not tab.screen().lower_ascii().contains("umphathi")
+  click_all(tab, ["Tables", "Approve umphathi", "Practice"])
+  expect bar(tab) == ["Recall 1 of 3: the class of umphathi", "3 due"]
+  answer_rightly(tab)
+  click_all(tab, ["Class 1", "Next"])
+  expect bar(tab) == ["Recall 1 of 3: the class of ikhadi", "2 due"]
+  answer_rightly(tab)
+  tab.click("Next")
+  expect bar(tab) == ["Recall 1 of 3: the class 7 subject form", "1 due"]
+}
+
+test "Later puts recalls off, even over a reload, until the next round or the next day" {
+  tab = open_three_due()
+  tab.click("Later")
+  tab.reload()
+  expect bar(tab).is_empty() and tab.is_visible("Another sentence") and aids(tab) == (true, true)
+  expect progress(tab, ".recalls-due") == ["3 recalls are due."]
+  if each("round", "day") == "round" {
+    for _ in 3..10 {
+      answer_rightly(tab)
+      tab.click("Next")
+    }
+
+    expect tab.texts(css(".recalls-due")) == ["3 recalls are due."]
+    tab.click("Start the next round")
+  } else {
+    wait(15h)
+    tab.click("Another sentence")
+  }
+
+  expect bar(tab) == ["Recall 1 of 3: the class of umphathi", "3 due"]
+}
+
+test "yesterday's summary doesn't give away today's recall" {
+  tab = open_practice()
+  miss(tab, "ikhadi")
+  for _ in 1..10 {
+    answer_rightly(tab)
+    tab.click("Next")
+  }
+
+  come_back_on(tab, 2)
+  expect bar(tab)[1] == "1 due" and tab.count(css(".sentences")) == 0
+  answer_rightly(tab)
+  tab.click("Next")
+  expect tab.is_visible("Your next recall is on Mar 5, 2027.") and tab.count(css(".sentences")) == 1
+}
+
+test "starting over forgets recalls, and that they were put off" {
+  tab = open_three_due()
+  click_all(tab, ["Later", "Progress", "Start over", "Forget it all"])
+  expect tab.stored(:local, "learner") == json.encode(Learner {})
+  come_back_on(tab, 7)
+  expect bar(tab).is_empty() and spots(tab).is_empty()
+}
+
+// This is what the page saved before there were recalls.
+fn old_record() -> Text {
+  forms = [1, 2, 3, 6, 7, 9, 10, 11].map(number => `{"form":["c` + "{number}" + `","subject"]}`)
+  counts = forms.map(form => "[{form},1]").join(",")
+  `{"record":{"mistakes":[`
+    + counts
+    + `,[{"noun":["ikhadi","c5"]},2]],`
+    + `"mixups":[[{"word":"ikhadi","class":"c5","followed":["c7"]},2]],`
+    + `"mended":[`
+    + forms.join(",")
+    + `]},`
+    + `"rounds":{"beads":[],"totals":[["wrong_class",2],["wrong_form",8]]}}`
+}
+
+test "a record from before there were recalls keeps its counts, and is all due at once" {
+  set_time_limit(120s)
+  tab = open_blank_tab()
+  tab.store(:local, "learner", old_record())
+  tab.visit("/")
+  expect tab.count(css("[role=alert]")) == 0
+  expect bar(tab) == ["Recall 1 of 3: the class of ikhadi", "9 due"]
+  expect spots(tab)[..8] == [
+    "Open", "ikhadi", "2 mistakes", "0 of 3 passed · due",
+    "Mended", "Class 1 subject", "1 mistake, now mended", "0 of 3 passed · due",
+  ]
+
+  expect habits(tab) == ["Class 7", "2 times, for ikhadi"]
+  expect progress(tab, ".totals dd") == ["10", "0", "2", "8"]
+  tab.click("Later")
+  var times = 0
+  for _ in 0..120 {
+    if tab.texts(css(".swap .new b")) == ["ikhadi"] { times += 1 }
+    tab.click("Another sentence")
+  }
+
+  expect 20 <= times <= 42
 }

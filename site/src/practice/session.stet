@@ -41,6 +41,9 @@ pub live due_recalls: List<Weakness> = match store.course {
   none => []
 }
 
+// Recalls that she has put off are still due, but none of them is next.
+pub live next_recall: Weakness? = if store.rounds.are_recalls_put_off(calendar.today) { none } else { @due_recalls.first() }
+
 // She hasn't finished answering a recall while she's being asked for its noun's class.
 pub live is_recall_unanswered = @recall is not none and match @mark {
   none | some(:shared(_, none)) => true
@@ -97,7 +100,7 @@ pub fn deal() {
     return show(step, drilling: store.record.drill?.weakness)
   }
 
-  if @due_recalls.first() is some(weakness) {
+  if @next_recall is some(weakness) {
     step = dealer.deal_recall(course, store.record, weakness, @previous, edit rng)
     number = store.record.schedule(weakness).passed + 1
     return show(step, recalling: Recall { weakness, number })
@@ -120,6 +123,12 @@ pub fn start_drill(weakness: Weakness) {
 
 pub fn leave_drill() {
   store.change_learner(learner => learner.record.leave_drill())
+  deal()
+}
+
+pub fn put_off_recalls() {
+  today = calendar.read_clock()
+  store.change_learner(learner => learner.rounds.put_off_recalls(today))
   deal()
 }
 

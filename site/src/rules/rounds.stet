@@ -3,6 +3,7 @@ import json { Json }
 import ./course { Course }
 import ./diagnosis { Verdict }
 import ./pattern { capitalized }
+import ./schedule { Day }
 
 pub const round_size = 10
 
@@ -30,6 +31,8 @@ pub type Rounds {
   pub readonly beads: List<Bead> = [],
   // How many sentences have had each outcome, in all the rounds so far.
   totals: Map<Outcome, Int> = Map(),
+  // The day on which she put off her recalls, if she has in this round.
+  put_off_on: Day? = none,
 } where beads.size <= round_size
 
 pub Rounds is Json
@@ -40,8 +43,16 @@ pub fn Rounds.is_full(self) -> Bool { @beads.size == round_size }
 
 pub fn Rounds.total(self, outcome: Outcome) -> Int { @totals.get(outcome) else 0 }
 
+pub fn Rounds.put_off_recalls(edit self, today: Day) { @put_off_on = today }
+
+pub fn Rounds.are_recalls_put_off(self, today: Day) -> Bool {
+  @put_off_on is some(day) and today <= day
+}
+
 pub fn Rounds.start_next(edit self) {
-  if @is_full() { @beads.clear() }
+  if not @is_full() { return }
+  @beads.clear()
+  @put_off_on = none
 }
 
 pub fn Rounds.add(edit self, bead: Bead) {
