@@ -1,6 +1,7 @@
 import json
 import test_tabs { BrowserTab, css, open_blank_tab, open_tab, wait }
 import ../helpers { answer, arrived, come_back_on, feedback, open_with, skip_to, small_course }
+import ../rules/classes { Row }
 import ../store { Learner }
 
 with test_tabs
@@ -425,4 +426,36 @@ test "a record from before there were recalls keeps its counts, and is all due a
   }
 
   expect 20 <= times <= 42
+}
+
+// They're between the page's header and its bar of links, which both stay on a phone's screen.
+fn expect_question_and_tiles_in_view(tab: BrowserTab) {
+  wait(1s)
+  (header, links) = (tab.bounding_box(css(".shell > header")), tab.bounding_box(css("nav")))
+  question = tab.bounding_box(css("h1, h3", "Which class is umphathi in?"))
+  tiles = tab.bounding_boxes(css(".classes button"))
+  expect tiles.size == 13 and not tab.overflows_horizontally(css("html"))
+  for box in tiles + [question] {
+    expect header.y + header.height <= box.y and box.y + box.height <= links.y
+    expect box.width >= 44.0
+  }
+}
+
+test "on a phone, a question about a class is in view with all thirteen tiles" {
+  set_time_limit(120s)
+  var course = small_course(arrived, words)
+  if each(false, true) {
+    wordy = "a teacher’s very long note on this class".repeat(3)
+    course.concords.rows =
+      course.concords.rows.map(row => Row { ..row, prefix: wordy, holds: wordy })
+  }
+
+  tab = open_with(course)
+  tab.resize(390, 740)
+  miss(tab, "umphathi")
+  come_back_on(tab, 2)
+  answer(tab, each(["wa", "u"], ["x", "y"]))
+  expect_question_and_tiles_in_view(tab)
+  click_all(tab, ["Class 3", "Drill the class of umphathi"])
+  expect_question_and_tiles_in_view(tab)
 }
