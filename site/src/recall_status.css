@@ -1,1 +1,1 @@
-.recalls-due { max-width: none; margin: 0; color: var(--thread); font-weight: 600 }
+.recalls-due { max-width: none; color: var(--thread); font-weight: 600 }
