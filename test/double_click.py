@@ -5,6 +5,7 @@ Two things stop it. Stet drops it if the first half's control has gone, though i
 for half a second, and the page's buttons check `click_count` too. A page test's double click never
 gets past the first, so this sends each half by itself, to the built site in Chromium.
 """
+import json
 import sys
 
 from chromium import open_site
@@ -12,6 +13,7 @@ from chromium import open_site
 CHECK = ".actions .primary"
 NEXT = ".feedback .primary"
 LEAVE_DRILL = ".drill-bar button"
+LATER = ".recall-bar button"
 
 
 def press(browser, selector):
@@ -50,5 +52,13 @@ def play_a_round(browser):
     press_after_stray_click(browser, ".tally + .row button")
 
 
+def put_off_a_recall(browser):
+    # A weakness that has no date is due at once.
+    learner = {"record": {"mistakes": [[{"noun": ["ikhadi", "c5"]}, 1]]}}
+    browser.value_of(f"localStorage.learner = {json.dumps(json.dumps(learner))}; location.reload()")
+    press_after_stray_click(browser, LATER)
+
+
 with open_site() as browser:
     play_a_round(browser)
+    put_off_a_recall(browser)

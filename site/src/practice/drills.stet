@@ -45,7 +45,9 @@ pub view RecallBar(recall: Recall) {
     <small>"{session.due_recalls.size} due"</small>
     // "Leave the drill" is in the same place, so a double click on that would press this too.
     if session.is_recall_unanswered {
-      <button class="small" on.click={if event.click_count <= 1 { session.put_off_recalls() }}>"Later"</button>
+      <button class="small" on.click={if event.click_count <= 1 { session.put_off_recalls() }}>
+        "Later"
+      </button>
     }
   </div>
 }

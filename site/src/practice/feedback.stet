@@ -54,5 +54,9 @@ fn next_label() -> Text {
     }
   }
 
-  if session.drilled is none or session.next_recall is not none { "Next" } else { "Back to the round" }
+  if session.drilled is none or session.next_recall is not none {
+    "Next"
+  } else {
+    "Back to the round"
+  }
 }

@@ -36,12 +36,12 @@ pub view RoundSummary(course: Course) {
         </div>
       }
     </dl>
-    <RecallsDue course={course}/>
     <div class="row">
       <button class="primary" on.click={if event.click_count <= 1 { session.start_next_round() }}>
         "Start the next round"
       </button>
     </div>
+    <RecallsDue course={course}/>
   </div>
   <ol class="sentences">
     for position, bead in store.rounds.beads key position {

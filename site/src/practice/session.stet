@@ -42,7 +42,11 @@ pub live due_recalls: List<Weakness> = match store.course {
 }
 
 // Recalls that she has put off are still due, but none of them is next.
-pub live next_recall: Weakness? = if store.rounds.are_recalls_put_off(calendar.today) { none } else { @due_recalls.first() }
+pub live next_recall: Weakness? = if store.rounds.are_recalls_put_off(calendar.today) {
+  none
+} else {
+  @due_recalls.first()
+}
 
 // She hasn't finished answering a recall while she's being asked for its noun's class.
 pub live is_recall_unanswered = @recall is not none and match @mark {
