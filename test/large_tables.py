@@ -13,6 +13,7 @@ from chromium import open_site
 CHECK = ".actions .primary"
 NEXT = ".feedback .primary"
 ANOTHER = ".actions .ghost"
+LATER = ".recall-bar button"
 NOTHING = "There’s nothing to practice yet"
 CLASSES = [1, 2, 3, 4, 5, 6, 7, 8, 9, 10, 11, 14, 15]
 LINKS = ["subject", "negative", "object", "possessive", "demonstrative", "relative"]
@@ -44,6 +45,13 @@ def with_classes_apart(tables):
     return {**tables, "frames": [frame(number, halves[number % 2]) for number in range(100)]}
 
 
+def with_only_class_5_ticked(tables):
+    ticked = [each for each in tables["nouns"] if each["class"] == "c5"]
+    frames = [frame(number, ticked) for number in range(100)]
+    every_link = " ".join(f"[{link}]a" for link in LINKS)
+    return {**tables, "frames": [{**each, "pattern": f"{each['pattern']} {every_link}"} for each in frames]}
+
+
 def with_class_7_accepting_5(tables, concords):
     rows = [{**row, "possessive": "sa/la", "subject": "si/li"} if row["class"] == "c7" else row
             for row in concords["rows"]]
@@ -55,6 +63,14 @@ def missed_everything(tables, drilled=None):
     weaknesses += [{"noun": [each["word"], each["class"]]} for each in tables["nouns"]]
     return {"record": {"mistakes": [[weakness, 1] for weakness in weaknesses],
                        "drill": drilled and {"weakness": drilled, "steps_done": 0}}}
+
+
+def with_recalls_in(learner, days):
+    """Each weakness has been practiced on 30 days, and its first recall is this many days away."""
+    today = int(time.time() // 86400)
+    schedule = {"passed": 0, "due": today + days, "practiced": list(range(today - 40, today - 10))}
+    schedules = [[weakness, schedule] for weakness, _ in learner["record"]["mistakes"]]
+    return {**learner, "record": {**learner["record"], "schedules": schedules}}
 
 
 class TimedPage:
@@ -102,7 +118,8 @@ class TimedPage:
 
 
 def try_each_screen(page, name, tables, has_swap):
-    assert (NOTHING not in page.open(name, tables, missed_everything(tables))) == has_swap
+    assert "Recall 1 of 3" in page.open(name, tables, missed_everything(tables))
+    assert (NOTHING not in page.click(LATER)) == has_swap
     for selector in [ANOTHER] * 3 + [CHECK, NEXT] if has_swap else []:
         page.click(selector)
     page.click("a[href*=progress]")
@@ -112,6 +129,13 @@ def try_each_screen(page, name, tables, has_swap):
     assert "Fill in its" in page.open(f"{name}, a drill", tables, missed_everything(tables, form))
     page.browser.call("Input.insertText", text="x")
     page.click(CHECK)
+
+    overdue = with_recalls_in(missed_everything(tables), days=-5)
+    is_sentence = "Repair the words" in page.open(f"{name}, a recall", tables, overdue)
+    page.click(CHECK if is_sentence else ".classes button")
+    page.click(NEXT)
+    page.open(f"{name}, recalls to come", tables, with_recalls_in(missed_everything(tables), days=5))
+    assert "Your next recall" in page.click("a[href*=progress]")
 
     # A sentence that has gone takes the longest to look for.
     bead = {"zulu": "Inja yakho ifikile.", "english": "Your dog has arrived.", "outcome": "right"}
@@ -131,6 +155,7 @@ with open_site() as browser:
     for name, tables, has_swap in [
         ("classes with the same forms", all_ticked([4, 9] * 250), False),
         ("classes that share no frame", with_classes_apart(all_ticked([5, 7] * 250)), False),
+        ("forms that no sentence has", with_only_class_5_ticked(all_ticked([5, 7] * 250)), False),
         ("one pair", with_one_pair(all_ticked([5] * 500)), True),
         ("swaps into just one noun", one_way, True),
         ("every class", all_ticked((CLASSES * 39)[:500]), True),

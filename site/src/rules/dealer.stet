@@ -203,12 +203,18 @@ pub fn can_drill(course: Course, weakness: Weakness) -> Bool {
   match weakness {
     :noun(word, class) =>
       course.noun(word) is some(noun) and noun.is_approved and noun.class == class
-    :form(class, link) => course.nouns.any(
-      noun => noun.class == class
-        and course.frames.any(
-          frame => frame.pattern.links.has(link) and Sentence.of(noun, frame) is not none
-        )
-    )
+    :form(class, link) => {
+      // This is asked about every weakness after each answer, so it goes through the ticks only
+      // once.
+      words = Set.of(
+        course.nouns.filter(noun => noun.is_approved and noun.class == class).map(noun => noun.word)
+      )
+      course.frames.any(
+        frame => frame.is_approved
+          and frame.pattern.links.has(link)
+          and frame.nouns.any(word => words.has(word))
+      )
+    }
   }
 }
 
