@@ -203,19 +203,23 @@ pub fn can_drill(course: Course, weakness: Weakness) -> Bool {
   match weakness {
     :noun(word, class) =>
       course.noun(word) is some(noun) and noun.is_approved and noun.class == class
-    :form(class, link) => {
-      // This is asked about every weakness after each answer, so it goes through the ticks only
-      // once.
-      words = Set.of(
-        course.nouns.filter(noun => noun.is_approved and noun.class == class).map(noun => noun.word)
-      )
-      course.frames.any(
-        frame => frame.is_approved
-          and frame.pattern.links.has(link)
-          and frame.nouns.any(word => words.has(word))
-      )
-    }
+    :form(class, link) => has_sentence_using(course, class, link)
   }
+}
+
+// This is asked about every missed form after each answer. Looking for each noun among each frame's
+// ticks would be slow, so a set of the class's words first rules out the frames that have none.
+fn has_sentence_using(course: Course, class: Class, link: Link) -> Bool {
+  claim result == any sentence: Sentence { uses_form(course, sentence, class, link) }
+
+  nouns = course.nouns.filter(noun => noun.is_approved and noun.class == class)
+  words = Set.of(nouns.map(noun => noun.word))
+  course.frames.any(
+    frame => frame.is_approved
+      and frame.pattern.links.has(link)
+      and frame.nouns.any(word => words.has(word))
+      and nouns.any(noun => Sentence.of(noun, frame) is not none)
+  )
 }
 
 // She picks out another noun of the class, uses the noun in a sentence, and then names its class.

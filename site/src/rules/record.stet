@@ -329,7 +329,7 @@ pub fn Record.recall_sentence(
   claim result.verdict == diagnose(concords, noun.class, answers) and not result.was_asked
   claim if result.is_shared() or result.verdict is :unclear { identical(self, old self) }
   claim if result.verdict is :right {
-    identical(@mistakes, old @mistakes) and identical(@mixups, old @mixups)
+    identical(@mistakes, old @mistakes) and identical(@mixups, old @mixups) and @drill == old @drill
   }
 
   claim if result.verdict is :wrong_class(followed) {
@@ -368,9 +368,17 @@ pub fn Record.recall_sentence(
     verdict: diagnose(concords, noun.class, answers),
   }
 
-  if marked.is_shared() { return marked }
-  if marked.verdict is :right | :wrong_forms { @pass_recall(membership_of(noun), today) }
-  @mark_sentence(concords, noun, answers, today)
+  match marked.verdict {
+    :right => if not marked.is_shared() { @pass_recall(membership_of(noun), today) }
+    :wrong_class(followed) => @blame_noun(noun, followed, today)
+    :wrong_forms => {
+      @pass_recall(membership_of(noun), today)
+      @blame_forms(concords, noun, answers, today)
+    }
+    :unclear => {}
+  }
+
+  marked
 }
 
 // Settles a recall's unclear sentence. If she names the noun's class, only her forms are blamed.
@@ -383,10 +391,12 @@ pub fn Record.settle_recall(
   spec noun = marked.noun
 
   claim (result is not none) == (marked.verdict is :unclear)
-  claim if result is none {
-    identical(self, old self)
-  } else {
+  claim if result is some(settled) {
     dates_recall(old self, self, membership_of(noun), today)
+      and settled.verdict
+        == if named == noun.class { Verdict.wrong_forms } else { :wrong_class([named]) }
+  } else {
+    identical(self, old self)
   }
 
   claim if result is not none {
@@ -442,6 +452,9 @@ pub fn Record.recall_form(
 }
 
 fn Record.pass_recall(edit self, weakness: Weakness, today: Day) {
+  claim identical(self, Record { ..old self, mended: @mended, schedules: @schedules })
+  claim dates_recall(old self, self, weakness, today)
+
   if @schedule(weakness).is_due(today) { @mended.add(weakness) }
   @schedules[weakness] = @schedule(weakness).after_right_recall(today)
 }
@@ -470,6 +483,10 @@ fn Record.add_mistake(edit self, weakness: Weakness, today: Day) {
 }
 
 fn Record.blame_noun(edit self, noun: Noun, followed: [Class], today: Day) {
+  claim counts_wrong(old self, self, membership_of(noun))
+  claim adds_mixup(old self, self, noun, followed)
+  claim dates_mistakes(old self, self, today)
+
   @add_mistake(membership_of(noun), today)
   @mixups.get_or_insert(Mixup { word: noun.word, class: noun.class, followed }, 0) += 1
   @start_drill(membership_of(noun))

@@ -94,6 +94,10 @@ spec fn is_habit_of(
 
 // A mixup is left out once its noun is learned, and while the tables don't have it in that class.
 fn still_counts(record: Record, course: Course, mixup: Mixup) -> Bool {
+  claim result
+    == (record.schedule(:noun(mixup.word, mixup.class)).passed < 3
+      and any noun in course.nouns { noun.word == mixup.word and noun.class == mixup.class })
+
   is_listed(course, mixup.word, mixup.class)
     and record.standing(:noun(mixup.word, mixup.class)) is not :learned
 }
