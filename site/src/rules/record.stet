@@ -391,12 +391,10 @@ pub fn Record.settle_recall(
   spec noun = marked.noun
 
   claim (result is not none) == (marked.verdict is :unclear)
+  claim if result is none { identical(self, old self) }
+  claim if result is not none { dates_recall(old self, self, membership_of(noun), today) }
   claim if result is some(settled) {
-    dates_recall(old self, self, membership_of(noun), today)
-      and settled.verdict
-        == if named == noun.class { Verdict.wrong_forms } else { :wrong_class([named]) }
-  } else {
-    identical(self, old self)
+    settled.verdict == if named == noun.class { Verdict.wrong_forms } else { :wrong_class([named]) }
   }
 
   claim if result is not none {
