@@ -36,12 +36,12 @@ the page works at once, but a teacher should read them before anyone learns from
 4. **Nothing stands in for saved tables that can't be read.** No sentence is dealt or shown, and no
    answer is counted, in any tab. Progress shows just the totals, and your mistakes, round and drill
    are kept. Only confirming "Open a file" or "Restore the starter" replaces those tables.
-5. **A weakness is learned only by three recalls passed since its last mistake, each when due.** None
-   passes on a day when you've already missed, drilled or recalled that weakness, in any tab.
+5. **A weakness is learned only by three recalls passed since its last mistake, each when due.**
+   None passes on a day when you've already missed, drilled or recalled that weakness, in any tab.
 6. **Forms that another class shares never pass a noun's recall by themselves.** The page asks for
    the noun's class, and counts nothing until you name it.
-7. **A recall shows only what the tables approve.** One that they can't supply isn't dealt or counted
-   as due, and keeps its place until they can.
+7. **A recall shows only what the tables approve.** One that they can't supply isn't dealt or
+   counted as due, and keeps its place until they can.
 
 ### Recalls
 
@@ -50,8 +50,8 @@ the page works at once, but a teacher should read them before anyone learns from
   does, and passing the third makes it learned. Any mistake about it reopens it, with none passed.
 - Answering a step of its drill puts a due recall off to the next day. A drill never advances or
   undoes recalls.
-- Days are the browser's calendar dates, taken when you answer. If the clock goes back, recalls wait.
-  Weaknesses that were saved before there were recalls are due at once.
+- Days are the browser's calendar dates, taken when you answer. If the clock goes back, recalls
+  wait. Weaknesses that were saved before there were recalls are due at once.
 - Nouns come first and then forms, each with the longest overdue first. They add no beads or totals,
   and there's nothing to look up until you've answered.
 - A form's recall is one fill-in. A noun's is one sentence to repair, or naming its class if there's
@@ -60,8 +60,8 @@ the page works at once, but a teacher should read them before anyone learns from
 ### Proved
 
 These hold for any tables and any answers, in each call that returns. The claims are in
-site/src/rules/, and they stop there: that the screens pass these functions the right noun, answers
-and tables, and show what comes back, is only tested.
+site/src/rules/, and they stop there: that the screens call the right one of these functions, pass it
+the right noun, answers, tables and date, and show what comes back, is only tested.
 
 **Forms**
 
@@ -89,19 +89,39 @@ and tables, and show what comes back, is only tested.
   under the one that you named when asked. Nothing else adds to the classes that you reach for.
 - Each line of that list adds up just the records that have exactly its classes, so "class 1 or 3"
   never counts toward class 1. The lists leave out only nouns that have left the tables, or their
-  class.
-- A weakness is mended just by the third right answer in a row in its own drill, and never by a
-  repaired sentence. A mistake about it undoes the run, and the mending.
+  class, and that one leaves out learned nouns too.
+- A weakness is mended just by the third right answer in a row in its own drill, or by passing its
+  recall, and never by a sentence in a round or a drill. A mistake about it undoes the run, and the
+  mending.
 - Adding a sentence to a round adds one bead, and one to its outcome's total.
+
+**Recalls**
+
+- A weakness is learned just when three recalls have been passed. Only an answer to its own recall
+  passes one, and only on a day when it's due. Any mistake about it leaves none passed.
+- It's due 1 day after a mistake, 3 after the first pass and 7 after the second, and from then on.
+  It is never due on a day when it has been missed, drilled or recalled, whatever the clock has
+  done.
+- An answer to a step of its drill puts it off to the next day if it was due, and otherwise leaves
+  its date. No answer changes the recalls of anything but what was asked and what was missed.
+- A recall that's due is passed by any answer that's counted and isn't a mistake about that
+  weakness.
+- A noun's recall gains nothing by a sentence while another class has all the forms that you got
+  right. If that sentence is right, or unclear, nothing at all changes until you name a class.
+- A recall's mistakes are counted and drilled as any others are. Naming a wrong class after shared
+  forms is one mistake about the noun, and adds nothing to the classes that you reach for.
+- The list of due recalls has, once each, just those that are due and that the tables can supply.
+  Nouns come first, and then the longest overdue. The next date is the earliest that they can
+  supply.
 
 **Exercises**
 
 - Every noun and frame in an exercise is an approved one from the tables that the dealer was given,
   and every sentence is a ticked pair. That includes a drill's choices, of which just one is right.
 - A swap keeps its frame, and leaves something to repair. Every frame has at least two kinds of link.
-- A swap is dealt whenever the tables allow one, and so is a drill's next step, which is about that
-  drill's weakness.
-- A review sentence has a noun or a form that you've missed, and is found whenever there is one with
+- A swap is dealt whenever the tables allow one, and so is a drill's next step or a recall, which is
+  about its weakness. A noun's recall is a sentence, unless there's no swap into that noun.
+- A review sentence has a noun or a form that's still open, and is found whenever there is one with
   another noun than the last.
 - Saving, approving or deleting a noun or a frame changes no other, apart from that noun's ticks. A
   saved noun is in just the frames that were ticked for it.
@@ -134,6 +154,11 @@ trusted, so one that's edited by hand can say anything.
   asks before Escape, Back or a reload discards it.
 - That she's told, on every screen, when storage can't be read or the tables can't be saved.
 - The fourth rule, including in a tab that was open and didn't hear of the damage.
+- That recalls come between the drill and the round, add no beads, and wait after "Later".
+- That days are the browser's dates, and that a tab doesn't pass a recall on a day when another has
+  missed, drilled or recalled that weakness.
+- What's hidden until a recall is answered, and that a class's question and tiles fit on a phone.
+- That a record from before there were recalls opens with its counts.
 - How often review comes, and the order of a drill's steps. Which swaps the dealer prefers is
   compared with a slow model.
 - That the page answers within a second on 500 nouns and 100 frames. test/large_tables.py times the
@@ -153,6 +178,17 @@ To check it all, run `stet prove --thorough`, and then `stet test --thorough --s
 - A right sentence earns the second step of a noun's drill, even with shared forms. That step is
   practice, and the last one asks for the class.
 - A slip of form doesn't break a noun's run, since it isn't a mistake about the noun.
+- Recalls come before a finished round's summary too, since its sentences could give them away.
+  "Later" there leads to the summary, and they come back with the next round.
+- While the page is asking for a noun's class, a recall or a drill's step hasn't been answered yet.
+  So there's still nothing to look up, and leaving then counts for nothing. After shared forms, the
+  page doesn't even say that they were right.
+- If the clock has gone back, a new mistake is due the day after the date that it now shows, but
+  skips any day on which that weakness was practiced. A right answer to a recall that's no longer
+  due passes nothing.
+- A recall whose date has come, but which the tables can't supply, is listed as "waiting for the
+  tables", with its noun's class hidden.
+- A fill-in shows the sentence's other forms, as in a drill, even if one of them is due next.
 - A noun that's spelled anew is a new noun, with no history.
 - Any change to the tables replaces the exercise, as does practice in another tab. An answer that was
   waiting isn't counted.
@@ -180,8 +216,9 @@ To check it all, run `stet prove --thorough`, and then `stet test --thorough --s
 
 ## The code
 
-site/src/rules/ has no state or views, and is best read from diagnosis.stet, record.stet and
-course.stet. practice/, progress/ and tables/ are the three screens, and store.stet is what's saved.
+site/src/rules/ has no state or views, and is best read from diagnosis.stet, record.stet,
+schedule.stet and course.stet. practice/, progress/ and tables/ are the three screens, store.stet is
+what's saved, and calendar.stet has today's date.
 
 The page uses Stet's look, data_table and its grid, dialog, tabs, toasts, uploads and icons. It
 leaves these parts out:
