@@ -42,6 +42,22 @@ the page works at once, but a teacher should read them before anyone learns from
    the noun's class, and counts nothing until you name it.
 7. **A recall shows only what the tables approve.** One that they can't supply isn't dealt or
    counted as due, and keeps its place until they can.
+8. **A fill-in never fills in another form whose recall is due.** In a recall or a drill, it shows
+   "…" there, even after you answer.
+9. **An example changes nothing** in your record, your round or your recalls, and none shows while
+   the page is still asking for a noun's class.
+
+### Examples
+
+- Under "One mistake, about the noun", and no other verdict, the page shows the sentence that you've
+  just repaired with a noun of the class that you followed, or named when asked: "Compare class 7:
+  **Isicelo sa**kho **si**fikile. Your request has arrived." It's the same in a round, a drill and a
+  recall, and goes with the next exercise.
+- The noun is approved and ticked for that frame, by rule 3, and is never one whose recall is due,
+  even after "Later". Of the rest, it's one that you've never missed if there is one, and then the
+  earliest in the tables. If no noun will do, there's no example.
+- If your forms fit several classes, as in "class 1 or 3", each gets an example. If one of them has
+  no noun that will do, none does, since by rule 2 the page mustn't pick one out.
 
 ### Recalls
 
@@ -188,7 +204,6 @@ To check it all, run `stet prove --thorough`, and then `stet test --thorough --s
   due passes nothing.
 - A recall whose date has come, but which the tables can't supply, is listed as "waiting for the
   tables", with its noun's class hidden.
-- A fill-in shows the sentence's other forms, as in a drill, even if one of them is due next.
 - A noun that's spelled anew is a new noun, with no history.
 - Any change to the tables replaces the exercise, as does practice in another tab. An answer that was
   waiting isn't counted.
