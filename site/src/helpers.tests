@@ -18,6 +18,11 @@ pub fn small_course(frame: Int, words: [Str]) -> Course {
   }
 }
 
+// Two nouns of class 5, two of class 7 and one of class 11, in that order.
+pub fn five_nouns() -> Course {
+  small_course(arrived, ["ikhadi", "iphasela", "isicelo", "isiguli", "ucingo"])
+}
+
 pub fn open_with(course: Course) -> BrowserTab {
   tab = open_blank_tab()
   tab.store(:local, "tables", json.encode(course))
@@ -49,6 +54,10 @@ pub fn skip_to(tab: BrowserTab, word: Str) {
   }
 
   panic("the noun never came up")
+}
+
+pub fn click_all(tab: BrowserTab, steps: [Str]) {
+  for step in steps { tab.click(step) }
 }
 
 // Types over each blank in turn, pressing Enter after it.

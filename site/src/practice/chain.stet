@@ -1,13 +1,15 @@
 // Draws a sentence as a chain, with a thread from the noun to each word that depends on it.
 import browser
+import ../rules/classes { Link }
 import ../rules/pattern { Hole }
 import ../rules/course { Sentence }
 import ../rules/diagnosis { Answer, fits }
 import ../store
 import ./session { Blank }
 
-// `answers` has one for each blank once they can be shown as right or wrong.
-pub view Chain(sentence: Sentence, answers: List<Answer>?) {
+// `answers` has one for each blank once they can be shown as right or wrong. The forms of the
+// `hidden` links are left out even then.
+pub view Chain(sentence: Sentence, answers: List<Answer>?, hidden: List<Link> = []) {
   words = sentence.frame.pattern.words
   first = words.find_where(word => word.hole is not none) else 0
   last = words.find_last_where(word => word.hole is not none) else 0
@@ -21,7 +23,7 @@ pub view Chain(sentence: Sentence, answers: List<Answer>?) {
       >
         <span class="letters" lang="zu">
           {word.before}
-          <Filling sentence={sentence} position={position} answers={answers}/>
+          <Filling sentence={sentence} position={position} answers={answers} hidden={hidden}/>
           {word.after}
         </span>
         match word.hole {
@@ -35,11 +37,13 @@ pub view Chain(sentence: Sentence, answers: List<Answer>?) {
   <p class="translation">{sentence.english()}</p>
 }
 
-view Filling(sentence: Sentence, position: Size, answers: List<Answer>?) {
+view Filling(sentence: Sentence, position: Size, answers: List<Answer>?, hidden: List<Link>) {
   concords = store.concords else return
   word = sentence.frame.pattern.words[position]
   right = word.filling(concords, sentence.noun.word, sentence.noun.class)
   found = session.blanks.find_where(blank => blank.position == position)
+  is_hidden = word.link() is some(link) and hidden.has(link)
+  is_asked = session.blanks.any(blank => blank.word.hole == word.hole)
 
   if found is some(index) {
     if answers?.get(index) is some(answer) {
@@ -55,8 +59,8 @@ view Filling(sentence: Sentence, position: Size, answers: List<Answer>?) {
         is_first={index == 0}
       />
     }
-  } else if answers is none and session.blanks.any(blank => blank.word.hole == word.hole) {
-    // This word has the form that's being asked for, and would give it away.
+  } else if is_hidden or (is_asked and answers is none) {
+    // This word would give away a recall that's due, or the form that's being asked for.
     <span class="muted">"…"</span>
   } else if word.hole is not none {
     <b class={if word.hole == Hole.noun { "noun" } else { "given" }}>

@@ -1,9 +1,11 @@
 // The exercises that drill or recall one weakness.
+import ../calendar
 import ../recall_status { recall_status }
 import ../rules/classes { Link }
 import ../rules/course { Noun, Sentence }
 import ../rules/diagnosis { Answer }
 import ../rules/explanation { explain_class, explain_form, name_of }
+import ../rules/recalls { links_to_hide }
 import ../rules/record { Weakness, drill_steps }
 import ../rules/rounds { Outcome }
 import ../rules/schedule { recalls_to_learn }
@@ -54,12 +56,13 @@ pub view RecallBar(recall: Recall) {
 
 pub view FillIn(sentence: Sentence, link: Link) {
   live answers: List<Answer>? = if session.mark is some(:form(answer, _)) { [answer] } else { none }
+  live hidden = links_to_hide(store.record, sentence, link, calendar.today)
   concords = store.concords else return
   class = sentence.noun.class
 
   <form class="work" on.submit={session.check()}>
     <h1>"This noun is in class {class.number}. Fill in its {link.name} form."</h1>
-    <Chain sentence={sentence} answers={@answers}/>
+    <Chain sentence={sentence} answers={@answers} hidden={@hidden}/>
     if session.mark is none { <CheckRow/> }
   </form>
   if session.mark is some(:form(answer, is_right)) {

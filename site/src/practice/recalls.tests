@@ -1,6 +1,8 @@
 import json
 import test_tabs { BrowserTab, css, open_blank_tab, open_tab, wait }
-import ../helpers { answer, arrived, come_back_on, feedback, open_with, skip_to, small_course }
+import ../helpers {
+  answer, arrived, click_all, come_back_on, feedback, open_with, skip_to, small_course,
+}
 import ../rules/classes { Row }
 import ../store { Learner }
 
@@ -9,10 +11,6 @@ with test_tabs
 const words: List<Str> = ["ikhadi", "isiguli", "umphathi"]
 
 fn open_practice() -> BrowserTab { open_with(small_course(arrived, words)) }
-
-fn click_all(tab: BrowserTab, steps: [Str]) {
-  for step in steps { tab.click(step) }
-}
 
 // Answers a round's sentence wrongly, and leaves the drill that follows.
 fn miss(tab: BrowserTab, word: Str, forms: [Str] = ["sa", "si"]) {

@@ -1,8 +1,14 @@
 // Which recalls are due, and in what order, of those that the tables can supply.
-import ./course { Course }
+import ./classes { Link }
+import ./course { Course, Sentence }
 import ./dealer { can_drill }
 import ./record { Record, Weakness }
 import ./schedule { Day }
+
+// What she has never missed has no recall, though its empty schedule would be due at once.
+pub fn is_recall_due(record: Record, weakness: Weakness, today: Day) -> Bool {
+  record.mistakes.has(weakness) and record.schedule(weakness).is_due(today)
+}
 
 // Nouns come first, since a form's recall tells her a noun's class.
 pub fn due_recalls(record: Record, course: Course, today: Day) -> List<Weakness> {
@@ -51,4 +57,11 @@ pub fn next_recall_day(record: Record, course: Course, today: Day) -> Day? {
     .filter(weakness => can_drill(course, weakness))
     .filter_map(weakness => record.schedule(weakness).next_day(today))
     .min()
+}
+
+// The links whose forms a fill-in leaves out, since showing one would give its recall away.
+pub fn links_to_hide(record: Record, sentence: Sentence, asked: Link, today: Day) -> List<Link> {
+  sentence.frame.pattern.links.filter(
+    link => link != asked and is_recall_due(record, :form(sentence.noun.class, link), today)
+  )
 }
