@@ -9,6 +9,9 @@
 
 p { margin: 0 }
 .zulu { font-size: 1.35rem }
+.example { overflow-wrap: anywhere }
+.example [lang] { font-size: 1.15rem }
+.example b { color: var(--thread) }
 .swap { display: flex; align-items: center; gap: 0.6rem }
 
 .swap > span:not(.sr-only) {

@@ -1,9 +1,11 @@
 // The main exercise, in which the noun is swapped and the learner repairs the sentence.
 import icons { Icon }
+import ../calendar
 import ../rules/classes { Class }
-import ../rules/course { Noun, Sentence }
+import ../rules/course { Frame, Noun, Sentence }
 import ../rules/dealer { Swap }
 import ../rules/diagnosis { Answer }
+import ../rules/examples { examples_for }
 import ../rules/explanation { explain_sentence, explain_shared }
 import ../rules/record { MarkedSentence }
 import ../rules/rounds { Outcome, outcome_of }
@@ -45,7 +47,9 @@ pub view Repair(swap: Swap) {
       </CheckRow>
     }
   </form>
-  if session.mark is some(:sentence(marked)) { <SentenceFeedback marked={marked}/> }
+  if session.mark is some(:sentence(marked)) {
+    <SentenceFeedback frame={swap.after.frame} marked={marked}/>
+  }
   if session.mark is some(:shared(marked, named)) {
     <SharedFeedback marked={marked} named={named}/>
   }
@@ -79,10 +83,11 @@ view NounChip(noun: Noun, ...span) {
   <span ...><b lang="zu">{noun.word}</b><small>{noun.meaning}</small></span>
 }
 
-view SentenceFeedback(marked: MarkedSentence) {
+view SentenceFeedback(frame: Frame, marked: MarkedSentence) {
   MarkedSentence { noun, answers, verdict, .. } = marked
 
   <Feedback outcome={outcome_of(verdict)} explanation={explain_sentence(marked)}>
+    <Examples frame={frame} marked={marked}/>
     if verdict is :unclear {
       <ClassQuestion noun={noun} on.pick={session.settle(value)}/>
     }
@@ -90,6 +95,19 @@ view SentenceFeedback(marked: MarkedSentence) {
       if verdict is not :unclear { <Evidence own={noun.class} answers={answers}/> }
     }
   </Feedback>
+}
+
+view Examples(frame: Frame, marked: MarkedSentence) {
+  course = store.course else return
+  examples = examples_for(course, store.record, frame, marked, calendar.today)
+
+  for example in examples key example.noun.word {
+    <p class="example">
+      "Compare class {example.noun.class.number}: "
+      <span lang="zu"><Highlighted sentence={example}/></span>
+      " {example.english()}"
+    </p>
+  }
 }
 
 view SharedFeedback(marked: MarkedSentence, named: Class?) {
