@@ -128,7 +128,7 @@ def try_each_screen(page, name, tables, has_swap):
     form = {"form": [tables["nouns"][0]["class"], "subject"]}
     assert "Fill in its" in page.open(f"{name}, a drill", tables, missed_everything(tables, form))
     page.browser.call("Input.insertText", text="x")
-    page.click(CHECK)
+    assert "…" in page.click(CHECK)
 
     overdue = with_recalls_in(missed_everything(tables), days=-5)
     is_sentence = "Repair the words" in page.open(f"{name}, a recall", tables, overdue)
@@ -152,6 +152,15 @@ with open_site() as browser:
         page.click(ANOTHER)
 
     one_way = with_class_7_accepting_5(all_ticked([7] * 499 + [5]), page.concords)
+
+    # Each swap starts with class 7's forms, and she has missed all 499 of its nouns.
+    page.open("an example", one_way, with_recalls_in(missed_everything(one_way), days=5))
+    assert "Compare class 7: Igama000 sakho sifikile" in page.click(CHECK)
+    page.open("no example", one_way, with_recalls_in(missed_everything(one_way), days=-5))
+    page.click(LATER)
+    verdict = page.click(CHECK)
+    assert "One mistake, about the noun" in verdict and "Compare class" not in verdict
+
     for name, tables, has_swap in [
         ("classes with the same forms", all_ticked([4, 9] * 250), False),
         ("classes that share no frame", with_classes_apart(all_ticked([5, 7] * 250)), False),
