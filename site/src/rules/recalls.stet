@@ -61,7 +61,31 @@ pub fn next_recall_day(record: Record, course: Course, today: Day) -> Day? {
 
 // The links whose forms a fill-in leaves out, since showing one would give its recall away.
 pub fn links_to_hide(record: Record, sentence: Sentence, asked: Link, today: Day) -> List<Link> {
+  claim every link: Link {
+    form = Weakness.form(sentence.noun.class, link)
+    result.has(link)
+      == (link != asked
+        and sentence.frame.pattern.links.has(link)
+        and record.mistakes.has(form)
+        and record.schedule(form).is_due(today))
+  }
+
   sentence.frame.pattern.links.filter(
     link => link != asked and is_recall_due(record, :form(sentence.noun.class, link), today)
   )
+}
+
+// The harm is to show her the answer to a recall that's waiting, whichever tables it comes from.
+pub proof fn hides_each_waiting_form(
+  record: Record,
+  course: Course,
+  sentence: Sentence,
+  asked: Link,
+  today: Day,
+) {
+  claim every link in sentence.frame.pattern.links {
+    if due_recalls(record, course, today).has(:form(sentence.noun.class, link)) {
+      link == asked or links_to_hide(record, sentence, asked, today).has(link)
+    }
+  }
 }
