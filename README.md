@@ -129,6 +129,16 @@ the right noun, answers, tables and date, and show what comes back, is only test
 - The list of due recalls has, once each, just those that are due and that the tables can supply.
   Nouns come first, and then the longest overdue. The next date is the earliest that they can
   supply.
+- The forms listed for a fill-in to hide are just its sentence's other forms whose recalls are due.
+  Drawing "…" for them is only tested.
+
+**Examples**
+
+- A wrong class has one example for each class that you followed or named, if each has a noun that
+  will do, and otherwise has none. No other verdict has any, and nor has an unclear sentence.
+- An example keeps the frame, with a noun from the tables that's approved, ticked and not due. Of
+  those in its class, it's the earliest that you've never missed, or else the earliest.
+- Unless you named the class, the examples are of all the classes that fit your answers, or of none.
 
 **Exercises**
 
@@ -174,6 +184,8 @@ trusted, so one that's edited by hand can say anything.
 - That days are the browser's dates, and that a tab doesn't pass a recall on a day when another has
   missed, drilled or recalled that weakness.
 - What's hidden until a recall is answered, and that a class's question and tiles fit on a phone.
+- That an example's wording and forms are right, that it saves nothing, that it goes with its
+  exercise or when its noun falls due, and that it wraps on a phone.
 - That a record from before there were recalls opens with its counts.
 - How often review comes, and the order of a drill's steps. Which swaps the dealer prefers is
   compared with a slow model.
@@ -204,6 +216,10 @@ To check it all, run `stet prove --thorough`, and then `stet test --thorough --s
   due passes nothing.
 - A recall whose date has come, but which the tables can't supply, is listed as "waiting for the
   tables", with its noun's class hidden.
+- An example may have the noun that the swap started from. Only a noun's recall keeps it out, so it
+  may show a form whose recall is due, as the corrected sentence and "Look up the forms" may.
+- A fill-in hides a form by its class and link, so it shows another link that's spelled the same.
+  The look-up and the legend's "ikhadi lakho lifikile" still show in a drill, and after an answer.
 - A noun that's spelled anew is a new noun, with no history.
 - Any change to the tables replaces the exercise, as does practice in another tab. An answer that was
   waiting isn't counted.
