@@ -75,14 +75,17 @@ the page works at once, but a teacher should read them before anyone learns from
 
 ### Proved
 
-These hold for any tables and any answers, in each call that returns. The claims are in
-site/src/rules/, and they stop there: that the screens call the right one of these functions, pass it
-the right noun, answers, tables and date, and show what comes back, is only tested.
+These hold for any tables and any answers, unless the page stops with an error. The proofs cover the
+rules in site/src/rules/, and not the screens. That a screen uses the right rule, gives it the right
+noun, answers and date and the latest tables, and then shows and saves the result, is only tested.
+
+**One case is known to fail there.** A tab that couldn't save the tables can miss another tab's
+changes, and go on dealing a noun that has been withdrawn. REVIEWS.md has the steps.
 
 **Forms**
 
-- A spelling is right just when it's one of those in its class's cell. The form that the page shows
-  is the cell's first, and a form that you type as the table has it is read as that form.
+- A spelling is right just when it's one of those in its class's cell, and the page shows the cell's
+  first. If you type one of the table's spellings for that link, it's read as you typed it.
 
 **Verdicts**
 
@@ -90,34 +93,35 @@ the right noun, answers, tables and date, and show what comes back, is only test
   mistake to that noun and none to anything else, and makes that noun the drill.
 - The verdict on it names every class that fits all the answers, and no other. If nothing that you
   wrote tells two classes apart, no verdict drawn from your forms picks out one of them.
-- If no class fits throughout, you're asked just when another class has all your right answers, or
-  more of your answers than the noun's own has. Otherwise your forms are blamed.
+- If no class fits throughout, the sentence is unclear just when another class has all your right
+  answers, or more of your answers than the noun's own has. Otherwise your forms are blamed.
 - When forms are blamed, each wrong one counts once, and the noun doesn't. Of those, the one that
   you've missed most is drilled, unless the noun's own drill is under way.
-- A right sentence adds no mistake, and an unclear one changes nothing until it's settled. Naming the
-  noun's class then blames your forms, and naming another is one mistake about the noun.
-- Only an unclear sentence can be settled, and what comes back can't be settled again. That the page
-  keeps what comes back, in place of the question, is only tested.
+- A right sentence adds no mistake.
+- An unclear sentence changes nothing until you name a class. Naming the noun's own blames your
+  forms, and naming another is one mistake about the noun. That you can name one only once is only
+  tested.
 
 **Progress**
 
 - A sentence that follows a wrong class is recorded once, under all the classes that fit it, or
   under the one that you named when asked. Nothing else adds to the classes that you reach for.
 - Each line of that list adds up just the records that have exactly its classes, so "class 1 or 3"
-  never counts toward class 1. The lists leave out only nouns that have left the tables, or their
-  class, and that one leaves out learned nouns too.
+  never counts toward class 1.
+- The lists leave out only nouns that have been deleted, respelled or moved to another class. The
+  classes that you reach for also leave out nouns that you've learned.
 - A weakness is mended just by the third right answer in a row in its own drill, or by passing its
-  recall, and never by a sentence in a round or a drill. A mistake about it undoes the run, and the
-  mending.
+  recall. Repairing a sentence mends nothing, except in a recall. A mistake about the weakness undoes
+  the run, and the mending.
 - Adding a sentence to a round adds one bead, and one to its outcome's total.
 
 **Recalls**
 
 - A weakness is learned just when three recalls have been passed. Only an answer to its own recall
   passes one, and only on a day when it's due. Any mistake about it leaves none passed.
-- It's due 1 day after a mistake, 3 after the first pass and 7 after the second, and from then on.
-  It is never due on a day when it has been missed, drilled or recalled, whatever the clock has
-  done.
+- A recall falls due 1 day after a mistake, 3 after the first pass and 7 after the second, and stays
+  due if you're late. It's never due on a day when that weakness has been missed, drilled or
+  recalled, whatever the clock has done.
 - An answer to a step of its drill puts it off to the next day if it was due, and otherwise leaves
   its date. No answer changes the recalls of anything but what was asked and what was missed.
 - A recall that's due is passed by any answer that's counted and isn't a mistake about that
@@ -131,30 +135,33 @@ the right noun, answers, tables and date, and show what comes back, is only test
   supply.
 - The forms listed for a fill-in to hide are just its sentence's other forms whose recalls are due.
   Drawing "…" for them is only tested.
+- None of this says that you passed a recall unaided. Another exercise, or the chart of forms, may
+  have just shown you its answer.
 
 **Examples**
 
-- A wrong class has one example for each class that you followed or named, if each has a noun that
-  will do, and otherwise has none. No other verdict has any, and nor has an unclear sentence.
 - An example keeps the frame, with a noun from the tables that's approved, ticked and not due. Of
   those in its class, it's the earliest that you've never missed, or else the earliest.
+- "One mistake, about the noun" has an example for each class that you followed or named, or none if
+  one of those classes has no such noun. No other verdict has any. Nor has a sentence that's still
+  unclear, or a right one, even if its recall then asks for the class and you name a wrong one.
 - Unless you named the class, the examples are of all the classes that fit your answers, or of none.
 
 **Exercises**
 
-- Every noun and frame in an exercise is an approved one from the tables that the dealer was given,
-  and every sentence is a ticked pair. That includes a drill's choices, of which just one is right.
+- Every noun and frame in an exercise is an approved one from the tables, and every sentence is a
+  ticked pair. That includes a drill's choices, of which just one is right.
 - A swap keeps its frame, and leaves something to repair. Every frame has at least two kinds of link.
 - A swap is dealt whenever the tables allow one, and so is a drill's next step or a recall, which is
   about its weakness. A noun's recall is a sentence, unless there's no swap into that noun.
-- A review sentence has a noun or a form that's still open, and is found whenever there is one with
-  another noun than the last.
+- When the round goes back to a weakness, its sentence has a noun or a form that's still open. One is
+  found if there's any such swap, other than into the noun that you've just had.
 - Saving, approving or deleting a noun or a frame changes no other, apart from that noun's ticks. A
   saved noun is in just the frames that were ticked for it.
-- Saving a noun or a frame is refused just when it's already listed, or when it or its ticks are no
-  longer what its form was opened on. Saving a row of linking forms changes just the cells that she
-  changed. That the editors pass in what she saw, and ask before they save over a change, is only
-  tested.
+- Saving a noun or a frame is refused just when it's already listed, or when it or its ticks have
+  changed since the teacher opened it. A frame counts as listed only if its text is exactly the same.
+  That she's asked before saving over a change is only tested.
+- Saving a row of linking forms changes just the cells that she changed.
 
 ### Checked by the compiler
 
