@@ -68,3 +68,86 @@ Each of these was seen, and none breaks a written rule.
 - A frame that differs from another by just a doubled space is saved as a second frame.
 - At 320 pixels wide, the chip for *imininingwane* runs off its card. At 360 it fits.
 - The address /index.html shows "There's nothing at this address."
+
+## 9 January 2027, a second review, at ad39f65
+
+One bug was found. Like the first review's, it takes full storage and two tabs, but it's about the
+learner's progress, and it loses answers. No proved rule failed, and the first bug is still there to
+be fixed, since the code hasn't changed.
+
+### What was tried
+
+All of it was on the built site, in Chromium, and most of it where the first review didn't look.
+
+- About 14,000 random steps in two tabs, with the teacher editing while an agent practiced and the
+  days went by. They had 1,866 answers and 468 saved forms. Each save kept just what its form showed,
+  no unapproved sentence was seen, and nothing stopped with an error.
+- Progress that couldn't be saved, and a browser that blocks storage altogether.
+- The keyboard alone, held keys, a burst of typing on a slow processor, taps, double taps and a phone
+  keyboard's composed text. Whole words, capitals and hyphens in every starter frame.
+- Back and reload during a form, a question and a cell's edit. Coming back to a cached page after a
+  noun was withdrawn. Odd addresses, unknown time zones, and long words at 320 to 390 pixels.
+- Files with a byte order mark, other encodings, missing or extra fields, and ticks for no noun.
+  Quotes and markup in a noun, through a saved file. Copying, pasting and clearing cells.
+- A year's record on 500 nouns and 100 frames, where the slowest step took 0.15 s. With 2,000 nouns
+  it took 0.96 s.
+
+### Bug: after one failed save of progress, a tab loses later answers and passes a missed recall
+
+The tables are those of the first review's bug. In both inputs, tabs A and B are on Practice, and the
+site's storage has been filled, as with a large value under another key. Use "Another sentence" to
+reach each noun in a round.
+
+**Input 1.** There's no record yet.
+
+1. In A, answer "la" and "li" for *ikhadi*. It says "Your changes couldn't be saved on this device."
+   Press Dismiss.
+2. Free the storage. In B, answer one sentence, which is saved, and close B.
+3. In A, answer "la" and "li" for *isicelo*, *isiguli* and *ucingo*, leaving each drill.
+4. Look at Progress in A, and reload.
+
+**The right answer.** The three mistakes are kept, since there's room, as they are if B answers
+nothing. Failing that, the page says that it still isn't saving.
+
+**What it did.** No notice showed after step 1. Progress listed the three nouns and their recalls,
+under "It's kept in this browser." After the reload it had just B's sentence, and no mistakes.
+
+**Input 2.** *Isicelo*'s first recall is overdue, and *ikhadi*'s third is due today.
+
+1. In A, pass *isicelo*'s recall, which can't be saved. Stay on its verdict.
+2. Free the storage. In B, pass *isicelo*'s recall, and fail *ikhadi*'s with "sa" and "si".
+3. In A, press Next, and answer "la" and "li".
+
+**The right answer.** *Ikhadi* has no recall until tomorrow. By README.md's rule 5, none passes on a
+day when she has missed that weakness "in any tab".
+
+**What it did.** A dealt "Recall 3 of 3", and then said "3 of 3 passed · learned". Storage kept B's
+0 of 3.
+
+### For the owner to decide
+
+Each of these was seen, and none breaks a written rule.
+
+1. **Should a paste go by its class numbers?** Whole rows for classes 1, 2, 5, 6, 7 and 8, each with
+   its number, were pasted at the first cell. The last four overwrote classes 3 to 6, with "Changed
+   32 cells. 6 cells can't be edited." The right "Ikhadi lakho lifikile" was then a mistake that
+   followed class 3. Ctrl+Z doesn't undo it, and restoring the starter would take her nouns too.
+2. **Should correcting a linking form reset its record?** With class 7's possessive mistyped as "se",
+   an agent's "sa" was a mistake. Once the cell was put right, the mistake, its drill and its recall
+   stayed. And a learned form stayed learned after its spelling was changed.
+3. **Should respelling a noun warn that its history goes?** Changing *ikhadi* to *Ikhadi* took its
+   mistake and its recall off Progress, and said only "Saved". The two count as one noun when she
+   adds one.
+4. **Should "Save over it" bring back a spelling that another tab corrected?** One tab changed
+   *ikadi* to *ikhadi* while another had its form open. Saving over that left both approved and
+   ticked. README.md says so, but the question says that saving "replaces" the other change.
+
+### Small things
+
+- At 360 pixels wide, "Look up the forms" shows no form until it's scrolled sideways, and nothing
+  shows that it can be.
+- A cell that's being typed in is dropped without a word by Back or a reload. So is one that can't
+  be saved, such as "Se", when she goes to Practice.
+- A no-break space between two of a frame's words with holes, as pasted text can have, is refused
+  with "should have just one [ and then one ]".
+- A file in UTF-16 or Windows-1252 is refused as "empty".
