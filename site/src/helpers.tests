@@ -3,12 +3,17 @@ import json
 import test_tabs { BrowserTab, css, open_blank_tab, wait }
 import time
 import ./rules/course { Course }
+import ./rules/record { Record }
 import ./rules/starter_course { starter_course }
+import ./store { Learner }
 
 // The starter's frames, by position.
 pub const blocked = 0
 pub const arrived = 1
 pub const send = 4
+
+// The day on which a test's clock starts.
+pub const march_1 = 20_878
 
 pub fn small_course(frame: Int, words: [Str]) -> Course {
   Course {
@@ -76,4 +81,12 @@ pub fn come_back_on(tab: BrowserTab, day: Int) {
   wait(24h * (day - time.date(Clock.now()).day))
   tab.show()
   tab.visit("/")
+}
+
+pub fn open_with_record(course: Course, record: Record) -> BrowserTab {
+  tab = open_blank_tab()
+  tab.store(:local, "tables", json.encode(course))
+  tab.store(:local, "learner", json.encode(Learner { record }))
+  tab.visit("/")
+  tab
 }
