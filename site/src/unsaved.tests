@@ -1,7 +1,11 @@
 // What a tab does with changes that it couldn't save.
+import json
 import test_tabs { BrowserTab, css, open_blank_tab, open_tab }
-import ./helpers { answer, click_all, five_nouns, march_1, open_with, open_with_record, skip_to }
+import ./helpers {
+  answer, click_all, five_nouns, march_1, open_with, open_with_record, saved_course, skip_to,
+}
 import ./rules/record { Record }
+import ./store { Learner }
 
 with test_tabs
 
@@ -124,7 +128,7 @@ test "a tab that couldn't save doesn't pass a recall that another has missed" {
     == ["ikhadi Class 5 · 2 mistakes 0 of 3 passed · next on Mar 2, 2027"]
 }
 
-fn withdrawn(tab: BrowserTab) -> List<Text> {
+fn withdrawn_in(tab: BrowserTab) -> List<Text> {
   five_nouns().nouns
     .map(noun => Text(noun.word))
     .filter(word => not tab.is_checked("Approve {word}"))
@@ -135,13 +139,13 @@ test "unsaved tables are dropped once another tab saves, and later changes are s
   tab = open_with(five_nouns())
   tab.set_storage_full(true)
   click_all(tab, ["Tables", "Approve ucingo"])
-  expect alerts(tab) == [tables_unsaved] and withdrawn(tab) == ["ucingo"]
+  expect alerts(tab) == [tables_unsaved] and withdrawn_in(tab) == ["ucingo"]
   tab.set_storage_full(false)
   is_heard = each(true, false)
   in_other_tab(tab, is_heard, other => click_all(other, ["Tables", "Approve ikhadi"]))
 
   if not is_heard { tab.click("Tables") }
-  expect alerts(tab) == [tables_dropped] and withdrawn(tab) == ["ikhadi"]
+  expect alerts(tab) == [tables_dropped] and withdrawn_in(tab) == ["ikhadi"]
   tab.click("Practice")
   for _ in 0..20 {
     expect not tab.texts(css(".swap b")).has("ikhadi")
@@ -150,7 +154,104 @@ test "unsaved tables are dropped once another tab saves, and later changes are s
 
   other = open_tab("/?screen=tables")
   click_all(tab, ["Tables", "Approve isiguli"])
-  expect withdrawn(other) == ["ikhadi", "isiguli"] and alerts(tab) == [tables_dropped]
+  expect withdrawn_in(other) == ["ikhadi", "isiguli"] and alerts(tab) == [tables_dropped]
   tab.click("Dismiss")
   expect alerts(tab).is_empty()
+}
+
+// A slow model of one tab's progress or tables. `seen` is what was saved when it last looked.
+data Held<T> { seen: T, shown: T, was_dropped: Bool = false }
+
+fn follow<T: Equal + Copy + Owned>(edit held: Held<T>, saved: T) {
+  if saved == held.seen { return }
+  held = Held {
+    seen: saved,
+    shown: saved,
+    was_dropped: held.was_dropped or held.shown != held.seen,
+  }
+}
+
+// Progress is how many sentences she has answered, and the tables are the nouns that are withdrawn.
+data Model { answers: Held<Int>, withdrawn: Held<List<Text>> }
+
+type Deed = answer | switch_card | switch_request | dismiss
+
+data Step { is_second_tab: Bool, deed: Deed, is_full: Bool, is_heard: Bool }
+
+fn expect_as_modeled(tab: BrowserTab, model: Model) {
+  Model { answers, withdrawn } = model
+  var expected = List<Str>()
+  if answers.shown != answers.seen { expected.push(answers_unsaved) }
+  if answers.was_dropped { expected.push(answers_dropped) }
+  if withdrawn.shown != withdrawn.seen { expected.push(tables_unsaved) }
+  if withdrawn.was_dropped { expected.push(tables_dropped) }
+  tab.click("Tables")
+  expect alerts(tab) == expected and withdrawn_in(tab) == withdrawn.shown
+  click_all(tab, ["Practice", "Another sentence"])
+  expect alerts(tab) == expected and tab.is_visible("{answers.shown} of 10 sentences")
+  expect tab.texts(css(".swap b")).all(word => not withdrawn.shown.has(word))
+}
+
+fn carry_out(tab: BrowserTab, deed: Deed, edit model: Model) {
+  match deed {
+    :answer => {
+      word = tab.texts(css(".swap .new b"))[0]
+      class = five_nouns().noun(word)?.class else panic("it's in the tables")
+      concords = five_nouns().concords
+      answer(tab, [concords.form(class, :possessive), concords.form(class, :subject)])
+      tab.click("Next")
+      model.answers.shown += 1
+    }
+    :switch_card | :switch_request => {
+      word = if deed is :switch_card { "ikhadi" } else { "isicelo" }
+      click_all(tab, ["Tables", "Approve {word}"])
+      was = copy model.withdrawn.shown
+      model.withdrawn.shown = if was.has(word) {
+        was.filter(other => other != word)
+      } else {
+        (was + [word]).sorted()
+      }
+    }
+    :dismiss => {
+      while tab.count("Dismiss") > 0 { tab.click(css("[role=alert]:last-child button")) }
+      (model.answers.was_dropped, model.withdrawn.was_dropped) = (false, false)
+    }
+  }
+}
+
+test "whenever saves fail, each tab shows what's saved or says that it doesn't" (steps: [Step; 9]) {
+  set_time_limit(5m)
+  tabs = [open_with(five_nouns()), open_blank_tab(browser: "other")]
+  copy_storage(tabs[0], tabs[1], true)
+  tabs[1].visit("/")
+  var saved_answers = 0, saved_withdrawn = List<Text>()
+  fresh = Model { answers: Held { seen: 0, shown: 0 }, withdrawn: Held { seen: [], shown: [] } }
+  var models = [fresh, fresh]
+  for step in steps {
+    (at, other) = if step.is_second_tab { (1, 0) } else { (0, 1) }
+    follow(edit models[at].answers, saved_answers)
+    follow(edit models[at].withdrawn, saved_withdrawn)
+    expect_as_modeled(tabs[at], models[at])
+
+    tabs[at].set_storage_full(step.is_full)
+    carry_out(tabs[at], step.deed, edit models[at])
+    tabs[at].set_storage_full(false)
+    if not step.is_full and step.deed is not :dismiss {
+      (saved_answers, saved_withdrawn) = (models[at].answers.shown, models[at].withdrawn.shown)
+      (models[at].answers.seen, models[at].withdrawn.seen) = (saved_answers, saved_withdrawn)
+    }
+
+    expect_as_modeled(tabs[at], models[at])
+    learner = json.decode<Learner>(tabs[at].stored(:local, "learner") else "\{}")
+    course = saved_course(tabs[at]) else panic("the tables were saved")
+    expect learner.rounds.beads.size == saved_answers
+    expect course.nouns.filter(noun => not noun.is_approved).map(noun => Text(noun.word))
+      == saved_withdrawn
+
+    copy_storage(tabs[at], tabs[other], step.is_heard)
+    if step.is_heard {
+      follow(edit models[other].answers, saved_answers)
+      follow(edit models[other].withdrawn, saved_withdrawn)
+    }
+  }
 }
