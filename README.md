@@ -46,6 +46,12 @@ the page works at once, but a teacher should read them before anyone learns from
    "…" there, even after you answer.
 9. **An example changes nothing** in your record, your round or your recalls, and none shows while
    the page is still asking for a noun's class.
+10. **No answer or change to the tables goes unsaved without the page saying so.** A tab keeps what
+    it couldn't save, under an alert on every screen that can't be dismissed, and saves it with its
+    next change of either kind, if there's room.
+11. **A failed save never lets a tab deal what another has withdrawn, or pass a recall that another
+    has missed that day.** Once another tab has saved progress, or tables, what's saved wins. This
+    tab drops its unsaved changes of that kind, says so until you dismiss that, and carries on.
 
 ### Examples
 
@@ -78,9 +84,6 @@ the page works at once, but a teacher should read them before anyone learns from
 These hold for any tables and any answers, unless the page stops with an error. The proofs cover the
 rules in site/src/rules/, and not the screens. That a screen uses the right rule, gives it the right
 noun, answers and date and the latest tables, and then shows and saves the result, is only tested.
-
-**One case is known to fail there.** A tab that couldn't save the tables can miss another tab's
-changes, and go on dealing a noun that has been withdrawn. REVIEWS.md has the steps.
 
 **Forms**
 
@@ -165,8 +168,8 @@ changes, and go on dealing a noun that has been withdrawn. REVIEWS.md has the st
 
 ### Checked by the compiler
 
-The page saves only through four functions in store.stet, and only the function that asks "Replace
-the tables" calls the one that replaces them. Those claims are in app.stet. That the other three
+The page saves only through three functions in store.stet, and only the function that asks "Replace
+the tables" calls the one that replaces them. Those claims are in app.stet. That the other two
 refuse while the tables can't be read, and that the answer has to be yes, is only tested.
 
 ### Checked as it runs
@@ -185,7 +188,8 @@ trusted, so one that's edited by hand can say anything.
 - That a round's summary shows only sentences that the tables still make.
 - That the teacher's forms and files keep just what she approved and ticked, and that a changed form
   asks before Escape, Back or a reload discards it.
-- That she's told, on every screen, when storage can't be read or the tables can't be saved.
+- That she's told, on every screen, when storage can't be read.
+- Rules 10 and 11. Two tabs whose saves fail or go unheard at random are compared with a slow model.
 - The fourth rule, including in a tab that was open and didn't hear of the damage.
 - That recalls come between the drill and the round, add no beads, and wait after "Later".
 - That days are the browser's dates, and that a tab doesn't pass a recall on a day when another has
@@ -230,6 +234,11 @@ To check it all, run `stet prove --thorough`, and then `stet test --thorough --s
 - A noun that's spelled anew is a new noun, with no history.
 - Any change to the tables replaces the exercise, as does practice in another tab. An answer that was
   waiting isn't counted.
+- Nothing is merged. One answer that another tab saves drops all of this tab's unsaved answers, and
+  one change to the tables drops all its unsaved changes to them. Closing or reloading the tab loses
+  them too, without asking.
+- Tabs know only what's saved. A withdrawal or a missed recall that couldn't be saved holds just in
+  its own tab, and a tab that was frozen doesn't notice a change that has since been undone.
 - Anyone at the browser may edit the tables.
 - A form is joined on as it's written, so a stem that begins with a vowel is left to the teacher's
   ticks.
@@ -256,7 +265,7 @@ To check it all, run `stet prove --thorough`, and then `stet test --thorough --s
 
 site/src/rules/ has no state or views, and is best read from diagnosis.stet, record.stet,
 schedule.stet and course.stet. practice/, progress/ and tables/ are the three screens, store.stet is
-what's saved, and calendar.stet has today's date.
+what's saved, kept.stet is what a tab does when it can't save, and calendar.stet has today's date.
 
 The page uses Stet's look, data_table and its grid, dialog, tabs, toasts, uploads and icons. It
 leaves these parts out:

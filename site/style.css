@@ -77,6 +77,35 @@ main.flow { max-width: 64rem }
   background: var(--background);
 }
 
+/* A failed save is reported under the header, wherever she has scrolled to. Whatever is brought into
+   view stays clear of the most room that those alerts can take. */
+html:has(.save-alerts > *) { --alerts-height: 6.5rem; scroll-padding-top: calc(4.5rem + var(--alerts-height)) }
+html:has(.save-alerts > * + *) { --alerts-height: 13rem }
+
+.save-alerts {
+  position: sticky;
+  top: 3.25rem;
+  z-index: 9;
+  display: grid;
+  gap: 0.25rem;
+  max-height: var(--alerts-height);
+  overflow-y: auto;
+  background: var(--paper);
+}
+
+.save-alerts:not(:has(*)) { display: none }
+
+.save-alerts .alert {
+  margin: 0;
+  padding: 0.5rem 0.75rem;
+  border: 1px solid;
+  font-size: 0.875rem;
+  line-height: 1.35;
+}
+
+.dropped { display: flex; justify-content: space-between; align-items: center; gap: 0.75rem }
+.dropped button { flex: none }
+
 .alert { max-width: none }
 .panel > * { margin-block: 0 }
 .forms td { padding-block: 0.25rem }

@@ -11,7 +11,6 @@ import ./tables/tables { Tables }
 claim never uses Storage.set except [
   store.change_tables,
   store.change_learner,
-  store.forget_learner,
   store.replace_tables,
 ]
 
@@ -59,15 +58,43 @@ view StorageAlerts() {
       "The saved tables couldn’t be read, so nothing can be practiced or edited. "
       "Open your teacher’s file again, under Tables."
     </p>
-  } else if store.are_tables_unsaved {
-    <p class="alert danger" role="alert">
-      "The latest changes to the tables couldn’t be saved in this browser, and will go when this "
-      "tab is closed or reloaded. To keep them, save them to a file, under Tables."
-    </p>
   }
   if store.is_progress_unreadable {
     <p class="alert danger" role="alert">
       "Your saved progress couldn’t be read, so it has started again."
     </p>
   }
+  <div class="save-alerts"><SaveAlerts/></div>
+}
+
+view SaveAlerts() {
+  if store.is_progress_unsaved {
+    <p class="alert danger" role="alert">
+      "Your latest answers couldn’t be saved in this browser, and will go when this tab is closed "
+      "or reloaded."
+    </p>
+  }
+  if store.are_tables_unsaved {
+    <p class="alert danger" role="alert">
+      "The latest changes to the tables couldn’t be saved in this browser, and will go when this "
+      "tab is closed or reloaded. To keep them, save them to a file, under Tables."
+    </p>
+  }
+  if store.was_progress_dropped {
+    <Dropped on.dismiss={store.dismiss_dropped_progress()}>
+      "Another tab has saved progress, so this tab’s unsaved answers were dropped."
+    </Dropped>
+  }
+  if store.were_tables_dropped and store.course is not none {
+    <Dropped on.dismiss={store.dismiss_dropped_tables()}>
+      "Another tab has saved tables, so this tab’s unsaved changes to the tables were dropped."
+    </Dropped>
+  }
+}
+
+view Dropped(children: view(), on.dismiss) {
+  <div class="alert warning dropped" role="alert">
+    <span>children()</span>
+    <button class="small" on.click={on.dismiss()}>"Dismiss"</button>
+  </div>
 }

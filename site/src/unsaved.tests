@@ -1,6 +1,7 @@
 // What a tab does with changes that it couldn't save.
 import json
-import test_tabs { BrowserTab, css, open_blank_tab, open_tab }
+import random
+import test_tabs { BrowserTab, css, open_blank_tab, open_tab, wait }
 import ./helpers {
   answer, click_all, five_nouns, march_1, open_with, open_with_record, saved_course, skip_to,
 }
@@ -159,6 +160,42 @@ test "unsaved tables are dropped once another tab saves, and later changes are s
   expect alerts(tab).is_empty()
 }
 
+test "a change that finds another tab's save is made to that, and says what was dropped" {
+  tab = open_with(five_nouns())
+  tab.set_storage_full(true)
+  click_all(tab, ["Tables", "Approve ucingo"])
+  tab.set_storage_full(false)
+  in_other_tab(tab, false, other => click_all(other, ["Tables", "Approve ikhadi"]))
+  tab.click("Approve isiguli")
+  expect alerts(tab) == [tables_dropped] and withdrawn_in(tab) == ["ikhadi", "isiguli"]
+  tab.reload()
+  expect withdrawn_in(tab) == ["ikhadi", "isiguli"]
+}
+
+test "Progress doesn't say that unsaved answers are kept" {
+  tab = open_with_unsaved_answer()
+  tab.click("Progress")
+  expect tab.texts(css("main > header p")) == ["The latest is only in this tab."]
+  click_all(tab, ["Tables", "Approve ucingo", "Progress"])
+  expect tab.texts(css("main > header p")) == ["It’s kept in this browser."]
+}
+
+test "on a phone, the alerts are in view wherever she has scrolled to" {
+  set_time_limit(120s)
+  tab = open_with_unsaved_answer()
+  tab.resize(360, 740)
+  tab.set_storage_full(true)
+  click_all(tab, ["Tables", "Approve ucingo"])
+  tab.scroll_by("Approve ucingo", 0.0, 2000.0)
+  wait(1s)
+  (header, strip) =
+    (tab.bounding_box(css(".shell > header")), tab.bounding_box(css(".save-alerts")))
+  expect alerts(tab) == [answers_unsaved, tables_unsaved] and tab.bounding_box(css("h1")).y < 0.0
+  for box in tab.bounding_boxes(css("[role=alert]")) {
+    expect header.y + header.height <= box.y and box.y + box.height <= strip.y + strip.height + 0.5
+  }
+}
+
 // A slow model of one tab's progress or tables. `seen` is what was saved when it last looked.
 data Held<T> { seen: T, shown: T, was_dropped: Bool = false }
 
@@ -219,8 +256,20 @@ fn carry_out(tab: BrowserTab, deed: Deed, edit model: Model) {
   }
 }
 
-test "whenever saves fail, each tab shows what's saved or says that it doesn't" (steps: [Step; 9]) {
+// A run takes seconds, so there's a fixed number of them. Nine steps can't finish a round.
+fn drawn_steps(seed: Int) -> List<Step> {
+  var rng = random.new(seed)
+  List.filled_by(9, _ => Step {
+    is_second_tab: rng.below(2) == 0,
+    deed: Deed.all[rng.below(Deed.all.size)],
+    is_full: rng.below(2) == 0,
+    is_heard: rng.below(2) == 0,
+  })
+}
+
+test "whenever saves fail, each tab shows what's saved or says that it doesn't" {
   set_time_limit(5m)
+  steps = drawn_steps(each(0..40))
   tabs = [open_with(five_nouns()), open_blank_tab(browser: "other")]
   copy_storage(tabs[0], tabs[1], true)
   tabs[1].visit("/")

@@ -27,7 +27,16 @@ action ask_to_forget() {
 pub view Progress() {
   <title>"Progress · Zulu Agreement Chains"</title>
   <header>
-    <hgroup><h1>"Your progress"</h1><p>"It’s kept in this browser."</p></hgroup>
+    <hgroup>
+      <h1>"Your progress"</h1>
+      <p>
+        if store.is_progress_unsaved {
+          "The latest is only in this tab."
+        } else {
+          "It’s kept in this browser."
+        }
+      </p>
+    </hgroup>
     if store.course is not none {
       <button class="ghost" on.click={ask_to_forget()}>"Start over"</button>
     }
