@@ -1,5 +1,9 @@
 import test_tabs { BrowserTab, css }
-import ../helpers { answer, arrived, feedback, open_at, saved_course, skip_to }
+import extra/data_table/clipboard_text
+import ../helpers {
+  answer, arrived, click_all, feedback, five_nouns, open_at, open_with, saved_course, skip_to,
+}
+import ../rules/classes { Class, Link }
 
 with test_tabs
 
@@ -44,4 +48,60 @@ test "a cell that isn't a form is refused, with the reason" {
   tab.reload()
   tab.click("Linking forms")
   expect tab.count(css("td", text: "lwa")) == 1
+}
+
+fn open_grid() -> BrowserTab {
+  tab = open_with(five_nouns())
+  click_all(tab, ["Tables", "Linking forms"])
+  tab
+}
+
+// Columns count from 0, which is Class.
+fn cell(class: Class, column: Int) -> Text {
+  css("tbody tr[aria-rowindex='{Int(class) + 2}'] td:nth-child({column + 1})")
+}
+
+fn paste_at(tab: BrowserTab, class: Class, column: Int, text: Str) {
+  tab.click(cell(class, column))
+  tab.paste(css(":focus"), text)
+}
+
+fn saved_rows(tab: BrowserTab) -> List<Row> {
+  saved_course(tab)?.concords.rows else panic("the tables were saved")
+}
+
+// A class's whole row, with its number, as a spreadsheet has it. Only its note isn't the starter's.
+fn whole_row(class: Class) -> Text {
+  row = five_nouns().concords.row(class)
+  forms = Link.all.map(link => Text(row.cell(link)))
+  "{class.number}\t{row.prefix}\tpasted\t{forms.join("\t")}"
+}
+
+fn refusal(tab: BrowserTab) -> List<Text> { tab.texts(css("[role=tabpanel] [role=alert]")) }
+
+test "a sheet that skips a class is refused, and one that doesn't is taken" {
+  tab = open_grid()
+  paste_at(tab, :c1, 0, [Class.c1, :c2, :c5, :c6, :c7, :c8].map(whole_row).join("\n"))
+  expect saved_rows(tab) == five_nouns().concords.rows
+  expect refusal(tab) == ["Nothing was pasted, since class 5 would land on class 3’s row."]
+
+  paste_at(tab, :c5, 0, "{whole_row(:c5)}\r\n{whole_row(:c6)}\r\n")
+  expect refusal(tab).is_empty()
+    and saved_rows(tab) == five_nouns().concords.rows
+      .map(row => if row.class is :c5 | :c6 { Row { ..row, holds: "pasted" } } else { row })
+}
+
+test "rows that are copied from the grid go back only where they came from" {
+  tab = open_grid()
+  tab.click(cell(:c5, 0))
+  for key in ["shift+down", "shift+end", "ctrl+c"] { tab.press(key) }
+  copied = tab.copied() else panic("the rows were copied")
+  expect clipboard_text.read(copied).map(texts => texts[0]) == ["C5", "C6"]
+
+  paste_at(tab, :c7, 0, copied)
+  expect saved_rows(tab) == five_nouns().concords.rows
+  expect refusal(tab) == ["Nothing was pasted, since class 5 would land on class 7’s row."]
+
+  paste_at(tab, :c5, 0, copied.replace("leli", "lelo"))
+  expect refusal(tab).is_empty() and saved_rows(tab)[4].demonstrative == "lelo"
 }
