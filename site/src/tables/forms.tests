@@ -1,3 +1,4 @@
+import random { Rng }
 import test_tabs { BrowserTab, css }
 import extra/data_table/clipboard_text
 import ../helpers {
@@ -104,4 +105,51 @@ test "rows that are copied from the grid go back only where they came from" {
 
   paste_at(tab, :c5, 0, copied.replace("leli", "lelo"))
   expect refusal(tab).is_empty() and saved_rows(tab)[4].demonstrative == "lelo"
+}
+
+// What a sheet may have in its Class column for a row that lands on `class`, and the class that it
+// names. Most are right, so that a paste of several rows often is.
+fn drawn_entry(class: Class, edit rng: Rng) -> (Text, Class?) {
+  named = if rng.below(5) == 0 { Class.all[rng.below(Class.all.size)] } else { class }
+  match rng.below(12) {
+    0 => ("", none)
+    1 => ("{class.number}x", none)
+    2 | 3 => ("C{named.number}", named)
+    4 => (" class {named.number} ", named)
+    else => ("{named.number}", named)
+  }
+}
+
+test "however it's selected, a pasted row that names its class changes no other" {
+  set_time_limit(5m)
+  tab = open_grid()
+  var rng = random.new(each(0..4))
+  for turn in 0..20 {
+    (height, left) = (1 + rng.below(3), if rng.below(4) == 0 { 1 } else { 0 })
+    top = rng.below(Class.all.size - height + 1)
+    var expected = saved_rows(tab), lines = List<Text>(), is_refused = false
+    for at in top..top + height {
+      (entry, named) = drawn_entry(Class.all[at], edit rng)
+      lines.push("{entry}\tpaste {turn}")
+      if left == 0 {
+        expected[at].prefix = "paste {turn}"
+        is_refused = is_refused or named != Class.all[at]
+      } else {
+        (expected[at].prefix, expected[at].holds) = (entry.trim(), "paste {turn}")
+      }
+    }
+
+    // She may have selected back to the corner, so that it isn't the cell that she began at.
+    if rng.below(2) == 0 {
+      tab.click(cell(Class.all[top], left))
+    } else {
+      tab.click(cell(Class.all[top + height - 1], left + 1))
+      for key in ["shift+left"] + List.filled(height - 1, "shift+up") { tab.press(key) }
+    }
+
+    before = saved_rows(tab)
+    tab.paste(css(":focus"), lines.join("\n"))
+    expect saved_rows(tab) == (if is_refused { before } else { expected })
+    expect refusal(tab).is_empty() != is_refused
+  }
 }
