@@ -52,6 +52,9 @@ the page works at once, but a teacher should read them before anyone learns from
 11. **A failed save never lets a tab deal what another has withdrawn, or pass a recall that another
     has missed that day.** Once another tab has saved progress, or tables, what's saved wins. This
     tab drops its unsaved changes of that kind, says so until you dismiss that, and carries on.
+12. **A pasted row that names its class never changes another class.** If a paste covers the Class
+    column, each entry there has to name the row that it lands on, as "5", "C5" or "Class 5".
+    Otherwise all of it is refused, and the first that doesn't is named.
 
 ### Examples
 
@@ -190,6 +193,7 @@ trusted, so one that's edited by hand can say anything.
   asks before Escape, Back or a reload discards it.
 - That she's told, on every screen, when storage can't be read.
 - Rules 10 and 11. Two tabs whose saves fail or go unheard at random are compared with a slow model.
+- Rule 12, on pastes that are drawn at random.
 - The fourth rule, including in a tab that was open and didn't hear of the damage.
 - That recalls come between the drill and the round, add no beads, and wait after "Later".
 - That days are the browser's dates, and that a tab doesn't pass a recall on a day when another has
@@ -256,6 +260,8 @@ To check it all, run `stet prove --thorough`, and then `stet test --thorough --s
 - If a frame has the same link twice, that form's drill asks for the first, and hides the other.
 - If another tab renames a noun or rewords a frame while its form is open, saving over that adds the
   form's as a second one.
+- A paste that doesn't cover the Class column goes by position, so a sheet that skips a class
+  overwrites the wrong rows unless its numbers are pasted with it.
 - Nothing can be undone in the tables. Deleting a noun or a frame asks first, and changing a cell
   doesn't. A phone may not ask before it reloads a form that hasn't been saved.
 - With 500 nouns and 100 frames, a step takes about a quarter of a second at most, whether they allow

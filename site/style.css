@@ -98,7 +98,7 @@ html:has(.save-alerts > * + *) { --alerts-height: 13rem }
 .save-alerts .alert {
   margin: 0;
   padding: 0.5rem 0.75rem;
-  border: 1px solid;
+  border: 1px solid var(--input);
   font-size: 0.875rem;
   line-height: 1.35;
 }
@@ -121,3 +121,11 @@ td [lang="zu"], input[lang="zu"] { font-size: 1.05rem }
 
 /* Focusing the grid scrolls all of it into view, which would move a cell from under a double click. */
 .forms:hover, .forms:hover [role="grid"] { scroll-margin-block: -20rem }
+
+/* A refused paste is reported in view, in place of the grid's news of the one before. */
+.refusal { position: sticky; bottom: 0.25rem; z-index: 5; border: 1px solid var(--input); pointer-events: none }
+.grid-news:has(+ .refusal) { display: none }
+
+@media (max-width: 40rem) {
+  .refusal { bottom: 3.75rem }
+}

@@ -107,6 +107,15 @@ test "rows that are copied from the grid go back only where they came from" {
   expect refusal(tab).is_empty() and saved_rows(tab)[4].demonstrative == "lelo"
 }
 
+test "one class number isn't spread over the rows that are selected" {
+  tab = open_grid()
+  tab.click(cell(:c5, 0))
+  for key in ["shift+down", "shift+right"] { tab.press(key) }
+  tab.paste(css(":focus"), "5")
+  expect saved_rows(tab) == five_nouns().concords.rows
+  expect refusal(tab) == ["Nothing was pasted, since class 5 would land on class 6’s row."]
+}
+
 // What a sheet may have in its Class column for a row that lands on `class`, and the class that it
 // names. Most are right, so that a paste of several rows often is.
 fn drawn_entry(class: Class, edit rng: Rng) -> (Text, Class?) {
@@ -135,7 +144,7 @@ test "however it's selected, a pasted row that names its class changes no other"
         expected[at].prefix = "paste {turn}"
         is_refused = is_refused or named != Class.all[at]
       } else {
-        (expected[at].prefix, expected[at].holds) = (entry.trim(), "paste {turn}")
+        (expected[at].prefix, expected[at].holds) = (entry, "paste {turn}")
       }
     }
 
