@@ -83,6 +83,18 @@ pub fn come_back_on(tab: BrowserTab, day: Int) {
   tab.visit("/")
 }
 
+// These nouns' first recalls are due on 1 March. The first has been due the longest.
+pub fn record_with_due(course: Course, words: [Str]) -> Record {
+  var record = Record()
+  for at, word in words {
+    noun = course.noun(word) else panic("it's in the tables")
+    record.mark_class(noun, :c15, march_1 - words.size + at)
+  }
+
+  record.leave_drill()
+  record
+}
+
 pub fn open_with_record(course: Course, record: Record) -> BrowserTab {
   tab = open_blank_tab()
   tab.store(:local, "tables", json.encode(course))
