@@ -97,21 +97,21 @@ fn catch_up() -> Bool {
 // come before its summary too, whose sentences could give them away.
 pub fn deal() {
   _ = catch_up()
-  _ = calendar.read_clock()
+  today = calendar.read_clock()
   course = store.course else return show(none)
   var rng = random.new(Random.below(1 << 48))
-  if dealer.deal_drill(course, store.record, @previous, edit rng) is some(step) {
+  if dealer.deal_drill(course, store.record, today, @previous, edit rng) is some(step) {
     return show(step, drilling: store.record.drill?.weakness)
   }
 
   if @next_recall is some(weakness) {
-    step = dealer.deal_recall(course, store.record, weakness, @previous, edit rng)
+    step = dealer.deal_recall(course, store.record, today, weakness, @previous, edit rng)
     number = store.record.schedule(weakness).passed + 1
     return show(step, recalling: Recall { weakness, number })
   }
 
   if store.rounds.is_full() { return show(none) }
-  swap = dealer.deal_swap(course, store.record, @previous, edit rng)
+  swap = dealer.deal_swap(course, store.record, today, @previous, edit rng)
   show(swap.map(found => Exercise.repair(found)))
 }
 

@@ -3,6 +3,7 @@ import random { Rng }
 import ./classes { Class, Concords, Link }
 import ./course { Course, Frame, Noun, Sentence }
 import ./record { Drill, Record, Weakness, membership_of }
+import ./schedule { Day }
 
 // One frame with two nouns. The learner is given `before`, and has to make it into `after`.
 pub data Swap { before: Sentence, after: Sentence }
@@ -75,9 +76,43 @@ spec fn has_open_weakness(record: Record, sentence: Sentence) -> Bool {
     or any link in sentence.frame.pattern.links { record.is_open(:form(sentence.noun.class, link)) }
 }
 
+spec fn awaits_recall(record: Record, noun: Noun, today: Day) -> Bool {
+  weakness = Weakness.noun(noun.word, noun.class)
+  record.mistakes.has(weakness) and record.schedule(weakness).is_due(today)
+}
+
+// The harm is to show the class of a noun whose recall is due. That's never done by a choice, and
+// by a sentence only if every noun that could take its place is due too.
+spec fn spares_due_nouns(course: Course, record: Record, today: Day, exercise: Exercise) -> Bool {
+  match exercise {
+    :repair(swap) => not awaits_recall(record, swap.before.noun, today) or every other: Swap {
+      if is_fair(course, other) and other.after == swap.after {
+        awaits_recall(record, other.before.noun, today)
+      }
+    }
+    :fill_in(sentence, link) => not awaits_recall(record, sentence.noun, today)
+      or every other: Sentence {
+        if uses_form(course, other, sentence.noun.class, link) {
+          awaits_recall(record, other.noun, today)
+        }
+      }
+    :pick_classmate(_, choices) => every choice in choices {
+      not awaits_recall(record, choice, today)
+    }
+    :name_class(_) => true
+  }
+}
+
 // A sentence for the round. If it can, it has another noun and another frame than `previous`.
-pub fn deal_swap(course: Course, record: Record, previous: Sentence?, edit rng: Rng) -> Swap? {
+pub fn deal_swap(
+  course: Course,
+  record: Record,
+  today: Day,
+  previous: Sentence?,
+  edit rng: Rng,
+) -> Swap? {
   claim if result is some(swap) { is_fair(course, swap) }
+  claim if result is some(swap) { spares_due_nouns(course, record, today, :repair(swap)) }
   claim if result is none {
     every swap: Swap { not is_fair(course, swap) }
   }
@@ -141,11 +176,19 @@ fn review_swap(course: Course, record: Record, previous: Sentence?, edit rng: Rn
 }
 
 // The next step of her drill. It's none if she has none, or if the tables no longer allow it.
-pub fn deal_drill(course: Course, record: Record, previous: Sentence?, edit rng: Rng) -> Exercise? {
+pub fn deal_drill(
+  course: Course,
+  record: Record,
+  today: Day,
+  previous: Sentence?,
+  edit rng: Rng,
+) -> Exercise? {
   claim (result is not none) == (record.drill is some(drill) and can_drill(course, drill.weakness))
   claim if result is some(exercise) and record.drill is some(drill) {
     is_drill_of(course, drill.weakness, exercise)
   }
+
+  claim if result is some(exercise) { spares_due_nouns(course, record, today, exercise) }
 
   // A sentence can't finish a drill, so she would be stuck on one at the last step.
   claim if result is some(:repair(_)) { record.drill?.steps_done == 1 }
@@ -159,6 +202,7 @@ pub fn deal_drill(course: Course, record: Record, previous: Sentence?, edit rng:
 pub fn deal_recall(
   course: Course,
   record: Record,
+  today: Day,
   weakness: Weakness,
   previous: Sentence?,
   edit rng: Rng,
@@ -169,6 +213,7 @@ pub fn deal_recall(
   }
 
   claim if result is some(:name_class(noun)) { has_no_swap(course, noun) }
+  claim if result is some(exercise) { spares_due_nouns(course, record, today, exercise) }
 
   deal_step(course, record, Drill { weakness, steps_done: sentence_step }, previous, edit rng)
 }

@@ -34,7 +34,7 @@ fn step_of(course: Course, weakness: Weakness, steps_done: Int, seed: u8) -> Exe
     for _ in 0..steps_done { record.mark_class(noun, class, today) }
   }
 
-  deal_drill(course, record, none, edit rng)
+  deal_drill(course, record, today, none, edit rng)
 }
 
 test "a swap is one of the course's frames with two of its nouns, and needs repair" (
@@ -44,7 +44,7 @@ test "a swap is one of the course's frames with two of its nouns, and needs repa
 ) {
   course = course_without(nouns, frames)
   var rng = random.new(seed)
-  dealt = deal_swap(course, Record(), none, edit rng)
+  dealt = deal_swap(course, Record(), today, none, edit rng)
   expect (dealt is not none) == has_swap(course)
   swap = dealt else return
   expect is_from(course, swap.before) and is_from(course, swap.after)
@@ -63,7 +63,7 @@ test "with just two nouns and one frame approved, a swap is dealt whenever they 
   for second in 0..course.nouns.size {
     for first in 0..second {
       for at in 0..course.nouns.size { course.nouns[at].is_approved = at == first or at == second }
-      is_dealt = deal_swap(course, Record(), none, edit rng) is not none
+      is_dealt = deal_swap(course, Record(), today, none, edit rng) is not none
       expect is_dealt == has_swap(course)
       if is_dealt { dealt += 1 }
     }
@@ -75,7 +75,7 @@ test "with just two nouns and one frame approved, a swap is dealt whenever they 
 test "there's no swap among nouns that take the same forms" {
   nouns = starter_course().nouns.filter(noun => noun.class is :c4 | :c9)
   var rng = random.new(1)
-  expect deal_swap(Course { ..starter_course(), nouns }, Record(), none, edit rng) is none
+  expect deal_swap(Course { ..starter_course(), nouns }, Record(), today, none, edit rng) is none
 }
 
 test "every noun comes up, never twice running, and a missed one comes up most" {
@@ -84,7 +84,8 @@ test "every noun comes up, never twice running, and a missed one comes up most" 
   var previous: Sentence? = none
   record.mark_class(starter_course().noun("imali") else panic("it's a starter noun"), :c1, today)
   for _ in 0..400 {
-    swap = deal_swap(starter_course(), record, previous, edit rng) else panic("there are swaps")
+    swap =
+      deal_swap(starter_course(), record, today, previous, edit rng) else panic("there are swaps")
     expect swap.after.noun != previous?.noun
     started_from.add(swap.before.noun.word)
     seen.get_or_insert(swap.after.noun.word, 0) += 1
@@ -100,7 +101,7 @@ fn count_dealt(total: Int, record: Record, is_wanted: fn(Sentence) -> Bool) -> I
   course = starter_course()
   var rng = random.new(7), previous: Sentence? = none, wanted = 0
   for _ in 0..total {
-    swap = deal_swap(course, record, previous, edit rng) else panic("there are swaps")
+    swap = deal_swap(course, record, today, previous, edit rng) else panic("there are swaps")
     if is_wanted(swap.after) { wanted += 1 }
     previous = swap.after
   }
@@ -154,7 +155,8 @@ test "a missed noun comes back in a sentence that has its class's missed form, i
 test "with nothing missed, a frame never comes twice running" {
   var rng = random.new(7), previous: Sentence? = none
   for _ in 0..200 {
-    swap = deal_swap(starter_course(), Record(), previous, edit rng) else panic("there are swaps")
+    swap =
+      deal_swap(starter_course(), Record(), today, previous, edit rng) else panic("there are swaps")
     expect swap.after.frame != previous?.frame
     previous = swap.after
   }
@@ -279,7 +281,7 @@ test "just the preferred swaps are dealt, and each of them comes up" (
   var unseen = copy preferred
   for times in 0..5000 {
     if times >= 30 and unseen.is_empty() { break }
-    swap = deal_swap(course, record, previous, edit rng) else break
+    swap = deal_swap(course, record, today, previous, edit rng) else break
     expect preferred.has(swap)
     unseen.retain(other => other != swap)
   }
@@ -324,8 +326,8 @@ test "a form's drill changes its frame at each step, if it can" {
   var record = Record(), rng = random.new(3), previous: Sentence? = none
   record.start_drill(:form(:c5, :possessive))
   for _ in 0..50 {
-    some(:fill_in(sentence, _)) =
-      deal_drill(starter_course(), record, previous, edit rng) else panic("it can be drilled")
+    some(:fill_in(sentence, _)) = deal_drill(starter_course(), record, today, previous, edit rng)
+      else panic("it can be drilled")
     expect sentence.frame != previous?.frame and sentence.noun != previous?.noun
     previous = sentence
   }
@@ -348,7 +350,8 @@ test "the classmate is offered beside the class that the noun was taken for" (se
   question = starter_course().noun("umbuzo") else panic("it's a starter noun")
   answers = [Answer { link: :subject, spelling: "u" }, Answer { link: :object, spelling: "m" }]
   _ = record.mark_sentence(starter_course().concords, question, answers, today)
-  expect deal_drill(starter_course(), record, none, edit rng) is some(:pick_classmate(_, choices))
+  expect deal_drill(starter_course(), record, today, none, edit rng)
+      is some(:pick_classmate(_, choices))
     and choices.any(choice => choice.class == :c1)
 }
 
@@ -374,7 +377,8 @@ test "a file of tables with a damaged byte is refused, or else can be practiced"
   bytes[Int(at) % bytes.size] = letter
   course = json.try_decode<Course>(bytes.utf8_lossy()) else return
   var record = Record(), rng = random.new(at)
-  swap = deal_swap(course, record, none, edit rng) else panic("one byte can't spoil every frame")
+  swap =
+    deal_swap(course, record, today, none, edit rng) else panic("one byte can't spoil every frame")
   unrepaired = swap.before.frame.pattern.links.map(link => Answer {
     link,
     spelling: course.concords.form(swap.before.noun.class, link),
@@ -382,7 +386,7 @@ test "a file of tables with a damaged byte is refused, or else can be practiced"
 
   expect record.mark_sentence(course.concords, swap.after.noun, unrepaired, today).verdict
     is :wrong_class(_)
-  expect deal_drill(course, record, none, edit rng) is not none
+  expect deal_drill(course, record, today, none, edit rng) is not none
 }
 
 test "a noun's recall is its drill's sentence, and a form's is its drill's fill-in" (
@@ -393,7 +397,7 @@ test "a noun's recall is its drill's sentence, and a form's is its drill's fill-
   course = course_without(nouns, frames)
   for weakness in [Weakness.noun("umyalezo", :c3), :form(:c5, :object)] {
     var rng = random.new(seed)
-    expect deal_recall(course, Record(), weakness, none, edit rng)
+    expect deal_recall(course, Record(), today, weakness, none, edit rng)
       == step_of(course, weakness, 1, seed)
   }
 }
