@@ -55,6 +55,10 @@ the page works at once, but a teacher should read them before anyone learns from
 12. **A pasted row that names its class never changes another class.** If a paste covers the Class
     column, each entry there has to name the row that it lands on, as "5", "C5" or "Class 5".
     Otherwise all of it is refused, and the first that doesn't is named.
+13. **A noun whose recall is due is kept out of other exercises,** even after "Later". It's never
+    among a drill's choices, and if too few nouns are left, you name the class. A swap starts from
+    it only if no noun that isn't due would do in that frame. A fill-in uses it only if that form
+    has no sentence with a noun that isn't due.
 
 ### Examples
 
@@ -160,6 +164,9 @@ noun, answers and date and the latest tables, and then shows and saves the resul
 - A swap keeps its frame, and leaves something to repair. Every frame has at least two kinds of link.
 - A swap is dealt whenever the tables allow one, and so is a drill's next step or a recall, which is
   about its weakness. A noun's recall is a sentence, unless there's no swap into that noun.
+- When an exercise is dealt, none of a drill's choices is a noun whose recall is due. A swap starts
+  from one only if every swap into that sentence does, and a fill-in has one only if every sentence
+  with that form does. That a drill offers choices whenever enough nouns are left is only tested.
 - When the round goes back to a weakness, its sentence has a noun or a form that's still open. One is
   found if there's any such swap, other than into the noun that you've just had.
 - Saving, approving or deleting a noun or a frame changes no other, apart from that noun's ticks. A
@@ -231,6 +238,10 @@ To check it all, run `stet prove --thorough`, and then `stet test --thorough --s
   due passes nothing.
 - A recall whose date has come, but which the tables can't supply, is listed as "waiting for the
   tables", with its noun's class hidden.
+- A due noun's class can still be seen before its recall. It may be a swap's new noun, whose verdict
+  gives its class, and a swap or a fill-in uses it if no other noun will do. A swap doesn't change
+  its frame to avoid it. An exercise that's showing when a noun falls due stays, as in a tab that's
+  left open overnight, and so does a round's summary.
 - An example may have the noun that the swap started from. Only a noun's recall keeps it out, so it
   may show a form whose recall is due, as the corrected sentence and "Look up the forms" may.
 - A fill-in hides a form by its class and link, so it shows another link that's spelled the same.

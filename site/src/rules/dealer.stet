@@ -2,6 +2,7 @@
 import random { Rng }
 import ./classes { Class, Concords, Link }
 import ./course { Course, Frame, Noun, Sentence }
+import ./recalls { is_recall_due }
 import ./record { Drill, Record, Weakness, membership_of }
 import ./schedule { Day }
 
@@ -118,7 +119,10 @@ pub fn deal_swap(
   }
 
   is_review = rng.below(review_one_in) == 0
-  if is_review and review_swap(course, record, previous, edit rng) is some(swap) { return swap }
+  if is_review and review_swap(course, record, today, previous, edit rng) is some(swap) {
+    return swap
+  }
+
   openings = openings_in(course)
   nouns = shuffled(course.nouns, edit rng).sorted_by(noun => noun.word == previous?.noun.word)
   for at, noun in nouns {
@@ -129,7 +133,7 @@ pub fn deal_swap(
     sentences = shuffled(swappable_sentences(openings, noun), edit rng)
       .sorted_by(sentence => has_same_frame(sentence, previous))
 
-    if first_swap(course, sentences, edit rng) is some(swap) { return swap }
+    if first_swap(course, record, today, sentences, edit rng) is some(swap) { return swap }
   }
 
   none
@@ -137,10 +141,18 @@ pub fn deal_swap(
 
 // A sentence with a noun or a form that's still open, and if it can, with both. It never has the
 // noun of `previous`.
-fn review_swap(course: Course, record: Record, previous: Sentence?, edit rng: Rng) -> Swap? {
+fn review_swap(
+  course: Course,
+  record: Record,
+  today: Day,
+  previous: Sentence?,
+  edit rng: Rng,
+) -> Swap? {
   claim if result is some(swap) {
     is_fair(course, swap) and has_open_weakness(record, swap.after)
   }
+
+  claim if result is some(swap) { spares_due_nouns(course, record, today, :repair(swap)) }
 
   claim if result is none {
     every swap: Swap {
@@ -169,7 +181,7 @@ fn review_swap(course: Course, record: Record, previous: Sentence?, edit rng: Rn
       sentence => (not has_open_form(record, sentence), has_same_frame(sentence, previous))
     )
 
-    if first_swap(course, sentences, edit rng) is some(swap) { return swap }
+    if first_swap(course, record, today, sentences, edit rng) is some(swap) { return swap }
   }
 
   none
@@ -194,7 +206,7 @@ pub fn deal_drill(
   claim if result is some(:repair(_)) { record.drill?.steps_done == 1 }
 
   drill = try record.drill
-  deal_step(course, record, drill, previous, edit rng)
+  deal_step(course, record, today, drill, previous, edit rng)
 }
 
 // A recall is a fill-in or a sentence, as in that weakness's drill. If a noun has no swap, she
@@ -215,23 +227,36 @@ pub fn deal_recall(
   claim if result is some(:name_class(noun)) { has_no_swap(course, noun) }
   claim if result is some(exercise) { spares_due_nouns(course, record, today, exercise) }
 
-  deal_step(course, record, Drill { weakness, steps_done: sentence_step }, previous, edit rng)
+  deal_step(
+    course,
+    record,
+    today,
+    Drill { weakness, steps_done: sentence_step },
+    previous,
+    edit rng,
+  )
 }
 
 fn deal_step(
   course: Course,
   record: Record,
+  today: Day,
   drill: Drill,
   previous: Sentence?,
   edit rng: Rng,
 ) -> Exercise? {
   if not can_drill(course, drill.weakness) { return none }
   match drill.weakness {
-    :noun(word, _) => noun_step(course, record, try course.noun(word), drill.steps_done, edit rng)
+    :noun(word, _) =>
+      noun_step(course, record, today, try course.noun(word), drill.steps_done, edit rng)
     :form(class, link) => {
       sentences = shuffled(sentences_using(course, class, link), edit rng)
       sentence = try sentences.min_by(
-        sentence => (has_same_frame(sentence, previous), sentence.noun.word == previous?.noun.word)
+        sentence => (
+          is_due(record, sentence.noun, today),
+          has_same_frame(sentence, previous),
+          sentence.noun.word == previous?.noun.word,
+        )
       )
 
       :fill_in(sentence, link)
@@ -268,22 +293,24 @@ fn has_sentence_using(course: Course, class: Class, link: Link) -> Bool {
 }
 
 // She picks out another noun of the class, uses the noun in a sentence, and then names its class.
-// If the tables are too small for a step, she names the class there too.
+// If too few nouns are left for a step, she names the class there too.
 fn noun_step(
   course: Course,
   record: Record,
+  today: Day,
   noun: Noun,
   steps_done: Int,
   edit rng: Rng,
 ) -> Exercise {
   proved require is_approved_in(course, noun)
   claim is_drill_of(course, membership_of(noun), result)
+  claim spares_due_nouns(course, record, today, result)
   claim if result is :repair(_) { steps_done == 1 }
   claim if steps_done == 1 and result is not :repair(_) {
     result == :name_class(noun) and has_no_swap(course, noun)
   }
 
-  if steps_done == 0 and classmate_choices(course, record, noun, edit rng) is some(choices) {
+  if steps_done == 0 and classmate_choices(course, record, today, noun, edit rng) is some(choices) {
     return :pick_classmate(noun, choices)
   }
 
@@ -295,7 +322,7 @@ fn noun_step(
       )
     )
 
-    if first_swap(course, sentences, edit rng) is some(swap) { return :repair(swap) }
+    if first_swap(course, record, today, sentences, edit rng) is some(swap) { return :repair(swap) }
   }
 
   :name_class(noun)
@@ -303,17 +330,30 @@ fn noun_step(
 
 // One noun from this noun's class, among nouns from other classes. The classes that she has
 // mistaken it for are offered first, since those are the ones that she has to tell it from.
-fn classmate_choices(course: Course, record: Record, noun: Noun, edit rng: Rng) -> List<Noun>? {
+fn classmate_choices(
+  course: Course,
+  record: Record,
+  today: Day,
+  noun: Noun,
+  edit rng: Rng,
+) -> List<Noun>? {
   claim if result is some(offered) { has_one_classmate(course, noun, offered) }
+  claim if result is some(offered) {
+    every choice in offered { not awaits_recall(record, choice, today) }
+  }
 
-  others = course.nouns.filter(other => other.is_approved and other.word != noun.word)
+  others = course.nouns.filter(
+    other => other.is_approved and other.word != noun.word and not is_due(record, other, today)
+  )
   var choices: List<Noun> = [try rng.choice(others.filter(other => other.class == noun.class))]
   decoys =
     shuffled(others, edit rng).sorted_by(other => not was_mistaken_for(record, noun, other.class))
   for other in decoys {
     invariant choices.size <= 4 and choices.count(choice => choice.class == noun.class) == 1
     invariant every choice in choices {
-      is_approved_in(course, choice) and choice.word != noun.word
+      is_approved_in(course, choice)
+        and choice.word != noun.word
+        and not awaits_recall(record, choice, today)
     }
 
     if choices.size < max_choices and choices.all(chosen => chosen.class != other.class) {
@@ -379,9 +419,16 @@ fn swappable_sentences(openings: [Opening], noun: Noun) -> List<Sentence> {
 }
 
 // A swap into the first of these sentences that can have one. It always leaves something to repair.
-fn first_swap(course: Course, sentences: [Sentence], edit rng: Rng) -> Swap? {
+fn first_swap(
+  course: Course,
+  record: Record,
+  today: Day,
+  sentences: [Sentence],
+  edit rng: Rng,
+) -> Swap? {
   proved require every sentence in sentences { course.allows(sentence) }
   claim if result is some(swap) { is_fair(course, swap) and sentences.has(swap.after) }
+  claim if result is some(swap) { spares_due_nouns(course, record, today, :repair(swap)) }
   claim if result is none {
     every swap: Swap { not (is_fair(course, swap) and sentences.has(swap.after)) }
   }
@@ -391,7 +438,14 @@ fn first_swap(course: Course, sentences: [Sentence], edit rng: Rng) -> Swap? {
       before => not reads_alike(course.concords, after.frame, before.noun.class, after.noun.class)
     )
 
-    if rng.choice(starts) is some(before) { return Swap { before, after } }
+    prove every swap: Swap {
+      if is_fair(course, swap) and swap.after == after { starts.has(swap.before) }
+    }
+
+    not_due = starts.filter(before => not is_due(record, before.noun, today))
+    if rng.choice(if not_due.is_empty() { starts } else { not_due }) is some(before) {
+      return Swap { before, after }
+    }
   }
 
   none
@@ -419,6 +473,11 @@ fn sentences_using(course: Course, class: Class, link: Link) -> List<Sentence> {
   }
 
   found
+}
+
+// Showing such a noun with its forms or its class would give its recall away.
+fn is_due(record: Record, noun: Noun, today: Day) -> Bool {
+  is_recall_due(record, membership_of(noun), today)
 }
 
 fn needs_review(record: Record, noun: Noun) -> Bool {

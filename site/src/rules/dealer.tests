@@ -1,4 +1,5 @@
 import json
+import ../helpers { five_nouns }
 import ./classes { Row }
 import ./course { Frame }
 import ./diagnosis { Answer }
@@ -148,7 +149,7 @@ test "a missed noun comes back in a sentence that has its class's missed form, i
   var record = Record(), rng = random.new(each(0..20))
   miss_form(edit record, :c11, :negative)
   record.mark_class(starter_course().noun("ucingo") else panic("it's a starter noun"), :c1, today)
-  expect review_swap(starter_course(), record, none, edit rng) is some(swap)
+  expect review_swap(starter_course(), record, today, none, edit rng) is some(swap)
     and swap.after.frame.pattern.links.has(:negative)
 }
 
@@ -170,6 +171,7 @@ data DrawnNoun {
   is_withdrawn: Bool,
   is_missed: Bool,
   is_mended: Bool,
+  is_due: Bool,
   unticked: [Bool; 3],
 }
 
@@ -227,9 +229,17 @@ fn best_for_each_noun(swaps: [Swap], cost: fn(Sentence) -> Int) -> List<Swap> {
   )
 }
 
+// A swap starts from a noun that's due only if every swap into its sentence does.
+fn without_needless_due(swaps: [Swap], due: [Text]) -> List<Swap> {
+  swaps.filter(
+    swap => not due.has(swap.before.noun.word)
+      or swaps.all(other => other.after != swap.after or due.has(other.before.noun.word))
+  )
+}
+
 // A slow model of which swaps may be dealt, whether as review or not.
-fn preferred_swaps(course: Course, record: Record, previous: Sentence?) -> List<Swap> {
-  swaps = all_swaps(course)
+fn preferred_swaps(course: Course, record: Record, due: [Text], previous: Sentence?) -> List<Swap> {
+  swaps = without_needless_due(all_swaps(course), due)
   fresh = swaps.filter(swap => swap.after.noun != previous?.noun)
   ordinary = best_for_each_noun(
     if fresh.is_empty() { swaps } else { fresh },
@@ -269,7 +279,14 @@ test "just the preferred swaps are dealt, and each of them comes up" (
   var record = Record(), rng = random.new(seed)
   miss_form(edit record, course.nouns[0].class, missed_link)
   mend_form(edit record, course.nouns[1].class, mended_link)
+  var due = List<Text>()
   for at, noun in course.nouns {
+    if drawn[at].is_due {
+      record.mark_class(noun, :c15, today - 1)
+      due.push(noun.word)
+      continue
+    }
+
     if drawn[at].is_missed { record.mark_class(noun, :c15, today) }
     if drawn[at].is_missed and drawn[at].is_mended {
       record.recall_class(noun, noun.class, today + 1)
@@ -277,7 +294,7 @@ test "just the preferred swaps are dealt, and each of them comes up" (
   }
 
   previous = rng.choice(all_swaps(course))?.after
-  preferred = preferred_swaps(course, record, previous)
+  preferred = preferred_swaps(course, record, due, previous)
   var unseen = copy preferred
   for times in 0..5000 {
     if times >= 30 and unseen.is_empty() { break }
@@ -301,6 +318,28 @@ test "a noun's drill offers one classmate, among approved nouns" (nouns: List<u8
   expect noun.word == "ikhadi" and not choices.has(noun)
   expect choices.count(choice => choice.class == :c5) == 1
   expect choices.all(choice => choice.is_approved)
+}
+
+test "a noun's drill offers choices whenever enough nouns aren't due" (
+  is_due: [Bool; 5],
+  seed: u8,
+) {
+  course = five_nouns()
+  var record = Record(), rng = random.new(seed), free = List<Noun>()
+  for at, noun in course.nouns {
+    if is_due[at] { record.mark_class(noun, :c15, today - 1) } else if at > 0 { free.push(noun) }
+  }
+
+  record.start_drill(:noun("ikhadi", :c5))
+  classes = Set.of(free.map(noun => noun.class))
+  step = deal_drill(course, record, today, none, edit rng)
+  if classes.has(:c5) and classes.size > 1 {
+    expect step is some(:pick_classmate(_, choices))
+      and choices.size == classes.size
+      and choices.all(choice => free.has(choice))
+  } else {
+    expect step == Exercise.name_class(course.nouns[0])
+  }
 }
 
 test "the classmate is one of four, and can be in any place" {
