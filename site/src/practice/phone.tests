@@ -1,8 +1,10 @@
 // On a phone, what she has to read is on the screen.
+import random { Rng }
 import test_tabs { BrowserTab, css, wait }
 import ../helpers {
   answer, feedback, five_nouns, open_with, open_with_record, record_with_due, skip_to,
 }
+import ../rules/classes { Link, Row }
 import ../rules/starter_course { starter_course }
 
 with test_tabs
@@ -39,6 +41,61 @@ test "the verdict that follows a class's question is in view" {
   expect_in_view(tab, [".chain", ".feedback h2"])
 }
 
+// The top and the bottom of what the bars and any alert leave of the window.
+fn clear_part(tab: BrowserTab, height: Int) -> (F64, F64) {
+  is_alerted = tab.count(css("[role=alert]")) > 0
+  above = tab.bounding_box(css(if is_alerted { ".save-alerts" } else { ".shell > header" }))
+  links = tab.bounding_box(css("nav"))
+  (above.y + above.height, if links.y > above.y + above.height { links.y } else { F64(height) })
+}
+
+// The page keeps a margin round what it scrolls to.
+const margin = 16.0
+
+fn expect_verdict_in_view(tab: BrowserTab, height: Int) {
+  (top, bottom) = clear_part(tab, height)
+  headline = tab.bounding_box(css(".feedback h2"))
+  expect top <= headline.y and headline.y + headline.height <= bottom + 0.5
+  if tab.count(css(".chain .form")) == 0 { return }
+  sentence = tab.bounding_box(css(".chain"))
+  expect top <= sentence.y or headline.y + headline.height - sentence.y > bottom - top - margin
+}
+
+// Answers whatever is being asked, usually wrongly.
+fn answer_anyhow(tab: BrowserTab, edit rng: Rng) {
+  if tab.count(css(".classes")) > 0 {
+    return tab.click(css(".classes button:nth-child({1 + rng.below(13)})"))
+  }
+
+  if tab.count(css(".choices")) > 0 { return tab.click(css(".choices button:first-child")) }
+  if rng.below(2) == 0 and tab.count(css(".swap")) > 0 { return tab.click("Check") }
+  answer(tab, List.filled(tab.count(css(".chain input")), ["wa", "li", "x"][rng.below(3)]))
+}
+
+test "in any window, each verdict's headline is in view, and the sentence too if both fit" {
+  set_time_limit(5m)
+  (width, height, is_full) = each(
+    (390, 740, false),
+    (360, 740, true),
+    (320, 480, false),
+    (740, 360, false),
+    (1280, 600, true),
+  )
+
+  var record = record_with_due(starter_course(), ["umphathi", "imali"]), rng = random.new(width)
+  record.start_drill(:form(:c5, :object))
+  tab = open_with_record(starter_course(), record)
+  tab.resize(width, height)
+  tab.set_storage_full(is_full)
+  for _ in 0..16 {
+    answer_anyhow(tab, edit rng)
+    expect_verdict_in_view(tab, height)
+    if tab.count(css(".feedback .primary")) == 0 { continue }
+    tab.press("enter")
+    if rng.below(2) == 0 and tab.is_visible("Leave the drill") { tab.click("Leave the drill") }
+  }
+}
+
 // The headings of the chart's columns that are wholly within it, and clear of the pinned one.
 fn columns_in_view(tab: BrowserTab, chart: Str) -> List<Text> {
   wait(1s)
@@ -63,4 +120,29 @@ test "the look-up opens on forms, and says that there's more to the side" {
   tab.click("Look up the forms")
   expect columns_in_view(tab, "dialog .forms")[..3] == ["Class", "Subject", "Negative"]
   expect tab.is_visible(hint)
+}
+
+test "at any width, a chart of forms opens on forms, says if there's more, and can show it all" {
+  set_time_limit(5m)
+  var course = five_nouns()
+  (width, is_wordy) = each((320, false), (360, true), (700, false), (1280, false), (1280, true))
+  if is_wordy {
+    course.concords.rows =
+      course.concords.rows.map(row => Row { ..row, holds: "a long note ".repeat(3) })
+  }
+
+  tab = open_with(course)
+  tab.resize(width, 740)
+  (control, chart) = each(("Look up the forms", "dialog .forms"), ("Progress", "main .forms"))
+  tab.click(control)
+  var seen = Set.of(columns_in_view(tab, chart))
+  expect seen.has("Class") and Link.all.count(link => seen.has(link.title)) >= 2
+  expect tab.is_visible(hint) == tab.overflows_horizontally(css(chart))
+  for _ in 0..30 {
+    if Link.all.all(link => seen.has(link.title)) and seen.has("Prefix") { return }
+    tab.scroll_by(css(chart), 40.0, 0.0)
+    for heading in columns_in_view(tab, chart) { seen.add(heading) }
+  }
+
+  panic("a column never came into view")
 }
