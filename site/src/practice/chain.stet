@@ -14,7 +14,7 @@ pub view Chain(sentence: Sentence, answers: List<Answer>?, hidden: List<Link> = 
   first = words.find_where(word => word.hole is not none) else 0
   last = words.find_last_where(word => word.hole is not none) else 0
 
-  <div class="chain">
+  <div id="chain" class="chain">
     for position, word in words key position {
       <span
         class="word"

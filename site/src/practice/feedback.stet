@@ -8,10 +8,20 @@ import ./session
 
 // `outcome` is none while the page can't yet tell what went wrong.
 pub view Feedback(outcome: Outcome?, explanation: Explanation, children: view(), aside: view()) {
+  // The focus has just scrolled to the button or the tiles, which on a phone can leave these behind.
+  // The headline goes last, so it's in view even if the corrected sentence doesn't fit with it.
+  task bring_into_view {
+    restart on outcome
+
+    await next_draw()
+    if outcome is not none and not session.blanks.is_empty() { Window.scroll_into_view("chain") }
+    Window.scroll_into_view("headline")
+  }
+
   <section class="feedback is-{outcome?.name else "unclear"}">
     <div class="verdict">
       <div role="status">
-        <h2>
+        <h2 id="headline">
           match outcome {
             some(:right) => <Icon name={icons.check}/>
             some(:wrong_class) => <Icon name={icons.shuffle}/>
