@@ -206,6 +206,8 @@ trusted, so one that's edited by hand can say anything.
 - That days are the browser's dates, and that a tab doesn't pass a recall on a day when another has
   missed, drilled or recalled that weakness.
 - What's hidden until a recall is answered, and that a class's question and tiles fit on a phone.
+- That a new verdict's headline is in view, with the corrected sentence if both fit. That in a narrow
+  window the look-up and Progress's chart begin with the forms, and say that there's more to the side.
 - That an example's wording and forms are right, that it saves nothing, that it goes with its
   exercise or when its noun falls due, and that it wraps on a phone.
 - That a record from before there were recalls opens with its counts.

@@ -12,3 +12,8 @@ mark {
 }
 
 mark small { color: var(--tone); font-size: 0.72rem }
+
+.more { display: flex; justify-content: end; align-items: center; gap: 0.3rem; color: var(--thread); font-weight: 600 }
+
+/* A wider window has room for every column, once a long note wraps. */
+.wraps { white-space: normal }

@@ -1,5 +1,6 @@
 // The table of linking forms, for the learner to read, with those that she has missed marked
 // until they're learned.
+import icons { Icon }
 import extra/data_table
 import ./rules/classes { Concords, Link, Row }
 import ./rules/record { Weakness }
@@ -9,30 +10,46 @@ fn column(field: Str, label: Str) -> data_table.Column {
   data_table.column(field, label, sortable: false)
 }
 
-pub fn form_columns() -> List<data_table.Column> {
+// The notes on a class's nouns come before its forms, unless they would push those out of sight.
+pub fn form_columns(is_narrow: Bool = false) -> List<data_table.Column> {
   class = data_table.Column { ..column("class", "Class"), cell_class: "class-number" }
-  about_nouns: List<data_table.Column> = [
-    class,
-    column("prefix", "Prefix"),
-    column("holds", "Often for"),
-  ]
-  about_nouns + Link.all.map(link => column(link.name, link.title))
+  notes: List<data_table.Column> = [column("prefix", "Prefix"), column("holds", "Often for")]
+  forms = Link.all.map(link => column(link.name, link.title))
+  [class] + (if is_narrow { forms + notes } else { notes + forms })
 }
 
-pub view FormsChart(concords: Concords) {
-  live table = data_table.table(concords.rows, row => row.class.name, form_columns())
+// Whether the chart is wider than the window.
+fn is_window_narrow() -> Bool { Window.matches_media("(max-width: 55rem)") }
 
-  <data_table.Table table={@table} label="Linking forms" cards={false} class="forms pin-first">
-    view cell(row, field) {
-      if Link.from_name(field) is some(link) {
-        <FormCell row={row} link={link}/>
-      } else if field == "class" {
-        "{row.class.number}"
-      } else {
-        <span class="muted">{@table.cell_text(row, field)}</span>
-      }
+pub view FormsChart(concords: Concords) {
+  var is_narrow = is_window_narrow()
+
+  live table =
+    data_table.table(concords.rows, row => row.class.name, form_columns(is_narrow: @is_narrow))
+
+  task follow_the_window {
+    loop {
+      await Window.wait_for(["resize"])
+      @is_narrow = is_window_narrow()
     }
-  </data_table.Table>
+  }
+
+  <div>
+    if @is_narrow {
+      <small class="more">"Scroll sideways for more."<Icon name={icons.arrow_right}/></small>
+    }
+    <data_table.Table table={@table} label="Linking forms" cards={false} class="forms pin-first">
+      view cell(row, field) {
+        if Link.from_name(field) is some(link) {
+          <FormCell row={row} link={link}/>
+        } else if field == "class" {
+          "{row.class.number}"
+        } else {
+          <span class="muted" class.wraps={not @is_narrow}>{@table.cell_text(row, field)}</span>
+        }
+      }
+    </data_table.Table>
+  </div>
 }
 
 view FormCell(row: Row, link: Link) {

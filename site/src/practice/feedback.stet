@@ -8,8 +8,9 @@ import ./session
 
 // `outcome` is none while the page can't yet tell what went wrong.
 pub view Feedback(outcome: Outcome?, explanation: Explanation, children: view(), aside: view()) {
-  // The focus has just scrolled to the button or the tiles, which on a phone can leave these behind.
-  // The headline goes last, so it's in view even if the corrected sentence doesn't fit with it.
+  // The focus has just scrolled to the button or the tiles, which on a phone can leave these
+  // behind. The headline goes last, so it's in view even if the corrected sentence doesn't fit with
+  // it.
   task bring_into_view {
     restart on outcome
 

@@ -125,7 +125,8 @@ test "the look-up opens on forms, and says that there's more to the side" {
 test "at any width, a chart of forms opens on forms, says if there's more, and can show it all" {
   set_time_limit(5m)
   var course = five_nouns()
-  (width, is_wordy) = each((320, false), (360, true), (700, false), (1280, false), (1280, true))
+  (width, is_wordy) =
+    each((320, false), (360, true), (880, false), (890, true), (1280, false), (1280, true))
   if is_wordy {
     course.concords.rows =
       course.concords.rows.map(row => Row { ..row, holds: "a long note ".repeat(3) })
