@@ -234,10 +234,12 @@ To check it all, run `stet prove --thorough`, and then `stet test --thorough --s
   "Later" there leads to the summary, and they come back with the next round.
 - While the page is asking for a noun's class, a recall or a drill's step hasn't been answered yet.
   So there's still nothing to look up, and leaving then counts for nothing. After shared forms, the
-  page doesn't even say that they were right.
+  page doesn't say that they were right, but its heading differs from the one for wrong forms, and a
+  reload gives another try.
 - If the clock has gone back, a new mistake is due the day after the date that it now shows, but
   skips any day on which that weakness was practiced. A right answer to a recall that's no longer
-  due passes nothing.
+  due passes nothing. A recall that was dated while the clock was ahead waits for that date, even
+  once the clock has been put right.
 - A recall whose date has come, but which the tables can't supply, is listed as "waiting for the
   tables", with its noun's class hidden.
 - A due noun's class can still be seen before its recall. It may be a swap's new noun, whose verdict
@@ -248,7 +250,13 @@ To check it all, run `stet prove --thorough`, and then `stet test --thorough --s
   may show a form whose recall is due, as the corrected sentence and "Look up the forms" may.
 - A fill-in hides a form by its class and link, so it shows another link that's spelled the same.
   The look-up and the legend's "ikhadi lakho lifikile" still show in a drill, and after an answer.
-- A noun that's spelled anew is a new noun, with no history.
+  Progress's chart always shows every form, even one whose recall is due.
+- A noun that's spelled anew, even by just a capital, is a new noun. Its mistakes and recalls leave
+  Progress, and the teacher isn't warned.
+- Changing a linking form keeps its record. Mistakes that were counted against a mistyped form stay,
+  with their drill and recalls, and a learned form stays learned under its new spelling.
+- Saved progress that can't be read starts again, under an alert that goes at the next answer. The
+  old text is kept in storage, but the page can't bring it back.
 - Any change to the tables replaces the exercise, as does practice in another tab. An answer that was
   waiting isn't counted.
 - Nothing is merged. One answer that another tab saves drops all of this tab's unsaved answers, and
@@ -272,11 +280,16 @@ To check it all, run `stet prove --thorough`, and then `stet test --thorough --s
   once in four.
 - If a frame has the same link twice, that form's drill asks for the first, and hides the other.
 - If another tab renames a noun or rewords a frame while its form is open, saving over that adds the
-  form's as a second one.
+  form's as a second one, though the question says that it replaces the other change. Frames that
+  differ by just a doubled space are two frames too, so withdrawing one leaves the other.
 - A paste that doesn't cover the Class column goes by position, so a sheet that skips a class
   overwrites the wrong rows unless its numbers are pasted with it.
 - Nothing can be undone in the tables. Deleting a noun or a frame asks first, and changing a cell
   doesn't. A phone may not ask before it reloads a form that hasn't been saved.
+- A cell that's still being typed in isn't a change yet, and Back or a reload drops it without a
+  word. Going to another screen drops one that can't be saved, such as "Se".
+- Two refusals give the wrong reason. A file in UTF-16 or Windows-1252 is called empty, and a frame
+  with a no-break space between two words that have holes is blamed on its brackets.
 - With 500 nouns and 100 frames, a step takes about a quarter of a second at most, whether they allow
   no swap, one or many.
 
