@@ -5,6 +5,7 @@ import test_tabs { BrowserTab, css, open_blank_tab, open_tab, wait }
 import ./helpers {
   answer, click_all, five_nouns, march_1, open_with, open_with_record, saved_course, skip_to,
 }
+import ./rules/course { Course }
 import ./rules/record { Record }
 import ./store { Learner }
 
@@ -178,6 +179,46 @@ test "Progress doesn't say that unsaved answers are kept" {
   expect tab.texts(css("main > header p")) == ["The latest is only in this tab."]
   click_all(tab, ["Tables", "Approve ucingo", "Progress"])
   expect tab.texts(css("main > header p")) == ["It’s kept in this browser."]
+}
+
+test "dropped answers and dropped tables each have a notice, which is dismissed by itself" {
+  tab = open_with(five_nouns())
+  tab.set_storage_full(true)
+  answer_for(tab, "ikhadi", ["la", "li"])
+  click_all(tab, ["Tables", "Approve ucingo"])
+  tab.set_storage_full(false)
+  in_other_tab(tab, true, other => {
+    answer_for(other, "isicelo", ["sa", "si"])
+    click_all(other, ["Tables", "Approve ikhadi"])
+  })
+
+  expect alerts(tab) == [answers_dropped, tables_dropped]
+  tab.click(css("[role=alert]:first-child button"))
+  expect alerts(tab) == [tables_dropped]
+  tab.click("Progress")
+  expect alerts(tab) == [tables_dropped]
+}
+
+test "starting over with storage full forgets only in that tab, until it's reloaded" {
+  tab = open_with(five_nouns())
+  answer_for(tab, "ikhadi", ["sa", "si"])
+  tab.set_storage_full(true)
+  click_all(tab, ["Progress", "Start over", "Forget it all"])
+  expect tab.texts(css(".totals dd")) == ["0", "0", "0", "0"] and alerts(tab) == [answers_unsaved]
+  expect tab.is_visible("The latest is only in this tab.")
+  tab.reload()
+  expect tab.texts(css(".spots b")) == ["ikhadi"] and alerts(tab).is_empty()
+  expect tab.texts(css(".totals dd")) == ["1", "0", "1", "0"]
+}
+
+test "a file has the changes that couldn't be saved, and storage still doesn't" {
+  tab = open_with(five_nouns())
+  tab.set_storage_full(true)
+  click_all(tab, ["Tables", "Approve ucingo", "Save to a file"])
+  file = json.decode<Course>(tab.downloads()[0].body.utf8_lossy())
+  expect file.nouns.map(noun => noun.is_approved) == [true, true, true, true, false]
+  expect file.nouns[4].word == "ucingo"
+  expect saved_course(tab) == five_nouns() and alerts(tab) == [tables_unsaved]
 }
 
 test "on a phone, the alerts are in view wherever she has scrolled to" {

@@ -122,6 +122,18 @@ test "the look-up opens on forms, and says that there's more to the side" {
   expect tab.is_visible(hint)
 }
 
+test "an open look-up puts its forms first when the window narrows" {
+  set_time_limit(120s)
+  headings = css("dialog .forms thead th")
+  tab = open_with(five_nouns())
+  tab.resize(1280, 800)
+  tab.click("Look up the forms")
+  expect tab.texts(headings)[..3] == ["Class", "Prefix", "Often for"] and not tab.is_visible(hint)
+  tab.resize(360, 800)
+  expect columns_in_view(tab, "dialog .forms")[..3] == ["Class", "Subject", "Negative"]
+  expect tab.texts(headings)[7..] == ["Prefix", "Often for"] and tab.is_visible(hint)
+}
+
 test "at any width, a chart of forms opens on forms, says if there's more, and can show it all" {
   set_time_limit(5m)
   var course = five_nouns()

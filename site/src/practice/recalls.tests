@@ -1,7 +1,8 @@
 import json
 import test_tabs { BrowserTab, css, open_blank_tab, open_tab, wait }
 import ../helpers {
-  answer, arrived, click_all, come_back_on, feedback, open_with, skip_to, small_course,
+  answer, arrived, click_all, come_back_on, feedback, open_with, open_with_record, record_with_due,
+  skip_to, small_course,
 }
 import ../rules/classes { Row }
 import ../store { Learner }
@@ -129,6 +130,39 @@ test "naming another class after shared forms is a mistake about the noun, and n
   expect tab.is_visible("0 of 3 in a row") and bar(tab).is_empty()
   expect spots(tab) == ["Open", "umphathi", "Class 1 · 2 mistakes", status(0, 3)]
   expect habits(tab) == ["Class 7", "1 time, for umphathi"]
+}
+
+// Umphathi has one mistake, and its first recall is due on the 1st.
+fn open_manager_due() -> BrowserTab {
+  course = small_course(arrived, words)
+  open_with_record(course, record_with_due(course, ["umphathi"]))
+}
+
+test "shared forms are marked as right, with their diagram, only once she has named a class" {
+  diagram = "The classes that have each of your forms"
+  tab = open_manager_due()
+  answer(tab, ["wa", "u"])
+  expect feedback(tab)[0] == "One more question"
+  expect not tab.is_visible(diagram) and tab.count(css(".chain .right")) == 0
+  tab.click("Class 3")
+  expect feedback(tab) == ["Not that class", "You chose class 3 (a thing). Umphathi is in class 1."]
+  expect tab.is_visible(diagram) and tab.texts(css(".chain .right")) == ["wa", "u"]
+}
+
+test "a class that's named after shared forms isn't counted, if another tab has failed the recall" {
+  tab = open_manager_due()
+  other = open_blank_tab(browser: "other")
+  for key in ["tables", "learner"] { other.store(:local, key, tab.stored(:local, key)) }
+  other.visit("/")
+  answer(tab, ["wa", "u"])
+  answer(other, ["sa", "si"])
+  tab.store(:local, "learner", other.stored(:local, "learner"), is_heard: false)
+  expect feedback(tab)[0] == "One more question"
+  tab.click("Class 3")
+  expect feedback(tab).is_empty()
+  expect tab.is_visible("Drilling the class of umphathi") and tab.is_visible("0 of 3 in a row")
+  expect tab.stored(:local, "learner") == other.stored(:local, "learner")
+  expect spots(tab) == ["Open", "umphathi", "Class 1 · 2 mistakes", status(0, 2)]
 }
 
 test "a slip of form passes the noun's recall, and is drilled at once" {

@@ -92,6 +92,18 @@ test "a sheet that skips a class is refused, and one that doesn't is taken" {
       .map(row => if row.class is :c5 | :c6 { Row { ..row, holds: "pasted" } } else { row })
 }
 
+test "a refusal goes when she next changes a cell" {
+  tab = open_grid()
+  paste_at(tab, :c1, 0, whole_row(:c5))
+  expect refusal(tab) == ["Nothing was pasted, since class 5 would land on class 1’s row."]
+  tab.double_click(css("td", "lolu"))
+  tab.type(css("td input"), "lolo")
+  tab.press("enter")
+  expect refusal(tab).is_empty()
+  expect saved_rows(tab) == five_nouns().concords.rows
+    .map(row => if row.class is :c11 { Row { ..row, demonstrative: "lolo" } } else { row })
+}
+
 test "rows that are copied from the grid go back only where they came from" {
   tab = open_grid()
   tab.click(cell(:c5, 0))
