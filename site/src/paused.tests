@@ -2,7 +2,8 @@
 import json
 import test_tabs { BrowserTab, css, open_tab }
 import ./helpers {
-  answer, arrived, come_back_on, open_at, open_tables_file, open_with, saved_course, small_course,
+  answer, arrived, click_all, come_back_on, open_at, open_tables_file, open_with, saved_course,
+  small_course,
 }
 import ./rules/course { Course }
 import ./rules/starter_course { starter_course }
@@ -190,10 +191,6 @@ type Situation =
   | failed_save
 
 const frame_text = "[noun] [possessive]kho [subject]fikile."
-
-fn click_all(tab: BrowserTab, steps: [Str]) {
-  for step in steps { tab.click(step) }
-}
 
 fn open_in(situation: Situation) -> BrowserTab {
   tab = open_at(arrived, words)

@@ -1,6 +1,6 @@
 // What the page says when its storage can't be read or written.
 import test_tabs { BrowserTab, css, open_blank_tab }
-import ./helpers { arrived, open_at }
+import ./helpers { arrived, click_all, open_at }
 
 with test_tabs
 
@@ -19,14 +19,14 @@ test "she's told that her progress is gone on the screen that she starts at" {
 test "a noun that couldn't be stored isn't said to be saved" {
   tab = open_at(arrived, ["ikhadi", "isiguli"])
   tab.set_storage_full(true)
-  for step in ["Tables", "Edit ikhadi", "Plural in English", "Save"] { tab.click(step) }
+  click_all(tab, ["Tables", "Edit ikhadi", "Plural in English", "Save"])
   expect not tab.is_visible("Saved. It’s in 1 sentence.")
 }
 
 test "the starter can be restored in place of tables that can't be read" {
   tab = open_damaged("tables", "/?screen=tables")
   expect tab.count(css("main [role=alert]")) == 1 and not tab.is_disabled("Restore the starter")
-  for step in ["Restore the starter", "Replace the tables"] { tab.click(step) }
+  click_all(tab, ["Restore the starter", "Replace the tables"])
   expect tab.count(css("main [role=alert]")) == 0
   tab.reload()
   expect tab.count(css("main [role=alert]")) == 0
@@ -53,7 +53,7 @@ test "however the tables are changed, a failed save is reported until one works"
     ["Restore the starter", "Replace the tables"],
   )
 
-  for step in steps { tab.click(step) }
+  click_all(tab, steps)
   expect tab.count(css(".toast")) == 0
   for screen in ["Practice", "Progress", "Tables"] {
     tab.click(screen)
@@ -64,6 +64,6 @@ test "however the tables are changed, a failed save is reported until one works"
   }
 
   tab.set_storage_full(false)
-  for step in ["Edit isiguli", "Save"] { tab.click(step) }
+  click_all(tab, ["Edit isiguli", "Save"])
   expect tab.count(css(".toast")) == 1 and tab.count(css("main [role=alert]")) == 0
 }

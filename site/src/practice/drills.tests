@@ -1,6 +1,6 @@
 import test_tabs { BrowserTab, css }
 import ../helpers {
-  answer, arrived, blocked, feedback, open_at, open_with, send, skip_to, small_course,
+  answer, arrived, blocked, click_all, feedback, open_at, open_with, send, skip_to, small_course,
 }
 import ../rules/classes { Link }
 import ../rules/pattern { Pattern }
@@ -47,9 +47,9 @@ test "a wrong classmate or a wrong class starts the noun's drill again" {
   tab.click("ucingo")
   expect feedback(tab) == ["Not that class", "Ucingo is in class 11. Ikhadi is in class 5."]
   expect tab.texts(css(".classmate b")) == ["iphasela"]
-  for step in ["Next", "iphasela", "Next"] { tab.click(step) }
+  click_all(tab, ["Next", "iphasela", "Next"])
   answer(tab, ["la", "li", "li"])
-  for step in ["Next", "Class 1"] { tab.click(step) }
+  click_all(tab, ["Next", "Class 1"])
   expect feedback(tab)[1] == "You chose class 1 (a person). Ikhadi is in class 5."
   expect drill_bar(tab)[1] == "0 of 3 in a row"
   tab.click("Progress")
@@ -97,7 +97,7 @@ test "a form's drill takes the class's nouns in turn" {
 test "a noun whose class has all the same forms still isn't a classmate" {
   tab = open_at(send, ["imali", "ikhadi", "imiyalezo", "ingane"])
   answer(tab, ["li", "la"])
-  for step in ["Drill the class of imali", "imiyalezo"] { tab.click(step) }
+  click_all(tab, ["Drill the class of imali", "imiyalezo"])
   expect feedback(tab) == ["Not that class", "Imiyalezo is in class 4. Imali is in class 9."]
 }
 
@@ -114,7 +114,7 @@ test "a drill outlasts a reload, until it's left" {
 test "a drill whose noun has lost its approval isn't offered, and the round goes on" {
   tab = open_at(arrived, ["ikhadi", "isiguli", "imali"])
   answer(tab, ["wa", "u"])
-  for step in ["Tables", "Approve ikhadi", "Practice"] { tab.click(step) }
+  click_all(tab, ["Tables", "Approve ikhadi", "Practice"])
   skip_to(tab, "imali")
   answer(tab, ["ya", "i"])
   expect tab.texts(css(".feedback button")) == ["Next"]

@@ -1,6 +1,6 @@
 import json
 import test_tabs { BrowserTab, css, open_tab }
-import ../helpers { answer, arrived, open_at, small_course }
+import ../helpers { answer, arrived, click_all, open_at, small_course }
 import ../rules/classes { Row }
 import ../rules/rounds { Bead }
 import ../store { Learner }
@@ -50,7 +50,7 @@ test "a skipped sentence, an unsettled one and a drill's own add no beads" {
   expect tab.is_visible("0 of 10 sentences")
   tab.double_click("Class 1")
   expect tab.is_visible("1 of 10 sentences")
-  for step in ["Drill the class of isiguli", "Class 7", "Next"] { tab.click(step) }
+  click_all(tab, ["Drill the class of isiguli", "Class 7", "Next"])
   answer_rightly(tab)
   expect tab.is_visible("2 of 3 in a row") and tab.is_visible("1 of 10 sentences")
 }
@@ -98,7 +98,7 @@ fn open_summary() -> BrowserTab {
 
 test "the summary doesn't hold up a sentence whose noun has lost its approval" {
   tab = open_summary()
-  for step in ["Tables", "Approve ikhadi", "Practice"] { tab.click(step) }
+  click_all(tab, ["Tables", "Approve ikhadi", "Practice"])
   expect tab.texts(css(".sentences [lang]")) == List.filled(5, Text("Isiguli sakho sifikile."))
 }
 

@@ -1,7 +1,7 @@
 // A tab that's frozen doesn't hear what other tabs save.
 import json
 import test_tabs { BrowserTab, css }
-import ../helpers { answer, blocked, feedback, open_at, small_course }
+import ../helpers { answer, blocked, click_all, feedback, open_at, small_course }
 import ../rules/editing { approve_noun }
 import ../rules/rounds { Bead }
 import ../store { Learner }
@@ -49,7 +49,7 @@ test "a drill or a question that has gone meanwhile isn't marked" {
 
   tab = open_at(blocked, words)
   answer(tab, forms)
-  for step in steps { tab.click(step) }
+  click_all(tab, steps)
   if last == "Check" { tab.type(css(".chain input"), "wa") }
   save_unheard(tab)
   tab.click(last)

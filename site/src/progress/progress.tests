@@ -1,6 +1,6 @@
 import json
 import test_tabs { BrowserTab, css, open_tab, wait }
-import ../helpers { answer, arrived, open_with, skip_to, small_course }
+import ../helpers { answer, arrived, click_all, open_with, skip_to, small_course }
 import ../rules/classes { Row }
 import ../rules/diagnosis { Answer }
 import ../store { Learner }
@@ -62,9 +62,9 @@ test "mistakes are listed under nouns or forms, and shared forms aren't given to
 
 test "a weakness can be drilled from the list, and is then shown as mended" {
   tab = open_after_practice()
-  for step in ["Drill the class of ikhadi", "Class 5", "Next"] { tab.click(step) }
+  click_all(tab, ["Drill the class of ikhadi", "Class 5", "Next"])
   answer(tab, ["la", "li"])
-  for step in ["Next", "Class 5", "Progress"] { tab.click(step) }
+  click_all(tab, ["Next", "Class 5", "Progress"])
   expect listed(tab, ".spots.is-wrong_class")[6..]
     == ["ikhadi", "Class 5 · 2 mistakes, now mended", due_tomorrow]
   expect tab.texts(css(".spots.is-wrong_class h3")) == ["Open", "Mended"]
@@ -86,9 +86,9 @@ test "a form's mark counts its misses, and turns green once it's mended" {
 test "starting over asks first, and keeps the tables" {
   tab = open_after_practice()
   tables = tab.stored(:local, "tables")
-  for step in ["Start over", "Cancel"] { tab.click(step) }
+  click_all(tab, ["Start over", "Cancel"])
   expect tab.texts(css(".totals dd"))[0] == "7"
-  for step in ["Start over", "Forget it all"] { tab.click(step) }
+  click_all(tab, ["Start over", "Forget it all"])
   expect tab.texts(css(".totals dd"))[0] == "0" and tab.count(css(".panels li")) == 0
   expect tab.stored(:local, "tables") == tables
 }
@@ -96,13 +96,13 @@ test "starting over asks first, and keeps the tables" {
 test "starting over ends the drill that was showing" {
   tab = open_after_practice()
   tab.click("Drill the class of ikhadi")
-  for step in ["Progress", "Start over", "Forget it all", "Practice"] { tab.click(step) }
+  click_all(tab, ["Progress", "Start over", "Forget it all", "Practice"])
   expect tab.count(css(".drill-bar")) == 0 and tab.is_visible("Another sentence")
 }
 
 test "a noun that has lost its approval is still listed, but can't be drilled" {
   tab = open_after_practice()
-  for step in ["Tables", "Approve ikhadi", "Progress"] { tab.click(step) }
+  click_all(tab, ["Tables", "Approve ikhadi", "Progress"])
   expect listed(tab, ".spots.is-wrong_class")[0] == "ikhadi"
   expect tab.is_visible("Drill the class of imali")
     and not tab.is_visible("Drill the class of ikhadi")
@@ -125,7 +125,7 @@ test "a half-repaired sentence survives looking up the forms, and a visit to ano
   expect tab.texts(css("dialog tbody tr:nth-of-type(11) td"))
     == ["11", "u-, ulu-", "long things, ideas", "lu", "alu", "lu", "lwa", "lolu", "olu"]
 
-  for step in ["Close", "Progress", "Practice"] { tab.click(step) }
+  click_all(tab, ["Close", "Progress", "Practice"])
   expect tab.value("Possessive form in …kho") == "lwa"
 }
 
@@ -138,10 +138,10 @@ test "at midnight, recalls fall due and their nouns' classes are hidden" {
   expect recalls_due(tab) == ["4 recalls are due."]
   expect listed(tab, ".spots.is-wrong_class")[..3]
     == ["ikhadi", "2 mistakes", "0 of 3 passed · due"]
-  for step in ["Tables", "Approve ikhadi", "Progress"] { tab.click(step) }
+  click_all(tab, ["Tables", "Approve ikhadi", "Progress"])
   expect recalls_due(tab) == ["3 recalls are due."]
   expect listed(tab, ".spots.is-wrong_class")[2] == "0 of 3 passed · waiting for the tables"
-  for step in ["Start over", "Forget it all"] { tab.click(step) }
+  click_all(tab, ["Start over", "Forget it all"])
   expect recalls_due(tab).is_empty()
 }
 

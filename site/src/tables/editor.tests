@@ -1,12 +1,12 @@
 import test_tabs { BrowserTab, css }
-import ../helpers { arrived, open_at }
+import ../helpers { arrived, click_all, open_at }
 
 with test_tabs
 
 fn open_form(steps: [Str]) -> BrowserTab {
   tab = open_at(arrived, ["ikhadi", "isiguli"])
   tab.click("Tables")
-  for step in steps { tab.click(step) }
+  click_all(tab, steps)
   tab
 }
 

@@ -10,7 +10,7 @@ with test_tabs
 
 fn change_cell(text: Str, typed: Str) -> BrowserTab {
   tab = open_at(arrived, ["ikhadi", "isiguli"])
-  for step in ["Tables", "Linking forms"] { tab.click(step) }
+  click_all(tab, ["Tables", "Linking forms"])
   tab.double_click(css("td", text))
   tab.type(css("td input"), typed)
   tab.press("enter")
@@ -37,7 +37,7 @@ test "a changed form is the one that's marked right" {
 
 test "a paste from a spreadsheet changes every row that it covers" {
   tab = open_at(arrived, ["ikhadi", "isiguli"])
-  for step in ["Tables", "Linking forms", css("td", "lolu")] { tab.click(step) }
+  click_all(tab, ["Tables", "Linking forms", css("td", "lolu")])
   tab.paste(css(":focus"), "lolo\nlobo")
   concords = saved_course(tab)?.concords else panic("the tables were saved")
   expect concords.rows[10..].map(row => Text(row.demonstrative)) == ["lolo", "lobo", "lokhu"]

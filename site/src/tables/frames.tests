@@ -1,6 +1,6 @@
 import test_tabs { BrowserTab, css }
 import ../helpers {
-  answer, arrived, feedback, open_at, open_with, saved_course, skip_to, small_course,
+  answer, arrived, click_all, feedback, open_at, open_with, saved_course, skip_to, small_course,
 }
 
 with test_tabs
@@ -9,7 +9,7 @@ const first_frame = "[noun] [possessive]kho [subject]fikile."
 
 fn open_frames() -> BrowserTab {
   tab = open_at(arrived, ["ikhadi", "isiguli", "imali"])
-  for step in ["Tables", "Frames"] { tab.click(step) }
+  click_all(tab, ["Tables", "Frames"])
   tab
 }
 
@@ -17,12 +17,10 @@ fn sentence_counts(tab: BrowserTab) -> List<Text> { tab.texts(css("tbody td:nth-
 
 test "a new frame is practiced with just the nouns that were ticked" {
   tab = open_frames()
-  for step in ["Approve {first_frame}", "Add a frame"] { tab.click(step) }
+  click_all(tab, ["Approve {first_frame}", "Add a frame"])
   tab.type("In Zulu", "Ngiya[object]bona [noun] [demonstrative].")
   tab.type("In English", "I see [this/these] [noun].")
-  for step in ["Ngiyalibona ikhadi leli.", "Ngiyayibona imali le.", "Approved for practice"] {
-    tab.click(step)
-  }
+  click_all(tab, ["Ngiyalibona ikhadi leli.", "Ngiyayibona imali le.", "Approved for practice"])
 
   expect tab.is_visible("Tick the sentences that make sense (2 ticked)")
   tab.click("Save")
@@ -43,23 +41,23 @@ test "saving a frame's form untouched changes nothing, and so doesn't approve it
   var course = small_course(arrived, ["ikhadi", "isiguli"])
   course.frames[0].is_approved = each(false, true)
   tab = open_with(course)
-  for step in ["Tables", "Frames", "Edit {first_frame}", "Save"] { tab.click(step) }
+  click_all(tab, ["Tables", "Frames", "Edit {first_frame}", "Save"])
   expect tab.count(css("dialog")) == 0 and saved_course(tab) == course
 }
 
 test "a frame that loses its approval in its form leaves practice, until it's switched on" {
   tab = open_frames()
-  for step in ["Edit {first_frame}", "Approved for practice", "Save"] { tab.click(step) }
+  click_all(tab, ["Edit {first_frame}", "Approved for practice", "Save"])
   expect tab.is_visible("Saved. It won’t come up until it’s approved.")
   tab.click("Practice")
   expect tab.is_visible("There’s nothing to practice yet")
-  for step in ["Tables", "Frames", "Approve {first_frame}", "Practice"] { tab.click(step) }
+  click_all(tab, ["Tables", "Frames", "Approve {first_frame}", "Practice"])
   expect tab.is_visible("Check")
 }
 
 test "deleting a frame asks first" {
   tab = open_frames()
-  for step in ["Edit {first_frame}", "Delete", "Cancel"] { tab.click(step) }
+  click_all(tab, ["Edit {first_frame}", "Delete", "Cancel"])
   expect saved_course(tab)?.frames.size == 1
 }
 
@@ -86,11 +84,9 @@ test "a frame can be reworded, lose a noun, and be deleted" {
   tab = open_frames()
   tab.click("Edit {first_frame}")
   tab.type("In Zulu", "[noun] [possessive]mi [subject]fikile.")
-  for step in ["Imali yami ifikile.", "Save"] { tab.click(step) }
+  click_all(tab, ["Imali yami ifikile.", "Save"])
   expect sentence_counts(tab) == ["2"]
-  for step in ["Edit [noun] [possessive]mi [subject]fikile.", "Delete", "Delete it"] {
-    tab.click(step)
-  }
+  click_all(tab, ["Edit [noun] [possessive]mi [subject]fikile.", "Delete", "Delete it"])
 
   expect tab.is_visible("There are no frames yet.")
 }

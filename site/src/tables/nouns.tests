@@ -1,6 +1,6 @@
 import test_tabs { BrowserTab, css, open_tab }
 import ../helpers {
-  answer, arrived, feedback, open_at, open_with, saved_course, skip_to, small_course,
+  answer, arrived, click_all, feedback, open_at, open_with, saved_course, skip_to, small_course,
 }
 
 with test_tabs
@@ -29,7 +29,7 @@ test "a new noun comes up only once it's both approved and paired" {
   expect tab.is_visible("Saved. It won’t come up until it’s approved.")
   tab.click("Approve izimpahla")
   expect rows(tab)[8..] == ["izimpahla", "goods", "10", "0"]
-  for step in ["Edit izimpahla", "Izimpahla zakho zifikile.", "Save"] { tab.click(step) }
+  click_all(tab, ["Edit izimpahla", "Izimpahla zakho zifikile.", "Save"])
   expect tab.is_visible("Saved. It’s in 1 sentence.")
   tab.reload()
   tab.click("Practice")
@@ -52,14 +52,14 @@ test "saving a noun's form untouched changes nothing, and so doesn't approve it"
   course.nouns[0].is_approved = each(false, true)
   course.frames[0].nouns = each<List<Text>>(["isiguli"], ["isiguli", "amakhadi"])
   tab = open_with(course)
-  for step in ["Tables", "Edit amakhadi", "Save"] { tab.click(step) }
+  click_all(tab, ["Tables", "Edit amakhadi", "Save"])
   expect tab.count(css("dialog")) == 0 and saved_course(tab) == course
 }
 
 test "a noun that loses its approval or its tick in its form leaves practice" {
   tab = open_nouns()
   untick = each("Approved for practice", "Ikhadi lakho lifikile.")
-  for step in ["Edit ikhadi", untick, "Save", "Practice"] { tab.click(step) }
+  click_all(tab, ["Edit ikhadi", untick, "Save", "Practice"])
   expect tab.is_visible("There’s nothing to practice yet")
 }
 
@@ -86,18 +86,18 @@ test "a half-filled or repeated noun isn't saved, and the form keeps what was ty
 
 test "deleting a noun asks first" {
   tab = open_nouns()
-  for step in ["Edit ikhadi", "Delete", "Cancel"] { tab.click(step) }
+  click_all(tab, ["Edit ikhadi", "Delete", "Cancel"])
   expect rows(tab).size == 8
-  for step in ["Delete", "Delete it"] { tab.click(step) }
+  click_all(tab, ["Delete", "Delete it"])
   expect rows(tab) == ["isiguli", "patient", "7", "1"] and tab.count(css("dialog")) == 0
 }
 
 test "correcting a noun's class ends its drill, and drops it from the progress lists" {
   tab = open_at(arrived, ["ikhadi", "isiguli"])
   answer(tab, ["ya", "i"])
-  for step in ["Tables", "Edit ikhadi"] { tab.click(step) }
+  click_all(tab, ["Tables", "Edit ikhadi"])
   fill_in(tab, "ikhadi", "card", "c9")
-  for step in ["Save", "Practice"] { tab.click(step) }
+  click_all(tab, ["Save", "Practice"])
   expect tab.is_visible("Another sentence")
   tab.click("Progress")
   expect tab.count(css(".panels li")) == 0

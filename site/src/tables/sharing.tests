@@ -1,12 +1,14 @@
 import test_tabs { css, open_tab }
-import ../helpers { arrived, open_at, open_tables_file, open_with, saved_course, small_course }
+import ../helpers {
+  arrived, click_all, open_at, open_tables_file, open_with, saved_course, small_course,
+}
 import ../rules/classes { Row }
 
 with test_tabs
 
 test "a teacher's file gives an agent the same tables, once she agrees" {
   teacher = open_at(arrived, ["ikhadi", "isiguli"])
-  for step in ["Tables", "Save to a file"] { teacher.click(step) }
+  click_all(teacher, ["Tables", "Save to a file"])
   agent = open_tab("/?screen=tables", browser: "agent")
   open_tables_file(agent, teacher.downloads()[0].body)
   expect agent.is_visible(
@@ -27,7 +29,7 @@ test "the file carries the teacher's own forms, and what she hasn't approved sta
   course.nouns[0].is_approved = false
   course.frames[0].is_approved = false
   teacher = open_with(course)
-  for step in ["Tables", "Save to a file"] { teacher.click(step) }
+  click_all(teacher, ["Tables", "Save to a file"])
   agent = open_tab("/?screen=tables", browser: "agent")
   open_tables_file(agent, teacher.downloads()[0].body)
   agent.click("Replace the tables")
@@ -44,7 +46,7 @@ test "a file that isn't tables changes nothing" {
 
 test "the starter tables can be restored" {
   tab = open_at(arrived, ["ikhadi", "isiguli"])
-  for step in ["Tables", "Restore the starter", "Replace the tables"] { tab.click(step) }
+  click_all(tab, ["Tables", "Restore the starter", "Replace the tables"])
   expect tab.texts(css("tbody b"))[0] == "umphathi" and tab.is_disabled("Restore the starter")
 }
 

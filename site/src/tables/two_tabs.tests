@@ -1,7 +1,7 @@
 // A teacher has an editor open in one tab, and changes the tables in another.
 import json
 import test_tabs { BrowserTab, css, open_tab }
-import ../helpers { arrived, open_with, saved_course, small_course }
+import ../helpers { arrived, click_all, open_with, saved_course, small_course }
 
 with test_tabs
 
@@ -10,13 +10,13 @@ const frame_text = "[noun] [possessive]kho [subject]fikile."
 fn open_tables(steps: [Str]) -> BrowserTab {
   tab = open_with(small_course(arrived, ["ikhadi", "isiguli"]))
   tab.click("Tables")
-  for step in steps { tab.click(step) }
+  click_all(tab, steps)
   tab
 }
 
 fn in_other_tab(steps: [Str]) -> BrowserTab {
   tab = open_tab("/?screen=tables")
-  for step in steps { tab.click(step) }
+  click_all(tab, steps)
   tab
 }
 
@@ -55,7 +55,7 @@ test "whatever another tab did to a noun, she's asked, and can keep that or save
   expect tab.is_visible(question)
   tab.click("Cancel")
   expect saved_course(tab) == theirs and tab.value("English meaning") == "bank card"
-  for step in ["Save", "Save over it"] { tab.click(step) }
+  click_all(tab, ["Save", "Save over it"])
   course = saved_course(tab) else panic("the tables were saved")
   expect course.sentences_in(course.frames[0]).map(sentence => sentence.english()).sorted()
     == ["Your bank card has arrived.", "Your patient has arrived."]
