@@ -1,8 +1,8 @@
-// Steps that the page tests share.
+// The tables and the steps that the tests share.
 import json
 import test_tabs { BrowserTab, css, open_blank_tab, wait }
 import time
-import ./rules/course { Course }
+import ./rules/course { Course, Noun }
 import ./rules/record { Record }
 import ./rules/starter_course { starter_course }
 import ./store { Learner }
@@ -14,6 +14,8 @@ pub const send = 4
 
 // The day on which a test's clock starts.
 pub const march_1 = 20_878
+
+pub fn starter_noun(word: Str) -> Noun { starter_course().noun(word) else panic("no such noun") }
 
 pub fn small_course(frame: Int, words: [Str]) -> Course {
   Course {
@@ -71,6 +73,32 @@ pub fn answer(tab: BrowserTab, forms: [Str]) {
     tab.type(css("input:focus"), form)
     tab.press("enter")
   }
+}
+
+// Skips to a round's sentence for this noun and answers it, which leaves its verdict showing.
+pub fn answer_for(tab: BrowserTab, word: Str, forms: [Str]) {
+  skip_to(tab, word)
+  answer(tab, forms)
+}
+
+// Answers a round's sentence for this noun wrongly, and leaves the drill that follows.
+pub fn miss(tab: BrowserTab, word: Str, forms: [Str] = ["sa", "si"]) {
+  answer_for(tab, word, forms)
+  tab.press("enter")
+  tab.click("Leave the drill")
+}
+
+// Repairs the sentence that's showing, which has to be in the frame `arrived`.
+pub fn answer_rightly(tab: BrowserTab) {
+  forms: [Str; 2] = match tab.texts(css(".chain .noun"))[0] {
+    "Umphathi" => ["wa", "u"]
+    "Ikhadi" | "Iphasela" => ["la", "li"]
+    "Isicelo" | "Isiguli" => ["sa", "si"]
+    "Ucingo" => ["lwa", "lu"]
+    else => panic("that noun's forms aren't listed here")
+  }
+
+  answer(tab, forms)
 }
 
 pub fn feedback(tab: BrowserTab) -> List<Text> { tab.texts(css(".feedback [role=status] > *")) }

@@ -3,7 +3,8 @@ import json
 import random
 import test_tabs { BrowserTab, css, open_blank_tab, open_tab, wait }
 import ./helpers {
-  answer, click_all, five_nouns, march_1, open_with, open_with_record, saved_course, skip_to,
+  answer, answer_for, answer_rightly, click_all, five_nouns, march_1, open_with, open_with_record,
+  saved_course,
 }
 import ./rules/course { Course }
 import ./rules/record { Record }
@@ -45,17 +46,10 @@ fn in_other_tab(tab: BrowserTab, is_heard: Bool, steps: fn(BrowserTab)) {
   other.close()
 }
 
-fn answer_for(tab: BrowserTab, word: Str, forms: [Str]) {
-  skip_to(tab, word)
-  answer(tab, forms)
-  tab.press("enter")
-}
-
 fn open_with_unsaved_answer() -> BrowserTab {
   tab = open_with(five_nouns())
   tab.set_storage_full(true)
-  skip_to(tab, "ikhadi")
-  answer(tab, ["la", "li"])
+  answer_for(tab, "ikhadi", ["la", "li"])
   for screen in screens {
     tab.click(screen)
     expect alerts(tab) == [answers_unsaved] and tab.count(css("[role=alert] button")) == 0
@@ -68,6 +62,7 @@ fn open_with_unsaved_answer() -> BrowserTab {
 fn miss_three_nouns(tab: BrowserTab, expected_alerts: List<Str>) {
   for word in ["isicelo", "isiguli", "ucingo"] {
     answer_for(tab, word, ["la", "li"])
+    tab.press("enter")
     expect alerts(tab) == expected_alerts
     tab.click("Leave the drill")
   }
@@ -81,7 +76,10 @@ test "unsaved answers are dropped once another tab saves, and later ones are sav
   tab = open_with_unsaved_answer()
   is_heard = each(true, false)
   in_other_tab(tab, is_heard, other => {
-    for _ in 0..2 { answer_for(other, "ikhadi", ["la", "li"]) }
+    for _ in 0..2 {
+      answer_for(other, "ikhadi", ["la", "li"])
+      other.press("enter")
+    }
   })
 
   if not is_heard {
@@ -117,6 +115,7 @@ test "a tab that couldn't save doesn't pass a recall that another has missed" {
   is_heard = each(true, false)
   in_other_tab(tab, is_heard, other => {
     answer_for(other, "isicelo", ["sa", "si"])
+    other.press("enter")
     expect other.is_visible("Recall 3 of 3: the class of ikhadi")
     answer(other, ["sa", "si"])
   })
@@ -273,10 +272,7 @@ fn expect_as_modeled(tab: BrowserTab, model: Model) {
 fn carry_out(tab: BrowserTab, deed: Deed, edit model: Model) {
   match deed {
     :answer => {
-      word = tab.texts(css(".swap .new b"))[0]
-      class = five_nouns().noun(word)?.class else panic("it's in the tables")
-      concords = five_nouns().concords
-      answer(tab, [concords.form(class, :possessive), concords.form(class, :subject)])
+      answer_rightly(tab)
       tab.click("Next")
       model.answers.shown += 1
     }

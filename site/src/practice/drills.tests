@@ -1,6 +1,7 @@
 import test_tabs { BrowserTab, css }
 import ../helpers {
-  answer, arrived, blocked, click_all, feedback, open_at, open_with, send, skip_to, small_course,
+  answer, answer_for, arrived, blocked, click_all, feedback, open_at, open_with, send, skip_to,
+  small_course,
 }
 import ../rules/classes { Link }
 import ../rules/pattern { Pattern }
@@ -115,8 +116,7 @@ test "a drill whose noun has lost its approval isn't offered, and the round goes
   tab = open_at(arrived, ["ikhadi", "isiguli", "imali"])
   answer(tab, ["wa", "u"])
   click_all(tab, ["Tables", "Approve ikhadi", "Practice"])
-  skip_to(tab, "imali")
-  answer(tab, ["ya", "i"])
+  answer_for(tab, "imali", ["ya", "i"])
   expect tab.texts(css(".feedback button")) == ["Next"]
 }
 

@@ -2,7 +2,7 @@
 import json
 import test_tabs { BrowserTab, css, open_tab, wait }
 import ../helpers {
-  answer, arrived, click_all, come_back_on, feedback, five_nouns, open_at, open_with, skip_to,
+  answer, answer_for, arrived, click_all, come_back_on, feedback, five_nouns, open_at, open_with,
 }
 import ../rules/course { Course }
 import ../rules/editing { approve_noun }
@@ -19,15 +19,13 @@ fn examples(tab: BrowserTab) -> List<Text> { tab.texts(css(".example")) }
 
 fn open_answered(forms: [Str], course: Course = five_nouns()) -> BrowserTab {
   tab = open_with(course)
-  skip_to(tab, "ikhadi")
-  answer(tab, forms)
+  answer_for(tab, "ikhadi", forms)
   tab
 }
 
-// Makes a mistake about a noun and leaves its drill. It returns the examples that she saw.
-fn miss(tab: BrowserTab, word: Str, forms: [Str]) -> List<Text> {
-  skip_to(tab, word)
-  answer(tab, forms)
+// The examples that she sees after this mistake about a noun. She then leaves its drill.
+fn examples_after(tab: BrowserTab, word: Str, forms: [Str]) -> List<Text> {
+  answer_for(tab, word, forms)
   expect feedback(tab)[0] == "One mistake, about the noun"
   seen = examples(tab)
   click_all(tab, ["Drill the class of {word}", "Leave the drill"])
@@ -53,15 +51,15 @@ test "a wrong class brings a noun of that class, until the next exercise" {
 
 test "it's a noun that she has never missed, or else the earliest, and never one that's due" {
   tab = open_with(five_nouns())
-  expect miss(tab, "isicelo", ["la", "li"]) == [card]
-  expect miss(tab, "ikhadi", ["sa", "si"]) == [patient]
-  expect miss(tab, "isiguli", ["la", "li"]) == [parcel]
-  expect miss(tab, "ikhadi", ["sa", "si"]) == [request]
+  expect examples_after(tab, "isicelo", ["la", "li"]) == [card]
+  expect examples_after(tab, "ikhadi", ["sa", "si"]) == [patient]
+  expect examples_after(tab, "isiguli", ["la", "li"]) == [parcel]
+  expect examples_after(tab, "ikhadi", ["sa", "si"]) == [request]
 
   come_back_on(tab, 2)
   tab.click("Later")
-  expect miss(tab, "iphasela", ["sa", "si"]).is_empty()
-  expect miss(tab, "ucingo", ["la", "li"]) == [parcel]
+  expect examples_after(tab, "iphasela", ["sa", "si"]).is_empty()
+  expect examples_after(tab, "ucingo", ["la", "li"]) == [parcel]
 }
 
 test "there's none while she's asked for the class, and then one only if she names another" {
@@ -112,7 +110,7 @@ test "shared forms bring none if the tables have a noun for just one of their cl
 
 test "a recall's question after shared forms has none, and nor has the wrong answer to it" {
   tab = open_at(arrived, ["umphathi", "umyalezo", "isicelo"])
-  expect miss(tab, "umphathi", ["sa", "si"]) == [request]
+  expect examples_after(tab, "umphathi", ["sa", "si"]) == [request]
   come_back_on(tab, 2)
   answer(tab, ["wa", "u"])
   expect feedback(tab)[0] == "One more question" and examples(tab).is_empty()
@@ -140,9 +138,8 @@ test "an example goes when another tab withdraws its noun" {
 
 test "an example goes when its noun falls due at midnight" {
   tab = open_with(five_nouns())
-  _ = miss(tab, "ucingo", ["sa", "si"])
-  skip_to(tab, "ikhadi")
-  answer(tab, ["lwa", "lu"])
+  _ = examples_after(tab, "ucingo", ["sa", "si"])
+  answer_for(tab, "ikhadi", ["lwa", "lu"])
   expect examples(tab) == [phone]
   wait(15h + 1m)
   expect feedback(tab)[0] == "One mistake, about the noun" and examples(tab).is_empty()
@@ -157,8 +154,7 @@ test "what's saved is the same with an example as without" {
   approve_noun(edit course, "ucingo", false)
   tab.store(:local, "learner", none)
   tab.store(:local, "tables", json.encode(course))
-  skip_to(tab, "ikhadi")
-  answer(tab, ["lwa", "lu"])
+  answer_for(tab, "ikhadi", ["lwa", "lu"])
   expect examples(tab).is_empty() and tab.stored(:local, "learner") == saved
 }
 
@@ -173,8 +169,7 @@ test "on a phone, an example wraps, however long its words are" {
 
   tab = open_with(course)
   tab.resize(320, 740)
-  skip_to(tab, "ikhadi")
-  answer(tab, ["lwa", "lu"])
+  answer_for(tab, "ikhadi", ["lwa", "lu"])
   for part in ["html", ".feedback", ".example"] { expect not tab.overflows_horizontally(css(part)) }
   box = tab.bounding_box(css(".example"))
   expect 0.0 <= box.x and box.x + box.width <= 320.0 and box.height > 40.0

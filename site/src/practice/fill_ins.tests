@@ -1,6 +1,6 @@
 // A fill-in mustn't give away the recall of another form.
 import test_tabs { BrowserTab, css, wait }
-import ../helpers { answer, click_all, come_back_on, feedback, five_nouns, open_with, skip_to }
+import ../helpers { answer, answer_for, click_all, come_back_on, feedback, five_nouns, open_with }
 import ../rules/course { Course }
 import ../rules/pattern { Pattern }
 
@@ -15,8 +15,7 @@ fn words(tab: BrowserTab) -> List<Text> {
 // She misses both of class 7's forms, and is at the first step of the possessive's drill.
 fn open_drill(course: Course = five_nouns()) -> BrowserTab {
   tab = open_with(course)
-  skip_to(tab, "isiguli")
-  answer(tab, ["x", "y", "y"][..course.frames[0].pattern.links.size])
+  answer_for(tab, "isiguli", ["x", "y", "y"][..course.frames[0].pattern.links.size])
   click_all(tab, ["Class 7", "Drill the class 7 possessive form"])
   tab
 }
@@ -78,8 +77,7 @@ test "a form that's due is hidden in every word that has it" {
 test "the same link is shown for another class, whose form isn't due" {
   tab = open_both_due()
   tab.click("Later")
-  skip_to(tab, "ikhadi")
-  answer(tab, ["li", "li"])
+  answer_for(tab, "ikhadi", ["li", "li"])
   tab.click("Drill the class 5 possessive form")
   expect words(tab) == ["kho", "lifikile."]
 }

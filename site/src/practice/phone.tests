@@ -2,7 +2,7 @@
 import random { Rng }
 import test_tabs { BrowserTab, css, wait }
 import ../helpers {
-  answer, feedback, five_nouns, open_with, open_with_record, record_with_due, skip_to,
+  answer, answer_for, feedback, five_nouns, open_with, open_with_record, record_with_due,
 }
 import ../rules/classes { Link, Row }
 import ../rules/starter_course { starter_course }
@@ -24,8 +24,7 @@ test "a verdict leaves the corrected sentence, the headline and the example in v
   set_time_limit(120s)
   tab = open_with(five_nouns())
   tab.resize(390, 740)
-  skip_to(tab, "ikhadi")
-  answer(tab, ["sa", "si"])
+  answer_for(tab, "ikhadi", ["sa", "si"])
   expect_in_view(tab, [".chain", ".feedback h2", ".example"])
   tab.press("enter")
   expect tab.is_visible("Drilling the class of ikhadi")

@@ -1,8 +1,8 @@
 import json
 import test_tabs { BrowserTab, css, open_blank_tab, open_tab, wait }
 import ../helpers {
-  answer, arrived, click_all, come_back_on, feedback, open_with, open_with_record, record_with_due,
-  skip_to, small_course,
+  answer, answer_for, answer_rightly, arrived, click_all, come_back_on, feedback, miss, open_with,
+  open_with_record, record_with_due, skip_to, small_course,
 }
 import ../rules/classes { Row }
 import ../store { Learner }
@@ -12,14 +12,6 @@ with test_tabs
 const words: List<Str> = ["ikhadi", "isiguli", "umphathi"]
 
 fn open_practice() -> BrowserTab { open_with(small_course(arrived, words)) }
-
-// Answers a round's sentence wrongly, and leaves the drill that follows.
-fn miss(tab: BrowserTab, word: Str, forms: [Str] = ["sa", "si"]) {
-  skip_to(tab, word)
-  answer(tab, forms)
-  tab.press("enter")
-  tab.click("Leave the drill")
-}
 
 fn open_first_recall(word: Str) -> BrowserTab {
   tab = open_practice()
@@ -57,8 +49,7 @@ fn aids(tab: BrowserTab) -> (Bool, Bool) {
 
 test "three recalls make a noun learned, until it's missed again" {
   tab = open_practice()
-  skip_to(tab, "ikhadi")
-  answer(tab, ["sa", "si"])
+  answer_for(tab, "ikhadi", ["sa", "si"])
   tab.press("enter")
   finish_card_drill(tab)
   expect bar(tab).is_empty() and aids(tab) == (true, true)
@@ -193,8 +184,7 @@ test "an unclear recall has nothing to look up until she has named the class" {
 
 test "each missed form is one fill-in, whether or not it was drilled" {
   tab = open_practice()
-  skip_to(tab, "isiguli")
-  answer(tab, ["x", "y"])
+  answer_for(tab, "isiguli", ["x", "y"])
   click_all(tab, ["Class 7", "Drill the class 7 possessive form"])
   for _ in 0..3 {
     answer(tab, ["sa"])
@@ -333,18 +323,6 @@ test "if the date goes back, a recall waits for its day" {
   wait(1h)
   western.click("Another sentence")
   expect bar(western) == ["Recall 1 of 3: the class of ikhadi", "1 due"]
-}
-
-fn asked(tab: BrowserTab) -> List<Text> { tab.texts(css(".chain .noun")) }
-
-fn answer_rightly(tab: BrowserTab) {
-  forms: [Str; 2] = match asked(tab)[0] {
-    "Ikhadi" => ["la", "li"]
-    "Isiguli" => ["sa", "si"]
-    else => ["wa", "u"]
-  }
-
-  answer(tab, forms)
 }
 
 // On the 6th, the class 7 subject form has been due since the 2nd, umphathi since the 3rd and

@@ -1,20 +1,16 @@
 import json
 import test_tabs { BrowserTab, css, open_tab }
-import ../helpers { answer, arrived, click_all, open_at, small_course }
+import ../helpers { answer, answer_rightly, arrived, click_all, open_at, small_course }
 import ../rules/classes { Row }
 import ../rules/rounds { Bead }
 import ../store { Learner }
 
 with test_tabs
 
-// The course has only ikhadi and isiguli, so they take turns.
-fn answer_rightly(tab: BrowserTab) {
-  is_card = tab.texts(css(".chain .noun")) == ["Ikhadi"]
-  if is_card { answer(tab, ["la", "li"]) } else { answer(tab, ["sa", "si"]) }
-}
-
 test "a round ends after ten sentences and its last drill, with a summary" {
   tab = open_at(arrived, ["ikhadi", "isiguli"])
+
+  // The course has only these two nouns, so they take turns.
   for forms in [["wa", "u"], ["ya", "i"]] {
     answer(tab, forms)
     tab.press("enter")

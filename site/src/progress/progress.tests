@@ -1,6 +1,6 @@
 import json
 import test_tabs { BrowserTab, css, open_tab, wait }
-import ../helpers { answer, arrived, click_all, open_with, skip_to, small_course }
+import ../helpers { answer, answer_for, arrived, click_all, miss, open_with, small_course }
 import ../rules/classes { Row }
 import ../rules/diagnosis { Answer }
 import ../store { Learner }
@@ -10,23 +10,17 @@ with test_tabs
 // A test's clock starts on 1 March 2027.
 const due_tomorrow = "0 of 3 passed · next on Mar 2, 2027"
 
-fn try_sentence(tab: BrowserTab, word: Str, forms: [Str]) {
-  skip_to(tab, word)
-  answer(tab, forms)
-  tab.press("enter")
-  if tab.is_visible("Leave the drill") { tab.click("Leave the drill") }
-}
-
 fn open_after_practice() -> BrowserTab {
   tab = open_with(small_course(arrived, ["ikhadi", "isiguli", "imali"]))
-  try_sentence(tab, "imali", ["la", "li"])
-  try_sentence(tab, "isiguli", ["wa", "u"])
-  try_sentence(tab, "ikhadi", ["wa", "u"])
-  try_sentence(tab, "ikhadi", ["wa", "u"])
-  try_sentence(tab, "isiguli", ["si", "si"])
-  try_sentence(tab, "imali", ["ya", "i"])
-  try_sentence(tab, "ikhadi", ["la", "li"])
-  tab.click("Progress")
+  miss(tab, "imali", ["la", "li"])
+  miss(tab, "isiguli", ["wa", "u"])
+  miss(tab, "ikhadi", ["wa", "u"])
+  miss(tab, "ikhadi", ["wa", "u"])
+  miss(tab, "isiguli", ["si", "si"])
+  answer_for(tab, "imali", ["ya", "i"])
+  tab.click("Next")
+  answer_for(tab, "ikhadi", ["la", "li"])
+  click_all(tab, ["Next", "Progress"])
   tab
 }
 
@@ -113,7 +107,7 @@ test "a habit that three classes share names all three" {
   shared = Row { ..course.concords.row(:c11), possessive: "lwa/wa", subject: "lu/u" }
   course.concords = course.concords.with_row(shared)
   tab = open_with(course)
-  try_sentence(tab, "ikhadi", ["wa", "u"])
+  miss(tab, "ikhadi", ["wa", "u"])
   tab.click("Progress")
   expect listed(tab, ".habits") == ["Class 1, 3 or 11", "1 time, for ikhadi"]
 }
@@ -178,8 +172,8 @@ test "what's learned is folded away, and has no mark, habit or next recall" {
 test "what's learned comes back with its old counts, once it's missed again" {
   tab = open_learned()
   tab.click("Practice")
-  try_sentence(tab, "ikhadi", ["sa", "si"])
-  try_sentence(tab, "isiguli", ["si", "si"])
+  miss(tab, "ikhadi", ["sa", "si"])
+  miss(tab, "isiguli", ["si", "si"])
   tab.click("Progress")
   expect tab.texts(css(".spots h3, .spots summary")) == ["Open", "Open"]
   expect listed(tab, ".spots.is-wrong_class") == ["ikhadi", "Class 5 · 2 mistakes", due_tomorrow]

@@ -1,10 +1,9 @@
 import json
+import ../helpers { starter_noun }
 import ./starter_course { starter_course }
 
-fn noun_called(word: Str) -> Noun { starter_course().noun(word) else panic("no such noun") }
-
 fn sentence_with(word: Str, frame: Int) -> Sentence {
-  Sentence.of(noun_called(word), starter_course().frames[frame]) else panic("not approved")
+  Sentence.of(starter_noun(word), starter_course().frames[frame]) else panic("not approved")
 }
 
 test "a sentence is written in both languages" {
@@ -17,15 +16,15 @@ test "a sentence is written in both languages" {
 }
 
 test "a translation's other brackets are left as they are" {
-  expect english_with("[noun] [sic] ]a[", noun_called("imali")) == "Money [sic] ]a["
+  expect english_with("[noun] [sic] ]a[", starter_noun("imali")) == "Money [sic] ]a["
 }
 
 test "a sentence needs an approved noun, an approved frame, and the two to be paired" {
-  (card, frame) = (noun_called("ikhadi"), starter_course().frames[0])
+  (card, frame) = (starter_noun("ikhadi"), starter_course().frames[0])
   expect Sentence.of(card, frame) is not none
   expect Sentence.of(Noun { ..card, is_approved: false }, frame) is none
   expect Sentence.of(card, Frame { ..frame, is_approved: false }) is none
-  expect Sentence.of(noun_called("udokotela"), frame) is none
+  expect Sentence.of(starter_noun("udokotela"), frame) is none
 }
 
 test "the starter's frames name real nouns, and each noun has several frames" {

@@ -1,5 +1,5 @@
 import json
-import ../helpers { five_nouns }
+import ../helpers { five_nouns, starter_noun }
 import ./classes { Row }
 import ./course { Frame }
 import ./diagnosis { Answer }
@@ -83,7 +83,7 @@ test "every noun comes up, never twice running, and a missed one comes up most" 
   var record = Record(), rng = random.new(7), seen = Map<Text, Int>()
   var started_from = Set<Text>()
   var previous: Sentence? = none
-  record.mark_class(starter_course().noun("imali") else panic("it's a starter noun"), :c1, today)
+  record.mark_class(starter_noun("imali"), :c1, today)
   for _ in 0..400 {
     swap =
       deal_swap(starter_course(), record, today, previous, edit rng) else panic("there are swaps")
@@ -123,7 +123,7 @@ fn mend_form(edit record: Record, class: Class, link: Link) {
 
 test "mended forms take no review from an open noun" {
   var record = Record()
-  record.mark_class(starter_course().noun("ikhadi") else panic("it's a starter noun"), :c1, today)
+  record.mark_class(starter_noun("ikhadi"), :c1, today)
   alone = count_dealt(600, record, sentence => sentence.noun.word == "ikhadi")
   for class in [Class.c1, :c2, :c3, :c6, :c7, :c9, :c10, :c11] {
     mend_form(edit record, class, :subject)
@@ -148,7 +148,7 @@ test "a missed form comes back, even if few of its class's nouns have a sentence
 test "a missed noun comes back in a sentence that has its class's missed form, if it has one" {
   var record = Record(), rng = random.new(each(0..20))
   miss_form(edit record, :c11, :negative)
-  record.mark_class(starter_course().noun("ucingo") else panic("it's a starter noun"), :c1, today)
+  record.mark_class(starter_noun("ucingo"), :c1, today)
   expect review_swap(starter_course(), record, today, none, edit rng) is some(swap)
     and swap.after.frame.pattern.links.has(:negative)
 }
@@ -386,7 +386,7 @@ test "a noun's drill then has a sentence that tells its class apart, and ends by
 
 test "the classmate is offered beside the class that the noun was taken for" (seed: u8) {
   var record = Record(), rng = random.new(seed)
-  question = starter_course().noun("umbuzo") else panic("it's a starter noun")
+  question = starter_noun("umbuzo")
   answers = [Answer { link: :subject, spelling: "u" }, Answer { link: :object, spelling: "m" }]
   _ = record.mark_sentence(starter_course().concords, question, answers, today)
   expect deal_drill(starter_course(), record, today, none, edit rng)

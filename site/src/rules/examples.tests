@@ -1,13 +1,9 @@
+import ../helpers { arrived, starter_noun }
 import ./course { Noun }
 import ./diagnosis { Answer }
 import ./starter_course { starter_course }
 
-// This is "[noun] [possessive]kho [subject]fikile."
-const arrived = 1
-
 const today = 5
-
-fn starter_noun(word: Str) -> Noun { starter_course().noun(word) else panic("no such noun") }
 
 fn marked_for(word: Str, possessive: Str, subject: Str) -> MarkedSentence {
   answers = [

@@ -1,4 +1,5 @@
 import json
+import ../helpers { starter_noun }
 import ./diagnosis { Answer }
 import ./editing { approve_noun }
 import ./starter_course { starter_course }
@@ -7,12 +8,11 @@ const manager = Weakness.noun("umphathi", :c1)
 const card = Weakness.noun("ikhadi", :c5)
 const subject = Weakness.form(:c7, :subject)
 
-fn miss(edit record: Record, weakness: Weakness, day: Day) {
-  course = starter_course()
+fn record_mistake(edit record: Record, weakness: Weakness, day: Day) {
   match weakness {
-    :noun(word, _) => record.mark_class(course.noun(word) else panic("no such noun"), :c15, day)
+    :noun(word, _) => record.mark_class(starter_noun(word), :c15, day)
     :form(class, link) =>
-      _ = record.mark_form(course.concords, class, Answer { link, spelling: "x" }, day)
+      _ = record.mark_form(starter_course().concords, class, Answer { link, spelling: "x" }, day)
   }
 }
 
@@ -20,7 +20,7 @@ fn miss(edit record: Record, weakness: Weakness, day: Day) {
 fn three_missed() -> Record {
   var record = Record()
   for (weakness, day) in [(subject, 1), (card, 4), (manager, 2)] {
-    miss(edit record, weakness, day)
+    record_mistake(edit record, weakness, day)
   }
 
   record
@@ -53,6 +53,6 @@ test "a weakness that was saved with no date is the longest overdue" {
     `{"mistakes":[[{"noun":["umphathi","c1"]},1],[{"noun":["ikhadi","c5"]},2]]}`
   )
   expect due_recalls(record, starter_course(), 1).size == 2
-  miss(edit record, manager, 1)
+  record_mistake(edit record, manager, 1)
   expect due_recalls(record, starter_course(), 2) == [card, manager]
 }

@@ -1,3 +1,4 @@
+import ../helpers { starter_noun }
 import ./course { Noun }
 import ./diagnosis { Answer }
 import ./editing { remove_noun }
@@ -16,8 +17,6 @@ fn repair(edit record: Record, noun: Noun, possessive: Str, subject: Str) {
     today,
   )
 }
-
-fn noun_called(word: Str) -> Noun { starter_course().noun(word) else panic("no such noun") }
 
 test "whatever the noun's class, shared forms make a habit of all the classes that have them" {
   shared: List<(Str, Str, List<Class>)> = [
@@ -39,11 +38,11 @@ test "whatever the noun's class, shared forms make a habit of all the classes th
 
 test "a habit of one class is kept apart from one that it shares, and loses a removed noun" {
   var record = Record(), course = starter_course()
-  repair(edit record, noun_called("ikhadi"), "wa", "u")
+  repair(edit record, starter_noun("ikhadi"), "wa", "u")
   for word in ["ikhadi", "imali", "imali"] {
     _ = record.mark_sentence(
       course.concords,
-      noun_called(word),
+      starter_noun(word),
       [Answer { link: :subject, spelling: "u" }, Answer { link: :object, spelling: "m" }],
       today,
     )

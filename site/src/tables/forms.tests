@@ -2,7 +2,7 @@ import random { Rng }
 import test_tabs { BrowserTab, css }
 import extra/data_table/clipboard_text
 import ../helpers {
-  answer, arrived, click_all, feedback, five_nouns, open_at, open_with, saved_course, skip_to,
+  answer_for, arrived, click_all, feedback, five_nouns, open_at, open_with, saved_course,
 }
 import ../rules/classes { Class, Link }
 
@@ -21,8 +21,7 @@ test "a form that the teacher makes shared is no longer evidence for one class" 
   // Class 11's subject is lu, so only its possessive comes to be shared with class 5.
   tab = change_cell("lwa", "lwa/la")
   tab.click("Practice")
-  skip_to(tab, "ikhadi")
-  answer(tab, ["la", "si"])
+  answer_for(tab, "ikhadi", ["la", "si"])
   expect feedback(tab)[0] == "Something doesn’t agree"
 }
 
@@ -30,8 +29,7 @@ test "a changed form is the one that's marked right" {
   tab = change_cell("sa", "se")
   tab.reload()
   tab.click("Practice")
-  skip_to(tab, "isiguli")
-  answer(tab, ["sa", "si"])
+  answer_for(tab, "isiguli", ["sa", "si"])
   expect tab.texts(css(".chain ins")) == ["se"]
 }
 

@@ -1,6 +1,6 @@
 import test_tabs { BrowserTab, css, open_tab }
 import ../helpers {
-  answer, arrived, click_all, feedback, open_at, open_with, saved_course, skip_to, small_course,
+  answer, answer_for, arrived, click_all, feedback, open_at, open_with, saved_course, small_course,
 }
 
 with test_tabs
@@ -33,8 +33,7 @@ test "a new noun comes up only once it's both approved and paired" {
   expect tab.is_visible("Saved. It’s in 1 sentence.")
   tab.reload()
   tab.click("Practice")
-  skip_to(tab, "izimpahla")
-  answer(tab, ["za", "zi"])
+  answer_for(tab, "izimpahla", ["za", "zi"])
   expect feedback(tab)[0] == "Every word agrees"
 }
 
