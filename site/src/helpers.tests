@@ -12,6 +12,8 @@ pub const blocked = 0
 pub const arrived = 1
 pub const send = 4
 
+pub const arrived_text = "[noun] [possessive]kho [subject]fikile."
+
 // The day on which a test's clock starts.
 pub const march_1 = 20_878
 
@@ -51,6 +53,14 @@ pub fn open_tables_file(tab: BrowserTab, bytes: [u8]) {
 pub fn open_at(frame: Int, words: [Str]) -> BrowserTab {
   tab = open_with(small_course(frame, words))
   skip_to(tab, words[0])
+  tab
+}
+
+// Opens the teacher's screen on ikhadi and isiguli in the frame `arrived`, and takes these steps.
+pub fn open_tables(steps: [Str] = []) -> BrowserTab {
+  tab = open_at(arrived, ["ikhadi", "isiguli"])
+  tab.click("Tables")
+  click_all(tab, steps)
   tab
 }
 
@@ -129,4 +139,22 @@ pub fn open_with_record(course: Course, record: Record) -> BrowserTab {
   tab.store(:local, "learner", json.encode(Learner { record }))
   tab.visit("/")
   tab
+}
+
+pub fn copy_storage(from: BrowserTab, to: BrowserTab, is_heard: Bool) {
+  for key in ["tables", "learner"] {
+    text = from.stored(:local, key)
+    if text != to.stored(:local, key) { to.store(:local, key, text, is_heard: is_heard) }
+  }
+}
+
+// Takes these steps in a second tab, and closes it. Tabs of one browser always hear each other, so
+// a save that isn't heard is made in another browser.
+pub fn in_other_tab(tab: BrowserTab, is_heard: Bool, steps: fn(BrowserTab)) {
+  other = if is_heard { open_blank_tab() } else { open_blank_tab(browser: "other") }
+  copy_storage(tab, other, true)
+  other.visit("/")
+  steps(other)
+  copy_storage(other, tab, false)
+  other.close()
 }

@@ -2,8 +2,8 @@
 import json
 import test_tabs { BrowserTab, css, open_tab }
 import ./helpers {
-  answer, arrived, click_all, come_back_on, open_at, open_tables_file, open_with, saved_course,
-  small_course,
+  answer, arrived, arrived_text, click_all, come_back_on, open_at, open_tables_file, open_with,
+  saved_course, small_course,
 }
 import ./rules/course { Course }
 import ./rules/starter_course { starter_course }
@@ -190,8 +190,6 @@ type Situation =
   | asked_to_delete_frame
   | failed_save
 
-const frame_text = "[noun] [possessive]kho [subject]fikile."
-
 fn open_in(situation: Situation) -> BrowserTab {
   tab = open_at(arrived, words)
   match situation {
@@ -206,7 +204,7 @@ fn open_in(situation: Situation) -> BrowserTab {
       click_all(tab, ["Tables", "Edit ikhadi", "Plural in English"])
     :frames => click_all(tab, ["Tables", "Frames"])
     :frame_form | :asked_to_delete_frame =>
-      click_all(tab, ["Tables", "Frames", "Edit {frame_text}"])
+      click_all(tab, ["Tables", "Frames", "Edit {arrived_text}"])
   }
 
   match situation {
@@ -259,7 +257,7 @@ fn controls(tab: BrowserTab) -> List<Text> {
   )
 
   if scope != "main" { return buttons }
-  others: List<Text> = ["Progress", "Approve ikhadi", "Edit ikhadi", "Approve {frame_text}"]
+  others: List<Text> = ["Progress", "Approve ikhadi", "Edit ikhadi", "Approve {arrived_text}"]
   buttons + others.filter(label => tab.count(label) == 1)
 }
 

@@ -1,6 +1,6 @@
 // What the page says when its storage can't be read or written.
 import test_tabs { BrowserTab, css, open_blank_tab }
-import ./helpers { arrived, click_all, open_at }
+import ./helpers { arrived, arrived_text, click_all, open_at, open_tables }
 
 with test_tabs
 
@@ -41,15 +41,13 @@ test "whatever can't be read is reported on every screen" {
 }
 
 test "however the tables are changed, a failed save is reported until one works" {
-  tab = open_at(arrived, ["ikhadi", "isiguli"])
-  tab.click("Tables")
+  tab = open_tables()
   tab.set_storage_full(true)
-  edit_frame = "Edit [noun] [possessive]kho [subject]fikile."
   steps = each<List<Str>>(
     ["Approve ikhadi"],
     ["Edit ikhadi", "Plural in English", "Save"],
     ["Edit ikhadi", "Delete", "Delete it"],
-    ["Frames", edit_frame, "Approved for practice", "Save"],
+    ["Frames", "Edit {arrived_text}", "Approved for practice", "Save"],
     ["Restore the starter", "Replace the tables"],
   )
 

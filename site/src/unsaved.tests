@@ -3,8 +3,8 @@ import json
 import random
 import test_tabs { BrowserTab, css, open_blank_tab, open_tab, wait }
 import ./helpers {
-  answer, answer_for, answer_rightly, click_all, five_nouns, march_1, open_with, open_with_record,
-  saved_course,
+  answer, answer_for, answer_rightly, click_all, copy_storage, five_nouns, in_other_tab, march_1,
+  open_with, open_with_record, saved_course,
 }
 import ./rules/course { Course }
 import ./rules/record { Record }
@@ -18,7 +18,6 @@ const tables_unsaved = "The latest changes to the tables couldn’t be saved"
 const tables_dropped = "unsaved changes to the tables were dropped"
 
 const screens: List<Str> = ["Progress", "Tables", "Practice"]
-const keys: List<Str> = ["tables", "learner"]
 
 // What its alerts say, in the order of the four above.
 fn alerts(tab: BrowserTab) -> List<Str> {
@@ -27,23 +26,6 @@ fn alerts(tab: BrowserTab) -> List<Str> {
   found = known.filter(words => shown.any(text => text.contains(words)))
   expect found.size == shown.size
   found
-}
-
-fn copy_storage(from: BrowserTab, to: BrowserTab, is_heard: Bool) {
-  for key in keys {
-    text = from.stored(:local, key)
-    if text != to.stored(:local, key) { to.store(:local, key, text, is_heard: is_heard) }
-  }
-}
-
-// Tabs of one browser always hear each other, so a save that isn't heard is made in another.
-fn in_other_tab(tab: BrowserTab, is_heard: Bool, steps: fn(BrowserTab)) {
-  other = if is_heard { open_blank_tab() } else { open_blank_tab(browser: "other") }
-  copy_storage(tab, other, true)
-  other.visit("/")
-  steps(other)
-  copy_storage(other, tab, false)
-  other.close()
 }
 
 fn open_with_unsaved_answer() -> BrowserTab {

@@ -2,7 +2,8 @@
 import random { Rng }
 import test_tabs { BrowserTab, css, wait }
 import ../helpers {
-  answer, answer_for, feedback, five_nouns, open_with, open_with_record, record_with_due,
+  answer, answer_for, arrived, click_all, come_back_on, feedback, five_nouns, miss, open_with,
+  open_with_record, record_with_due, small_course,
 }
 import ../rules/classes { Link, Row }
 import ../rules/starter_course { starter_course }
@@ -10,11 +11,11 @@ import ../rules/starter_course { starter_course }
 with test_tabs
 
 // They're between the page's header and its bar of links, which both stay on a phone's screen.
-fn expect_in_view(tab: BrowserTab, selectors: [Str]) {
+fn expect_in_view(tab: BrowserTab, targets: [Text]) {
   wait(1s)
   (header, links) = (tab.bounding_box(css(".shell > header")), tab.bounding_box(css("nav")))
-  for selector in selectors {
-    for box in tab.bounding_boxes(css(selector)) {
+  for target in targets {
+    for box in tab.bounding_boxes(target) {
       expect header.y + header.height <= box.y and box.y + box.height <= links.y
     }
   }
@@ -25,7 +26,7 @@ test "a verdict leaves the corrected sentence, the headline and the example in v
   tab = open_with(five_nouns())
   tab.resize(390, 740)
   answer_for(tab, "ikhadi", ["sa", "si"])
-  expect_in_view(tab, [".chain", ".feedback h2", ".example"])
+  expect_in_view(tab, [css(".chain"), css(".feedback h2"), css(".example")])
   tab.press("enter")
   expect tab.is_visible("Drilling the class of ikhadi")
 }
@@ -37,7 +38,34 @@ test "the verdict that follows a class's question is in view" {
   answer(tab, List.filled(tab.count(css(".chain input")), "wa"))
   tab.click("Class 1")
   expect feedback(tab)[0] == "Right class, wrong forms"
-  expect_in_view(tab, [".chain", ".feedback h2"])
+  expect_in_view(tab, [css(".chain"), css(".feedback h2")])
+}
+
+fn expect_question_and_tiles_in_view(tab: BrowserTab) {
+  (question, tiles) = (css("h1, h3", "Which class is umphathi in?"), css(".classes button"))
+  expect_in_view(tab, [question, tiles])
+  boxes = tab.bounding_boxes(tiles) + [tab.bounding_box(question)]
+  expect boxes.size == 14 and boxes.all(box => box.width >= 44.0)
+  expect not tab.overflows_horizontally(css("html"))
+}
+
+test "a question about a class is in view with all thirteen tiles" {
+  set_time_limit(120s)
+  var course = small_course(arrived, ["ikhadi", "isiguli", "umphathi"])
+  if each(false, true) {
+    wordy = "a teacher’s very long note on this class".repeat(3)
+    course.concords.rows =
+      course.concords.rows.map(row => Row { ..row, prefix: wordy, holds: wordy })
+  }
+
+  tab = open_with(course)
+  tab.resize(390, 740)
+  miss(tab, "umphathi")
+  come_back_on(tab, 2)
+  answer(tab, each(["wa", "u"], ["x", "y"]))
+  expect_question_and_tiles_in_view(tab)
+  click_all(tab, ["Class 3", "Drill the class of umphathi"])
+  expect_question_and_tiles_in_view(tab)
 }
 
 // The top and the bottom of what the bars and any alert leave of the window.

@@ -1,10 +1,9 @@
 import json
 import test_tabs { BrowserTab, css, open_blank_tab, open_tab, wait }
 import ../helpers {
-  answer, answer_for, answer_rightly, arrived, click_all, come_back_on, feedback, miss, open_with,
-  open_with_record, record_with_due, skip_to, small_course,
+  answer, answer_for, answer_rightly, arrived, click_all, come_back_on, feedback, in_other_tab,
+  miss, open_with, open_with_record, record_with_due, skip_to, small_course,
 }
-import ../rules/classes { Row }
 import ../store { Learner }
 
 with test_tabs
@@ -142,17 +141,14 @@ test "shared forms are marked as right, with their diagram, only once she has na
 
 test "a class that's named after shared forms isn't counted, if another tab has failed the recall" {
   tab = open_manager_due()
-  other = open_blank_tab(browser: "other")
-  for key in ["tables", "learner"] { other.store(:local, key, tab.stored(:local, key)) }
-  other.visit("/")
   answer(tab, ["wa", "u"])
-  answer(other, ["sa", "si"])
-  tab.store(:local, "learner", other.stored(:local, "learner"), is_heard: false)
+  in_other_tab(tab, false, other => answer(other, ["sa", "si"]))
+  theirs = tab.stored(:local, "learner")
   expect feedback(tab)[0] == "One more question"
   tab.click("Class 3")
   expect feedback(tab).is_empty()
   expect tab.is_visible("Drilling the class of umphathi") and tab.is_visible("0 of 3 in a row")
-  expect tab.stored(:local, "learner") == other.stored(:local, "learner")
+  expect tab.stored(:local, "learner") == theirs
   expect spots(tab) == ["Open", "umphathi", "Class 1 · 2 mistakes", status(0, 2)]
 }
 
@@ -263,21 +259,18 @@ test "a recall that's answered in two tabs passes once" {
 }
 
 test "a tab that didn't hear of a pass, a drill or a mistake that day doesn't pass its recall" {
-  other = open_after_first_recall(5)
-  frozen = open_blank_tab(browser: "frozen")
-  for key in ["tables", "learner"] { frozen.store(:local, key, other.stored(:local, key)) }
-  frozen.visit("/")
-  match each("pass", "drill", "mistake") {
+  frozen = open_after_first_recall(5)
+  deed = each("pass", "drill", "mistake")
+  in_other_tab(frozen, false, other => match deed {
     "pass" => answer(other, ["la", "li"])
     "drill" => click_all(other, ["Progress", "Drill the class of ikhadi", "Class 5"])
     else => answer(other, ["sa", "si"])
-  }
+  })
 
-  frozen.store(:local, "learner", other.stored(:local, "learner"), is_heard: false)
+  theirs = frozen.stored(:local, "learner")
   expect bar(frozen)[0] == "Recall 2 of 3: the class of ikhadi"
   answer(frozen, ["la", "li"])
-  expect bar(frozen).is_empty()
-    and frozen.stored(:local, "learner") == other.stored(:local, "learner")
+  expect bar(frozen).is_empty() and frozen.stored(:local, "learner") == theirs
 }
 
 fn open_in_zone(zone: Str) -> BrowserTab {
@@ -436,36 +429,4 @@ test "a record from before there were recalls keeps its counts, and is all due a
   }
 
   expect 20 <= times <= 42
-}
-
-// They're between the page's header and its bar of links, which both stay on a phone's screen.
-fn expect_question_and_tiles_in_view(tab: BrowserTab) {
-  wait(1s)
-  (header, links) = (tab.bounding_box(css(".shell > header")), tab.bounding_box(css("nav")))
-  question = tab.bounding_box(css("h1, h3", "Which class is umphathi in?"))
-  tiles = tab.bounding_boxes(css(".classes button"))
-  expect tiles.size == 13 and not tab.overflows_horizontally(css("html"))
-  for box in tiles + [question] {
-    expect header.y + header.height <= box.y and box.y + box.height <= links.y
-    expect box.width >= 44.0
-  }
-}
-
-test "on a phone, a question about a class is in view with all thirteen tiles" {
-  set_time_limit(120s)
-  var course = small_course(arrived, words)
-  if each(false, true) {
-    wordy = "a teacher’s very long note on this class".repeat(3)
-    course.concords.rows =
-      course.concords.rows.map(row => Row { ..row, prefix: wordy, holds: wordy })
-  }
-
-  tab = open_with(course)
-  tab.resize(390, 740)
-  miss(tab, "umphathi")
-  come_back_on(tab, 2)
-  answer(tab, each(["wa", "u"], ["x", "y"]))
-  expect_question_and_tiles_in_view(tab)
-  click_all(tab, ["Class 3", "Drill the class of umphathi"])
-  expect_question_and_tiles_in_view(tab)
 }

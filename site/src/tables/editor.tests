@@ -1,23 +1,16 @@
 import test_tabs { BrowserTab, css }
-import ../helpers { arrived, click_all, open_at }
+import ../helpers { arrived_text, open_tables }
 
 with test_tabs
 
-fn open_form(steps: [Str]) -> BrowserTab {
-  tab = open_at(arrived, ["ikhadi", "isiguli"])
-  tab.click("Tables")
-  click_all(tab, steps)
-  tab
-}
-
 test "Escape and Back don't throw away a frame that she's writing" {
-  tab = open_form(["Frames", "Add a frame"])
+  tab = open_tables(["Frames", "Add a frame"])
   tab.type("In Zulu", "Ngiya[object]bona [noun] [demonstrative].")
   if each(false, true) { tab.back() } else { tab.press("escape") }
   expect tab.count(css("form.editor")) == 1
 }
 
-const edit_frame: List<Str> = ["Frames", "Edit [noun] [possessive]kho [subject]fikile."]
+const edit_frame: List<Str> = ["Frames", "Edit {arrived_text}"]
 
 // Opens a form, and changes just one of its controls.
 fn open_changed_form() -> BrowserTab {
@@ -36,7 +29,7 @@ fn open_changed_form() -> BrowserTab {
     (edit_frame, "Ikhadi lakho lifikile.", none),
   )
 
-  tab = open_form(steps)
+  tab = open_tables(steps)
   if typed is some(text) { tab.type(control, text) } else { tab.click(control) }
   tab
 }
@@ -62,7 +55,7 @@ test "whatever she has changed, the browser asks before Back or a reload" {
 }
 
 test "a form that's untouched is left without a question" {
-  tab = open_form(
+  tab = open_tables(
     each<List<Str>>(["Add a noun"], ["Edit ikhadi"], ["Frames", "Add a frame"], edit_frame)
   )
   if each(false, true) { tab.back() } else { tab.press("escape") }
@@ -70,7 +63,7 @@ test "a form that's untouched is left without a question" {
 }
 
 test "once a form is saved or discarded, nothing more is asked" {
-  tab = open_form(["Edit ikhadi", "Plural in English", each("Save", "Discard")])
+  tab = open_tables(["Edit ikhadi", "Plural in English", each("Save", "Discard")])
   tab.reload()
   expect tab.browser_messages().is_empty()
 }

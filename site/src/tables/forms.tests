@@ -2,15 +2,14 @@ import random { Rng }
 import test_tabs { BrowserTab, css }
 import extra/data_table/clipboard_text
 import ../helpers {
-  answer_for, arrived, click_all, feedback, five_nouns, open_at, open_with, saved_course,
+  answer_for, click_all, feedback, five_nouns, open_tables, open_with, saved_course,
 }
 import ../rules/classes { Class, Link }
 
 with test_tabs
 
 fn change_cell(text: Str, typed: Str) -> BrowserTab {
-  tab = open_at(arrived, ["ikhadi", "isiguli"])
-  click_all(tab, ["Tables", "Linking forms"])
+  tab = open_tables(["Linking forms"])
   tab.double_click(css("td", text))
   tab.type(css("td input"), typed)
   tab.press("enter")
@@ -34,8 +33,7 @@ test "a changed form is the one that's marked right" {
 }
 
 test "a paste from a spreadsheet changes every row that it covers" {
-  tab = open_at(arrived, ["ikhadi", "isiguli"])
-  click_all(tab, ["Tables", "Linking forms", css("td", "lolu")])
+  tab = open_tables(["Linking forms", css("td", "lolu")])
   tab.paste(css(":focus"), "lolo\nlobo")
   concords = saved_course(tab)?.concords else panic("the tables were saved")
   expect concords.rows[10..].map(row => Text(row.demonstrative)) == ["lolo", "lobo", "lokhu"]

@@ -1,11 +1,10 @@
 import test_tabs { BrowserTab, css }
 import ../helpers {
-  answer, arrived, click_all, feedback, open_at, open_with, saved_course, skip_to, small_course,
+  answer, arrived, arrived_text, click_all, feedback, open_at, open_with, saved_course, skip_to,
+  small_course,
 }
 
 with test_tabs
-
-const first_frame = "[noun] [possessive]kho [subject]fikile."
 
 fn open_frames() -> BrowserTab {
   tab = open_at(arrived, ["ikhadi", "isiguli", "imali"])
@@ -17,7 +16,7 @@ fn sentence_counts(tab: BrowserTab) -> List<Text> { tab.texts(css("tbody td:nth-
 
 test "a new frame is practiced with just the nouns that were ticked" {
   tab = open_frames()
-  click_all(tab, ["Approve {first_frame}", "Add a frame"])
+  click_all(tab, ["Approve {arrived_text}", "Add a frame"])
   tab.type("In Zulu", "Ngiya[object]bona [noun] [demonstrative].")
   tab.type("In English", "I see [this/these] [noun].")
   click_all(tab, ["Ngiyalibona ikhadi leli.", "Ngiyayibona imali le.", "Approved for practice"])
@@ -41,23 +40,23 @@ test "saving a frame's form untouched changes nothing, and so doesn't approve it
   var course = small_course(arrived, ["ikhadi", "isiguli"])
   course.frames[0].is_approved = each(false, true)
   tab = open_with(course)
-  click_all(tab, ["Tables", "Frames", "Edit {first_frame}", "Save"])
+  click_all(tab, ["Tables", "Frames", "Edit {arrived_text}", "Save"])
   expect tab.count(css("dialog")) == 0 and saved_course(tab) == course
 }
 
 test "a frame that loses its approval in its form leaves practice, until it's switched on" {
   tab = open_frames()
-  click_all(tab, ["Edit {first_frame}", "Approved for practice", "Save"])
+  click_all(tab, ["Edit {arrived_text}", "Approved for practice", "Save"])
   expect tab.is_visible("Saved. It won’t come up until it’s approved.")
   tab.click("Practice")
   expect tab.is_visible("There’s nothing to practice yet")
-  click_all(tab, ["Tables", "Frames", "Approve {first_frame}", "Practice"])
+  click_all(tab, ["Tables", "Frames", "Approve {arrived_text}", "Practice"])
   expect tab.is_visible("Check")
 }
 
 test "deleting a frame asks first" {
   tab = open_frames()
-  click_all(tab, ["Edit {first_frame}", "Delete", "Cancel"])
+  click_all(tab, ["Edit {arrived_text}", "Delete", "Cancel"])
   expect saved_course(tab)?.frames.size == 1
 }
 
@@ -67,8 +66,8 @@ test "a frame that can't be used isn't saved, and the form says why" {
   for (zulu, english, problem) in [
     ("", "", "The sentence needs [noun], just once."),
     ("[noun] [verb]fikile", "", "There’s no hole called [verb]."),
-    (first_frame, " ", "Give the sentence in English too."),
-    (first_frame, "It came.", "That frame is already in the table."),
+    (arrived_text, " ", "Give the sentence in English too."),
+    (arrived_text, "It came.", "That frame is already in the table."),
   ] {
     tab.type("In Zulu", zulu)
     tab.type("In English", english)
@@ -82,7 +81,7 @@ test "a frame that can't be used isn't saved, and the form says why" {
 
 test "a frame can be reworded, lose a noun, and be deleted" {
   tab = open_frames()
-  tab.click("Edit {first_frame}")
+  tab.click("Edit {arrived_text}")
   tab.type("In Zulu", "[noun] [possessive]mi [subject]fikile.")
   click_all(tab, ["Imali yami ifikile.", "Save"])
   expect sentence_counts(tab) == ["2"]

@@ -1,15 +1,10 @@
 import test_tabs { BrowserTab, css, open_tab }
 import ../helpers {
-  answer, answer_for, arrived, click_all, feedback, open_at, open_with, saved_course, small_course,
+  answer, answer_for, arrived, click_all, feedback, open_at, open_tables, open_with, saved_course,
+  small_course,
 }
 
 with test_tabs
-
-fn open_nouns() -> BrowserTab {
-  tab = open_at(arrived, ["ikhadi", "isiguli"])
-  tab.click("Tables")
-  tab
-}
 
 fn rows(tab: BrowserTab) -> List<Text> { tab.texts(css("tbody td:nth-child(-n + 4)")) }
 
@@ -20,7 +15,7 @@ fn fill_in(tab: BrowserTab, word: Str, meaning: Str, class: Str) {
 }
 
 test "a new noun comes up only once it's both approved and paired" {
-  tab = open_nouns()
+  tab = open_tables()
   tab.click("Add a noun")
   fill_in(tab, " izimpahla ", "goods", "c10")
   tab.click("Plural in English")
@@ -56,14 +51,14 @@ test "saving a noun's form untouched changes nothing, and so doesn't approve it"
 }
 
 test "a noun that loses its approval or its tick in its form leaves practice" {
-  tab = open_nouns()
+  tab = open_tables()
   untick = each("Approved for practice", "Ikhadi lakho lifikile.")
   click_all(tab, ["Edit ikhadi", untick, "Save", "Practice"])
   expect tab.is_visible("There’s nothing to practice yet")
 }
 
 test "a renamed noun keeps its sentences" {
-  tab = open_nouns()
+  tab = open_tables()
   tab.click("Edit ikhadi")
   fill_in(tab, "ikhasi", "page", "c5")
   tab.click("Save")
@@ -71,7 +66,7 @@ test "a renamed noun keeps its sentences" {
 }
 
 test "a half-filled or repeated noun isn't saved, and the form keeps what was typed" {
-  tab = open_nouns()
+  tab = open_tables()
   tab.click("Add a noun")
   tab.type("Zulu noun", "Ikhadi")
   tab.click("Save")
@@ -84,7 +79,7 @@ test "a half-filled or repeated noun isn't saved, and the form keeps what was ty
 }
 
 test "deleting a noun asks first" {
-  tab = open_nouns()
+  tab = open_tables()
   click_all(tab, ["Edit ikhadi", "Delete", "Cancel"])
   expect rows(tab).size == 8
   click_all(tab, ["Delete", "Delete it"])

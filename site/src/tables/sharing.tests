@@ -1,14 +1,13 @@
 import test_tabs { css, open_tab }
 import ../helpers {
-  arrived, click_all, open_at, open_tables_file, open_with, saved_course, small_course,
+  arrived, click_all, open_tables, open_tables_file, open_with, saved_course, small_course,
 }
 import ../rules/classes { Row }
 
 with test_tabs
 
 test "a teacher's file gives an agent the same tables, once she agrees" {
-  teacher = open_at(arrived, ["ikhadi", "isiguli"])
-  click_all(teacher, ["Tables", "Save to a file"])
+  teacher = open_tables(["Save to a file"])
   agent = open_tab("/?screen=tables", browser: "agent")
   open_tables_file(agent, teacher.downloads()[0].body)
   expect agent.is_visible(
@@ -37,16 +36,14 @@ test "the file carries the teacher's own forms, and what she hasn't approved sta
 }
 
 test "a file that isn't tables changes nothing" {
-  tab = open_at(arrived, ["ikhadi", "isiguli"])
-  tab.click("Tables")
+  tab = open_tables()
   open_tables_file(tab, each("", "hello", `{"nouns":[]}`).bytes)
   expect tab.has_text(css(".toast"), "That isn’t a file of tables, so nothing has changed.")
   expect tab.texts(css("tbody b")) == ["ikhadi", "isiguli"]
 }
 
 test "the starter tables can be restored" {
-  tab = open_at(arrived, ["ikhadi", "isiguli"])
-  click_all(tab, ["Tables", "Restore the starter", "Replace the tables"])
+  tab = open_tables(["Restore the starter", "Replace the tables"])
   expect tab.texts(css("tbody b"))[0] == "umphathi" and tab.is_disabled("Restore the starter")
 }
 
