@@ -124,7 +124,7 @@ view WeakRows(spots: List<WeakSpot>) {
 }
 
 view WeakRow(spot: WeakSpot) {
-  live schedule = store.record.schedule(spot.weakness)
+  live is_due = store.record.is_due(spot.weakness, calendar.today)
   live is_supplied = store.course is some(course) and can_drill(course, spot.weakness)
 
   fn drill() {
@@ -138,14 +138,12 @@ view WeakRow(spot: WeakSpot) {
       <b>{title_of(spot.weakness)}</b>
       <small>
         // Its class is what a noun's recall asks for.
-        if spot.weakness is :noun(_, class) and not @schedule.is_due(calendar.today) {
-          "Class {class.number} · "
-        }
+        if spot.weakness is :noun(_, class) and not @is_due { "Class {class.number} · " }
         {spot.mistakes.with_noun("mistake", "mistakes")}
         if spot.standing is :mended { ", now mended" }
       </small>
       if spot.standing is not :learned {
-        <small>{recall_status(@schedule, @is_supplied)}</small>
+        <small>{recall_status(store.record.schedule(spot.weakness), @is_supplied)}</small>
       }
     </div>
     if @is_supplied {

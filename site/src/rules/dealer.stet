@@ -2,7 +2,6 @@
 import random { Rng }
 import ./classes { Class, Concords, Link }
 import ./course { Course, Frame, Noun, Sentence }
-import ./recalls { is_recall_due }
 import ./record { Drill, Record, Weakness, membership_of }
 import ./schedule { Day }
 
@@ -79,7 +78,7 @@ spec fn has_open_weakness(record: Record, sentence: Sentence) -> Bool {
 
 spec fn awaits_recall(record: Record, noun: Noun, today: Day) -> Bool {
   weakness = Weakness.noun(noun.word, noun.class)
-  record.mistakes.has(weakness) and record.schedule(weakness).is_due(today)
+  record.mistakes.has(weakness) and record.schedule(weakness).can_pass_on(today)
 }
 
 // The harm is to show the class of a noun whose recall is due. That's never done by a choice, and
@@ -253,7 +252,7 @@ fn deal_step(
       sentences = shuffled(sentences_using(course, class, link), edit rng)
       sentence = try sentences.min_by(
         sentence => (
-          is_due(record, sentence.noun, today),
+          record.is_due(membership_of(sentence.noun), today),
           has_same_frame(sentence, previous),
           sentence.noun.word == previous?.noun.word,
         )
@@ -343,7 +342,9 @@ fn classmate_choices(
   }
 
   others = course.nouns.filter(
-    other => other.is_approved and other.word != noun.word and not is_due(record, other, today)
+    other => other.is_approved
+      and other.word != noun.word
+      and not record.is_due(membership_of(other), today)
   )
   var choices: List<Noun> = [try rng.choice(others.filter(other => other.class == noun.class))]
   decoys =
@@ -442,7 +443,7 @@ fn first_swap(
       if is_fair(course, swap) and swap.after == after { starts.has(swap.before) }
     }
 
-    not_due = starts.filter(before => not is_due(record, before.noun, today))
+    not_due = starts.filter(before => not record.is_due(membership_of(before.noun), today))
     if rng.choice(if not_due.is_empty() { starts } else { not_due }) is some(before) {
       return Swap { before, after }
     }
@@ -473,11 +474,6 @@ fn sentences_using(course: Course, class: Class, link: Link) -> List<Sentence> {
   }
 
   found
-}
-
-// Showing such a noun with its forms or its class would give its recall away.
-fn is_due(record: Record, noun: Noun, today: Day) -> Bool {
-  is_recall_due(record, membership_of(noun), today)
 }
 
 fn needs_review(record: Record, noun: Noun) -> Bool {

@@ -2,7 +2,7 @@
 import ./classes { Class }
 import ./course { Course, Frame, Noun, Sentence }
 import ./diagnosis { fits_all }
-import ./recalls { due_recalls, is_recall_due }
+import ./recalls { due_recalls }
 import ./record { MarkedSentence, Record, membership_of }
 import ./schedule { Day }
 
@@ -55,7 +55,7 @@ fn example_of(course: Course, record: Record, frame: Frame, class: Class, today:
 
   usable = course.nouns.filter(
     noun => noun.class == class
-      and not is_recall_due(record, membership_of(noun), today)
+      and not record.is_due(membership_of(noun), today)
       and Sentence.of(noun, frame) is not none
   )
 
@@ -71,7 +71,7 @@ spec fn will_do(record: Record, frame: Frame, noun: Noun, today: Day) -> Bool {
   noun.is_approved
     and frame.is_approved
     and frame.nouns.has(noun.word)
-    and not (was_missed(record, noun) and record.schedule(membership_of(noun)).is_due(today))
+    and not (was_missed(record, noun) and record.schedule(membership_of(noun)).can_pass_on(today))
 }
 
 // Of its class's nouns that will do, one that she has never missed comes first, and then the

@@ -5,17 +5,12 @@ import ./dealer { can_drill }
 import ./record { Record, Weakness }
 import ./schedule { Day }
 
-// What she has never missed has no recall, though its empty schedule would be due at once.
-pub fn is_recall_due(record: Record, weakness: Weakness, today: Day) -> Bool {
-  record.mistakes.has(weakness) and record.schedule(weakness).is_due(today)
-}
-
 // Nouns come first, since a form's recall tells her a noun's class.
 pub fn due_recalls(record: Record, course: Course, today: Day) -> List<Weakness> {
   claim every weakness: Weakness {
     result.has(weakness)
       == (record.mistakes.has(weakness)
-        and record.schedule(weakness).is_due(today)
+        and record.schedule(weakness).can_pass_on(today)
         and can_drill(course, weakness))
   }
 
@@ -26,7 +21,7 @@ pub fn due_recalls(record: Record, course: Course, today: Day) -> List<Weakness>
   }
 
   record.mistakes.keys()
-    .filter(weakness => record.schedule(weakness).is_due(today) and can_drill(course, weakness))
+    .filter(weakness => record.is_due(weakness, today) and can_drill(course, weakness))
     .sorted_by(
       weakness => (weakness is :form(_, _), record.schedule(weakness).due else Int.min_value())
     )
@@ -67,11 +62,11 @@ pub fn links_to_hide(record: Record, sentence: Sentence, asked: Link, today: Day
       == (link != asked
         and sentence.frame.pattern.links.has(link)
         and record.mistakes.has(form)
-        and record.schedule(form).is_due(today))
+        and record.schedule(form).can_pass_on(today))
   }
 
   sentence.frame.pattern.links.filter(
-    link => link != asked and is_recall_due(record, :form(sentence.noun.class, link), today)
+    link => link != asked and record.is_due(:form(sentence.noun.class, link), today)
   )
 }
 

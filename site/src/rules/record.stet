@@ -96,6 +96,11 @@ pub fn Record.is_open(self, weakness: Weakness) -> Bool {
   @count(weakness) > 0 and @standing(weakness) is :open
 }
 
+// Whether its recall is due, which it never is for something that she hasn't missed.
+pub fn Record.is_due(self, weakness: Weakness, today: Day) -> Bool {
+  @mistakes.has(weakness) and @schedule(weakness).can_pass_on(today)
+}
+
 pub fn Record.is_drilling(self, weakness: Weakness) -> Bool { @drill?.weakness == weakness }
 
 pub fn Record.start_drill(edit self, weakness: Weakness) {

@@ -187,7 +187,7 @@ test "any answer to a step of a noun's drill puts its due recall off, but starti
   var record = Record()
   record.try_card("wa", "u", "m")
   record.start_drill(membership_of(card))
-  expect record.schedule(membership_of(card)).is_due(5)
+  expect record.is_due(membership_of(card), 5)
   match each("class", "right", "slip", "asked") {
     "class" => record.mark_class(card, :c5, 5)
     "right" => _ = record.mark_sentence(standard_forms, card, answers_of("la", "li", "li"), 5)
@@ -202,12 +202,17 @@ test "any answer to a step of a noun's drill puts its due recall off, but starti
   expect record.schedule(membership_of(card)).passed == 0
 }
 
+test "only what she has missed is ever due" {
+  record = with_card_due()
+  expect record.is_due(membership_of(card), 2) and not record.is_due(membership_of(money), 2)
+}
+
 test "a right sentence in a round leaves its noun's recall due" {
   var record = Record()
   record.try_card("wa", "u", "m")
   record.leave_drill()
   _ = record.mark_sentence(standard_forms, card, answers_of("la", "li", "li"), 5)
-  expect record.schedule(membership_of(card)).is_due(5)
+  expect record.is_due(membership_of(card), 5)
 }
 
 // The card was put in the wrong class on day 1, and its drill was left.
@@ -307,7 +312,7 @@ test "in any history, recalls are passed and due as the slow model says" (
       schedule = record.schedule(weakness_of(checked))
       own = history.filter(other => other.topic == checked)
       for ahead in 0..9 {
-        expect (schedule.passed, schedule.is_due(day + ahead)) == recalls_by(own, day + ahead)
+        expect (schedule.passed, schedule.can_pass_on(day + ahead)) == recalls_by(own, day + ahead)
       }
 
       expect record.standing(weakness_of(checked))

@@ -22,20 +22,23 @@ pub fn Schedule.new() -> Schedule { Schedule {} }
 
 pub fn Schedule.is_learned(self) -> Bool { @passed == recalls_to_learn }
 
-pub fn Schedule.is_due(self, today: Day) -> Bool {
+// Whether a right answer on this day would pass the next recall. A schedule doesn't know whether
+// its weakness was ever missed, so to learn whether there's a recall to deal or hide, ask
+// `Record.is_due`.
+internal fn Schedule.can_pass_on(self, today: Day) -> Bool {
   claim result
     == (@passed < 3 and not @practiced.has(today) and not (@due is some(due) and today < due))
 
   not @is_learned() and (@due else today) <= today and not @practiced.has(today)
 }
 
-// The first day, from today on, on which it's due.
+// The first day, from today on, on which its next recall can be passed.
 pub fn Schedule.next_day(self, today: Day) -> Day? {
   claim (result is none) == (@passed == 3)
   claim if result is some(next) {
     today <= next
-      and @is_due(next)
-      and every day: Day { not (today <= day < next and @is_due(day)) }
+      and @can_pass_on(next)
+      and every day: Day { not (today <= day < next and @can_pass_on(day)) }
   }
 
   if @is_learned() { return none }
@@ -52,26 +55,26 @@ pub fn Schedule.after_mistake(self, today: Day) -> Schedule {
 
 pub fn Schedule.after_drill_step(self, today: Day) -> Schedule {
   claim result.passed == @passed and adds_day(self, result, today)
-  claim if @is_due(today) { result.due == today + 1 } else { result.due == @due }
+  claim if @can_pass_on(today) { result.due == today + 1 } else { result.due == @due }
 
-  due: Day? = if @is_due(today) { today + 1 } else { @due }
+  due: Day? = if @can_pass_on(today) { today + 1 } else { @due }
   Schedule { passed: @passed, due, practiced: @practiced_with(today) }
 }
 
 // A right answer passes only if the recall is due when she gives it.
 pub fn Schedule.after_right_recall(self, today: Day) -> Schedule {
   claim adds_day(self, result, today)
-  claim if @is_due(today) {
+  claim if @can_pass_on(today) {
     result.passed == @passed + 1
   } else {
     result.passed == @passed and result.due == @due
   }
 
-  claim if @is_due(today) and @passed == 0 { result.due == today + 3 }
-  claim if @is_due(today) and @passed == 1 { result.due == today + 7 }
+  claim if @can_pass_on(today) and @passed == 0 { result.due == today + 3 }
+  claim if @can_pass_on(today) and @passed == 1 { result.due == today + 7 }
 
   practiced = @practiced_with(today)
-  if not @is_due(today) { return Schedule { ..self, practiced } }
+  if not @can_pass_on(today) { return Schedule { ..self, practiced } }
   due: Day? = match @passed {
     0 => today + 3
     1 => today + 7

@@ -1,5 +1,5 @@
 fn days_due(schedule: Schedule) -> List<Int> {
-  List.filled_by(20, day => day).filter(day => schedule.is_due(day))
+  List.filled_by(20, day => day).filter(day => schedule.can_pass_on(day))
 }
 
 test "recalls come 1, 3 and 7 days after the mistake and each pass, however late that is" {
@@ -39,5 +39,5 @@ test "a clock that has gone back doesn't bring a recall on a day that she has pr
 
 test "a mistake brings back a recall that a wrong clock had put far in the future" {
   stranded = Schedule().after_mistake(2_000_000)
-  expect days_due(stranded).is_empty() and stranded.after_mistake(1).is_due(2)
+  expect days_due(stranded).is_empty() and stranded.after_mistake(1).can_pass_on(2)
 }

@@ -351,7 +351,7 @@ fn Record.pass_recall(edit self, weakness: Weakness, today: Day) {
   claim identical(self, Record { ..old self, mended: @mended, schedules: @schedules })
   claim reschedules_for_recall(old self, self, weakness, today)
 
-  if @schedule(weakness).is_due(today) { @mended.add(weakness) }
+  if @schedule(weakness).can_pass_on(today) { @mended.add(weakness) }
   @schedules[weakness] = @schedule(weakness).after_right_recall(today)
 }
 

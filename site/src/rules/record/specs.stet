@@ -31,7 +31,7 @@ spec fn heeds_mistakes(before: Record, after: Record) -> Bool {
 spec fn earns_recalls(before: Record, after: Record) -> Bool {
   every weakness: Weakness {
     (was, now) = (before.schedule(weakness), after.schedule(weakness))
-    is_earned = now.passed == was.passed + 1 and any day in now.practiced { was.is_due(day) }
+    is_earned = now.passed == was.passed + 1 and any day in now.practiced { was.can_pass_on(day) }
     (every day in was.practiced { now.practiced.has(day) })
       and if after.count(weakness) == before.count(weakness) {
         now.passed == was.passed or is_earned
@@ -155,7 +155,7 @@ spec fn reschedules_for_recall(before: Record, after: Record, asked: Weakness, t
       after.schedule(weakness) == was.after_mistake(today)
     } else if weakness == asked {
       after.schedule(weakness) == was.after_right_recall(today)
-        and after.mended.has(weakness) == (before.mended.has(weakness) or was.is_due(today))
+        and after.mended.has(weakness) == (before.mended.has(weakness) or was.can_pass_on(today))
     } else {
       after.schedule(weakness) == was and after.mended.has(weakness) == before.mended.has(weakness)
     }
