@@ -1,8 +1,8 @@
 // What the page says once an exercise has been answered.
 import icons { Icon }
-import ../rules/dealer { can_drill }
 import ../rules/explanation { Explanation, name_of }
 import ../rules/rounds { Outcome }
+import ../rules/supply { can_drill }
 import ../store
 import ./session
 

@@ -3,9 +3,9 @@ import icons { Icon }
 import ../calendar
 import ../rules/classes { Class }
 import ../rules/course { Frame, Noun, Sentence }
-import ../rules/dealer { Swap }
 import ../rules/diagnosis { Answer }
 import ../rules/examples { examples_for }
+import ../rules/exercises { Swap }
 import ../rules/explanation { explain_sentence, explain_shared }
 import ../rules/record { MarkedSentence }
 import ../rules/rounds { Outcome, outcome_of }

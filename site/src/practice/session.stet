@@ -4,8 +4,9 @@ import tab
 import ../calendar
 import ../rules/classes { Class, Concords }
 import ../rules/course { Noun, Sentence }
-import ../rules/dealer { Exercise }
+import ../rules/dealer
 import ../rules/diagnosis { Answer, Verdict }
+import ../rules/exercises { Exercise }
 import ../rules/pattern { Word }
 import ../rules/recalls
 import ../rules/record { MarkedSentence, Weakness }

@@ -6,12 +6,12 @@ import ../practice/session
 import ../questions { confirm_loss }
 import ../recall_status { RecallsDue, recall_status }
 import ../rules/course { Course }
-import ../rules/dealer { can_drill }
 import ../rules/explanation { either_class, name_of }
 import ../rules/pattern { capitalized }
 import ../rules/record { Standing, Weakness }
 import ../rules/report { WeakSpot, habits, weak_spots }
 import ../rules/rounds { Outcome }
+import ../rules/supply { can_drill }
 import ../store
 
 action ask_to_forget() {

@@ -1,22 +1,14 @@
 // Chooses the next exercise.
 import random { Rng }
-import ./classes { Class, Concords, Link }
-import ./course { Course, Frame, Noun, Sentence }
+import ./classes { Class, Link }
+import ./course { Course, Noun, Sentence }
+import ./exercises {
+  Exercise, Swap, awaits_recall, has_no_swap, has_one_classmate, has_open_weakness, is_approved_in,
+  is_drill_of, is_fair, spares_due_nouns,
+}
 import ./record { Drill, Record, Weakness, membership_of }
 import ./schedule { Day }
-
-// One frame with two nouns. The learner is given `before`, and has to make it into `after`.
-pub data Swap { before: Sentence, after: Sentence }
-
-pub type Exercise =
-  | repair(Swap)
-  | fill_in(sentence: Sentence, link: Link)
-  | pick_classmate(noun: Noun, choices: List<Noun>)
-  | name_class(Noun)
-
-// A frame, and the classes for which one of its sentences would need repair. Whether a noun can be
-// swapped in depends only on its class, so this is worked out once for all the nouns.
-data Opening { frame: read Frame, classes: List<Class> }
+import ./supply { can_drill, openings_in, reads_alike, sentences_using, swappable_sentences }
 
 // One sentence in this many goes back to a weakness that's still open.
 const review_one_in = 3
@@ -25,83 +17,6 @@ const max_choices = 4
 
 // The step of a noun's drill that's a sentence to repair.
 const sentence_step = 1
-
-// Both sentences are the course's, in one frame, and the old one's forms won't all do for the new
-// noun.
-spec fn is_fair(course: Course, swap: Swap) -> Bool {
-  (before, after, concords) = (swap.before, swap.after, course.concords)
-  course.allows(before)
-    and course.allows(after)
-    and before.frame == after.frame
-    and any link in after.frame.pattern.links {
-      not concords.accepts(after.noun.class, link, concords.form(before.noun.class, link))
-    }
-}
-
-spec fn has_no_swap(course: Course, noun: Noun) -> Bool {
-  every swap: Swap { not (is_fair(course, swap) and swap.after.noun == noun) }
-}
-
-spec fn is_approved_in(course: Course, noun: Noun) -> Bool {
-  course.nouns.has(noun) and noun.is_approved
-}
-
-// The exercise is about this weakness, and shows nothing that the course doesn't approve.
-spec fn is_drill_of(course: Course, weakness: Weakness, exercise: Exercise) -> Bool {
-  match exercise {
-    :repair(swap) => weakness == membership_of(swap.after.noun) and is_fair(course, swap)
-    :fill_in(sentence, link) => weakness == :form(sentence.noun.class, link)
-      and uses_form(course, sentence, sentence.noun.class, link)
-    :pick_classmate(noun, choices) => weakness == membership_of(noun)
-      and is_approved_in(course, noun)
-      and has_one_classmate(course, noun, choices)
-    :name_class(noun) => weakness == membership_of(noun) and is_approved_in(course, noun)
-  }
-}
-
-spec fn has_one_classmate(course: Course, noun: Noun, choices: [Noun]) -> Bool {
-  2 <= choices.size <= 4
-    and choices.count(choice => choice.class == noun.class) == 1
-    and every choice in choices { is_approved_in(course, choice) and choice.word != noun.word }
-}
-
-spec fn uses_form(course: Course, sentence: Sentence, class: Class, link: Link) -> Bool {
-  course.allows(sentence)
-    and sentence.noun.class == class
-    and sentence.frame.pattern.links.has(link)
-}
-
-spec fn has_open_weakness(record: Record, sentence: Sentence) -> Bool {
-  record.is_open(membership_of(sentence.noun))
-    or any link in sentence.frame.pattern.links { record.is_open(:form(sentence.noun.class, link)) }
-}
-
-spec fn awaits_recall(record: Record, noun: Noun, today: Day) -> Bool {
-  weakness = Weakness.noun(noun.word, noun.class)
-  record.mistakes.has(weakness) and record.schedule(weakness).can_pass_on(today)
-}
-
-// The harm is to show the class of a noun whose recall is due. That's never done by a choice, and
-// by a sentence only if every noun that could take its place is due too.
-spec fn spares_due_nouns(course: Course, record: Record, today: Day, exercise: Exercise) -> Bool {
-  match exercise {
-    :repair(swap) => not awaits_recall(record, swap.before.noun, today) or every other: Swap {
-      if is_fair(course, other) and other.after == swap.after {
-        awaits_recall(record, other.before.noun, today)
-      }
-    }
-    :fill_in(sentence, link) => not awaits_recall(record, sentence.noun, today)
-      or every other: Sentence {
-        if uses_form(course, other, sentence.noun.class, link) {
-          awaits_recall(record, other.noun, today)
-        }
-      }
-    :pick_classmate(_, choices) => every choice in choices {
-      not awaits_recall(record, choice, today)
-    }
-    :name_class(_) => true
-  }
-}
 
 // A sentence for the round. If it can, it has another noun and another frame than `previous`.
 pub fn deal_swap(
@@ -263,34 +178,6 @@ fn deal_step(
   }
 }
 
-pub fn can_drill(course: Course, weakness: Weakness) -> Bool {
-  claim result == match weakness {
-    :noun(_, _) => any noun in course.nouns { noun.is_approved and membership_of(noun) == weakness }
-    :form(class, link) => any sentence: Sentence { uses_form(course, sentence, class, link) }
-  }
-
-  match weakness {
-    :noun(word, class) =>
-      course.noun(word) is some(noun) and noun.is_approved and noun.class == class
-    :form(class, link) => has_sentence_using(course, class, link)
-  }
-}
-
-// This is asked about every missed form after each answer. Looking for each noun among each frame's
-// ticks would be slow, so a set of the class's words first rules out the frames that have none.
-fn has_sentence_using(course: Course, class: Class, link: Link) -> Bool {
-  claim result == any sentence: Sentence { uses_form(course, sentence, class, link) }
-
-  nouns = course.nouns.filter(noun => noun.is_approved and noun.class == class)
-  words = Set.of(nouns.map(noun => noun.word))
-  course.frames.any(
-    frame => frame.is_approved
-      and frame.pattern.links.has(link)
-      and frame.nouns.any(word => words.has(word))
-      and nouns.any(noun => Sentence.of(noun, frame) is not none)
-  )
-}
-
 // She picks out another noun of the class, uses the noun in a sentence, and then names its class.
 // If too few nouns are left for a step, she names the class there too.
 fn noun_step(
@@ -370,55 +257,6 @@ fn was_mistaken_for(record: Record, noun: Noun, class: Class) -> Bool {
   record.mixups.any((mixup, _) => mixup.word == noun.word and mixup.followed.has(class))
 }
 
-// They're the course's frames, and leave out no swap.
-spec fn are_openings_of(course: Course, openings: [Opening]) -> Bool {
-  openings.size == course.frames.size and every at, opening in openings {
-    opening.frame == course.frames[at] and every swap: Swap {
-      if is_fair(course, swap) and swap.after.frame == opening.frame {
-        opening.classes.has(swap.after.noun.class)
-      }
-    }
-  }
-}
-
-fn openings_in(course: Course) -> List<Opening> {
-  claim are_openings_of(course, result)
-
-  course.frames.map(frame => Opening { frame, classes: classes_to_swap_in(course, frame) })
-}
-
-fn classes_to_swap_in(course: Course, frame: Frame) -> List<Class> {
-  claim every swap: Swap {
-    if is_fair(course, swap) and swap.after.frame == frame { result.has(swap.after.noun.class) }
-  }
-
-  present = course.classes_in(frame)
-  prove every swap: Swap {
-    if is_fair(course, swap) and swap.after.frame == frame {
-      present.has(swap.before.noun.class)
-        and not reads_alike(course.concords, frame, swap.before.noun.class, swap.after.noun.class)
-    }
-  }
-
-  Class.all.filter(to => present.any(from => not reads_alike(course.concords, frame, from, to)))
-}
-
-// The sentences with this noun that a swap can end in.
-fn swappable_sentences(openings: [Opening], noun: Noun) -> List<Sentence> {
-  claim every sentence: Sentence {
-    result.has(sentence)
-      == (sentence.noun == noun and any opening in openings {
-        opening.frame == sentence.frame and opening.classes.has(noun.class)
-      })
-  }
-
-  openings.filter_map(opening => if opening.classes.has(noun.class) {
-    Sentence.of(noun, opening.frame)
-  } else {
-    none
-  })
-}
-
 // A swap into the first of these sentences that can have one. It always leaves something to repair.
 fn first_swap(
   course: Course,
@@ -450,30 +288,6 @@ fn first_swap(
   }
 
   none
-}
-
-// Whether the frame's forms for a noun of class `from` would also be right for one of class `to`.
-fn reads_alike(concords: Concords, frame: Frame, from: Class, to: Class) -> Bool {
-  frame.pattern.links.all(link => concords.accepts(to, link, concords.form(from, link)))
-}
-
-fn sentences_using(course: Course, class: Class, link: Link) -> List<Sentence> {
-  claim every sentence: Sentence {
-    result.has(sentence) == uses_form(course, sentence, class, link)
-  }
-
-  var found = List<Sentence>()
-  for at, noun in course.nouns {
-    invariant every sentence: Sentence {
-      found.has(sentence)
-        == (uses_form(course, sentence, class, link) and course.nouns[..at].has(sentence.noun))
-    }
-
-    if noun.class != class { continue }
-    found += course.sentences_with(noun).filter(sentence => sentence.frame.pattern.links.has(link))
-  }
-
-  found
 }
 
 fn needs_review(record: Record, noun: Noun) -> Bool {

@@ -1,9 +1,9 @@
 // Which recalls are due, and in what order, of those that the tables can supply.
 import ./classes { Link }
 import ./course { Course, Sentence }
-import ./dealer { can_drill }
 import ./record { Record, Weakness }
 import ./schedule { Day }
+import ./supply { can_drill }
 
 // Nouns come first, since a form's recall tells her a noun's class.
 pub fn due_recalls(record: Record, course: Course, today: Day) -> List<Weakness> {
