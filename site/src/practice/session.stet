@@ -1,10 +1,9 @@
 // The exercise that's on the screen, and how far the learner has got with it.
-import random
 import tab
 import ../calendar
 import ../rules/classes { Class, Concords }
 import ../rules/course { Noun, Sentence }
-import ../rules/dealer
+import ../rules/dealer { Dealer }
 import ../rules/diagnosis { Answer, Verdict }
 import ../rules/exercises { Exercise }
 import ../rules/pattern { Word }
@@ -100,19 +99,19 @@ pub fn deal() {
   _ = catch_up()
   today = calendar.read_clock()
   course = store.course else return show(none)
-  var rng = random.new(Random.below(1 << 48))
-  if dealer.deal_drill(course, store.record, today, @previous, edit rng) is some(step) {
+  var dealer = Dealer(course, store.record, today, Random.below(1 << 48), previous: @previous)
+  if dealer.deal_drill() is some(step) {
     return show(step, drilling: store.record.drill?.weakness)
   }
 
   if @next_recall is some(weakness) {
-    step = dealer.deal_recall(course, store.record, today, weakness, @previous, edit rng)
+    step = dealer.deal_recall(weakness)
     number = store.record.schedule(weakness).passed + 1
     return show(step, recalling: Recall { weakness, number })
   }
 
   if store.rounds.is_full() { return show(none) }
-  swap = dealer.deal_swap(course, store.record, today, @previous, edit rng)
+  swap = dealer.deal_swap()
   show(swap.map(found => Exercise.repair(found)))
 }
 

@@ -28,14 +28,35 @@ fn has_swap(course: Course) -> Bool {
   })
 }
 
+fn swap_for(course: Course, record: Record, seed: Int) -> Swap? {
+  var dealer = Dealer(course, record, today, seed)
+  dealer.deal_swap()
+}
+
+fn drill_for(course: Course, record: Record, seed: Int) -> Exercise? {
+  var dealer = Dealer(course, record, today, seed)
+  dealer.deal_drill()
+}
+
+// The starter's next sentences, each dealt with the one before as the previous.
+fn swaps_in_a_row(total: Int, record: Record) -> List<Swap> {
+  course = starter_course()
+  var dealer = Dealer(course, record, today, 7)
+  List.filled_by(total, _ => {
+    swap = dealer.deal_swap() else panic("there are swaps")
+    dealer.previous = swap.after
+    swap
+  })
+}
+
 fn step_of(course: Course, weakness: Weakness, steps_done: Int, seed: u8) -> Exercise? {
-  var record = Record(), rng = random.new(seed)
+  var record = Record()
   record.start_drill(weakness)
   if weakness is :noun(word, class) and course.noun(word) is some(noun) {
     for _ in 0..steps_done { record.mark_class(noun, class, today) }
   }
 
-  deal_drill(course, record, today, none, edit rng)
+  drill_for(course, record, seed)
 }
 
 test "a swap is one of the course's frames with two of its nouns, and needs repair" (
@@ -44,8 +65,7 @@ test "a swap is one of the course's frames with two of its nouns, and needs repa
   seed: u8,
 ) {
   course = course_without(nouns, frames)
-  var rng = random.new(seed)
-  dealt = deal_swap(course, Record(), today, none, edit rng)
+  dealt = swap_for(course, Record(), seed)
   expect (dealt is not none) == has_swap(course)
   swap = dealt else return
   expect is_from(course, swap.before) and is_from(course, swap.after)
@@ -58,13 +78,13 @@ test "a swap is one of the course's frames with two of its nouns, and needs repa
 }
 
 test "with just two nouns and one frame approved, a swap is dealt whenever they make one" {
-  var course = starter_course(), rng = random.new(1)
+  var course = starter_course()
   for edit frame in course.frames { frame.is_approved = frame.english.ends_with("arrived.") }
   var dealt = 0
   for second in 0..course.nouns.size {
     for first in 0..second {
       for at in 0..course.nouns.size { course.nouns[at].is_approved = at == first or at == second }
-      is_dealt = deal_swap(course, Record(), today, none, edit rng) is not none
+      is_dealt = swap_for(course, Record(), first + second) is not none
       expect is_dealt == has_swap(course)
       if is_dealt { dealt += 1 }
     }
@@ -75,18 +95,15 @@ test "with just two nouns and one frame approved, a swap is dealt whenever they 
 
 test "there's no swap among nouns that take the same forms" {
   nouns = starter_course().nouns.filter(noun => noun.class is :c4 | :c9)
-  var rng = random.new(1)
-  expect deal_swap(Course { ..starter_course(), nouns }, Record(), today, none, edit rng) is none
+  expect swap_for(Course { ..starter_course(), nouns }, Record(), 1) is none
 }
 
 test "every noun comes up, never twice running, and a missed one comes up most" {
-  var record = Record(), rng = random.new(7), seen = Map<Text, Int>()
+  var record = Record(), seen = Map<Text, Int>()
   var started_from = Set<Text>()
   var previous: Sentence? = none
   record.mark_class(starter_noun("imali"), :c1, today)
-  for _ in 0..400 {
-    swap =
-      deal_swap(starter_course(), record, today, previous, edit rng) else panic("there are swaps")
+  for swap in swaps_in_a_row(400, record) {
     expect swap.after.noun != previous?.noun
     started_from.add(swap.before.noun.word)
     seen.get_or_insert(swap.after.noun.word, 0) += 1
@@ -99,15 +116,7 @@ test "every noun comes up, never twice running, and a missed one comes up most" 
 
 // Of this many sentences in a row, how many are wanted?
 fn count_dealt(total: Int, record: Record, is_wanted: fn(Sentence) -> Bool) -> Int {
-  course = starter_course()
-  var rng = random.new(7), previous: Sentence? = none, wanted = 0
-  for _ in 0..total {
-    swap = deal_swap(course, record, today, previous, edit rng) else panic("there are swaps")
-    if is_wanted(swap.after) { wanted += 1 }
-    previous = swap.after
-  }
-
-  wanted
+  swaps_in_a_row(total, record).count(swap => is_wanted(swap.after))
 }
 
 fn miss_form(edit record: Record, class: Class, link: Link) {
@@ -146,18 +155,17 @@ test "a missed form comes back, even if few of its class's nouns have a sentence
 }
 
 test "a missed noun comes back in a sentence that has its class's missed form, if it has one" {
-  var record = Record(), rng = random.new(each(0..20))
+  var record = Record()
   miss_form(edit record, :c11, :negative)
   record.mark_class(starter_noun("ucingo"), :c1, today)
-  expect review_swap(starter_course(), record, today, none, edit rng) is some(swap)
-    and swap.after.frame.pattern.links.has(:negative)
+  course = starter_course()
+  var dealer = Dealer(course, record, today, each(0..20))
+  expect dealer.review_swap() is some(swap) and swap.after.frame.pattern.links.has(:negative)
 }
 
 test "with nothing missed, a frame never comes twice running" {
-  var rng = random.new(7), previous: Sentence? = none
-  for _ in 0..200 {
-    swap =
-      deal_swap(starter_course(), Record(), today, previous, edit rng) else panic("there are swaps")
+  var previous: Sentence? = none
+  for swap in swaps_in_a_row(200, Record()) {
     expect swap.after.frame != previous?.frame
     previous = swap.after
   }
@@ -276,7 +284,7 @@ test "just the preferred swaps are dealt, and each of them comes up" (
   seed: u8,
 ) {
   course = drawn_course(drawn)
-  var record = Record(), rng = random.new(seed)
+  var record = Record()
   miss_form(edit record, course.nouns[0].class, missed_link)
   mend_form(edit record, course.nouns[1].class, mended_link)
   var due = List<Text>()
@@ -293,12 +301,13 @@ test "just the preferred swaps are dealt, and each of them comes up" (
     }
   }
 
-  previous = rng.choice(all_swaps(course))?.after
-  preferred = preferred_swaps(course, record, due, previous)
+  var dealer = Dealer(course, record, today, seed)
+  dealer.previous = dealer.rng.choice(all_swaps(course))?.after
+  preferred = preferred_swaps(course, record, due, dealer.previous)
   var unseen = copy preferred
   for times in 0..5000 {
     if times >= 30 and unseen.is_empty() { break }
-    swap = deal_swap(course, record, today, previous, edit rng) else break
+    swap = dealer.deal_swap() else break
     expect preferred.has(swap)
     unseen.retain(other => other != swap)
   }
@@ -325,14 +334,14 @@ test "a noun's drill offers choices whenever enough nouns aren't due" (
   seed: u8,
 ) {
   course = five_nouns()
-  var record = Record(), rng = random.new(seed), free = List<Noun>()
+  var record = Record(), free = List<Noun>()
   for at, noun in course.nouns {
     if is_due[at] { record.mark_class(noun, :c15, today - 1) } else if at > 0 { free.push(noun) }
   }
 
   record.start_drill(:noun("ikhadi", :c5))
   classes = Set.of(free.map(noun => noun.class))
-  step = deal_drill(course, record, today, none, edit rng)
+  step = drill_for(course, record, seed)
   if classes.has(:c5) and classes.size > 1 {
     expect step is some(:pick_classmate(_, choices))
       and choices.size == classes.size
@@ -362,13 +371,14 @@ test "a noun with no classmate, or with only classmates, is asked for its class 
 }
 
 test "a form's drill changes its frame at each step, if it can" {
-  var record = Record(), rng = random.new(3), previous: Sentence? = none
+  var record = Record()
   record.start_drill(:form(:c5, :possessive))
+  course = starter_course()
+  var dealer = Dealer(course, record, today, 3)
   for _ in 0..50 {
-    some(:fill_in(sentence, _)) = deal_drill(starter_course(), record, today, previous, edit rng)
-      else panic("it can be drilled")
-    expect sentence.frame != previous?.frame and sentence.noun != previous?.noun
-    previous = sentence
+    some(:fill_in(sentence, _)) = dealer.deal_drill() else panic("it can be drilled")
+    expect sentence.frame != dealer.previous?.frame and sentence.noun != dealer.previous?.noun
+    dealer.previous = sentence
   }
 }
 
@@ -385,12 +395,11 @@ test "a noun's drill then has a sentence that tells its class apart, and ends by
 }
 
 test "the classmate is offered beside the class that the noun was taken for" (seed: u8) {
-  var record = Record(), rng = random.new(seed)
+  var record = Record()
   question = starter_noun("umbuzo")
   answers = [Answer { link: :subject, spelling: "u" }, Answer { link: :object, spelling: "m" }]
   _ = record.mark_sentence(starter_course().concords, question, answers, today)
-  expect deal_drill(starter_course(), record, today, none, edit rng)
-      is some(:pick_classmate(_, choices))
+  expect drill_for(starter_course(), record, seed) is some(:pick_classmate(_, choices))
     and choices.any(choice => choice.class == :c1)
 }
 
@@ -415,9 +424,8 @@ test "a file of tables with a damaged byte is refused, or else can be practiced"
   var bytes = json.encode(starter_course()).into_bytes()
   bytes[Int(at) % bytes.size] = letter
   course = json.try_decode<Course>(bytes.utf8_lossy()) else return
-  var record = Record(), rng = random.new(at)
-  swap =
-    deal_swap(course, record, today, none, edit rng) else panic("one byte can't spoil every frame")
+  var record = Record()
+  swap = swap_for(course, record, at) else panic("one byte can't spoil every frame")
   unrepaired = swap.before.frame.pattern.links.map(link => Answer {
     link,
     spelling: course.concords.form(swap.before.noun.class, link),
@@ -425,7 +433,7 @@ test "a file of tables with a damaged byte is refused, or else can be practiced"
 
   expect record.mark_sentence(course.concords, swap.after.noun, unrepaired, today).verdict
     is :wrong_class(_)
-  expect deal_drill(course, record, today, none, edit rng) is not none
+  expect drill_for(course, record, at) is not none
 }
 
 test "a noun's recall is its drill's sentence, and a form's is its drill's fill-in" (
@@ -433,10 +441,9 @@ test "a noun's recall is its drill's sentence, and a form's is its drill's fill-
   frames: List<u8>,
   seed: u8,
 ) {
-  course = course_without(nouns, frames)
+  (course, record) = (course_without(nouns, frames), Record())
   for weakness in [Weakness.noun("umyalezo", :c3), :form(:c5, :object)] {
-    var rng = random.new(seed)
-    expect deal_recall(course, Record(), today, weakness, none, edit rng)
-      == step_of(course, weakness, 1, seed)
+    var dealer = Dealer(course, record, today, seed)
+    expect dealer.deal_recall(weakness) == step_of(course, weakness, 1, seed)
   }
 }
