@@ -14,7 +14,7 @@ import ./chain { Chain }
 import ./class_picker { ClassPicker }
 import ./feedback { Feedback }
 import ./repair { CheckRow }
-import ./session { Recall }
+import ./session
 
 pub view DrillBar(weakness: Weakness) {
   is_finished = not store.record.is_drilling(weakness)
@@ -38,11 +38,11 @@ pub view DrillBar(weakness: Weakness) {
   </div>
 }
 
-pub view RecallBar(recall: Recall) {
+pub view RecallBar(weakness: Weakness, number: Int) {
   <div class="recall-bar is-unclear">
-    <strong>"Recall {recall.number} of {recalls_to_learn}: {name_of(recall.weakness)}"</strong>
+    <strong>"Recall {number} of {recalls_to_learn}: {name_of(weakness)}"</strong>
     if not session.is_recall_unanswered {
-      <small>{recall_status(store.record.schedule(recall.weakness), true)}</small>
+      <small>{recall_status(store.record.schedule(weakness), true)}</small>
     }
     <small>"{session.due_recalls.size} due"</small>
     // "Leave the drill" is in the same place, so a double click on that would press this too.

@@ -58,16 +58,16 @@ fn next_label() -> Text {
   if store.record.drill is some(drill)
       and store.course is some(course)
       and can_drill(course, drill.weakness) {
-    return if session.drilled == drill.weakness {
+    return if session.purpose == :drill(drill.weakness) {
       "Next"
     } else {
       "Drill {name_of(drill.weakness)}"
     }
   }
 
-  if session.drilled is none or session.next_recall is not none {
-    "Next"
-  } else {
+  if session.purpose is :drill(_) and session.next_recall is none {
     "Back to the round"
+  } else {
+    "Next"
   }
 }

@@ -32,8 +32,11 @@ view Exercises(course: Course) {
     </div>
     <div class="sheet-card" key={session.turn}>
       <div class="band"></div>
-      if session.drilled is some(weakness) { <DrillBar weakness={weakness}/> }
-      if session.recall is some(recall) { <RecallBar recall={recall}/> }
+      match session.purpose {
+        :round => {}
+        :drill(weakness) => <DrillBar weakness={weakness}/>
+        :recall(weakness, number) => <RecallBar weakness={weakness} number={number}/>
+      }
       match session.exercise {
         some(:repair(swap)) => <Repair swap={swap}/>
         some(:fill_in(sentence, link)) => <FillIn sentence={sentence} link={link}/>

@@ -41,7 +41,7 @@ pub view Repair(swap: Swap) {
     <Chain sentence={swap.after} answers={@marked_answers}/>
     if session.mark is none {
       <CheckRow>
-        if session.drilled is none and session.recall is none {
+        if session.purpose is :round {
           <button type="button" class="ghost" on.click={session.deal()}>"Another sentence"</button>
         }
       </CheckRow>

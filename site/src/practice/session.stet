@@ -19,22 +19,17 @@ pub type Mark =
   // A recall's right sentence that another class shares, and the class that she has then named.
   | shared(marked: MarkedSentence, named: Class?)
 
-// `number` says which of the weakness's three recalls it is.
-pub data Recall { weakness: Weakness, number: Int }
+// Why an exercise was dealt. `number` says which of the weakness's three recalls it is.
+pub type Purpose = round | drill(Weakness) | recall(weakness: Weakness, number: Int)
 
 // One box that she types in. `position` is its word's place in the sentence.
 pub data Blank { key position: Size, word: Word, typed: Text }
 
 // This is none at the end of a round, and if the tables allow no swap or can't be read.
 pub var exercise: Exercise? = none
+pub var purpose = Purpose.round
 pub var blanks: List<Blank> = []
 pub var mark: Mark? = none
-
-// What this exercise drills, if it's part of a drill.
-pub var drilled: Weakness? = none
-
-// What this exercise recalls, if it's a recall.
-pub var recall: Recall? = none
 
 pub live due_recalls: List<Weakness> = match store.course {
   some(course) => recalls.due_recalls(store.record, course, calendar.today)
@@ -49,7 +44,7 @@ pub live next_recall: Weakness? = if store.rounds.are_recalls_put_off(calendar.t
 }
 
 // She hasn't finished answering a recall while she's being asked for its noun's class.
-pub live is_recall_unanswered = @recall is not none and match @mark {
+pub live is_recall_unanswered = is_recalling() and match @mark {
   none | some(:shared(_, none)) => true
   some(:sentence(marked)) => marked.verdict is :unclear
   else => false
@@ -100,14 +95,13 @@ pub fn deal() {
   today = calendar.read_clock()
   course = store.course else return show(none)
   var dealer = Dealer(course, store.record, today, Random.below(1 << 48), previous: @previous)
-  if dealer.deal_drill() is some(step) {
-    return show(step, drilling: store.record.drill?.weakness)
+  if store.record.drill is some(drill) and dealer.deal_drill() is some(step) {
+    return show(step, purpose: :drill(drill.weakness))
   }
 
   if @next_recall is some(weakness) {
-    step = dealer.deal_recall(weakness)
     number = store.record.schedule(weakness).passed + 1
-    return show(step, recalling: Recall { weakness, number })
+    return show(dealer.deal_recall(weakness), purpose: :recall(weakness, number))
   }
 
   if store.rounds.is_full() { return show(none) }
@@ -136,10 +130,9 @@ pub fn put_off_recalls() {
   deal()
 }
 
-fn show(next: Exercise?, drilling: Weakness? = none, recalling: Recall? = none) {
+fn show(next: Exercise?, purpose: Purpose = :round) {
   @exercise = next
-  @drilled = drilling
-  @recall = recalling
+  @purpose = purpose
   @blanks = []
   @mark = none
   @unreadable = none
@@ -157,6 +150,8 @@ fn show(next: Exercise?, drilling: Weakness? = none, recalling: Recall? = none) 
     else => {}
   }
 }
+
+fn is_recalling() -> Bool { @purpose is :recall(_, _) }
 
 fn concords_in_use() -> Concords {
   store.concords else panic("there's no exercise while the tables can't be read")
@@ -208,7 +203,7 @@ pub fn check() {
 }
 
 fn check_form(class: Class, answer: Answer) {
-  (concords, today, is_recall) = (concords_in_use(), calendar.read_clock(), @recall is not none)
+  (concords, today, is_recall) = (concords_in_use(), calendar.read_clock(), is_recalling())
   is_right = store.change_learner(learner => if is_recall {
     learner.record.recall_form(concords, class, answer, today)
   } else {
@@ -226,7 +221,7 @@ pub fn check_class(noun: Noun, named: Class, chosen: Noun? = none) {
 }
 
 fn count_class(noun: Noun, named: Class) {
-  (today, is_recall) = (calendar.read_clock(), @recall is not none)
+  (today, is_recall) = (calendar.read_clock(), is_recalling())
   store.change_learner(learner => if is_recall {
     learner.record.recall_class(noun, named, today)
   } else {
@@ -235,7 +230,7 @@ fn count_class(noun: Noun, named: Class) {
 }
 
 fn check_sentence(sentence: Sentence, answers: List<Answer>) {
-  (concords, today, is_recall) = (concords_in_use(), calendar.read_clock(), @recall is not none)
+  (concords, today, is_recall) = (concords_in_use(), calendar.read_clock(), is_recalling())
   marked = store.change_learner(learner => if is_recall {
     learner.record.recall_sentence(concords, sentence.noun, answers, today)
   } else {
@@ -251,7 +246,7 @@ pub fn settle(named: Class) {
   if catch_up() { return }
   some(:repair(swap)) = copy @exercise else return
   some(:sentence(marked)) = copy @mark else return
-  (today, is_recall) = (calendar.read_clock(), @recall is not none)
+  (today, is_recall) = (calendar.read_clock(), is_recalling())
   some(some(settled)) = store.change_learner(learner => if is_recall {
     learner.record.settle_recall(marked, named, today)
   } else {
@@ -272,7 +267,7 @@ pub fn settle_shared(named: Class) {
 
 // A drill's sentences aren't part of the round, and nor are recalls.
 fn add_bead(sentence: Sentence, verdict: Verdict) {
-  if @drilled is not none or @recall is not none { return }
+  if @purpose is not :round { return }
   outcome = outcome_of(verdict) else return
   bead = Bead { zulu: sentence.zulu(concords_in_use()), english: sentence.english(), outcome }
   store.change_learner(learner => learner.rounds.add(bead))
