@@ -87,7 +87,7 @@ test "a tab that couldn't save doesn't pass a recall that another has missed" {
   var record = Record()
   record.mark_class(five_nouns().nouns[2], :c5, march_1 - 5)
   record.mark_class(card, :c7, march_1 - 11)
-  for day in [march_1 - 10, march_1 - 7] { record.recall_class(card, :c5, day) }
+  for day in [march_1 - 10, march_1 - 7] { record.mark_class(card, :c5, day, is_recall: true) }
   record.leave_drill()
 
   tab = open_with_record(five_nouns(), record)

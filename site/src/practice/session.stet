@@ -204,11 +204,7 @@ pub fn check() {
 
 fn check_form(class: Class, answer: Answer) {
   (concords, today, is_recall) = (concords_in_use(), calendar.read_clock(), is_recalling())
-  is_right = store.change_learner(learner => if is_recall {
-    learner.record.recall_form(concords, class, answer, today)
-  } else {
-    learner.record.mark_form(concords, class, answer, today)
-  }) else return
+  is_right = store.change_learner(learner => learner.record.mark_form(concords, class, answer, today, is_recall: is_recall)) else return
 
   @mark = :form(answer, is_right)
 }
@@ -222,20 +218,12 @@ pub fn check_class(noun: Noun, named: Class, chosen: Noun? = none) {
 
 fn count_class(noun: Noun, named: Class) {
   (today, is_recall) = (calendar.read_clock(), is_recalling())
-  store.change_learner(learner => if is_recall {
-    learner.record.recall_class(noun, named, today)
-  } else {
-    learner.record.mark_class(noun, named, today)
-  })
+  store.change_learner(learner => learner.record.mark_class(noun, named, today, is_recall: is_recall))
 }
 
 fn check_sentence(sentence: Sentence, answers: List<Answer>) {
   (concords, today, is_recall) = (concords_in_use(), calendar.read_clock(), is_recalling())
-  marked = store.change_learner(learner => if is_recall {
-    learner.record.recall_sentence(concords, sentence.noun, answers, today)
-  } else {
-    learner.record.mark_sentence(concords, sentence.noun, answers, today)
-  }) else return
+  marked = store.change_learner(learner => learner.record.mark_sentence(concords, sentence.noun, answers, today, is_recall: is_recall)) else return
 
   add_bead(sentence, marked.verdict)
   @mark = if is_recall and marked.is_shared() { :shared(marked, none) } else { :sentence(marked) }
@@ -246,12 +234,8 @@ pub fn settle(named: Class) {
   if catch_up() { return }
   some(:repair(swap)) = copy @exercise else return
   some(:sentence(marked)) = copy @mark else return
-  (today, is_recall) = (calendar.read_clock(), is_recalling())
-  some(some(settled)) = store.change_learner(learner => if is_recall {
-    learner.record.settle_recall(marked, named, today)
-  } else {
-    learner.record.settle(marked, named, today)
-  }) else return
+  today = calendar.read_clock()
+  some(some(settled)) = store.change_learner(learner => learner.record.settle(marked, named, today)) else return
 
   add_bead(swap.after, settled.verdict)
   @mark = :sentence(settled)

@@ -149,8 +149,8 @@ fn open_learned() -> BrowserTab {
   _ = learner.record.mark_form(concords, :c7, Answer { ..right, spelling: "x" }, 1)
   learner.record.leave_drill()
   for day in [2, 5, 12] {
-    learner.record.recall_class(card, :c5, day)
-    _ = learner.record.recall_form(concords, :c7, right, day)
+    learner.record.mark_class(card, :c5, day, is_recall: true)
+    _ = learner.record.mark_form(concords, :c7, right, day, is_recall: true)
   }
 
   tab = open_with(course)

@@ -297,7 +297,7 @@ test "just the preferred swaps are dealt, and each of them comes up" (
 
     if drawn[at].is_missed { record.mark_class(noun, :c15, today) }
     if drawn[at].is_missed and drawn[at].is_mended {
-      record.recall_class(noun, noun.class, today + 1)
+      record.mark_class(noun, noun.class, today + 1, is_recall: true)
     }
   }
 

@@ -65,7 +65,7 @@ test "of the nouns that will do, it's the first that she has never missed, or el
     if candidate is not :unticked { course.frames[arrived].nouns.insert(0, noun.word) }
     if candidate is :due | :passed_today { record.mark_class(noun, :c1, today - 1) }
     if candidate is :missed_today { record.mark_class(noun, :c1, today) }
-    if candidate is :passed_today { record.recall_class(noun, :c7, today) }
+    if candidate is :passed_today { record.mark_class(noun, :c7, today, is_recall: true) }
   }
 
   best = candidates.find(:never_missed).map(at => words[at])

@@ -28,7 +28,7 @@ fn correction(concords: Concords, class: Class, link: Link, spellings: [Text]) -
 }
 
 pub fn explain_sentence(marked: MarkedSentence) -> Explanation {
-  MarkedSentence { concords, noun, answers, verdict, was_asked } = marked
+  MarkedSentence { concords, noun, answers, verdict, was_asked, is_recall: _ } = marked
   match verdict {
     :right => explain_right(noun, classes_fitting(concords, answers))
     :wrong_class(followed) => Explanation {

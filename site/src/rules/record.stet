@@ -36,37 +36,25 @@ pub type Record {
   schedules: Map<Weakness, Schedule> = Map(),
 }
   // Only a whole sentence shows which class she reaches for.
-  claim every method except [mark_sentence, settle, recall_sentence, settle_recall, blame_noun] {
-    identical(@mixups, old @mixups)
-  }
-  // A run of right answers grows only by an answer, and only a drill's question or a recall mends
-  // anything.
+  claim every method except [mark_sentence, settle, blame_noun] { identical(@mixups, old @mixups) }
+  // Only an answer adds to a run or mends anything. The methods that mark one claim just when.
   claim every method except [
     mark_sentence,
+    settle,
     mark_class,
     mark_form,
+    mark_question,
+    credit,
     advance,
-    recall_sentence,
-    settle_recall,
-    recall_class,
-    recall_form,
-    pass_recall,
   ] { gains_nothing(old self, self) }
   // A mistake always undoes the mending and the run, and is never forgotten.
   claim every method except [add_mistake] { heeds_mistakes(old self, self) }
   // Recalls are passed one at a time, each on a day when it's due, and a mistake undoes them all.
   claim every method { earns_recalls(old self, self) }
-  // Nothing but a recall passes one, so neither a drill nor a round does.
-  claim every method except [
-    recall_sentence,
-    settle_recall,
-    recall_class,
-    recall_form,
-    pass_recall,
-  ] {
-    every weakness: Weakness {
-      @schedule(weakness).passed <= (old self).schedule(weakness).passed
-    }
+  // Nothing but a recall passes one. Each of these exceptions claims the same, unless it's marking
+  // a recall, so neither a drill nor a round does.
+  claim every method except [mark_sentence, settle, mark_class, mark_form, mark_question, credit] {
+    passes_nothing(old self, self)
   }
 
 pub Record is Json

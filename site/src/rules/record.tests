@@ -226,7 +226,7 @@ fn with_card_due() -> Record {
 test "a noun's recall passes if the sentence is right, or only her forms are blamed" {
   (object, missed) = each<(Str, List<Weakness>)>(("li", []), ("lu", [:form(:c5, :object)]))
   var record = with_card_due()
-  _ = record.recall_sentence(standard_forms, card, answers_of("la", "li", object), 2)
+  _ = record.mark_sentence(standard_forms, card, answers_of("la", "li", object), 2, is_recall: true)
   expect record.standing(membership_of(card)) == :mended
   expect record.schedule(membership_of(card)).next_day(2) == 5
   expect record.mistakes.keys()[1..] == missed and record.drill?.weakness == missed.first()
@@ -237,17 +237,23 @@ test "a right sentence that another class shares counts for nothing in a recall"
   record.mark_class(money, :c1, 1)
   if each(true, false) { record.leave_drill() }
   before = copy record
-  expect record.recall_sentence(standard_forms, money, answers_of("ya", "i", "yi"), 2).is_shared()
+  expect record.mark_sentence(
+    standard_forms,
+    money,
+    answers_of("ya", "i", "yi"),
+    2,
+    is_recall: true,
+  ).is_shared()
   expect record == before
 }
 
 test "an unclear recall passes if she names the noun's class, and is a mixup if not" {
   var knew = with_card_due(), guessed = with_card_due()
-  unclear = knew.recall_sentence(standard_forms, card, answers_of("x", "y", "z"), 2)
+  unclear = knew.mark_sentence(standard_forms, card, answers_of("x", "y", "z"), 2, is_recall: true)
   expect knew == guessed
-  _ = knew.settle_recall(unclear, :c5, 2)
+  _ = knew.settle(unclear, :c5, 2)
   expect knew.schedule(membership_of(card)).passed == 1 and knew.mistakes.size == 4
-  _ = guessed.settle_recall(unclear, :c7, 2)
+  _ = guessed.settle(unclear, :c7, 2)
   expect guessed.mistakes.values() == [2] and guessed.mixups.size == 2
   expect guessed.schedule(membership_of(card)).next_day(2) == 3
 }
@@ -289,9 +295,9 @@ fn Record.take_part(edit self, event: Dated) {
   if act is :drill_step { @start_drill(weakness_of(topic)) }
   match (topic, act) {
     (:card_possessive, :miss | :drill_step) => _ = @mark_form(standard_forms, :c5, answer, day)
-    (:card_possessive, _) => _ = @recall_form(standard_forms, :c5, answer, day)
+    (:card_possessive, _) => _ = @mark_form(standard_forms, :c5, answer, day, is_recall: true)
     (_, :miss | :drill_step) => @mark_class(noun, named, day)
-    else => @recall_class(noun, named, day)
+    else => @mark_class(noun, named, day, is_recall: true)
   }
 }
 

@@ -1,4 +1,5 @@
-// How each kind of answer changes the record.
+// How each kind of answer changes the record. A mistake counts the same wherever it's made. Any
+// other answer passes a recall if `is_recall` is set, and otherwise it can only advance a drill.
 part of record
 
 // A repaired sentence and its verdict. Only this file can make one, so `settle` can't be handed
@@ -8,6 +9,7 @@ pub type MarkedSentence {
   pub readonly noun: Noun,
   pub readonly answers: List<Answer>,
   pub readonly verdict: Verdict,
+  pub readonly is_recall: Bool,
   // Whether the verdict rests on the class that she named, and not on her forms.
   pub readonly was_asked: Bool = false,
 }
@@ -27,26 +29,33 @@ pub fn MarkedSentence.is_shared(self) -> Bool {
   @verdict is :right and classes_fitting(@concords, @answers).any(class => class != @noun.class)
 }
 
-// Marks a repaired sentence. An unclear one counts for nothing until `settle` is called.
+// Marks a repaired sentence. An unclear one counts for nothing until `settle` is called, and a
+// recall's shared forms for nothing until `mark_class` is.
 pub fn Record.mark_sentence(
   edit self,
   concords: Concords,
   noun: Noun,
   answers: [Answer],
   today: Day,
+  is_recall: Bool = false,
 ) -> MarkedSentence {
+  spec asked = membership_of(noun)
+
   claim result.concords == concords and result.noun == noun and result.answers == answers
+  claim result.is_recall == is_recall
   claim result.verdict == diagnose(concords, noun.class, answers) and not result.was_asked
+
+  claim if result.verdict is :unclear or (is_recall and result.is_shared()) {
+    identical(self, old self)
+  } else {
+    reschedules(old self, self, asked, today, is_recall)
+  }
 
   // A sentence that agrees throughout with a wrong class is one mistake about the noun, however
   // many words it spoils, and no mistake about anything else. That noun is drilled next.
   spec agrees_throughout = any class: Class { fits_all(concords, class, answers) }
   claim if agrees_throughout and not fits_all(concords, noun.class, answers) {
-    adds_only(old self, self, membership_of(noun)) and @is_drilling(membership_of(noun))
-  }
-
-  claim if result.verdict is :wrong_forms {
-    adds_wrong_forms(old self, self, concords, noun, answers)
+    adds_only(old self, self, asked) and @is_drilling(asked)
   }
 
   // It's one mixup too, which is put down to every class that fits. No other sentence is a mixup.
@@ -65,16 +74,23 @@ pub fn Record.mark_sentence(
     }
   }
 
+  claim if result.verdict is :wrong_forms {
+    adds_wrong_forms(old self, self, concords, noun, answers)
+      and drills_weakest(old self, self, concords, noun, answers)
+  }
+
   claim if result.verdict is :right { identical(@mistakes, old @mistakes) }
-  claim if result.verdict is :unclear { identical(self, old self) }
+  claim if result.verdict is :right and is_recall { @drill == old @drill }
 
-  // Even a right sentence may use only shared forms, so it never shows that a noun is mended.
-  claim every weakness in @mended { (old @mended).has(weakness) }
+  // Even a right sentence may use only shared forms, so only a recall's can mend or pass anything.
+  claim is_recall or every weakness in @mended { (old @mended).has(weakness) }
+  claim is_recall or passes_nothing(old self, self)
 
-  // It counts toward its noun's run if it's right, unless it would be the third.
+  // In a drill, it counts toward its noun's run if it's right, unless it would be the third.
   claim every weakness: Weakness {
-    is_step = result.verdict is :right
-      and weakness == membership_of(noun)
+    is_step = not is_recall
+      and result.verdict is :right
+      and weakness == asked
       and (old self).is_drilling(weakness)
       and (old self).run(weakness) < 2
     if is_step {
@@ -84,31 +100,38 @@ pub fn Record.mark_sentence(
     }
   }
 
-  claim if result.verdict is :wrong_forms {
-    drills_weakest(old self, self, concords, noun, answers)
-  }
+  // The harm is to pass a noun whose class she may not know. So it gains nothing while there's
+  // another class that has all the forms that she got right.
+  claim every other: Class {
+    is_lookalike = other != noun.class and every answer in answers {
+      fits(concords, other, answer) or not fits(concords, noun.class, answer)
+    }
 
-  claim if result.verdict is not :unclear {
-    reschedules_for_practice(old self, self, membership_of(noun), today)
+    if is_lookalike {
+      @schedule(asked).passed <= (old self).schedule(asked).passed
+        and ((old @mended).has(asked) or not @mended.has(asked))
+    }
   }
 
   verdict = diagnose(concords, noun.class, answers)
+  marked = MarkedSentence { concords, noun, answers, verdict, is_recall }
+  if is_recall and marked.is_shared() { return marked }
   match verdict {
     :right => {
-      @date_drill_step(membership_of(noun), today)
-      if @drill is some(drill) and drill.steps_done < drill_steps - 1 {
+      @credit(membership_of(noun), today, is_recall)
+      if not is_recall and @drill is some(drill) and drill.steps_done < drill_steps - 1 {
         @advance(membership_of(noun))
       }
     }
     :wrong_class(followed) => @blame_noun(noun, followed, today)
     :wrong_forms => {
-      @date_drill_step(membership_of(noun), today)
+      @credit(membership_of(noun), today, is_recall)
       @blame_forms(concords, noun, answers, today)
     }
     :unclear => {}
   }
 
-  MarkedSentence { concords, noun, answers, verdict }
+  marked
 }
 
 // Settles an unclear sentence, by the class that she says the noun is in. Any other is refused.
@@ -145,12 +168,14 @@ pub fn Record.settle(
   }
 
   claim if result is not none {
-    reschedules_for_practice(old self, self, membership_of(noun), today)
+    reschedules(old self, self, membership_of(noun), today, marked.is_recall)
   }
+
+  claim marked.is_recall or (gains_nothing(old self, self) and passes_nothing(old self, self))
 
   if marked.verdict is not :unclear { return none }
   if named == marked.noun.class {
-    @date_drill_step(membership_of(marked.noun), today)
+    @credit(membership_of(marked.noun), today, marked.is_recall)
     @blame_forms(marked.concords, marked.noun, marked.answers, today)
     return MarkedSentence { ..marked, verdict: :wrong_forms, was_asked: true }
   }
@@ -159,200 +184,59 @@ pub fn Record.settle(
   MarkedSentence { ..marked, verdict: :wrong_class([named]), was_asked: true }
 }
 
-// Marks a drill's question about which class a noun is in. A miss isn't a mixup, since picking the
-// wrong classmate doesn't show which forms she would use.
-pub fn Record.mark_class(edit self, noun: Noun, named: Class, today: Day) {
-  claim if named == noun.class {
-    counts_right(old self, self, membership_of(noun))
-  } else {
-    counts_wrong(old self, self, membership_of(noun))
-  }
+// Marks a question about which class a noun is in. A miss isn't a mixup, since picking the wrong
+// classmate doesn't show which forms she would use.
+pub fn Record.mark_class(edit self, noun: Noun, named: Class, today: Day, is_recall: Bool = false) {
+  claim counts_answer(old self, self, membership_of(noun), named == noun.class, is_recall)
+  claim reschedules(old self, self, membership_of(noun), today, is_recall)
+  claim is_recall or passes_nothing(old self, self)
 
-  claim reschedules_for_practice(old self, self, membership_of(noun), today)
-
-  weakness = membership_of(noun)
-  if named == noun.class {
-    @date_drill_step(weakness, today)
-    return @advance(weakness)
-  }
-
-  @add_mistake(weakness, today)
-  @start_drill(weakness)
+  @mark_question(membership_of(noun), named == noun.class, today, is_recall)
 }
 
-// Marks a drill's question about one form. She was told the class, so the noun can't be to blame.
+// Marks a question about one form. She was told the class, so the noun can't be to blame.
 pub fn Record.mark_form(
   edit self,
   concords: Concords,
   class: Class,
   answer: Answer,
   today: Day,
+  is_recall: Bool = false,
 ) -> Bool {
   claim result == concords.accepts(class, answer.link, answer.spelling)
-  claim if result {
-    counts_right(old self, self, :form(class, answer.link))
+  claim counts_answer(old self, self, :form(class, answer.link), result, is_recall)
+  claim reschedules(old self, self, :form(class, answer.link), today, is_recall)
+  claim is_recall or passes_nothing(old self, self)
+
+  is_right = fits(concords, class, answer)
+  @mark_question(:form(class, answer.link), is_right, today, is_recall)
+  is_right
+}
+
+fn Record.mark_question(edit self, asked: Weakness, is_right: Bool, today: Day, is_recall: Bool) {
+  claim is_recall or passes_nothing(old self, self)
+
+  if is_right {
+    @credit(asked, today, is_recall)
+    if not is_recall { @advance(asked) }
   } else {
-    counts_wrong(old self, self, :form(class, answer.link))
+    @add_mistake(asked, today)
+    @start_drill(asked)
   }
-
-  claim reschedules_for_practice(old self, self, :form(class, answer.link), today)
-
-  weakness = Weakness.form(class, answer.link)
-  if fits(concords, class, answer) {
-    @date_drill_step(weakness, today)
-    @advance(weakness)
-    return true
-  }
-
-  @add_mistake(weakness, today)
-  @start_drill(weakness)
-  false
 }
 
-// Marks a noun's recall. A right sentence that another class shares counts for nothing until
-// `recall_class` is called, and an unclear one for nothing until `settle_recall` is.
-pub fn Record.recall_sentence(
-  edit self,
-  concords: Concords,
-  noun: Noun,
-  answers: [Answer],
-  today: Day,
-) -> MarkedSentence {
-  spec asked = membership_of(noun)
-
-  claim result.concords == concords and result.noun == noun and result.answers == answers
-  claim result.verdict == diagnose(concords, noun.class, answers) and not result.was_asked
-  claim if result.is_shared() or result.verdict is :unclear { identical(self, old self) }
-  claim if result.verdict is :right {
-    identical(@mistakes, old @mistakes) and identical(@mixups, old @mixups) and @drill == old @drill
-  }
-
-  claim if result.verdict is :wrong_class(followed) {
-    adds_only(old self, self, asked)
-      and adds_mixup(old self, self, noun, followed)
-      and @is_drilling(asked)
-  }
-
-  claim if result.verdict is :wrong_forms {
-    adds_wrong_forms(old self, self, concords, noun, answers)
-      and identical(@mixups, old @mixups)
-      and drills_weakest(old self, self, concords, noun, answers)
-  }
-
-  claim if not result.is_shared() and result.verdict is not :unclear {
-    reschedules_for_recall(old self, self, asked, today)
-  }
-
-  // The harm is to pass a noun whose class she may not know. So it gains nothing while there's
-  // another class that has all the forms that she got right.
-  claim every other: Class {
-    is_lookalike = other != noun.class and every answer in answers {
-      fits(concords, other, answer) or not fits(concords, noun.class, answer)
-    }
-
-    if is_lookalike {
-      @schedule(asked).passed <= (old self).schedule(asked).passed
-        and ((old @mended).has(asked) or not @mended.has(asked))
-    }
-  }
-
-  marked = MarkedSentence {
-    concords,
-    noun,
-    answers,
-    verdict: diagnose(concords, noun.class, answers),
-  }
-
-  match marked.verdict {
-    :right => if not marked.is_shared() { @pass_recall(membership_of(noun), today) }
-    :wrong_class(followed) => @blame_noun(noun, followed, today)
-    :wrong_forms => {
-      @pass_recall(membership_of(noun), today)
-      @blame_forms(concords, noun, answers, today)
-    }
-    :unclear => {}
-  }
-
-  marked
-}
-
-// Settles a recall's unclear sentence. If she names the noun's class, only her forms are blamed.
-pub fn Record.settle_recall(
-  edit self,
-  marked: MarkedSentence,
-  named: Class,
-  today: Day,
-) -> MarkedSentence? {
-  spec noun = marked.noun
-
-  claim (result is not none) == (marked.verdict is :unclear)
-  claim if result is none { identical(self, old self) }
-  claim if result is not none {
-    reschedules_for_recall(old self, self, membership_of(noun), today)
-  }
-
-  claim if result is some(settled) {
-    settled.verdict == if named == noun.class { Verdict.wrong_forms } else { :wrong_class([named]) }
-  }
-
-  claim if result is not none {
-    if named == noun.class {
-      adds_wrong_forms(old self, self, marked.concords, noun, marked.answers)
-        and identical(@mixups, old @mixups)
-        and drills_weakest(old self, self, marked.concords, noun, marked.answers)
-    } else {
-      adds_only(old self, self, membership_of(noun))
-        and adds_mixup(old self, self, noun, [named])
-        and @is_drilling(membership_of(noun))
-    }
-  }
-
-  if marked.verdict is :unclear and named == marked.noun.class {
-    @pass_recall(membership_of(marked.noun), today)
-  }
-
-  @settle(marked, named, today)
-}
-
-// Marks the class that she names in a noun's recall, after shared forms or in place of a sentence.
-pub fn Record.recall_class(edit self, noun: Noun, named: Class, today: Day) {
-  claim reschedules_for_recall(old self, self, membership_of(noun), today)
-  claim if named == noun.class {
-    identical(@mistakes, old @mistakes) and @drill == old @drill
-  } else {
-    counts_wrong(old self, self, membership_of(noun))
-  }
-
-  if named == noun.class { return @pass_recall(membership_of(noun), today) }
-  @mark_class(noun, named, today)
-}
-
-pub fn Record.recall_form(
-  edit self,
-  concords: Concords,
-  class: Class,
-  answer: Answer,
-  today: Day,
-) -> Bool {
-  claim result == concords.accepts(class, answer.link, answer.spelling)
-  claim reschedules_for_recall(old self, self, :form(class, answer.link), today)
-  claim if result {
-    identical(@mistakes, old @mistakes) and @drill == old @drill
-  } else {
-    counts_wrong(old self, self, :form(class, answer.link))
-  }
-
-  if not fits(concords, class, answer) { return @mark_form(concords, class, answer, today) }
-  @pass_recall(:form(class, answer.link), today)
-  true
-}
-
-fn Record.pass_recall(edit self, weakness: Weakness, today: Day) {
+// An answer that isn't a mistake about what was asked passes its recall, or dates its drill's step.
+fn Record.credit(edit self, asked: Weakness, today: Day, is_recall: Bool) {
   claim identical(self, Record { ..old self, mended: @mended, schedules: @schedules })
-  claim reschedules_for_recall(old self, self, weakness, today)
+  claim reschedules(old self, self, asked, today, is_recall)
+  claim is_recall or (gains_nothing(old self, self) and passes_nothing(old self, self))
 
-  if @schedule(weakness).can_pass_on(today) { @mended.add(weakness) }
-  @schedules[weakness] = @schedule(weakness).after_right_recall(today)
+  if is_recall {
+    if @schedule(asked).can_pass_on(today) { @mended.add(asked) }
+    @schedules[asked] = @schedule(asked).after_right_recall(today)
+  } else if @is_drilling(asked) {
+    @schedules[asked] = @schedule(asked).after_drill_step(today)
+  }
 }
 
 fn Record.advance(edit self, weakness: Weakness) {
@@ -363,12 +247,6 @@ fn Record.advance(edit self, weakness: Weakness) {
   } else {
     @drill = none
     @mended.add(weakness)
-  }
-}
-
-fn Record.date_drill_step(edit self, weakness: Weakness, today: Day) {
-  if @is_drilling(weakness) {
-    @schedules[weakness] = @schedule(weakness).after_drill_step(today)
   }
 }
 

@@ -14,6 +14,12 @@ spec fn gains_nothing(before: Record, after: Record) -> Bool {
   }
 }
 
+spec fn passes_nothing(before: Record, after: Record) -> Bool {
+  every weakness: Weakness {
+    after.schedule(weakness).passed <= before.schedule(weakness).passed
+  }
+}
+
 // No mistake is forgotten. A new one undoes the run, and is all that undoes the mending.
 spec fn heeds_mistakes(before: Record, after: Record) -> Bool {
   every weakness: Weakness {
@@ -76,6 +82,19 @@ spec fn adds_mixup(before: Record, after: Record, noun: Noun, followed: [Class])
   }
 }
 
+// An answer to a question about one weakness. A right one in a recall leaves any drill as it was.
+spec fn counts_answer(
+  before: Record,
+  after: Record,
+  asked: Weakness,
+  is_right: Bool,
+  is_recall: Bool,
+) -> Bool {
+  if not is_right { return counts_wrong(before, after, asked) }
+  if not is_recall { return counts_right(before, after, asked) }
+  identical(after.mistakes, before.mistakes) and after.drill == before.drill
+}
+
 // A right answer adds one to its weakness's run, if that's being drilled, and the third mends it.
 spec fn counts_right(before: Record, after: Record, asked: Weakness) -> Bool {
   if not before.is_drilling(asked) { return identical(after, before) }
@@ -112,6 +131,17 @@ spec fn drills_weakest(
           or after.count(:form(noun.class, answer.link)) <= after.count(weakest)
       }
   }
+}
+
+spec fn reschedules(
+  before: Record,
+  after: Record,
+  asked: Weakness,
+  today: Day,
+  is_recall: Bool,
+) -> Bool {
+  if is_recall { return reschedules_for_recall(before, after, asked, today) }
+  reschedules_for_practice(before, after, asked, today)
 }
 
 // Whatever she has just missed starts its recalls again, and no other schedule changes.
