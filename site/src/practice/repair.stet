@@ -1,14 +1,13 @@
 // The main exercise, in which the noun is swapped and the learner repairs the sentence.
 import icons { Icon }
 import ../calendar
-import ../rules/classes { Class }
 import ../rules/course { Frame, Noun, Sentence }
 import ../rules/diagnosis { Answer }
 import ../rules/examples { examples_for }
 import ../rules/exercises { Swap }
-import ../rules/explanation { explain_sentence, explain_shared }
-import ../rules/record { MarkedSentence }
-import ../rules/rounds { Outcome, outcome_of }
+import ../rules/explanation { explain_sentence }
+import ../rules/marked { MarkedSentence }
+import ../rules/rounds { outcome_of }
 import ../store
 import ./chain { Chain }
 import ./class_picker { ClassPicker }
@@ -19,8 +18,7 @@ import ./session
 pub view Repair(swap: Swap) {
   // While she's being asked for the class, the right forms would give it away.
   live marked_answers: List<Answer>? = match session.mark {
-    some(:sentence(marked)) if marked.verdict != :unclear => marked.answers
-    some(:shared(marked, some(_))) => marked.answers
+    some(:sentence(marked)) if session.is_answered => marked.answers
     else => none
   }
 
@@ -49,9 +47,6 @@ pub view Repair(swap: Swap) {
   </form>
   if session.mark is some(:sentence(marked)) {
     <SentenceFeedback frame={swap.after.frame} marked={marked}/>
-  }
-  if session.mark is some(:shared(marked, named)) {
-    <SharedFeedback marked={marked} named={named}/>
   }
 }
 
@@ -84,15 +79,18 @@ view NounChip(noun: Noun, ...span) {
 }
 
 view SentenceFeedback(frame: Frame, marked: MarkedSentence) {
-  MarkedSentence { noun, answers, verdict, .. } = marked
+  question = "Which class is {marked.noun.word} in?"
 
-  <Feedback outcome={outcome_of(verdict)} explanation={explain_sentence(marked)}>
+  <Feedback outcome={outcome_of(marked)} explanation={explain_sentence(marked)}>
     <Examples frame={frame} marked={marked}/>
-    if verdict is :unclear {
-      <ClassQuestion noun={noun} on.pick={session.settle(value)}/>
+    if not session.is_answered {
+      <h3>{question}</h3>
+      <ClassPicker label={question} on.pick={session.settle(value)}/>
     }
     view aside() {
-      if verdict is not :unclear { <Evidence own={noun.class} answers={answers}/> }
+      if session.is_answered {
+        <Evidence own={marked.noun.class} answers={marked.answers}/>
+      }
     }
   </Feedback>
 }
@@ -108,25 +106,4 @@ view Examples(frame: Frame, marked: MarkedSentence) {
       " {example.english()}"
     </p>
   }
-}
-
-view SharedFeedback(marked: MarkedSentence, named: Class?) {
-  MarkedSentence { noun, answers, .. } = marked
-  outcome = named.map(class => if class == noun.class { Outcome.right } else { :wrong_class })
-
-  <Feedback outcome={outcome} explanation={explain_shared(marked, named)}>
-    if named is none {
-      <ClassQuestion noun={noun} on.pick={session.settle_shared(value)}/>
-    }
-    view aside() {
-      if named is not none { <Evidence own={noun.class} answers={answers}/> }
-    }
-  </Feedback>
-}
-
-view ClassQuestion(noun: Noun, on.pick: Class) {
-  question = "Which class is {noun.word} in?"
-
-  <h3>{question}</h3>
-  <ClassPicker label={question} on.pick={on.pick(value)}/>
 }

@@ -4,11 +4,12 @@ import ../calendar
 import ../rules/classes { Class, Concords }
 import ../rules/course { Noun, Sentence }
 import ../rules/dealer { Dealer }
-import ../rules/diagnosis { Answer, Verdict }
+import ../rules/diagnosis { Answer }
 import ../rules/exercises { Exercise }
+import ../rules/marked { MarkedSentence }
 import ../rules/pattern { Word }
 import ../rules/recalls
-import ../rules/record { MarkedSentence, Weakness }
+import ../rules/record { Weakness }
 import ../rules/rounds { Bead, outcome_of }
 import ../store
 
@@ -16,8 +17,6 @@ pub type Mark =
   | sentence(MarkedSentence)
   | form(answer: Answer, is_right: Bool)
   | class(named: Class, chosen: Noun?)
-  // A recall's right sentence that another class shares, and the class that she has then named.
-  | shared(marked: MarkedSentence, named: Class?)
 
 // Why an exercise was dealt. `number` says which of the weakness's three recalls it is.
 pub type Purpose = round | drill(Weakness) | recall(weakness: Weakness, number: Int)
@@ -43,12 +42,15 @@ pub live next_recall: Weakness? = if store.rounds.are_recalls_put_off(calendar.t
   @due_recalls.first()
 }
 
-// She hasn't finished answering a recall while she's being asked for its noun's class.
-pub live is_recall_unanswered = is_recalling() and match @mark {
-  none | some(:shared(_, none)) => true
-  some(:sentence(marked)) => marked.verdict is :unclear
-  else => false
+// She hasn't finished answering while she's being asked for the noun's class.
+pub live is_answered = match @mark {
+  none => false
+  some(:sentence(marked)) => not marked.needs_class()
+  else => true
 }
+
+// Nothing may help her with a recall until she has answered it.
+pub live is_recall_unanswered = is_recalling() and not @is_answered
 
 // The position of a blank that couldn't be read when she last pressed Check.
 pub var unreadable: Size? = none
@@ -204,7 +206,9 @@ pub fn check() {
 
 fn check_form(class: Class, answer: Answer) {
   (concords, today, is_recall) = (concords_in_use(), calendar.read_clock(), is_recalling())
-  is_right = store.change_learner(learner => learner.record.mark_form(concords, class, answer, today, is_recall: is_recall)) else return
+  is_right = store.change_learner(
+    learner => learner.record.mark_form(concords, class, answer, today, is_recall: is_recall)
+  ) else return
 
   @mark = :form(answer, is_right)
 }
@@ -212,47 +216,46 @@ fn check_form(class: Class, answer: Answer) {
 // Answers a question about a noun's class. `chosen` is the noun that she picked, if there was one.
 pub fn check_class(noun: Noun, named: Class, chosen: Noun? = none) {
   if catch_up() or @mark is not none { return }
-  count_class(noun, named)
-  @mark = :class(named, chosen)
-}
-
-fn count_class(noun: Noun, named: Class) {
   (today, is_recall) = (calendar.read_clock(), is_recalling())
-  store.change_learner(learner => learner.record.mark_class(noun, named, today, is_recall: is_recall))
+  store.change_learner(
+    learner => learner.record.mark_class(noun, named, today, is_recall: is_recall)
+  )
+  @mark = :class(named, chosen)
 }
 
 fn check_sentence(sentence: Sentence, answers: List<Answer>) {
   (concords, today, is_recall) = (concords_in_use(), calendar.read_clock(), is_recalling())
-  marked = store.change_learner(learner => learner.record.mark_sentence(concords, sentence.noun, answers, today, is_recall: is_recall)) else return
+  marked = store.change_learner(
+    learner => learner.record.mark_sentence(
+      concords,
+      sentence.noun,
+      answers,
+      today,
+      is_recall: is_recall,
+    )
+  ) else return
 
-  add_bead(sentence, marked.verdict)
-  @mark = if is_recall and marked.is_shared() { :shared(marked, none) } else { :sentence(marked) }
+  add_bead(sentence, marked)
+  @mark = :sentence(marked)
 }
 
-// Answers the question that follows an unclear sentence.
+// Answers the question that follows a sentence which needs its class.
 pub fn settle(named: Class) {
   if catch_up() { return }
   some(:repair(swap)) = copy @exercise else return
   some(:sentence(marked)) = copy @mark else return
   today = calendar.read_clock()
-  some(some(settled)) = store.change_learner(learner => learner.record.settle(marked, named, today)) else return
+  some(some(settled)) =
+    store.change_learner(learner => learner.record.settle(marked, named, today)) else return
 
-  add_bead(swap.after, settled.verdict)
+  add_bead(swap.after, settled)
   @mark = :sentence(settled)
 }
 
-// Answers the question that follows a recall's shared forms.
-pub fn settle_shared(named: Class) {
-  if catch_up() { return }
-  some(:shared(marked, none)) = copy @mark else return
-  count_class(marked.noun, named)
-  @mark = :shared(marked, named)
-}
-
 // A drill's sentences aren't part of the round, and nor are recalls.
-fn add_bead(sentence: Sentence, verdict: Verdict) {
+fn add_bead(sentence: Sentence, marked: MarkedSentence) {
   if @purpose is not :round { return }
-  outcome = outcome_of(verdict) else return
+  outcome = outcome_of(marked) else return
   bead = Bead { zulu: sentence.zulu(concords_in_use()), english: sentence.english(), outcome }
   store.change_learner(learner => learner.rounds.add(bead))
 }

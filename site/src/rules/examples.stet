@@ -2,8 +2,9 @@
 import ./classes { Class }
 import ./course { Course, Frame, Noun, Sentence }
 import ./diagnosis { fits_all }
+import ./marked { MarkedSentence }
 import ./recalls { due_recalls }
-import ./record { MarkedSentence, Record, membership_of }
+import ./record { Record, membership_of }
 import ./schedule { Day }
 
 // An example for each class that she followed in this frame. If several fit and one of them has no
@@ -33,7 +34,7 @@ pub fn examples_for(
   }
 
   // Another is to take shared forms as evidence for just some of their classes.
-  claim if not marked.was_asked and not result.is_empty() {
+  claim if marked.named is none and not result.is_empty() {
     every class: Class {
       fits_all(marked.concords, class, marked.answers)
         == any example in result { example.noun.class == class }

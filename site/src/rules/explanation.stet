@@ -2,8 +2,9 @@
 import ./classes { Class, Concords, Link }
 import ./course { Noun }
 import ./diagnosis { Answer, classes_fitting, fits }
+import ./marked { MarkedSentence }
 import ./pattern { capitalized }
-import ./record { MarkedSentence, Weakness }
+import ./record { Weakness }
 
 pub data Explanation { headline: Text, detail: Text }
 
@@ -28,18 +29,26 @@ fn correction(concords: Concords, class: Class, link: Link, spellings: [Text]) -
 }
 
 pub fn explain_sentence(marked: MarkedSentence) -> Explanation {
-  MarkedSentence { concords, noun, answers, verdict, was_asked, is_recall: _ } = marked
+  MarkedSentence { concords, noun, answers, is_recall: _, verdict, named } = marked
+  was_asked = named is not none
   match verdict {
+    // Until she has named the class, even saying that it's right would narrow her choice.
+    :right if marked.needs_class() => explain_question("One more question")
+    :right if named is some(class) => explain_class(concords, noun, class, none)
     :right => explain_right(noun, classes_fitting(concords, answers))
     :wrong_class(followed) => Explanation {
       headline: "One mistake, about the noun",
       detail: "{what_she_followed(concords, followed, was_asked)} {class_of(noun)}",
     }
     :wrong_forms => explain_wrong_forms(concords, noun, answers, was_asked)
-    :unclear => Explanation {
-      headline: "Something doesn’t agree",
-      detail: "Your words don’t show which class you had in mind, so nothing is counted yet.",
-    }
+    :unclear => explain_question("Something doesn’t agree")
+  }
+}
+
+fn explain_question(headline: Str) -> Explanation {
+  Explanation {
+    headline,
+    detail: "Your words don’t show which class you had in mind, so nothing is counted yet.",
   }
 }
 
@@ -110,19 +119,6 @@ pub fn explain_class(concords: Concords, noun: Noun, named: Class, chosen: Noun?
 
   choice = chosen.map(other => class_of(other)) else "You chose {described(concords, named)}."
   Explanation { headline: "Not that class", detail: "{choice} {class_of(noun)}" }
-}
-
-// A recall's right sentence that another class shares. Until she has named the noun's class, even
-// saying that it's right would narrow her choice.
-pub fn explain_shared(marked: MarkedSentence, named: Class?) -> Explanation {
-  if named is some(class) {
-    return explain_class(marked.concords, marked.noun, class, none)
-  }
-
-  Explanation {
-    headline: "One more question",
-    detail: "Your words don’t show which class you had in mind, so nothing is counted yet.",
-  }
 }
 
 // It leaves out a noun's class, which is what that noun's drill asks for.

@@ -3,6 +3,7 @@ import json { Json }
 import ./classes { Class, Concords, Link }
 import ./course { Noun }
 import ./diagnosis { Answer, Verdict, classes_fitting, diagnose, fits, fits_all }
+import ./marked { MarkedSentence }
 import ./schedule { Day, Schedule }
 
 part record/marking, record/specs

@@ -243,8 +243,20 @@ test "a right sentence that another class shares counts for nothing in a recall"
     answers_of("ya", "i", "yi"),
     2,
     is_recall: true,
-  ).is_shared()
+  ).needs_class()
   expect record == before
+}
+
+test "the class that she names after shared forms settles a recall, once, and is no mixup" {
+  (named, passed, mistakes) = each((Class.c9, 1, 1), (:c4, 0, 2))
+  var record = Record()
+  record.mark_class(money, :c1, 1)
+  answers = answers_of("ya", "i", "yi")
+  shared = record.mark_sentence(standard_forms, money, answers, 2, is_recall: true)
+  settled = record.settle(shared, named, 2) else panic("it needed its class")
+  expect record.settle(settled, named, 2) is none and record.mixups.is_empty()
+  expect record.schedule(membership_of(money)).passed == passed
+  expect record.count(membership_of(money)) == mistakes
 }
 
 test "an unclear recall passes if she names the noun's class, and is a mixup if not" {

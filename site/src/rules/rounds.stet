@@ -1,7 +1,7 @@
 // Practice goes in rounds, and each sentence adds a bead to the round's string.
 import json { Json }
 import ./course { Course }
-import ./diagnosis { Verdict }
+import ./marked { MarkedSentence }
 import ./pattern { capitalized }
 import ./schedule { Day }
 
@@ -66,11 +66,17 @@ pub fn Rounds.add(edit self, bead: Bead) {
   @totals.get_or_insert(bead.outcome, 0) += 1
 }
 
-pub table outcome_of(verdict: Verdict) -> Outcome? {
-  :right          => :right
-  :wrong_class(_) => :wrong_class
-  :wrong_forms    => :wrong_form
-  :unclear        => none
+// This is none while the sentence needs its class. Naming another class is a wrong class, even
+// after a right sentence.
+pub fn outcome_of(marked: MarkedSentence) -> Outcome? {
+  if marked.needs_class() { return none }
+  if marked.named is some(class) and class != marked.noun.class { return :wrong_class }
+  match marked.verdict {
+    :right => :right
+    :wrong_class(_) => :wrong_class
+    :wrong_forms => :wrong_form
+    :unclear => none
+  }
 }
 
 test "a full round is cleared for the next, and the totals go on" {

@@ -2,35 +2,7 @@
 // other answer passes a recall if `is_recall` is set, and otherwise it can only advance a drill.
 part of record
 
-// A repaired sentence and its verdict. Only this file can make one, so `settle` can't be handed
-// answers that never led to a question.
-pub type MarkedSentence {
-  pub readonly concords: Concords,
-  pub readonly noun: Noun,
-  pub readonly answers: List<Answer>,
-  pub readonly verdict: Verdict,
-  pub readonly is_recall: Bool,
-  // Whether the verdict rests on the class that she named, and not on her forms.
-  pub readonly was_asked: Bool = false,
-}
-  claim if @was_asked {
-    diagnose(@concords, @noun.class, @answers) is :unclear and @verdict is not :unclear
-  } else {
-    @verdict == diagnose(@concords, @noun.class, @answers)
-  }
-
-// Whether it's right, but would be just as right for a noun of another class.
-pub fn MarkedSentence.is_shared(self) -> Bool {
-  claim result
-    == (@verdict is :right and any other: Class {
-      other != @noun.class and fits_all(@concords, other, @answers)
-    })
-
-  @verdict is :right and classes_fitting(@concords, @answers).any(class => class != @noun.class)
-}
-
-// Marks a repaired sentence. An unclear one counts for nothing until `settle` is called, and a
-// recall's shared forms for nothing until `mark_class` is.
+// Marks a repaired sentence. One that needs its class counts for nothing until `settle` is called.
 pub fn Record.mark_sentence(
   edit self,
   concords: Concords,
@@ -43,9 +15,9 @@ pub fn Record.mark_sentence(
 
   claim result.concords == concords and result.noun == noun and result.answers == answers
   claim result.is_recall == is_recall
-  claim result.verdict == diagnose(concords, noun.class, answers) and not result.was_asked
+  claim result.verdict == diagnose(concords, noun.class, answers) and result.named is none
 
-  claim if result.verdict is :unclear or (is_recall and result.is_shared()) {
+  claim if result.needs_class() {
     identical(self, old self)
   } else {
     reschedules(old self, self, asked, today, is_recall)
@@ -113,10 +85,9 @@ pub fn Record.mark_sentence(
     }
   }
 
-  verdict = diagnose(concords, noun.class, answers)
-  marked = MarkedSentence { concords, noun, answers, verdict, is_recall }
-  if is_recall and marked.is_shared() { return marked }
-  match verdict {
+  marked = MarkedSentence(concords, noun, answers, is_recall)
+  if marked.needs_class() { return marked }
+  match marked.verdict {
     :right => {
       @credit(membership_of(noun), today, is_recall)
       if not is_recall and @drill is some(drill) and drill.steps_done < drill_steps - 1 {
@@ -134,7 +105,7 @@ pub fn Record.mark_sentence(
   marked
 }
 
-// Settles an unclear sentence, by the class that she says the noun is in. Any other is refused.
+// Counts a sentence that needed its class, by the class that she names. Any other is refused.
 pub fn Record.settle(
   edit self,
   marked: MarkedSentence,
@@ -142,46 +113,59 @@ pub fn Record.settle(
   today: Day,
 ) -> MarkedSentence? {
   spec noun = marked.noun
+  spec asked = membership_of(noun)
 
-  claim (result is not none) == (marked.verdict is :unclear)
-  claim if result is none { identical(self, old self) }
+  claim (result is not none) == marked.needs_class()
+  claim if result is none {
+    identical(self, old self)
+  } else {
+    reschedules(old self, self, asked, today, marked.is_recall)
+  }
 
-  // What comes back has a verdict, and so can't be settled again.
+  // What comes back has its class, and so can't be settled again.
   claim if result is some(settled) {
-    settled.was_asked
-      and settled.verdict
-        == if named == noun.class { Verdict.wrong_forms } else { :wrong_class([named]) }
+    settled.named == named
+      and not settled.needs_class()
       and (settled.concords, settled.noun, settled.answers)
         == (marked.concords, noun, marked.answers)
   }
 
-  claim if result is not none {
+  // After an unclear sentence, the class that she names decides what's blamed.
+  claim if marked.verdict is :unclear {
     if named == noun.class {
-      adds_wrong_forms(old self, self, marked.concords, noun, marked.answers)
+      result?.verdict == Verdict.wrong_forms
+        and adds_wrong_forms(old self, self, marked.concords, noun, marked.answers)
         and identical(@mixups, old @mixups)
         and drills_weakest(old self, self, marked.concords, noun, marked.answers)
     } else {
-      adds_only(old self, self, membership_of(noun))
+      result is some(settled)
+        and settled.verdict == :wrong_class([named])
+        and adds_only(old self, self, asked)
         and adds_mixup(old self, self, noun, [named])
-        and @is_drilling(membership_of(noun))
+        and @is_drilling(asked)
     }
   }
 
-  claim if result is not none {
-    reschedules(old self, self, membership_of(noun), today, marked.is_recall)
+  // After a recall's right sentence, it counts as it would with no sentence, and so is no mixup.
+  claim if result is some(settled) and marked.verdict is not :unclear {
+    settled.verdict is :right
+      and counts_answer(old self, self, asked, named == noun.class, true)
+      and identical(@mixups, old @mixups)
   }
 
   claim marked.is_recall or (gains_nothing(old self, self) and passes_nothing(old self, self))
 
-  if marked.verdict is not :unclear { return none }
-  if named == marked.noun.class {
+  settled = try marked.with_class(named)
+  if marked.verdict is :right {
+    @mark_class(marked.noun, named, today, is_recall: marked.is_recall)
+  } else if named == marked.noun.class {
     @credit(membership_of(marked.noun), today, marked.is_recall)
     @blame_forms(marked.concords, marked.noun, marked.answers, today)
-    return MarkedSentence { ..marked, verdict: :wrong_forms, was_asked: true }
+  } else {
+    @blame_noun(marked.noun, [named], today)
   }
 
-  @blame_noun(marked.noun, [named], today)
-  MarkedSentence { ..marked, verdict: :wrong_class([named]), was_asked: true }
+  settled
 }
 
 // Marks a question about which class a noun is in. A miss isn't a mixup, since picking the wrong
