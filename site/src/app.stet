@@ -59,7 +59,7 @@ view StorageAlerts() {
       "Open your teacher’s file again, under Tables."
     </p>
   }
-  if store.is_progress_unreadable {
+  if store.status(:learner).is_unreadable {
     <p class="alert danger" role="alert">
       "Your saved progress couldn’t be read, so it has started again."
     </p>
@@ -68,25 +68,25 @@ view StorageAlerts() {
 }
 
 view SaveAlerts() {
-  if store.is_progress_unsaved {
+  if store.status(:learner).is_unsaved {
     <p class="alert danger" role="alert">
       "Your latest answers couldn’t be saved in this browser, and will go when this tab is closed "
       "or reloaded."
     </p>
   }
-  if store.are_tables_unsaved {
+  if store.status(:tables).is_unsaved {
     <p class="alert danger" role="alert">
       "The latest changes to the tables couldn’t be saved in this browser, and will go when this "
       "tab is closed or reloaded. To keep them, save them to a file, under Tables."
     </p>
   }
-  if store.was_progress_dropped {
-    <Dropped on.dismiss={store.dismiss_dropped_progress()}>
+  if store.status(:learner).was_dropped {
+    <Dropped on.dismiss={store.dismiss_dropped(:learner)}>
       "Another tab has saved progress, so this tab’s unsaved answers were dropped."
     </Dropped>
   }
-  if store.were_tables_dropped and store.course is not none {
-    <Dropped on.dismiss={store.dismiss_dropped_tables()}>
+  if store.status(:tables).was_dropped and store.course is not none {
+    <Dropped on.dismiss={store.dismiss_dropped(:tables)}>
       "Another tab has saved tables, so this tab’s unsaved changes to the tables were dropped."
     </Dropped>
   }

@@ -85,8 +85,8 @@ task catch_up_when_shown {
 // replace the exercise, and leave the mark on the new one.
 fn catch_up() -> Bool {
   (old_course, old_turn) = (copy store.course, copy @turn)
-  _ = store.can_read_tables()
-  store.read_learner_again()
+  store.catch_up(:tables)
+  store.catch_up(:learner)
   store.course != old_course or @turn != old_turn
 }
 

@@ -30,7 +30,7 @@ pub view Progress() {
     <hgroup>
       <h1>"Your progress"</h1>
       <p>
-        if store.is_progress_unsaved {
+        if store.status(:learner).is_unsaved {
           "The latest is only in this tab."
         } else {
           "It’s kept in this browser."

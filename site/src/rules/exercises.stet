@@ -70,7 +70,12 @@ internal spec fn awaits_recall(record: Record, noun: Noun, today: Day) -> Bool {
 
 // The harm is to show the class of a noun whose recall is due. That's never done by a choice, and
 // by a sentence only if every noun that could take its place is due too.
-internal spec fn spares_due_nouns(course: Course, record: Record, today: Day, exercise: Exercise) -> Bool {
+internal spec fn spares_due_nouns(
+  course: Course,
+  record: Record,
+  today: Day,
+  exercise: Exercise,
+) -> Bool {
   match exercise {
     :repair(swap) => not awaits_recall(record, swap.before.noun, today) or every other: Swap {
       if is_fair(course, other) and other.after == swap.after {

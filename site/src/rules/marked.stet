@@ -3,7 +3,8 @@ import ./classes { Class, Concords }
 import ./course { Noun }
 import ./diagnosis { Answer, Verdict, classes_fitting, diagnose, fits_all }
 
-// Only this file can make one, so a class can't be named for answers that never led to the question.
+// Only this file can make one, so a class can't be named for answers that never led to the
+// question.
 pub type MarkedSentence {
   pub readonly concords: Concords,
   pub readonly noun: Noun,
@@ -24,8 +25,19 @@ pub type MarkedSentence {
     @is_recall and @verdict is :right
   }
 
-internal fn MarkedSentence.new(concords: Concords, noun: Noun, answers: [Answer], is_recall: Bool) -> MarkedSentence {
-  MarkedSentence { concords, noun, answers, is_recall, verdict: diagnose(concords, noun.class, answers) }
+internal fn MarkedSentence.new(
+  concords: Concords,
+  noun: Noun,
+  answers: [Answer],
+  is_recall: Bool,
+) -> MarkedSentence {
+  MarkedSentence {
+    concords,
+    noun,
+    answers,
+    is_recall,
+    verdict: diagnose(concords, noun.class, answers),
+  }
 }
 
 // Whether she has yet to name the noun's class, because her forms don't show that she knows it.
@@ -46,8 +58,8 @@ pub fn MarkedSentence.needs_class(self) -> Bool {
   }
 }
 
-// The sentence once she has named a class, if it needed one. A right sentence stays right, whichever
-// class she names.
+// The sentence once she has named a class, if it needed one. A right sentence stays right,
+// whichever class she names.
 internal fn MarkedSentence.with_class(self, named: Class) -> MarkedSentence? {
   if not @needs_class() { return none }
   if @verdict is :right { return MarkedSentence { ..self, named } }

@@ -42,7 +42,7 @@ pub view FrameForm(course: Course, saved: Frame?, on.close) {
       return
     }
 
-    if store.course is some(tables) and not store.are_tables_unsaved {
+    if store.course is some(tables) and not store.status(:tables).is_unsaved {
       toasts.show(saved_notice(tables, frame))
     }
 

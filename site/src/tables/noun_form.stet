@@ -40,7 +40,7 @@ pub view NounForm(course: Course, saved: NounEntry?, on.close) {
       return
     }
 
-    if store.course is some(tables) and not store.are_tables_unsaved {
+    if store.course is some(tables) and not store.status(:tables).is_unsaved {
       toasts.show(saved_notice(tables, noun))
     }
 

@@ -10,9 +10,9 @@ import ../rules/starter_course { starter_course }
 import ../store
 
 fn download() {
-  if store.can_read_tables() and store.course is some(course) {
-    Files.download(File([json.pretty(json.encode(course))], "zulu-tables.json"))
-  }
+  store.catch_up(:tables)
+  course = store.course else return
+  Files.download(File([json.pretty(json.encode(course))], "zulu-tables.json"))
 }
 
 action open_file(file: File) {
@@ -42,8 +42,7 @@ fn ask_to_replace(question: Str, course: Course) {
   frames = course.frames.size.with_noun("frame", "frames")
   detail = "They have {nouns} and {frames}, and take the place of all three tables here."
   if await dialog.confirm(question, detail, accept: "Replace the tables", is_destructive: true) {
-    store.replace_tables(course)
-    if not store.can_read_tables() {
+    if not store.replace_tables(course) {
       toasts.show(
         "Those tables couldn’t be saved in this browser, so practice is still paused.",
         kind: :error,
