@@ -70,7 +70,7 @@ pub view Frames(course: Course) {
     <FrameForm
       key={@edited?.pattern.text}
       course={course}
-      saved={@edited}
+      opened={@edited}
       on.close={@is_editing = false}
     />
   }

@@ -77,7 +77,7 @@ pub view Nouns(course: Course) {
     <NounForm
       key={@edited?.noun.word}
       course={course}
-      saved={@edited}
+      opened={@edited}
       on.close={@is_editing = false}
     />
   }
