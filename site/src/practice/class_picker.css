@@ -5,7 +5,7 @@
   outline: none;
 }
 
-button {
+.tile {
   display: grid;
   align-content: start;
   justify-items: center;
@@ -17,7 +17,7 @@ button {
   white-space: normal;
 }
 
-button:not(:hover) { background: var(--sheet) }
+.tile:not(:hover) { background: var(--sheet) }
 b { color: var(--thread); font-size: 1.35rem }
 span { font-size: 1.05rem }
 small { color: var(--muted-foreground); font-size: 0.75rem; font-weight: 400 }
@@ -31,7 +31,7 @@ small { color: var(--muted-foreground); font-size: 0.75rem; font-weight: 400 }
     scroll-margin-block: 9rem 5rem;
   }
 
-  button { padding: 0.3rem 0.15rem; line-height: 1.15 }
+  .tile { padding: 0.3rem 0.15rem; line-height: 1.15 }
   b { font-size: 1.15rem }
   span { font-size: 0.85rem }
   small { font-size: 0.7rem }

@@ -21,8 +21,8 @@ div.drill-bar, div.recall-bar {
   outline: none;
 }
 
-.choices button { display: grid; gap: 0; height: auto; padding: 1rem 0.25rem; border: 1px solid var(--border) }
-.choices button:not(:hover) { background: var(--paper) }
+.choice { display: grid; gap: 0; height: auto; padding: 1rem 0.25rem; border: 1px solid var(--border) }
+.choice:not(:hover) { background: var(--paper) }
 .choices b { font-size: 1.3rem }
 .choices small { color: var(--muted-foreground) }
 .choices .classmate { border: 2px solid var(--right); color: var(--right); opacity: 1 }

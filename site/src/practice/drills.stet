@@ -15,6 +15,7 @@ import ./class_picker { ClassPicker }
 import ./feedback { Feedback }
 import ./repair { CheckRow }
 import ./session
+import ./single_click { SingleClickButton }
 
 pub view DrillBar(weakness: Weakness) {
   is_finished = not store.record.is_drilling(weakness)
@@ -45,11 +46,10 @@ pub view RecallBar(weakness: Weakness, number: Int) {
       <small>{recall_status(store.record.schedule(weakness), true)}</small>
     }
     <small>"{session.due_recalls.size} due"</small>
-    // "Leave the drill" is in the same place, so a double click on that would press this too.
     if session.is_recall_unanswered {
-      <button class="small" on.click={if event.click_count <= 1 { session.put_off_recalls() }}>
+      <SingleClickButton class="small" on.press={session.put_off_recalls()}>
         "Later"
-      </button>
+      </SingleClickButton>
     }
   </div>
 }
@@ -77,15 +77,16 @@ pub view PickClassmate(noun: Noun, choices: List<Noun>) {
   <NounQuestion noun={noun} question={question}>
     <div class="choices" role="group" aria-label={question} tabindex="-1" autofocus>
       for choice in choices {
-        <button
+        <SingleClickButton
+          class="choice"
           aria-label={choice.word}
           disabled={session.mark is not none}
           class.classmate={session.mark is not none and choice.class == noun.class}
-          on.click={if event.click_count <= 1 { session.check_class(noun, choice.class, choice) }}
+          on.press={session.check_class(noun, choice.class, choice)}
         >
           <b lang="zu">{choice.word}</b>
           <small>{choice.meaning}</small>
-        </button>
+        </SingleClickButton>
       }
     </div>
   </NounQuestion>

@@ -5,6 +5,7 @@ import ../rules/rounds { Outcome }
 import ../rules/supply { can_drill }
 import ../store
 import ./session
+import ./single_click { SingleClickButton }
 
 // `outcome` is none while the page can't yet tell what went wrong.
 pub view Feedback(outcome: Outcome?, explanation: Explanation, children: view(), aside: view()) {
@@ -40,18 +41,18 @@ pub view Feedback(outcome: Outcome?, explanation: Explanation, children: view(),
   </section>
 }
 
-// A held key or a double click would skip the feedback before it had been read.
+// A held key would skip the feedback before it had been read.
 view NextButton() {
-  <button
+  <SingleClickButton
     type="button"
     class="primary"
     autofocus
-    on.click={if event.click_count <= 1 { session.deal() }}
+    on.press={session.deal()}
     on.keydown.enter={if event.repeat { event.prevent_default() }}
   >
     {next_label()}
     <Icon name={icons.arrow_right}/>
-  </button>
+  </SingleClickButton>
 }
 
 fn next_label() -> Text {

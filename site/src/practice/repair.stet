@@ -14,6 +14,7 @@ import ./class_picker { ClassPicker }
 import ./evidence { Evidence }
 import ./feedback { Feedback }
 import ./session
+import ./single_click { SingleClickButton }
 
 pub view Repair(swap: Swap) {
   // While she's being asked for the class, the right forms would give it away.
@@ -55,10 +56,7 @@ pub view CheckRow(children: view()) {
     <p class="danger" role="alert">"Put a linking form in each box, in letters only."</p>
   }
   <div class="row actions">
-    // The second half of a double click on Next would hand in a sentence that she hasn't seen.
-    <button class="primary" on.click={if event.click_count > 1 { event.prevent_default() }}>
-      "Check"
-    </button>
+    <SingleClickButton class="primary">"Check"</SingleClickButton>
     children()
   </div>
 }

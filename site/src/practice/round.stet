@@ -4,6 +4,7 @@ import ../rules/course { Course }
 import ../rules/rounds { Outcome, round_size }
 import ../store
 import ./session
+import ./single_click { SingleClickButton }
 
 pub view BeadString() {
   beads = store.rounds.beads
@@ -37,9 +38,9 @@ pub view RoundSummary(course: Course) {
       }
     </dl>
     <div class="row">
-      <button class="primary" on.click={if event.click_count <= 1 { session.start_next_round() }}>
+      <SingleClickButton class="primary" on.press={session.start_next_round()}>
         "Start the next round"
-      </button>
+      </SingleClickButton>
     </div>
     <RecallsDue course={course}/>
   </div>
