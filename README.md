@@ -1,309 +1,184 @@
 # Zulu Agreement Chains
 
-A drill for helpline agents who are learning Zulu. It swaps the noun in a short service phrase, and
-you repair every word that depends on it. Then it works out whether you put the noun in the wrong
-class or misremembered one linking form, and drills just that.
+This is a drill for helpline agents who are learning Zulu. Each Zulu noun has a class, and the words
+that depend on it take that class's linking forms. The page swaps the noun in a short service
+phrase, and you repair the other words. It then works out whether you put the noun in the wrong
+class or misremembered one form, and drills just that.
 
-It's a web page with no server, written in Stet, and it keeps everything in your browser. Stet's
-pages are experimental, and this one has been tried only in Chromium.
+**No fluent speaker has checked the starter tables.** A new browser begins with them, already
+approved, so that the page works at once, but a teacher should read them before anyone learns from
+them.
 
-**A fluent speaker hasn't checked the starter tables.** Their nouns and frames come approved so that
-the page works at once, but a teacher should read them before anyone learns from them.
+## Running it
 
-## Using it
+The page is written in Stet. It has no server, and keeps everything in your browser. It has been
+tried only in Chromium.
 
     stet run --watch    # serves it at http://127.0.0.1:8080, and needs Node 22.15 or later
-    stet release        # writes the site to site/dist, to serve at the top of a site
+    stet release        # writes it to site/dist, to serve at the top of a site
 
-- **Practice.** Type over each box and press Enter. A round is ten sentences. A mistake starts a
-  drill, which ends after three right answers in a row, or when you leave it. About one sentence in
-  three goes back to a weakness that's still open. Recalls that are due come after any drill, and
-  before the round. "Later" puts them off until the next round or the next day.
-- **Progress** lists the nouns and forms that you've missed, as open, mended or learned, with their
-  recalls, and the classes that you use by mistake. What's learned is folded away, and leaves the
-  chart's marks and that last list until it's missed again.
-- **Tables** is for the teacher: nouns, sentence frames and linking forms. She ticks each sentence
-  that a noun and a frame may make, and saves her tables to a file for the agents to open.
+**Practice** deals rounds of ten sentences. **Progress** lists your weaknesses, which are the nouns
+and forms that you've missed, and the classes that you use by mistake. Under **Tables**, a teacher
+edits the nouns, sentence frames and linking forms, and saves them to a file for the agents to open.
 
-## Its rules
+## An example
 
-1. **A sentence that agrees throughout with the wrong class is one mistake about the noun.**
-2. **A form that several classes share is never evidence for just one.** *Ikhadi wakho ufikile*
-   follows "class 1 or 3". Right answers that are shared don't show that you know the noun either,
-   so when a mixed sentence leaves its class in doubt, the page asks which you meant.
-3. **Only approved nouns and frames are combined,** and only in pairs that the teacher has ticked.
-   The editor previews the other pairs, so that she can judge them.
-4. **Nothing stands in for saved tables that can't be read.** No sentence is dealt or shown, and no
-   answer is counted, in any tab. Progress shows just the totals, and your mistakes, round and drill
-   are kept. Only confirming "Open a file" or "Restore the starter" replaces those tables.
-5. **A weakness is learned only by three recalls passed since its last mistake, each when due.**
-   None passes on a day when you've already missed, drilled or recalled that weakness, in any tab.
-6. **Forms that another class shares never pass a noun's recall by themselves.** The page asks for
-   the noun's class, and counts nothing until you name it.
-7. **A recall shows only what the tables approve.** One that they can't supply isn't dealt or
-   counted as due, and keeps its place until they can.
-8. **A fill-in never fills in another form whose recall is due.** In a recall or a drill, it shows
-   "…" there, even after you answer.
-9. **An example changes nothing** in your record, your round or your recalls, and none shows while
-   the page is still asking for a noun's class.
-10. **No answer or change to the tables goes unsaved without the page saying so.** A tab keeps what
-    it couldn't save, under an alert on every screen that can't be dismissed, and saves it with its
-    next change of either kind, if there's room.
-11. **A failed save never lets a tab deal what another has withdrawn, or pass a recall that another
-    has missed that day.** Once another tab has saved progress, or tables, what's saved wins. This
-    tab drops its unsaved changes of that kind, says so until you dismiss that, and carries on.
-12. **A pasted row that names its class never changes another class.** If a paste covers the Class
-    column, each entry there has to name the row that it lands on, as "5", "C5" or "Class 5".
-    Otherwise all of it is refused, and the first that doesn't is named.
-13. **A noun whose recall is due is kept out of other exercises,** even after "Later". It's never
-    among a drill's choices, and if too few nouns are left, you name the class. A swap starts from
-    it only if no noun that isn't due would do in that frame. A fill-in uses it only if that form
-    has no sentence with a noun that isn't due.
+Sentences come at random, so first narrow the choice. In a browser with no progress, open Tables and
+then Frames, and switch off Approved for every frame but the first.
 
-### Examples
+1. Open Practice, and press "Another sentence" until the new noun is *ikhadi*. The sentence to
+   repair means "Your card is blocked, but we will unblock it."
+2. Type `wa`, `u` and `m` over the three boxes, and press Enter after each.
+3. The page corrects those to *Ikhadi **la**kho **li**vinjiwe, kodwa sizo**li**vula*, and says:
 
-- Under "One mistake, about the noun", and no other verdict, the page shows the sentence that you've
-  just repaired with a noun of the class that you followed, or named when asked: "Compare class 7:
-  **Isicelo sa**kho **si**fikile. Your request has arrived." It's the same in a round, a drill and a
-  recall, and goes with the next exercise.
-- The noun is approved and ticked for that frame, by rule 3, and is never one whose recall is due,
-  even after "Later". Of the rest, it's one that you've never missed if there is one, and then the
-  earliest in the tables. If no noun will do, there's no example.
-- If your forms fit several classes, as in "class 1 or 3", each gets an example. If one of them has
-  no noun that will do, none does, since by rule 2 the page mustn't pick one out.
+   > **One mistake, about the noun**
+   >
+   > Your words all follow class 1 (a person). Ikhadi is in class 5.
 
-### Recalls
+4. Press "Drill the class of ikhadi". Pick *iphasela* or *ikhasimende*, whichever is offered, and
+   press Next. Repair the sentence with `la`, `li` and `li`, press Next, and pick class 5. The page
+   says "Mended the class of ikhadi", and will ask you to recall that class tomorrow.
 
-- The first is due the day after your last mistake, the second 3 days after you pass the first, and
-  the third 7 days after you pass the second. Passing the first mends the weakness, as its drill
-  does, and passing the third makes it learned. Any mistake about it reopens it, with none passed.
-- Answering a step of its drill puts a due recall off to the next day. A drill never advances or
-  undoes recalls.
-- Days are the browser's calendar dates, taken when you answer. If the clock goes back, recalls
-  wait. Weaknesses that were saved before there were recalls are due at once.
-- Nouns come first and then forms, each with the longest overdue first. They add no beads or totals,
-  and there's nothing to look up until you've answered.
-- A form's recall is one fill-in. A noun's is one sentence to repair, or naming its class if there's
-  no swap. The noun passes if only your forms are blamed. Mistakes count and start drills as usual.
+To get the other frames back, press "Restore the starter" under Tables.
 
-### Proved
+## Rules
 
-These hold for any tables and any answers, unless the page stops with an error. The proofs cover the
-rules in site/src/rules/, and not the screens. That a screen uses the right rule, gives it the right
-noun, answers and date and the latest tables, and then shows and saves the result, is only tested.
+### Verdicts
 
-**Forms**
+1. A sentence that agrees throughout with a wrong class is one mistake about the noun. If your
+   answers show that you know its class, each wrong form is one mistake instead. A box with no form
+   in it is pointed out, and isn't counted.
+2. A form that several classes share is never evidence for just one, so *Ikhadi wakho ufikile*
+   follows "class 1 or 3". The page asks for the noun's class if a mixed sentence leaves it in
+   doubt, or if a recall's right forms would fit another class too. Nothing counts until you name
+   one, and a wrong one is one mistake about the noun. After right forms, Progress doesn't list it
+   as a class that you use.
+3. Only "One mistake, about the noun" comes with examples, which count for nothing. They show the
+   same frame with a noun of each class that you followed or named, and there are none if one of
+   those classes has no noun that will do. The noun is the earliest in the tables that you've never
+   missed, or else the earliest.
 
-- A spelling is right just when it's one of those in its class's cell, and the page shows the cell's
-  first. If you type one of the table's spellings for that link, it's read as you typed it.
+### Drills and recalls
 
-**Verdicts**
+4. A mistake starts a drill of the noun, or of the wrong form that you've missed most. You may leave
+   it, and three right answers in a row mend the weakness. A form's drill has fill-ins. A noun's has
+   you pick a classmate, repair a sentence and name the class, and a slip of form doesn't interrupt
+   it. If there are too few nouns for a drill's step or a recall, you name the class instead.
+5. A drill comes first, then the recalls that are due, and then the round and its summary. Nouns are
+   recalled before forms, each with the longest overdue first. "Later" puts recalls off until the
+   next round or day, though they're still due.
+6. Only a round's sentences add to its totals. About one in three goes back to a weakness that isn't
+   mended, but a noun doesn't come twice running if another can.
+7. A weakness is learned by passing three recalls, each when it's due. They fall due 1 day after
+   your last mistake, 3 days after the first pass, which also mends it, and 7 days after the second.
+   Any mistake about it starts them again. Progress folds away what's learned.
+8. A form's recall is one fill-in. A noun's is one sentence, which passes if only your forms are
+   blamed. There's nothing to look up until you've finished answering.
+9. No recall passes on a day when you've already missed, drilled or recalled that weakness, in any
+   tab. Answering a drill's step puts a due recall off until the next day, and never passes or
+   undoes one. Days are the browser's dates when you answer, so recalls wait if the clock goes back.
+   Weaknesses that were saved before there were recalls are due at once.
+10. Other exercises hide the answer to a recall that's due. A fill-in shows "…" for any other form
+    that's due, even after you answer. A noun that's due is never an example or a drill's choice,
+    and Progress hides its class. It starts a swap only if no other noun would do in that frame, and
+    appears in a fill-in only if no other has that form.
 
-- Marking a sentence that fits another class throughout, and not the noun's own, adds exactly one
-  mistake to that noun and none to anything else, and makes that noun the drill.
-- The verdict on it names every class that fits all the answers, and no other. If nothing that you
-  wrote tells two classes apart, no verdict drawn from your forms picks out one of them.
-- If no class fits throughout, the sentence is unclear just when another class has all your right
-  answers, or more of your answers than the noun's own has. Otherwise your forms are blamed.
-- When forms are blamed, each wrong one counts once, and the noun doesn't. Of those, the one that
-  you've missed most is drilled, unless the noun's own drill is under way.
-- A right sentence adds no mistake.
-- An unclear sentence changes nothing until you name a class. Naming the noun's own blames your
-  forms, and naming another is one mistake about the noun. That you can name one only once is only
-  tested.
+### Tables and saving
 
-**Progress**
+11. Only approved nouns and frames are combined, in the pairs that the teacher has ticked, though
+    the editor previews the rest. A withdrawn sentence leaves every tab's exercise and summary. A
+    recall that the tables can't supply isn't dealt or counted as due, and keeps its place until
+    they can.
+12. Any spelling in a form's cell is right, and the page shows the first. A frame needs two kinds of
+    link, and a swap keeps its frame and leaves something to repair.
+13. Saving a noun, a frame or a cell leaves the others as they are, and a repeated noun or frame is
+    refused. The page asks before it deletes a noun or a frame, discards an edited form, saves over
+    another tab's change or replaces the tables.
+14. A paste that covers the Class column is refused unless each entry there names the row that it
+    lands on, as "5", "C5" or "Class 5". The refusal names the first that doesn't.
+15. Nothing stands in for saved tables that can't be read. Every tab pauses, and shows only your
+    totals, until someone confirms "Open a file" or "Restore the starter". Your progress is kept.
+16. A tab keeps what it couldn't save under an alert on every screen that can't be dismissed, and
+    tries again at its next answer or edit. Once another tab saves progress or tables, this one
+    drops its unsaved changes of that kind, and says so until you dismiss that.
 
-- A sentence that follows a wrong class is recorded once, under all the classes that fit it, or
-  under the one that you named when asked. Nothing else adds to the classes that you reach for.
-- Each line of that list adds up just the records that have exactly its classes, so "class 1 or 3"
-  never counts toward class 1.
-- The lists leave out only nouns that have been deleted, respelled or moved to another class. The
-  classes that you reach for also leave out nouns that you've learned.
-- A weakness is mended just by the third right answer in a row in its own drill, or by passing its
-  recall. Repairing a sentence mends nothing, except in a recall. A mistake about the weakness undoes
-  the run, and the mending.
-- Adding a sentence to a round adds one bead, and one to its outcome's total.
+## What's proved, and what's only tested
 
-**Recalls**
+The proofs cover the functions in site/src/rules, for any tables and answers, unless the page stops
+with an error. They show that:
 
-- A weakness is learned just when three recalls have been passed. Only an answer to its own recall
-  passes one, and only on a day when it's due. Any mistake about it leaves none passed.
-- A recall falls due 1 day after a mistake, 3 after the first pass and 7 after the second, and stays
-  due if you're late. It's never due on a day when that weakness has been missed, drilled or
-  recalled, whatever the clock has done.
-- An answer to a step of its drill puts it off to the next day if it was due, and otherwise leaves
-  its date. No answer changes the recalls of anything but what was asked and what was missed.
-- A recall that's due is passed by any answer that's counted and isn't a mistake about that
-  weakness.
-- A noun's recall gains nothing by a sentence while another class has all the forms that you got
-  right. If that sentence is right, or unclear, nothing at all changes until you name a class.
-- A recall's mistakes are counted and drilled as any others are. Naming a wrong class after shared
-  forms is one mistake about the noun, and adds nothing to the classes that you reach for.
-- The list of due recalls has, once each, just those that are due and that the tables can supply.
-  Nouns come first, and then the longest overdue. The next date is the earliest that they can
-  supply.
-- The forms listed for a fill-in to hide are just its sentence's other forms whose recalls are due.
-  Drawing "…" for them is only tested.
-- None of this says that you passed a recall unaided. Another exercise, or the chart of forms, may
-  have just shown you its answer.
+- Each answer gets the right verdict, and changes just the mistakes, drill and recalls that it
+  should (rules 1, 2, 4 and 7 to 9). Progress's lists add those up correctly.
+- Exercises and examples use only approved pairs, and hide what's due (rules 3, 10 and 11). An
+  exercise is dealt whenever the tables allow one, and due recalls are listed in order.
+- Spellings, swaps and the teacher's edits are as rules 12 and 13 say, apart from the asking.
 
-**Examples**
+The compiler checks that only the store saves anything, and that only the code that asks can replace
+the tables. Whenever the tables are read or changed, the page checks that they're well formed, which
+the proofs rely on. It trusts a saved record.
 
-- An example keeps the frame, with a noun from the tables that's approved, ticked and not due. Of
-  those in its class, it's the earliest that you've never missed, or else the earliest.
-- "One mistake, about the noun" has an example for each class that you followed or named, or none if
-  one of those classes has no such noun. No other verdict has any. Nor has a sentence that's still
-  unclear, or a right one, even if its recall then asks for the class and you name a wrong one.
-- Unless you named the class, the examples are of all the classes that fit your answers, or of none.
+Everything else is only tested. That includes:
 
-**Exercises**
+- What each screen shows, says and asks, on a phone too, and that it gives the rules the right
+  answers, date and tables.
+- Reading what you type, and ignoring a double click or a held Enter.
+- Which exercise comes next, when a drill offers choices, and what joins a round (rules 4 to 6).
+- Pasting, files, old records, storage and two tabs (rules 9 and 14 to 16).
+- That the page answers within a second with 500 nouns and 100 frames.
 
-- Every noun and frame in an exercise is an approved one from the tables, and every sentence is a
-  ticked pair. That includes a drill's choices, of which just one is right.
-- A swap keeps its frame, and leaves something to repair. Every frame has at least two kinds of link.
-- A swap is dealt whenever the tables allow one, and so is a drill's next step or a recall, which is
-  about its weakness. A noun's recall is a sentence, unless there's no swap into that noun.
-- When an exercise is dealt, none of a drill's choices is a noun whose recall is due. A swap starts
-  from one only if every swap into that sentence does, and a fill-in has one only if every sentence
-  with that form does. That a drill offers choices whenever enough nouns are left is only tested.
-- When the round goes back to a weakness, its sentence has a noun or a form that's still open. One is
-  found if there's any such swap, other than into the noun that you've just had.
-- Saving, approving or deleting a noun or a frame changes no other, apart from that noun's ticks. A
-  saved noun is in just the frames that were ticked for it.
-- Saving a noun or a frame is refused just when it's already listed, or when it or its ticks have
-  changed since the teacher opened it. A frame counts as listed only if its text is exactly the same.
-  That she's asked before saving over a change is only tested.
-- Saving a row of linking forms changes just the cells that she changed.
+Nothing checks that the starter's nouns and frames are good Zulu. To run every check, use `stet
+prove --thorough` and then `stet test --thorough --scripts`, which needs Python and Chromium.
 
-### Checked by the compiler
+## Limits
 
-The page saves only through three functions in store.stet, and only the function that asks "Replace
-the tables" calls the one that replaces them. Those claims are in app.stet. That the other two
-refuse while the tables can't be read, and that the answer has to be yes, is only tested.
+### For a learner
 
-### Checked as it runs
+- A pass doesn't show that you knew the answer unaided. A due noun may be a swap's new noun, or stay
+  on a screen that's left open overnight. A due form shows in Progress's chart, and may show in
+  other sentences, the look-up and the legend. The heading over the question about a class hints
+  whether your forms were right, and a reload then gives another try.
+- A recall that was dated while the clock was ahead still waits for that date once it's put right.
+- A change to the tables, or practice in another tab, replaces your exercise and what you've typed.
+  "Drill", under Progress, restarts a drill that's under way.
+- Classes 4 and 9 have the same forms, as do 8 and 10, so any slip with their nouns brings the
+  question about the class. Classes 1a and 2a are listed under 1 and 2.
+- Saved progress that can't be read starts again, under an alert that goes at your next answer. The
+  page can't bring it back.
 
-Whenever the tables are changed or read, they're checked to have a row for each class, only
-spellings in their cells, and no noun or frame twice. The proofs rely on that. A saved record is
-trusted, so one that's edited by hand can say anything.
+### For a teacher
 
-### Only tested
+- Anyone at the browser may edit the tables. Nothing can be undone, and a cell changes without
+  asking.
+- Respelling a noun, even by a capital, or changing its class takes its mistakes and recalls off
+  Progress with no warning. Correcting a form keeps its record, including mistakes that a typo
+  caused.
+- A paste without the Class column goes by position, so a sheet that skips a class overwrites the
+  wrong rows.
+- Back, a reload or another screen can silently drop a cell that's being typed in. An open form goes
+  without asking if the tables become unreadable, and may do so when a phone reloads.
+- If another tab renames a noun or rewords a frame, saving over that adds a second one, though the
+  question says that it replaces the change. Frames that differ by a doubled space are two frames
+  too, so withdrawing one leaves the other.
+- The classes and the six kinds of link are fixed. A form is joined on as it's written, so check any
+  stem that begins with a vowel.
+- A file in UTF-16 or Windows-1252 is wrongly called empty, and a no-break space in a frame can be
+  blamed on its brackets.
 
-- Reading a form that's typed with capitals, hyphens or the rest of its word, and reading a frame's
-  text into words.
-- That the wording of a verdict, and of Progress, names all of its classes.
-- That exercises come from the tables as they are now, and go when approval is withdrawn, even in a
-  tab that has missed another's save.
-- That a round's summary shows only sentences that the tables still make.
-- That the teacher's forms and files keep just what she approved and ticked, and that a changed form
-  asks before Escape, Back or a reload discards it.
-- That she's told, on every screen, when storage can't be read.
-- Rules 10 and 11. Two tabs whose saves fail or go unheard at random are compared with a slow model.
-- Rule 12, on pastes that are drawn at random.
-- The fourth rule, including in a tab that was open and didn't hear of the damage.
-- That recalls come between the drill and the round, add no beads, and wait after "Later".
-- That days are the browser's dates, and that a tab doesn't pass a recall on a day when another has
-  missed, drilled or recalled that weakness.
-- What's hidden until a recall is answered, and that a class's question and tiles fit on a phone.
-- That a new verdict's headline is in view, with the corrected sentence if both fit. That in a narrow
-  window the look-up and Progress's chart begin with the forms, and say that there's more to the side.
-- That an example's wording and forms are right, that it saves nothing, that it goes with its
-  exercise or when its noun falls due, and that it wraps on a phone.
-- That a record from before there were recalls opens with its counts.
-- How often review comes, and the order of a drill's steps. Which swaps the dealer prefers is
-  compared with a slow model.
-- That the page answers within a second on 500 nouns and 100 frames. test/large_tables.py times the
-  built site, and needs Python and Chromium.
-- That a double click or a held Enter doesn't answer for you. test/double_click.py tries the clicks
-  on the built site, and needs Python and Chromium.
-- All else that's drawn, worded and saved, including from two tabs.
+### For anyone whose storage is full
 
-A test checks that the starter's linking forms follow the regular pattern. Nothing checks that its
-nouns and frames are good Zulu.
-
-To check it all, run `stet prove --thorough`, and then `stet test --thorough --scripts`.
-
-## Decisions and limits
-
-- The starter comes approved, with its warning. A browser that has never saved tables begins with it.
-- A right sentence earns the second step of a noun's drill, even with shared forms. That step is
-  practice, and the last one asks for the class.
-- A slip of form doesn't break a noun's run, since it isn't a mistake about the noun.
-- Recalls come before a finished round's summary too, since its sentences could give them away.
-  "Later" there leads to the summary, and they come back with the next round.
-- While the page is asking for a noun's class, a recall or a drill's step hasn't been answered yet.
-  So there's still nothing to look up, and leaving then counts for nothing. After shared forms, the
-  page doesn't say that they were right, but its heading differs from the one for wrong forms, and a
-  reload gives another try.
-- If the clock has gone back, a new mistake is due the day after the date that it now shows, but
-  skips any day on which that weakness was practiced. A right answer to a recall that's no longer
-  due passes nothing. A recall that was dated while the clock was ahead waits for that date, even
-  once the clock has been put right.
-- A recall whose date has come, but which the tables can't supply, is listed as "waiting for the
-  tables", with its noun's class hidden.
-- A due noun's class can still be seen before its recall. It may be a swap's new noun, whose verdict
-  gives its class, and a swap or a fill-in uses it if no other noun will do. A swap doesn't change
-  its frame to avoid it. An exercise that's showing when a noun falls due stays, as in a tab that's
-  left open overnight, and so does a round's summary.
-- An example may have the noun that the swap started from. Only a noun's recall keeps it out, so it
-  may show a form whose recall is due, as the corrected sentence and "Look up the forms" may.
-- A fill-in hides a form by its class and link, so it shows another link that's spelled the same.
-  The look-up and the legend's "ikhadi lakho lifikile" still show in a drill, and after an answer.
-  Progress's chart always shows every form, even one whose recall is due.
-- A noun that's spelled anew, even by just a capital, is a new noun. Its mistakes and recalls leave
-  Progress, and the teacher isn't warned.
-- Changing a linking form keeps its record. Mistakes that were counted against a mistyped form stay,
-  with their drill and recalls, and a learned form stays learned under its new spelling.
-- Saved progress that can't be read starts again, under an alert that goes at the next answer. The
-  old text is kept in storage, but the page can't bring it back.
-- Any change to the tables replaces the exercise, as does practice in another tab. An answer that was
-  waiting isn't counted.
-- Nothing is merged. One answer that another tab saves drops all of this tab's unsaved answers, and
-  one change to the tables drops all its unsaved changes to them. Closing or reloading the tab loses
-  them too, without asking.
-- Tabs know only what's saved. A withdrawal or a missed recall that couldn't be saved holds just in
-  its own tab, and a tab that was frozen doesn't notice a change that has since been undone.
-- Anyone at the browser may edit the tables.
-- A form is joined on as it's written, so a stem that begins with a vowel is left to the teacher's
-  ticks.
-- When the tables become unreadable, an open form goes without asking, and "Start over" isn't offered
-  until they're back. A file that there's no room to store leaves practice paused.
-- Classes 1a and 2a are listed under 1 and 2, whose forms they take. A teacher can change any form,
-  but not the list of classes or the six kinds of link.
-- Classes 4 and 9 have the same six forms, as do 8 and 10. So a slip of form with one of their nouns
-  always leads to the question.
-- If a noun is moved to another class, its old mistakes leave the lists.
-- A box that has its word with no form in it is pointed out, as an empty one is, and isn't counted.
-- Drill, under Progress, starts from the first step, even if that drill is under way.
-- A noun doesn't come twice running if another can, so one missed noun by itself comes back about
-  once in four.
-- If a frame has the same link twice, that form's drill asks for the first, and hides the other.
-- If another tab renames a noun or rewords a frame while its form is open, saving over that adds the
-  form's as a second one, though the question says that it replaces the other change. Frames that
-  differ by just a doubled space are two frames too, so withdrawing one leaves the other.
-- A paste that doesn't cover the Class column goes by position, so a sheet that skips a class
-  overwrites the wrong rows unless its numbers are pasted with it.
-- Nothing can be undone in the tables. Deleting a noun or a frame asks first, and changing a cell
-  doesn't. A phone may not ask before it reloads a form that hasn't been saved.
-- A cell that's still being typed in isn't a change yet, and Back or a reload drops it without a
-  word. Going to another screen drops one that can't be saved, such as "Se".
-- Two refusals give the wrong reason. A file in UTF-16 or Windows-1252 is called empty, and a frame
-  with a no-break space between two words that have holes is blamed on its brackets.
-- With 500 nouns and 100 frames, a step takes about a quarter of a second at most, whether they allow
-  no swap, one or many.
+- Closing or reloading a tab loses its unsaved work without asking. Nothing is merged, so one answer
+  that another tab saves drops all of this tab's unsaved answers, and likewise for the tables.
+- Tabs know only what's saved, so an unsaved withdrawal or missed recall holds only in its own tab.
+  A frozen tab also misses a change that has since been undone.
+- A file that there's no room for can't replace unreadable tables, though the starter can.
 
 ## The code
 
-site/src/rules/ has no state or views, and is best read from diagnosis.stet, record.stet,
-schedule.stet and course.stet. practice/, progress/ and tables/ are the three screens, store.stet is
-what's saved, kept.stet is what a tab does when it can't save, and calendar.stet has today's date.
+In site/src, rules/ has no state or views, and is best read from diagnosis.stet, marked.stet,
+record.stet and dealer.stet. The three screens are practice/, progress/ and tables/, and store.stet
+has what's saved. The tests share the steps in helpers.tests.
 
-The page uses Stet's look, data_table and its grid, dialog, tabs, toasts, uploads and icons. It
-leaves these parts out:
-
-- data_table, for the bead diagram under a verdict. That's a small drawing whose columns are shaded
-  and strung together, with nothing to sort or select.
-- combobox's MultiSelect, for pairing nouns with frames. A teacher has to read each whole sentence
-  and its translation, ticked or not, which chips don't allow.
-- shortcuts and tooltips. The only key is Enter, and the page explains itself in plain sight.
+The page uses Stet's look, data_table, dialog, tabs, toasts, uploads and icons. The bead diagram
+isn't a data_table, since it's a drawing with nothing to sort. Pairs aren't ticked in a MultiSelect,
+since a teacher has to read each whole sentence. Enter is the only key and nothing is hidden behind
+a hover, so there are no shortcuts or tooltips.
