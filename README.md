@@ -78,7 +78,7 @@ To get the other frames back, press "Restore the starter" under Tables.
    tab. Answering a drill's step puts a due recall off until the next day, and never passes or
    undoes one. Days are the browser's dates when you answer, so recalls wait if the clock goes back.
    Weaknesses that were saved before there were recalls are due at once.
-10. Other exercises hide the answer to a recall that's due. A fill-in shows "…" for any other form
+10. Exercises avoid giving away a recall that's due. A fill-in shows "…" for any other form
     that's due, even after you answer. A noun that's due is never an example or a drill's choice,
     and Progress hides its class. It starts a swap only if no other noun would do in that frame, and
     appears in a fill-in only if no other has that form.
@@ -109,7 +109,7 @@ with an error. They show that:
 
 - Each answer gets the right verdict, and changes just the mistakes, drill and recalls that it
   should (rules 1, 2, 4 and 7 to 9). Progress's lists add those up correctly.
-- Exercises and examples use only approved pairs, and hide what's due (rules 3, 10 and 11). An
+- Exercises and examples use only approved pairs, and spare due recalls (rules 3, 10 and 11). An
   exercise is dealt whenever the tables allow one, and due recalls are listed in order.
 - Spellings, swaps and the teacher's edits are as rules 12 and 13 say, apart from the asking.
 

@@ -30,6 +30,9 @@ pub fn Dealer.new(
   seed: Int,
   previous: Sentence? = none,
 ) -> Dealer {
+  claim identical(result.course, course) and identical(result.record, record)
+  claim result.today == today and result.previous == previous
+
   Dealer { course, record, today, previous, rng: random.new(seed) }
 }
 

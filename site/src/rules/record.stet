@@ -38,7 +38,8 @@ pub type Record {
 }
   // Only a whole sentence shows which class she reaches for.
   claim every method except [mark_sentence, settle, blame_noun] { identical(@mixups, old @mixups) }
-  // Only an answer adds to a run or mends anything. The methods that mark one claim just when.
+  // Only an answer adds to a run or mends anything, and each way of marking one claims when it
+  // does.
   claim every method except [
     mark_sentence,
     settle,
